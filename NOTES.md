@@ -1,0 +1,38 @@
+# Notes
+
+## Open questions
+- **Which form of bias-corrected Chao2?** We use the one with the small-sample factor: unseen = (m − 1)/m × Q1(Q1 − 1) / (2(Q2 + 1)), for m outings, Q1 species seen on just one, and Q2 on just two. Some books leave out (m − 1)/m, and get more.
+- **Should a habitat that has hardly been visited be suggested?** The formula gives 0 for it, so it never would be. We send people there first, until it has two outings.
+- **Is there one park, and one leader?** A server holds one park. Its first leader can make others leaders too.
+- **May anyone join?** For now they may, and then they see every list. share/joining.stet can make it by invitation only.
+
+## Rules that always hold
+Who may do what:
+- A visitor who hasn't signed in sees nothing of the survey.
+- A volunteer sees the habitats, the species, the estimates and everyone's lists. They send lists, and correct or delete their own.
+- Only a leader names the park, and adds, changes or removes a habitat.
+- Only a leader merges two names, undoes a merge, renames a species or gives it a group.
+- Nobody sends a list in someone else's name. Only its author or a leader corrects or deletes it.
+- Field notes may say where a nest or a rare plant is, so only their outing's author and the leaders read them.
+- Only a leader sees email addresses, invites people, gives roles and disables accounts.
+
+The survey:
+- A list sent from an old screen follows the merge. No name is ever forgotten, and a merged name always leads to one that's in use.
+- A species counts once per outing, even after merging.
+- The estimated total is never below the number already found.
+- A habitat's curve never falls, and it ends at the number found.
+- A closed habitat is never suggested.
+- Every outing is in a habitat that exists, and none is dated in the future.
+
+## Other rules
+- Names that differ only in capitals or spacing are the same name. A name has a letter in it, and at most 80 characters.
+- A list has from 1 to 500 names. Each list is one outing, even if another has the same day and habitat.
+- A day is in the future if it hasn't begun anywhere on Earth. Days before 1900 are refused as slips.
+- Curves and "first finds" go by the outings' days, and within a day by the order in which the lists were sent.
+- Estimates are rounded to the nearest tenth, with halves going up. If two are level, the habitat with fewer outings is suggested, and then the one that was listed first.
+- An estimate from fewer than five outings is marked as rough.
+- Lists keep the names that were written, so undoing a merge restores the counts, even for lists sent meanwhile.
+- Renaming a species merges its old name into the new one.
+- A new name counts at once, and waits for a leader to merge it or give it a group.
+- A species that's no longer on any list isn't shown or offered.
+- A closed habitat still takes lists, since they may be from before it closed. A habitat with outings can't be removed.
