@@ -3,7 +3,7 @@ import calls
 import server/backend { User }
 import ./roles { Role }
 
-pub fn is_leader(user: User) -> Bool { user.role >= Role.staff.rank() }
+pub fn is_leader(user: User) -> Bool { user.role >= Role.leader.rank() }
 
 // `deed` finishes the refusal's sentence, as "merge names" does.
 pub fn check_leader(user: User, deed: Str) {

@@ -13,14 +13,14 @@ fn is_allowed(user_id: Str, role: Int = 0, make_edit: fn(edit State)) -> Bool {
   tx.broken_rule is none  // It's an Error, whose text() is the rule's message, or else its name.
 }
 
-test "only staff can set someone else's name" {
+test "only a leader can set someone else's name" {
   expect is_allowed("ann", current => current.names.put("ann", "Ann"))
   expect not is_allowed("bo", current => current.names.put("ann", "Ann"))
-  expect is_allowed("bo", Role.staff.rank(), current => current.names.put("ann", "Ann"))
+  expect is_allowed("bo", Role.leader.rank(), current => current.names.put("ann", "Ann"))
 }
 
 test "only a leader sets up the park" {
-  expect is_allowed("lea", Role.staff.rank(), current => current.habitats.put("wood", wood))
+  expect is_allowed("lea", Role.leader.rank(), current => current.habitats.put("wood", wood))
   expect not is_allowed("ann", current => current.habitats.put(each("pond", "wood"), wood))
   expect not is_allowed("ann", current => current.habitats.remove("pond"))
 }

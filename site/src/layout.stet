@@ -2,6 +2,7 @@
 import avatar { Avatar }
 import icons { Icon }
 import widgets/menus
+import widgets/toasts
 import ../../src/account
 import ./sign_in { SignInAgain }
 
@@ -25,7 +26,7 @@ pub view Porch(children: view()) in Layout {
 // Goes around the screens that need an account.
 pub view Shell(children: view()) in Layout {
   live name = await Server.account.my_name()
-  live is_leader = await Server.account.is_staff()
+  live is_leader = await Server.account.is_leader()
 
   task live { await Server.follow_changes() }
 
@@ -36,6 +37,7 @@ pub view Shell(children: view()) in Layout {
     </header>
     <main class="flow">children()</main>
   </div>
+  <toasts.ToastList/>
 }
 
 view Brand() {
