@@ -1,0 +1,55 @@
+// Which species each name stands for. A species is known by the key of the name that it goes by.
+// Merging changes only the names, and never an outing's list, so it can be undone exactly.
+import ./rows { Name, Spelling }
+import ./state { State }
+import ./wording
+
+// Returns the name's key, and adds the name if nobody has used it before.
+pub fn learn(edit db: State, spelling: Spelling) -> Text {
+  key = wording.key_of(spelling)
+  if not db.species_names.has(key) { db.species_names.insert(key, Name { spelling }) }
+  key
+}
+
+pub fn name(db: State, key: Str) -> Name {
+  db.species_names.get(key) else panic("no name is ever forgotten")
+}
+
+// The species that a name counts as.
+pub fn species_of(db: State, key: Str) -> Text {
+  claim if db.species_names.row(key) is some(saved) and saved.merged_through.last() is some(last) {
+    result == last
+  } else {
+    result == key
+  }
+
+  db.species_names.get(key)?.merged_into() else key
+}
+
+// The keys of the names that have been merged into this species.
+pub fn aliases_of(db: State, species: Str) -> List<Text> {
+  db.species_names.all_with_key(it => it.merged_into, species).keys()
+}
+
+// From now on `dropped` and its aliases count as `kept`. Both have to be in use.
+pub fn merge(edit db: State, dropped: Str, kept: Str) {
+  require dropped != kept
+  require db.is_in_use(dropped) and db.is_in_use(kept)
+
+  for key in aliases_of(db, dropped) {
+    _ = db.species_names.update(key, alias => { alias.merged_through.push(kept) })
+  }
+
+  _ = db.species_names.update(dropped, merged => { merged.merged_through.push(kept) })
+}
+
+// Makes a name a species of its own again, along with the names that had been merged into it.
+pub fn separate(edit db: State, key: Str) {
+  for alias_key in aliases_of(db, species_of(db, key)) {
+    _ = db.species_names.update(alias_key, alias => {
+      if alias.merged_through.find(key) is some(at) { alias.merged_through.truncate(at + 1) }
+    })
+  }
+
+  _ = db.species_names.update(key, freed => { freed.merged_through.clear() })
+}

@@ -1,0 +1,62 @@
+import server/saved_state
+import ./roles { Role }
+
+const keys: List<Text> = ["a", "b", "c", "d", "e"]
+
+fn five_names() -> State {
+  var db = State {}
+  for key in keys { _ = learn(edit db, key) }
+  db
+}
+
+fn species(db: State) -> Text { keys.map(key => species_of(db, key)).join("") }
+
+test "a name keeps its first spelling, and stays merged when it's used again" {
+  var db = five_names()
+  merge(edit db, "a", "b")
+  expect learn(edit db, "A") == "a" and name(db, "a").spelling == "a"
+  expect species(db) == "bbcde"
+}
+
+test "a chain of merges is followed to its end, and each can be undone by itself" {
+  var db = five_names()
+  merge(edit db, "a", "b")
+  merge(edit db, "d", "c")
+  merge(edit db, "b", "c")
+  expect species(db) == "cccce" and aliases_of(db, "c") == ["a", "b", "d"]
+  separate(edit db, "b")
+  expect species(db) == "bbcce"
+  separate(edit db, "a")
+  expect species(db) == "abcce"
+}
+
+type Position = Int where 0 <= it < 5
+type Step = merge(Position, Position) | separate(Position)
+
+fn root(parents: Map<Text, Text>, key: Str) -> Text {
+  if parents.get(key) is some(parent) { root(parents, parent) } else { key }
+}
+
+test "any run of merges and undos keeps the rules, and matches a plain tree" (steps: List<Step>) {
+  var db = five_names(), parents = Map<Text, Text>()
+  for step in steps {
+    before = copy db
+    match step {
+      :merge(i, j) => {
+        (dropped, kept) = (root(parents, keys[i]), root(parents, keys[j]))
+        if dropped == kept { continue }
+        merge(edit db, dropped, kept)
+        parents[dropped] = kept
+      }
+      :separate(i) => {
+        separate(edit db, keys[i])
+        _ = parents.swap_remove(keys[i])
+      }
+    }
+
+    expect species(db) == keys.map(key => root(parents, key)).join("")
+    var tx = saved_state.fake_tx("lea", Moment.epoch(), Role.leader.rank())
+    saved_state.run_rules(before, db, edit tx)
+    expect tx.broken_rule is none
+  }
+}
