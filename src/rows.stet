@@ -1,4 +1,5 @@
 // The rows that the server saves. A form shows the message that follows each `where`.
+import time
 import ../share/groups { Group }
 
 pub type UserName = Text
@@ -25,3 +26,12 @@ pub data Name {
 }
 
 pub fn Name.merged_into(self) -> Text? { @merged_through.last() }
+
+pub const max_names = 500
+
+// `names` has the keys of the names as they were written, whatever they've been merged into since.
+pub data Outing { author_id: Text, habitat_id: Text, day: time.Date, names: Set<Text> }
+  where 1 <= names.size <= max_names
+
+// The server doesn't know the park's time zone, so this is today in the one that's furthest ahead.
+pub fn latest_day(now: Moment) -> time.Date { time.date(now + 14h) }

@@ -1,21 +1,32 @@
 // What the server saves, and the rules that it follows. Rows are held in memory, and each change is
 // synced to a log on disk before the reply is sent.
+import time
 import server/members
 import server/saved_state
 import server/store
 import ./roles { Role }
-import ./rows { Habitat, Name, UserName }
+import ./rows { Habitat, Name, Outing, UserName }
 
 pub type State {
   // By user id. Show these to others, and not email addresses.
   pub names: store.Table<Text, UserName> = store.Table(),
-  pub habitats: store.Table<Text, Habitat> = store.Table(),  // by id
+  pub habitats: store.Table<Text, Habitat> = store.Table(),                               // by id
+  pub outings: store.Table<Text, Outing, store.InMemory, OutingIndexes> = store.Table(),  // by id
 
   // By `wording.key_of` their spelling.
   pub species_names: store.Table<Text, Name, store.InMemory, NameIndexes> = store.Table(),
 }
 
 pub State is store.Tables
+
+pub data OutingIndexes { habitat: store.Index<Text>, day: store.Index<time.Date> }
+
+pub OutingIndexes is store.Indexes<Text, Outing> {
+  fn add_keys(edit self, _id: Text, outing: Outing) {
+    @habitat.add(outing.habitat_id)
+    @day.add(outing.day)
+  }
+}
 
 pub data NameIndexes { merged_into: store.Index<Text> }
 
@@ -51,7 +62,7 @@ pub State is saved_state.Stored {
   // nothing is saved.
   fn rules(before: State, after: State, edit tx: saved_state.Tx) {
     // A new table won't compile until it's listed here. Give it a rule, or write `name: _`.
-    State { names, habitats, species_names } = after
+    State { names, habitats, outings, species_names } = after
     is_leader = tx.role >= Role.leader.rank()
 
     only_own_name = names.all_changes(before.names, (member_id, _, _) => member_id == tx.user_id)
@@ -75,11 +86,48 @@ pub State is saved_state.Stored {
     names_stay = species_names.all_changes(before.species_names, (_, _, name) => name is not none)
     kept_names = tx.keeps_rule("no name is ever forgotten", names_stay)
     proved require kept_names
+
+    is_author =
+      outings.all_new_values(before.outings, outing => outing.author_id, id => id == tx.user_id)
+    kept_authors = tx.keeps_rule("nobody sends a list in someone else's name", is_author)
+    proved require kept_authors
+
+    only_own_lists = outings.all_old_rows(before.outings, outing => outing.author_id == tx.user_id)
+    kept_lists =
+      tx.keeps_rule("only its author or a leader changes a list", is_leader or only_own_lists)
+    proved require kept_lists
+
+    has_happened = outings.all_new_values(
+      before.outings,
+      outing => outing.day,
+      day => day <= rows.latest_day(tx.now),
+    )
+    kept_days = tx.keeps_rule("no outing is dated in the future", has_happened)
+    proved require kept_days
   }
 
   // How the rows agree with each other. A new release also tests these on the rows that it finds.
   fn invariants(before: State, after: State, edit checks: saved_state.Checks) {
-    State { species_names, .. } = after
+    State { habitats, outings, species_names, .. } = after
+
+    habitats_exist = outings.all_new_values(
+      before.outings,
+      outing => outing.habitat_id,
+      id => habitats.has(id),
+    )
+      and habitats.all_changes(before.habitats, (id, _, _) => {
+        habitats.has(id) or outings.count_by(it => it.habitat, id) == 0
+      })
+
+    kept_habitats = checks.keeps_rule("every outing is in a habitat that exists", habitats_exist)
+    proved require kept_habitats
+
+    names_exist = outings.all_new_values(
+      before.outings,
+      outing => outing.names,
+      keys => keys.all(key => species_names.has(key)),
+    )
+    checks.guard_rule("every name on a list is known", names_exist)
 
     merges_lead_somewhere = species_names.all_changes(before.species_names, (key, _, name) => {
       species = name?.merged_into() else return true

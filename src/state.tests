@@ -6,14 +6,23 @@ const wood = Habitat { name: "Wood", directions: "", is_closed: false }
 
 fn merged_into(key: Str) -> Name { Name { spelling: "Hern", merged_through: [key] } }
 
-// Returns whether the rules let `user_id` make this edit to a park that has a pond and three names,
-// of which Hern has been merged into Heron.
+const anns_outing = Outing {
+  author_id: "ann",
+  habitat_id: "pond",
+  day: time.date(Moment.epoch()),
+  names: Set.of([Text("coot")]),
+}
+
+// Returns whether the rules let `user_id` make this edit to a park that has two habitats, one
+// outing, and three names, of which Hern has been merged into Heron.
 fn is_allowed(user_id: Str, role: Int = 0, make_edit: fn(edit State)) -> Bool {
   var before = State {}
   before.habitats.insert("pond", Habitat { ..wood, name: "Pond" })
+  before.habitats.insert("lawn", Habitat { ..wood, name: "Lawn" })
   before.species_names.insert("coot", Name { spelling: "Coot" })
   before.species_names.insert("heron", Name { spelling: "Heron" })
   before.species_names.insert("hern", merged_into("heron"))
+  before.outings.insert("1", anns_outing)
   var after = copy before, tx = saved_state.fake_tx(user_id, Moment.epoch(), role)
   make_edit(edit after)
   saved_state.run_rules(before, after, edit tx)
@@ -29,7 +38,7 @@ test "only a leader can set someone else's name" {
 test "only a leader sets up the park" {
   expect is_allowed("lea", leader, current => current.habitats.put("wood", wood))
   expect not is_allowed("ann", current => current.habitats.put(each("pond", "wood"), wood))
-  expect not is_allowed("ann", current => current.habitats.remove("pond"))
+  expect not is_allowed("ann", current => current.habitats.remove("lawn"))
 }
 
 test "only a leader merges or tidies names" {
@@ -60,4 +69,35 @@ test "a merged name leads to one that's in use" {
   expect not is_allowed("lea", leader, current => {
     current.species_names.put("heron", merged_into("coot"))
   })
+}
+
+test "nobody sends a list in someone else's name" {
+  expect is_allowed("ann", current => current.outings.put("2", anns_outing))
+  expect not is_allowed("bo", each(0, leader), current => current.outings.put("2", anns_outing))
+}
+
+test "only its author or a leader changes a list" {
+  expect is_allowed("ann", current => current.outings.remove("1"))
+  expect is_allowed("lea", leader, current => current.outings.remove("1"))
+  expect not is_allowed("bo", current => current.outings.remove("1"))
+
+  moved = Outing { ..anns_outing, habitat_id: "lawn", author_id: each("ann", "bo") }
+  expect not is_allowed("bo", current => current.outings.put("1", moved))
+}
+
+test "no outing is dated in the future" {
+  tomorrows = Outing { ..anns_outing, day: time.date(Moment.epoch() + 24h) }
+  expect not is_allowed("ann", current => current.outings.put(each("1", "2"), tomorrows))
+}
+
+test "every outing is in a habitat that exists" {
+  lost = Outing { ..anns_outing, habitat_id: "moon" }
+  expect not is_allowed("ann", current => current.outings.put("2", lost))
+  expect not is_allowed("lea", leader, current => current.habitats.remove("pond"))
+  expect is_allowed("lea", leader, current => current.habitats.remove("lawn"))
+}
+
+test "every name on a list is known" {
+  fanciful = Outing { ..anns_outing, names: Set.of([Text("dodo")]) }
+  expect not is_allowed("ann", current => current.outings.put("2", fanciful))
 }

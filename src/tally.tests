@@ -1,0 +1,40 @@
+import time
+import ./checklists
+import ./naming
+import ./rows { Outing }
+import ./state { State }
+
+// Each letter is a name.
+fn add(edit db: State, day_of_month: Int, letters: Str, habitat_id: Str = "pond") {
+  names = Set.of(letters.split(' ').list().map(letter => naming.learn(edit db, letter)))
+  day = time.Date.of(2027, 1, day_of_month) else never
+  id = db.outings.size().zero_pad(3)
+  db.outings.insert(id, Outing { author_id: "ann", habitat_id, day, names })
+}
+
+fn at_pond(db: State) -> List<Checklist> { checklists.in_habitat(checklists.in_park(db), "pond") }
+
+test "a habitat's curve goes by day, and then by the order of sending" {
+  var db = State {}
+  add(edit db, 9, "a b c d")
+  add(edit db, 2, "a")
+  add(edit db, 5, "x y z b", habitat_id: "wood")
+  add(edit db, 9, "a e b")
+  expect curve(at_pond(db)) == [1, 4, 5]
+  expect discoveries(at_pond(db)).map(firsts => firsts.keys().join("")) == ["a", "bcd", "e"]
+  expect counts(at_pond(db)) == Counts { outings: 3, found: 5, once: 3, twice: 1 }
+}
+
+test "two names on one list count once after they're merged, and twice when that's undone" {
+  var db = State {}
+  add(edit db, 1, "a b")
+  add(edit db, 2, "c")
+  naming.merge(edit db, "a", "b")
+  expect counts(at_pond(db)) == Counts { outings: 2, found: 2, once: 2, twice: 0 }
+  naming.merge(edit db, "b", "c")
+  expect counts(at_pond(db)) == Counts { outings: 2, found: 1, once: 0, twice: 1 }
+  naming.separate(edit db, "a")
+  expect counts(at_pond(db)) == Counts { outings: 2, found: 2, once: 1, twice: 1 }
+}
+
+expect curve([]).is_empty() and counts([]) == Counts { outings: 0, found: 0, once: 0, twice: 0 }
