@@ -2,7 +2,9 @@ import server/access_test { Customer }
 import server/scenarios { anonymous }
 import server/two_worlds
 import ./account { joined, signed_in }
+import ./habitats { add_habitat }
 import ./main { play }
+import ./outings { Details, list_of, park_with_pond }
 import ./people { invited }
 
 // This fails if a volunteer can see or change what's another's, or use what's only for leaders. It
@@ -13,6 +15,7 @@ test "each route keeps users apart" with scenarios {
     :shared("/_calls/account/join"),
     :shared("/_calls/reset/*"),
     :shared("/_calls/habitats/list"),
+    :shared_input("/_calls/outings/*", "habitat_id"),
   ])
 }
 
@@ -31,6 +34,20 @@ test "only a leader can tell what a member's email address is" with scenarios {
   })
 }
 
+test "another volunteer can't tell what someone's field notes say" with scenarios {
+  set_time_limit(5m)
+  two_worlds.run(play, worlds => {
+    (_, ann, pond) = park_with_pond()
+    sent = list_of(pond, "Bittern")
+    _ = worlds.secretly_either(
+      owner: ann,
+      outsiders: [joined("bo"), anonymous()],
+      () => ann.post_call(Server.outings.send(Details { ..sent, notes: "Nest by the sluice" })),
+      () => ann.post_call(Server.outings.send(sent)),
+    )
+  })
+}
+
 const members_only = """
   /_calls/* except /_calls/account/join /_calls/account/sign_in /_calls/reset/* /_calls/session
   /_calls/sign_out
@@ -43,6 +60,8 @@ fn set_up_users(name: Str) -> Customer {
   expect signed_out.post("/_calls/sign_out", "").status() == 204
   (leaver, leaver_id) = invited("left-{name}", :leader)
   leader.send(Server.people.set_disabled(leaver_id, true))
+  sent = list_of(add_habitat(leader, "Pond {name.size}"), "Coot, Heron")
+  _ = user.send(Server.outings.send(Details { ..sent, notes: "Only {name} knows of the nest." }))
   Customer {
     people: [user],
     staff: [leader],  // They may see every user's data.

@@ -1,8 +1,30 @@
 // Which species each name stands for. A species is known by the key of the name that it goes by.
 // Merging changes only the names, and never an outing's list, so it can be undone exactly.
+import calls
+import unicode
 import ./rows { Name, Spelling }
 import ./state { State }
 import ./wording
+
+// Tidies what someone has typed, or tells them why it won't do.
+pub fn spelling_of(typed: Str) -> Spelling {
+  tidied = wording.tidy(typed)
+  start = unicode.first_graphemes(tidied, 30)
+  if not has_letter(wording.key_of(tidied)) {
+    fail calls.invalid("“{start}” isn't a name, since it has no letters.")
+  }
+
+  Spelling.of(tidied)
+    else fail calls.invalid("“{start}…” is too long. A name can have 80 characters.")
+}
+
+fn has_letter(text: Str) -> Bool {
+  for char in text.chars {
+    if unicode.is_letter(char) { return true }
+  }
+
+  false
+}
 
 // Returns the name's key, and adds the name if nobody has used it before.
 pub fn learn(edit db: State, spelling: Spelling) -> Text {

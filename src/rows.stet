@@ -30,8 +30,15 @@ pub fn Name.merged_into(self) -> Text? { @merged_through.last() }
 pub const max_names = 500
 
 // `names` has the keys of the names as they were written, whatever they've been merged into since.
-pub data Outing { author_id: Text, habitat_id: Text, day: time.Date, names: Set<Text> }
-  where 1 <= names.size <= max_names
+pub data Outing {
+  author_id: Text,
+  habitat_id: Text,
+  day: time.Date,
+  names: Set<Text>,
+  corrected_by: Text? = none,  // The last leader who changed it, if that wasn't its author.
+} where 1 <= names.size <= max_names
+
+pub type FieldNotes = Text where it.char_count() <= 2_000, "Keep the notes to 2,000 characters."
 
 // The server doesn't know the park's time zone, so this is today in the one that's furthest ahead.
 pub fn latest_day(now: Moment) -> time.Date { time.date(now + 14h) }

@@ -2,16 +2,18 @@
 // synced to a log on disk before the reply is sent.
 import time
 import server/members
+import server/private_rows { Private }
 import server/saved_state
 import server/store
 import ./roles { Role }
-import ./rows { Habitat, Name, Outing, UserName }
+import ./rows { FieldNotes, Habitat, Name, Outing, UserName }
 
 pub type State {
   // By user id. Show these to others, and not email addresses.
   pub names: store.Table<Text, UserName> = store.Table(),
-  pub habitats: store.Table<Text, Habitat> = store.Table(),                               // by id
+  pub habitats: store.Table<Text, Habitat> = store.Table(),  // by id
   pub outings: store.Table<Text, Outing, store.InMemory, OutingIndexes> = store.Table(),  // by id
+  pub field_notes: store.Table<Text, Private<FieldNotes>> = store.Table(),  // by outing id
 
   // By `wording.key_of` their spelling.
   pub species_names: store.Table<Text, Name, store.InMemory, NameIndexes> = store.Table(),
@@ -62,7 +64,7 @@ pub State is saved_state.Stored {
   // nothing is saved.
   fn rules(before: State, after: State, edit tx: saved_state.Tx) {
     // A new table won't compile until it's listed here. Give it a rule, or write `name: _`.
-    State { names, habitats, outings, species_names } = after
+    State { names, habitats, outings, field_notes, species_names } = after
     is_leader = tx.role >= Role.leader.rank()
 
     only_own_name = names.all_changes(before.names, (member_id, _, _) => member_id == tx.user_id)
@@ -93,6 +95,7 @@ pub State is saved_state.Stored {
     proved require kept_authors
 
     only_own_lists = outings.all_old_rows(before.outings, outing => outing.author_id == tx.user_id)
+      and field_notes.all_old_rows(before.field_notes, notes => notes.owner == tx.user_id)
     kept_lists =
       tx.keeps_rule("only its author or a leader changes a list", is_leader or only_own_lists)
     proved require kept_lists

@@ -23,6 +23,7 @@ fn is_allowed(user_id: Str, role: Int = 0, make_edit: fn(edit State)) -> Bool {
   before.species_names.insert("heron", Name { spelling: "Heron" })
   before.species_names.insert("hern", merged_into("heron"))
   before.outings.insert("1", anns_outing)
+  before.field_notes.insert("1", Private("ann", FieldNotes("A nest")))
   var after = copy before, tx = saved_state.fake_tx(user_id, Moment.epoch(), role)
   make_edit(edit after)
   saved_state.run_rules(before, after, edit tx)
@@ -80,6 +81,7 @@ test "only its author or a leader changes a list" {
   expect is_allowed("ann", current => current.outings.remove("1"))
   expect is_allowed("lea", leader, current => current.outings.remove("1"))
   expect not is_allowed("bo", current => current.outings.remove("1"))
+  expect not is_allowed("bo", current => current.field_notes.remove("1"))
 
   moved = Outing { ..anns_outing, habitat_id: "lawn", author_id: each("ann", "bo") }
   expect not is_allowed("bo", current => current.outings.put("1", moved))

@@ -1,0 +1,111 @@
+import server/scenarios { TestClient, anonymous, kill, start, wait }
+import ./account { joined, signed_in }
+import ./habitats { add_habitat }
+import ./main { play }
+
+with scenarios
+
+pub fn date(text: Str) -> time.Date { time.Date.parse(text) else panic("that isn't a date") }
+
+// `names` has commas between them. A scene starts on 2027-03-01.
+pub fn list_of(habitat_id: Str, names: Str, day: Str = "2027-02-01") -> Details {
+  Details { habitat_id, day: date(day), names: names.split(',').list().map(it => Text(it.trim())) }
+}
+
+// Returns the new outing's id.
+pub fn send_list(sender: TestClient, habitat_id: Str, names: Str, day: Str = "2027-02-01") -> Text {
+  sender.send(Server.outings.send(list_of(habitat_id, names, day)))
+}
+
+// Returns the leader, a volunteer called Ann, and the id of the pond.
+pub fn park_with_pond() -> (TestClient, TestClient, Text) {
+  leader = signed_in("leader")
+  pond = add_habitat(leader, "Pond")
+  (leader, joined("ann"), pond)
+}
+
+test "a name that's written twice is saved once" {
+  play(() => {
+    (_, ann, pond) = park_with_pond()
+    id = send_list(ann, pond, "Grey  heron, Coot, GREY HERON")
+    expect ann.send(Server.outings.details(id)) == list_of(pond, "Coot, Grey heron")
+  })
+}
+
+test "a list with a mistake is refused, whether it's sent or corrected" {
+  play(() => {
+    (_, ann, pond) = park_with_pond()
+    (good, id) = (list_of(pond, "Coot"), send_list(ann, pond, "Coot"))
+    mistakes: List<(Details, Text)> = [
+      (Details { ..good, names: [] }, "Add at least one species."),
+      (Details { ..good, names: List.filled_by(501, i => "Moth {i}") }, "up to 500 species"),
+      (list_of(pond, "Coot, 12"), "“12” isn't a name"),
+      (list_of(pond, "Coot, \u{3164}"), "isn't a name"),
+      (list_of(pond, "a".repeat(81)), "is too long"),
+      (list_of("moon", "Coot"), "That habitat is no longer listed."),
+      (list_of(pond, "Coot", "2027-03-02"), "That day hasn't come yet."),
+      (list_of(pond, "Coot", "0027-02-01"), "Check the year."),
+    ]
+    for (bad, reason) in mistakes {
+      expect ann.send(Server.outings.send(bad)) fails e and e.message.contains(reason)
+      expect ann.send(Server.outings.correct(id, Edit.of(good, bad))) fails e
+        and e.message.contains(reason)
+    }
+
+    _ = ann.send(Server.outings.send(Details {
+      ..good,
+      names: List.filled_by(500, i => "Moth {i}"),
+    }))
+  })
+}
+
+test "a day is accepted once it has begun somewhere" {
+  play(() => {
+    (_, ann, pond) = park_with_pond()
+    wait(1h)
+    _ = send_list(ann, pond, "Coot", "2027-03-02")
+    expect send_list(ann, pond, "Coot", "2027-03-03") fails e and e.field == "day"
+  })
+}
+
+test "another volunteer can't open, correct or delete a list, and a leader can" {
+  play(() => {
+    (leader, ann, pond) = park_with_pond()
+    (sent, id) = (list_of(pond, "Coot"), send_list(ann, pond, "Coot"))
+    corrected = list_of(pond, "Moorhen")
+    (bo, correction) = (joined("bo"), Server.outings.correct(id, Edit.of(sent, corrected)))
+    expect bo.send(Server.outings.details(id)) fails e and e.kind is :forbidden
+    expect bo.send(correction) fails e and e.kind is :forbidden
+    expect bo.send(Server.outings.delete(id, Seen.of(sent))) fails e and e.kind is :forbidden
+    expect anonymous().send(correction) fails e and e.kind is :signed_out
+
+    expect leader.send(correction) == corrected
+    expect ann.send(Server.outings.details(id)) == corrected
+    leader.send(Server.outings.delete(id, Seen.of(corrected)))
+    expect ann.send(correction) fails e and e.message == "That outing has been deleted."
+  })
+}
+
+test "a screen that's behind can't overwrite or delete someone's correction" {
+  play(() => {
+    (leader, ann, pond) = park_with_pond()
+    (sent, id) = (list_of(pond, "Coot"), send_list(ann, pond, "Coot"))
+    _ = ann.send(Server.outings.correct(id, Edit.of(sent, list_of(pond, "Coot, Teal"))))
+    expect leader.send(Server.outings.correct(id, Edit.of(sent, list_of(pond, "Moorhen")))) fails e
+      and e.code == "changed_elsewhere"
+    expect leader.send(Server.outings.delete(id, Seen.of(sent))) fails e
+      and e.code == "changed_elsewhere"
+  })
+}
+
+test "a list that's sent again after a restart is the same outing" {
+  play(() => {
+    (_, ann, pond) = park_with_pond()
+    same_call = ann.with_header("idempotency-key", "first-list")
+    id = send_list(same_call, pond, "Coot")
+    kill()
+    start([])
+    expect send_list(same_call, pond, "Coot") == id
+    expect ann.send(Server.outings.details(id)).names == ["Coot"]
+  })
+}
