@@ -7,13 +7,18 @@
   --font-heading: "Iowan Old Style", "Palatino Linotype", Charter, Georgia, serif;
   --found: light-dark(#3a6b35, #8cc57f);
   --unseen: light-dark(#9a5b09, #eab45c);
+  --unseen-fill: light-dark(#fbefd5, #3a3020);
 }
 
 h1 { font-size: 1.9rem }
 .brand { font-family: var(--font-heading) }
-.brand svg { color: var(--found) }
 .porch { max-width: 28rem; padding-top: 10vh }
 .porch > .brand { justify-content: center; font-size: 1.2rem }
+
+.found { color: var(--found) }
+.unseen { color: var(--unseen) }
+.species { display: inline-flex; align-items: center; gap: 0.5rem; color: inherit; font-weight: 500; text-decoration: none }
+.species svg { flex: none; color: var(--found) }
 
 .sign-in { width: 100%; max-width: 24rem; margin-inline: auto }
 .signed-out { visibility: hidden }

@@ -14,8 +14,14 @@ fn shown(id: Str, saved: rows.Habitat) -> Habitat {
   Habitat { id, details: Details { name, directions, is_closed } }
 }
 
+export query list(_user: User, db: State) -> List<Habitat> { all(db) }
+
+pub fn name_of(db: State, id: Str) -> Text {
+  db.habitats.get(id)?.name else panic("every outing is in a habitat that exists")
+}
+
 // They come in the order that they were added.
-export query list(_user: User, db: State) -> List<Habitat> {
+pub fn all(db: State) -> List<Habitat> {
   db.habitats.all().map(row => shown(row.key(), row.value()))
 }
 

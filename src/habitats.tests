@@ -12,7 +12,7 @@ pub fn add_habitat(leader: TestClient, name: Str) -> Text {
 
 test "a leader lists the habitats, and can't list one twice" with test_tabs {
   play(() => {
-    tab = signed_in("leader").open_tab("/")
+    tab = signed_in("leader").open_tab("/setup")
     for name in ["Pond", " Old  wood ", "POND"] {
       tab.click("Add a habitat")
       tab.type("Name", name)

@@ -2,9 +2,18 @@
 // Merging changes only the names, and never an outing's list, so it can be undone exactly.
 import calls
 import unicode
+import ../share/groups { Group }
 import ./rows { Name, Spelling }
 import ./state { State }
 import ./wording
+
+// A species as the page is told of it.
+pub data Species { key: Text, name: Text, group: Group? }
+
+pub fn species(db: State, key: Str) -> Species {
+  saved = name(db, key)
+  Species { key, name: saved.spelling, group: saved.group }
+}
 
 // Tidies what someone has typed, or tells them why it won't do.
 pub fn spelling_of(typed: Str) -> Spelling {
@@ -49,8 +58,8 @@ pub fn species_of(db: State, key: Str) -> Text {
 }
 
 // The keys of the names that have been merged into this species.
-pub fn aliases_of(db: State, species: Str) -> List<Text> {
-  db.species_names.all_with_key(it => it.merged_into, species).keys()
+pub fn aliases_of(db: State, key: Str) -> List<Text> {
+  db.species_names.all_with_key(it => it.merged_into, key).keys()
 }
 
 // From now on `dropped` and its aliases count as `kept`. Both have to be in use.

@@ -9,13 +9,13 @@ fn five_names() -> State {
   db
 }
 
-fn species(db: State) -> Text { keys.map(key => species_of(db, key)).join("") }
+fn counted_as(db: State) -> Text { keys.map(key => species_of(db, key)).join("") }
 
 test "a name keeps its first spelling, and stays merged when it's used again" {
   var db = five_names()
   merge(edit db, "a", "b")
   expect learn(edit db, "A") == "a" and name(db, "a").spelling == "a"
-  expect species(db) == "bbcde"
+  expect counted_as(db) == "bbcde"
 }
 
 test "a chain of merges is followed to its end, and each can be undone by itself" {
@@ -23,11 +23,11 @@ test "a chain of merges is followed to its end, and each can be undone by itself
   merge(edit db, "a", "b")
   merge(edit db, "d", "c")
   merge(edit db, "b", "c")
-  expect species(db) == "cccce" and aliases_of(db, "c") == ["a", "b", "d"]
+  expect counted_as(db) == "cccce" and aliases_of(db, "c") == ["a", "b", "d"]
   separate(edit db, "b")
-  expect species(db) == "bbcce"
+  expect counted_as(db) == "bbcce"
   separate(edit db, "a")
-  expect species(db) == "abcce"
+  expect counted_as(db) == "abcce"
 }
 
 type Position = Int where 0 <= it < 5
@@ -54,7 +54,7 @@ test "any run of merges and undos keeps the rules, and matches a plain tree" (st
       }
     }
 
-    expect species(db) == keys.map(key => root(parents, key)).join("")
+    expect counted_as(db) == keys.map(key => root(parents, key)).join("")
     var tx = saved_state.fake_tx("lea", Moment.epoch(), Role.leader.rank())
     saved_state.run_rules(before, db, edit tx)
     expect tx.broken_rule is none

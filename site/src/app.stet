@@ -4,6 +4,7 @@ import calls { CallError }
 import site
 import ./layout { Porch }
 import ./account_screen
+import ./park_screen
 import ./people_screen
 import ./reset_screens
 import ./setup_screen

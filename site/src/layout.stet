@@ -47,7 +47,10 @@ view Brand() {
 view AccountMenu(name: Str, is_leader: Bool) {
   <menus.Menu aria-label="Account menu" class="ghost icon">
     view label() { <Avatar name={name}/> }
-    if is_leader { <menus.MenuLink href="/people">"People"</menus.MenuLink> }
+    if is_leader {
+      <menus.MenuLink href="/setup">"Set up the park"</menus.MenuLink>
+      <menus.MenuLink href="/people">"People"</menus.MenuLink>
+    }
     <menus.MenuLink href="/account">"Your account"</menus.MenuLink>
     <menus.MenuItem on.click={Server.sign_out("/")}>"Sign out"</menus.MenuItem>
   </menus.Menu>

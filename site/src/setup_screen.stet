@@ -5,7 +5,7 @@ import widgets/dialog
 import ../../src/habitats { Details, Habitat }
 import ./layout { Field, Shell }
 
-view SetupScreen() at "/" in Shell {
+view SetupScreen() at "/setup" in Shell {
   live listed = await Server.habitats.list()
   var is_adding = false
 

@@ -1,0 +1,22 @@
+// How a species is shown, wherever it's named.
+import icons { Icon }
+import ../../share/groups { Group }
+import ../../src/naming { Species }
+
+pub view GroupIcon(group: Group?) {
+  match group {
+    some(:plant) => <Icon name={icons.leaf}/>
+    some(:fungus) => <Icon name={icons.umbrella}/>
+    some(:bird) => <Icon name={icons.bird}/>
+    some(:mammal) => <Icon name={icons.squirrel}/>
+    some(:herptile) => <Icon name={icons.turtle}/>
+    some(:fish) => <Icon name={icons.fish}/>
+    some(:insect) => <Icon name={icons.bug}/>
+    some(:other) => <Icon name={icons.snail}/>
+    none => <Icon name={icons.circle_dashed}/>
+  }
+}
+
+pub view SpeciesName(species: Species) {
+  <span class="species"><GroupIcon group={species.group}/>{species.name}</span>
+}

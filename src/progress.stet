@@ -1,0 +1,69 @@
+// How far the survey has come in each habitat, and where to go next.
+import time
+import server/backend { User }
+import ../share/chao2 { Counts }
+import ./account
+import ./checklists { Checklist }
+import ./habitats { Habitat }
+import ./naming { Species }
+import ./state { State }
+import ./suggestion { Candidate }
+import ./tally
+
+pub data Progress { habitat: Habitat, counts: Counts, curve: List<Int>, last_day: time.Date? }
+
+pub data Discovery { species: Species, habitat: Text, finder: Text, day: time.Date }
+
+pub data Overview {
+  found: Int,
+  outings: Int,
+  volunteers: Int,
+  habitats: List<Progress>,  // The one with the most left to find comes first.
+  suggested: Progress?,
+  latest: List<Discovery>,
+}
+
+const latest_shown = 6
+
+export query overview(_user: User, db: State) -> Overview {
+  in_park = checklists.in_park(db)
+  all = habitats.all(db)
+    .map(habitat => progress(habitat, checklists.in_habitat(in_park, habitat.id)))
+  candidates =
+    all.map(it => Candidate { counts: it.counts, is_closed: it.habitat.details.is_closed })
+  Overview {
+    found: tally.counts(in_park).found,
+    outings: in_park.size,
+    volunteers: Set.of(in_park.map(checklist => checklist.author_id)).size,
+    habitats: all.sorted_by(it => -it.counts.unseen()),
+    suggested: suggestion.choose(candidates).map(at => all[at]),
+    latest: latest_discoveries(db, in_park),
+  }
+}
+
+fn progress(habitat: Habitat, in_habitat: [Checklist]) -> Progress {
+  Progress {
+    habitat,
+    counts: tally.counts(in_habitat),
+    curve: tally.curve(in_habitat),
+    last_day: in_habitat.last()?.day,
+  }
+}
+
+// The species that were most recently new to the park.
+fn latest_discoveries(db: State, in_park: [Checklist]) -> List<Discovery> {
+  var latest = List<Discovery>()
+  for i, firsts in reverse tally.discoveries(in_park) {
+    for key in firsts {
+      if latest.size == latest_shown { return latest }
+      latest.push(Discovery {
+        species: naming.species(db, key),
+        habitat: habitats.name_of(db, in_park[i].habitat_id),
+        finder: account.name_of(db, in_park[i].author_id),
+        day: in_park[i].day,
+      })
+    }
+  }
+
+  latest
+}

@@ -1,0 +1,83 @@
+import test_tabs { css }
+import server/scenarios { TestClient, becomes_true }
+import ./account { joined, signed_in }
+import ./habitats { add_habitat }
+import ./main { play }
+import ./outings { send_list }
+
+with scenarios
+
+pub data Park { leader: TestClient, ann: TestClient, bo: TestClient, wood: Text, pond: Text }
+
+// The wood has more species and more outings, but the pond has more left to find.
+// - Wood: 9 found, 2 once (Jay, Fox) and 3 twice. 3/4 × (2 × 1) / (2 × 4) = 0.19.
+// - Pond: 7 found, 5 once and 1 twice (Heron). 2/3 × (5 × 4) / (2 × 2) = 3.33.
+pub fn surveyed_park() -> Park {
+  (leader, ann, bo) = (signed_in("leader"), joined("ann"), joined("bo"))
+  (wood, pond) = (add_habitat(leader, "Wood"), add_habitat(leader, "Pond"))
+  _ = send_list(bo, pond, "Coot, Teal, Wren", "2027-02-20")
+  _ = send_list(ann, pond, "Coot, Heron", "2027-02-01")
+  _ = send_list(ann, pond, "Coot, Heron, Grey heron, Newt, Frog", "2027-02-10")
+  _ = send_list(ann, wood, "Oak, Ash, Ivy, Wren, Yew", "2027-01-01")
+  _ = send_list(bo, wood, "Oak, Ash, Ivy, Wren, Yew, Elm", "2027-01-02")
+  _ = send_list(bo, wood, "Oak, Ash, Ivy, Wren, Elm, Owl, Jay", "2027-01-03")
+  _ = send_list(bo, wood, "Oak, Owl, Fox", "2027-02-15")
+  Park { leader, ann, bo, wood, pond }
+}
+
+test "the first screen has each habitat's counts, estimate and curve" with test_tabs {
+  play(() => {
+    tab = surveyed_park().ann.open_tab("/")
+    expect tab.is_visible("15 species found on 7 outings by 2 people")
+    expect tab.texts(css(".habitat h3")) == ["Pond", "Wood"]
+    expect tab.texts(css(".habitat dd")) == ["7", "5", "1", "3.3", "9", "2", "3", "0.2"]
+    expect tab.is_visible("3 outings, last on Feb 20, 2027")
+
+    (first, last) = (".habitat:first-child", ".habitat:last-child")
+    expect tab.attribute(css("{first} .line"), "points") == "0,0 1,2 2,5 3,7"
+    expect tab.attribute(css("{last} .line"), "points") == "0,0 1,5 2,6 3,8 4,9"
+    expect tab.attribute(css("{first} .ceiling"), "y1") == "10.3"
+    expect tab.attribute(css("{last} .curve svg"), "viewBox") == "0 -12 4 12"
+  })
+}
+
+test "it suggests the habitat with the most left to find, and says why" with test_tabs {
+  play(() => {
+    tab = surveyed_park().ann.open_tab("/")
+    expect tab.texts(css(".suggestion h2")) == ["Pond"]
+    expect tab.has_text(css(".reason"), "About 3.3 species are still unseen")
+    expect tab.has_text(css(".reason"), "Of the 7 found so far, 5 have turned up")
+    expect tab.count(css(".leaves .leaf-found")) == 7
+      and tab.count(css(".leaves .leaf-unseen")) == 3
+  })
+}
+
+test "the newest finds leave out what was known from another habitat" with test_tabs {
+  play(() => {
+    tab = surveyed_park().ann.open_tab("/")
+    expect tab.texts(css(".latest .species"))
+      == ["Teal", "Fox", "Grey heron", "Newt", "Frog", "Coot"]
+    expect tab.texts(css(".latest small"))[1] == "bo · Wood · Feb 15, 2027"
+  })
+}
+
+test "a new habitat is suggested until it has two outings, as an open screen shows" with test_tabs {
+  play(() => {
+    Park { leader, ann, bo, .. } = surveyed_park()
+    lawn = add_habitat(leader, "Lawn")
+    tab = ann.open_tab("/")
+    expect tab.texts(css(".suggestion h2")) == ["Lawn"]
+    expect tab.texts(css(".habitat:last-child dd")) == ["0", "0", "0", "?"]
+    _ = send_list(bo, lawn, "Daisy")
+    expect becomes_true(15s, () => tab.has_text(css(".reason"), "just one outing. A second"))
+    _ = send_list(bo, lawn, "Daisy")
+    expect becomes_true(15s, () => tab.texts(css(".suggestion h2")) == ["Pond"])
+  })
+}
+
+test "an empty park tells each person what comes next" with test_tabs {
+  play(() => {
+    expect signed_in("leader").open_tab("/").is_visible("List the habitats")
+    expect joined("ann").open_tab("/").has_text(css(".empty"), "once the survey leader has listed")
+  })
+}
