@@ -19,6 +19,19 @@ h1 { font-size: 1.9rem }
 .unseen { color: var(--unseen) }
 .species { display: inline-flex; align-items: center; gap: 0.5rem; color: inherit; font-weight: 500; text-decoration: none }
 .species svg { flex: none; color: var(--found) }
+.species-list { display: flex; flex-wrap: wrap; gap: 0.5rem; padding: 0; list-style: none }
+.species-list li {
+  display: flex;
+  flex-wrap: wrap;
+  align-items: center;
+  gap: 0 0.5rem;
+  margin: 0;
+  padding: 0.35rem 0.8rem;
+  border: 1px solid var(--border);
+  border-radius: 1.1rem;
+  background: var(--card);
+}
+.species-list .discovery { border-color: transparent; background: var(--unseen-fill) }
 
 .sign-in { width: 100%; max-width: 24rem; margin-inline: auto }
 .signed-out { visibility: hidden }

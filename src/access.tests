@@ -15,6 +15,7 @@ test "each route keeps users apart" with scenarios {
     :shared("/_calls/account/join"),
     :shared("/_calls/reset/*"),
     :shared("/_calls/habitats/list"),
+    :shared("/_calls/logbook/*"),
     :shared("/_calls/progress/*"),
     :shared_input("/_calls/outings/*", "habitat_id"),
   ])

@@ -4,6 +4,7 @@ import server/http
 import ./account
 import ./account_mail
 import ./habitats
+import ./logbook
 import ./outings
 import ./people
 import ./progress
@@ -21,6 +22,7 @@ pub fn config() -> http.Config {
 pub fn add(edit router: backend.Router) {
   account.add_routes(edit router)
   habitats.add_routes(edit router)
+  logbook.add_routes(edit router)
   outings.add_routes(edit router)
   people.add_routes(edit router)
   progress.add_routes(edit router)

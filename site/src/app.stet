@@ -4,6 +4,8 @@ import calls { CallError }
 import site
 import ./layout { Porch }
 import ./account_screen
+import ./logbook_screen
+import ./outing_screen
 import ./park_screen
 import ./people_screen
 import ./reset_screens

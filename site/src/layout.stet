@@ -1,6 +1,8 @@
 // What the screens share.
 import avatar { Avatar }
 import icons { Icon }
+import router
+import widgets/dialog
 import widgets/menus
 import widgets/toasts
 import ../../src/account
@@ -33,11 +35,22 @@ pub view Shell(children: view()) in Layout {
   <div class="shell">
     <header>
       <Brand/>
+      <nav>
+        <a href="/" aria-current={current("")}><Icon name={icons.trees}/>"Park"</a>
+        <a href="/outings" aria-current={current("outings")}>
+          <Icon name={icons.footprints}/>"Outings"
+        </a>
+      </nav>
       <div class="row"><AccountMenu name={@name} is_leader={@is_leader}/></div>
     </header>
     <main class="flow">children()</main>
   </div>
+  <dialog.ConfirmDialog/>
   <toasts.ToastList/>
+}
+
+fn current(section: Str) -> Literal? {
+  if (router.segments().first() else "") == section { "page" } else { none }
 }
 
 view Brand() {

@@ -1,0 +1,34 @@
+// The table of everyone's outings.
+import locale
+import extra/data_table { column }
+import ../../src/logbook { Entry }
+import ./layout { Shell }
+
+view LogbookScreen() at "/outings" in Shell {
+  live entries = await Server.logbook.entries()
+  live columns = [
+    column("day", "Day"),
+    column("habitat", "Habitat", filter: true),
+    column("author", "Sent by", filter: true),
+    column("species", "Species"),
+    column("new_here", "New to the habitat"),
+  ]
+  live table = data_table.table(@entries, entry => entry.id, @columns, default_sort: "-day")
+
+  <title>"Outings"</title>
+  <hgroup><h1>"Outings"</h1><p>"Every list counts, even one that finds nothing new."</p></hgroup>
+  <data_table.DataTable table={@table} label="Outings" empty="Nobody has sent a list yet.">
+    view cell(entry, field) { <EntryCell entry={entry} field={field}/> }
+  </data_table.DataTable>
+}
+
+view EntryCell(entry: Entry, field: Str) {
+  match field {
+    "day" => <a class="row-link" href="/outings/{entry.id}">{locale.date(entry.day)}</a>
+    "habitat" => "{entry.habitat}"
+    "author" => "{entry.author}"
+    "species" => "{entry.species}"
+    _ if entry.new_here > 0 => <span class="badge success">"+{entry.new_here}"</span>
+    else => <span class="muted">"0"</span>
+  }
+}

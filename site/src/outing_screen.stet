@@ -1,0 +1,78 @@
+// One outing's list, sorted by how much of a discovery each species was.
+import calls
+import icons { Icon }
+import locale
+import router
+import widgets/dialog
+import ../../src/logbook { Find, Novelty }
+import ../../src/outings { Details }
+import ./layout { Shell }
+import ./species_parts { SpeciesName }
+
+view OutingScreen(id: Text) at "/outings/{id}" in Shell {
+  live report = await Server.logbook.report(id)
+
+  <title>"{@report.habitat}, {locale.date(@report.day)}"</title>
+  <header>
+    <hgroup>
+      <h1>"{@report.finds.size} species in {@report.habitat}"</h1>
+      <p>
+        "{locale.date(@report.day, style: :full)} · sent by {@report.author}"
+        if @report.corrected_by is some(leader) { " · corrected by {leader}" }
+      </p>
+    </hgroup>
+    if @report.editable is some(details) { <OutingButtons id={id} details={details}/> }
+  </header>
+  if @report.editable is some(details) and not details.notes.is_blank() {
+    <aside class="card stack">
+      <p class="notes">{details.notes}</p>
+      <small class="muted">
+        "Only {@report.author} and the survey leaders can read these notes."
+      </small>
+    </aside>
+  }
+  for novelty in Novelty.all {
+    finds = @report.finds.filter(find => find.novelty == novelty)
+    if finds.is_empty() { continue }
+    <section class={novelty.name}>
+      <h2>"{heading(novelty)} ({finds.size})"</h2>
+      <ul class="species-list">
+        for find in finds key find.species.key { <FindItem find={find}/> }
+      </ul>
+    </section>
+  }
+}
+
+table heading(novelty: Novelty) -> Str {
+  :new_to_park    => "New to the park"
+  :new_to_habitat => "New to this habitat"
+  :known          => "Seen here before"
+}
+
+view FindItem(find: Find) {
+  <li class.discovery={find.novelty is not :known}>
+    <SpeciesName species={find.species}/>
+    if not find.written_as.is_empty() {
+      <small class="muted">"written as {find.written_as.join(", ")}"</small>
+    }
+  </li>
+}
+
+view OutingButtons(id: Str, details: Details) {
+  live decision = calls.deciding_on(details)
+
+  fn delete() {
+    detail = "Its list and notes will be gone for good, and the estimates will change."
+    if await dialog.confirm(
+      "Delete this outing?",
+      detail: detail,
+      accept: "Delete it",
+      is_destructive: true,
+    ) {
+      await Server.outings.delete(id, @decision.seen)
+      router.replace("/outings")
+    }
+  }
+
+  <button class="ghost" on.click={await delete()}><Icon name={icons.trash_2}/>"Delete"</button>
+}

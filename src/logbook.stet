@@ -1,0 +1,101 @@
+// Everyone's outings, and what each one added to the survey.
+import fields
+import time
+import server/backend { User }
+import ./access
+import ./account
+import ./checklists { Checklist }
+import ./habitats
+import ./naming { Species }
+import ./outings
+import ./rows { Outing }
+import ./state { State }
+import ./tally
+
+pub data Entry {
+  id: Text,
+  day: time.Date,
+  habitat: Text,
+  author: Text,
+  species: Int,
+  new_here: Int,
+}
+
+pub Entry is fields.Fields
+
+// The newest comes first.
+export query entries(_user: User, db: State) -> List<Entry> {
+  in_park = checklists.in_park(db)
+  var all = List<Entry>()
+  for habitat in habitats.all(db) {
+    all.append(entries_in(db, checklists.in_habitat(in_park, habitat.id)))
+  }
+
+  all.sorted_by(entry => (entry.day, entry.id[..])).reversed()
+}
+
+pub fn entries_in(db: State, in_habitat: [Checklist]) -> List<Entry> {
+  firsts = tally.discoveries(in_habitat)
+  List.filled_by(in_habitat.size, i => {
+    checklist = in_habitat[i]
+    Entry {
+      id: checklist.outing_id,
+      day: checklist.day,
+      habitat: habitats.name_of(db, checklist.habitat_id),
+      author: account.name_of(db, checklist.author_id),
+      species: checklist.species.size,
+      new_here: firsts[i].size,
+    }
+  })
+}
+
+pub type Novelty = new_to_park | new_to_habitat | known
+
+// `written_as` has the merged names that the list has for this species.
+pub data Find { species: Species, novelty: Novelty, written_as: List<Text> }
+
+pub data Report {
+  day: time.Date,
+  habitat_id: Text,
+  habitat: Text,
+  author: Text,
+  corrected_by: Text?,
+  finds: List<Find>,
+  editable: outings.Details?,  // This is none unless the user may change the list.
+}
+
+export query report(user: User, db: State, id: Text) -> Report {
+  outing = access.outing(db, user, id)
+  Report {
+    day: outing.day,
+    habitat_id: outing.habitat_id,
+    habitat: habitats.name_of(db, outing.habitat_id),
+    author: account.name_of(db, outing.author_id),
+    corrected_by: outing.corrected_by.map(leader_id => account.name_of(db, leader_id)),
+    finds: finds(db, id, outing),
+    editable: if access.may_change(user, outing) {
+      outings.written(db, user, id, outing)
+    } else {
+      none
+    },
+  }
+}
+
+fn finds(db: State, id: Str, outing: Outing) -> List<Find> {
+  in_park = checklists.in_park(db)
+  position = in_park.find_where(it => it.outing_id == id) else panic("every outing is listed")
+  in_park[position].species.keys().sorted().map(key => {
+    merged =
+      outing.names.filter(written => written != key and naming.species_of(db, written) == key)
+    Find {
+      species: naming.species(db, key),
+      novelty: novelty(in_park[..position], outing.habitat_id, key),
+      written_as: merged.map(written => Text(naming.name(db, written).spelling)),
+    }
+  })
+}
+
+fn novelty(earlier: [Checklist], habitat_id: Str, key: Str) -> Novelty {
+  if earlier.any(it => it.habitat_id == habitat_id and it.species.has(key)) { return :known }
+  if earlier.any(it => it.species.has(key)) { :new_to_habitat } else { :new_to_park }
+}
