@@ -18,7 +18,11 @@ h1 { font-size: 1.9rem }
 .found { color: var(--found) }
 .unseen { color: var(--unseen) }
 .species { display: inline-flex; align-items: center; gap: 0.5rem; color: inherit; font-weight: 500; text-decoration: none }
+.species:hover { text-decoration: underline }
 .species svg { flex: none; color: var(--found) }
+.also { display: block; padding-inline-start: 1.5rem }
+.presences meter { width: 9rem }
+.notes { white-space: pre-wrap }
 .species-list { display: flex; flex-wrap: wrap; gap: 0.5rem; padding: 0; list-style: none }
 .species-list li {
   display: flex;

@@ -2,7 +2,7 @@
 import time
 import server/backend { User }
 import ../share/chao2 { Counts }
-import ./account
+import ./catalog { Sighting }
 import ./checklists { Checklist }
 import ./habitats { Habitat }
 import ./naming { Species }
@@ -12,7 +12,7 @@ import ./tally
 
 pub data Progress { habitat: Habitat, counts: Counts, curve: List<Int>, last_day: time.Date? }
 
-pub data Discovery { species: Species, habitat: Text, finder: Text, day: time.Date }
+pub data Discovery { species: Species, sighting: Sighting }
 
 pub data Overview {
   found: Int,
@@ -56,12 +56,8 @@ fn latest_discoveries(db: State, in_park: [Checklist]) -> List<Discovery> {
   for i, firsts in reverse tally.discoveries(in_park) {
     for key in firsts {
       if latest.size == latest_shown { return latest }
-      latest.push(Discovery {
-        species: naming.species(db, key),
-        habitat: habitats.name_of(db, in_park[i].habitat_id),
-        finder: account.name_of(db, in_park[i].author_id),
-        day: in_park[i].day,
-      })
+      sighting = catalog.sighting(db, in_park[i])
+      latest.push(Discovery { species: naming.species(db, key), sighting })
     }
   }
 

@@ -3,6 +3,7 @@ import server/backend
 import server/http
 import ./account
 import ./account_mail
+import ./catalog
 import ./habitats
 import ./logbook
 import ./outings
@@ -21,6 +22,7 @@ pub fn config() -> http.Config {
 // A file's add_routes serves its queries and mutations.
 pub fn add(edit router: backend.Router) {
   account.add_routes(edit router)
+  catalog.add_routes(edit router)
   habitats.add_routes(edit router)
   logbook.add_routes(edit router)
   outings.add_routes(edit router)

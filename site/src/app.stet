@@ -4,6 +4,7 @@ import calls { CallError }
 import site
 import ./layout { Porch }
 import ./account_screen
+import ./catalog_screen
 import ./logbook_screen
 import ./outing_screen
 import ./park_screen
@@ -11,6 +12,7 @@ import ./people_screen
 import ./reset_screens
 import ./setup_screen
 import ./sign_in { SignInForm }
+import ./species_screen
 
 // The page's settings, which an ordinary app leaves as they are.
 const config = site.Config {}

@@ -40,6 +40,7 @@ pub view Shell(children: view()) in Layout {
         <a href="/outings" aria-current={current("outings")}>
           <Icon name={icons.footprints}/>"Outings"
         </a>
+        <a href="/species" aria-current={current("species")}><Icon name={icons.bird}/>"Species"</a>
       </nav>
       <div class="row"><AccountMenu name={@name} is_leader={@is_leader}/></div>
     </header>

@@ -96,11 +96,10 @@ view Latest(discoveries: [Discovery]) {
     <h2>"Newest to the park"</h2>
     <ul class="latest">
       for discovery in discoveries key discovery.species.key {
+        seen = discovery.sighting
         <li>
           <SpeciesName species={discovery.species}/>
-          <small class="muted">
-            "{discovery.finder} · {discovery.habitat} · {locale.date(discovery.day)}"
-          </small>
+          <small class="muted">"{seen.finder} · {seen.habitat} · {locale.date(seen.day)}"</small>
         </li>
       }
     </ul>

@@ -18,5 +18,9 @@ pub view GroupIcon(group: Group?) {
 }
 
 pub view SpeciesName(species: Species) {
-  <span class="species"><GroupIcon group={species.group}/>{species.name}</span>
+  <a class="species" href="/species/{species.key}">
+    <GroupIcon group={species.group}/>{species.name}
+  </a>
 }
+
+pub fn group_label(group: Group?) -> Text { group?.label else "Not checked yet" }

@@ -1,0 +1,53 @@
+// The table of every species that's been found in the park.
+import fields
+import extra/data_table { column }
+import ../../src/catalog { Listed }
+import ../../src/naming { Species }
+import ./layout { Shell }
+import ./species_parts { group_label, SpeciesName }
+
+data Row { species: Species, aliases: Text, group: Text, habitats: Text, outings: Int }
+
+Row is fields.Fields
+
+fn Row.new(listed: Listed) -> Row {
+  Row {
+    species: listed.species,
+    aliases: listed.aliases.map(alias => alias.name).join(", "),
+    group: group_label(listed.species.group),
+    habitats: listed.presences.map(presence => presence.habitat).join(", "),
+    outings: listed.presences.sum(presence => presence.seen_on),
+  }
+}
+
+view CatalogScreen() at "/species" in Shell {
+  live all = await Server.catalog.list()
+  live rows = @all.map(listed => Row(listed))
+  live columns = [
+    column("species.name", "Species", cell_class: "wrap", also_shows: ["aliases"]),
+    column("group", "Group", filter: true),
+    column("habitats", "Found in", cell_class: "wrap"),
+    column("outings", "Outings"),
+  ]
+  live table =
+    data_table.table(@rows, row => row.species.key, @columns, default_sort: "species.name")
+
+  <title>"Species"</title>
+  <header>
+    <hgroup><h1>"Species"</h1><p>"{@all.size.with_commas()} found in the park so far"</p></hgroup>
+  </header>
+  <data_table.DataTable
+    table={@table}
+    label="Species"
+    empty="Species will appear here as lists come in."
+  >
+    view cell(row, field) {
+      if field == "species.name" {
+        <SpeciesName species={row.species}/>
+        if not row.aliases.is_empty() { <small class="muted also">"also {row.aliases}"</small> }
+      } else {
+        "{@table.cell_text(row, field)}"
+      }
+    }
+  </data_table.DataTable>
+}

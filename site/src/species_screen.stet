@@ -1,0 +1,64 @@
+// One species: where it's been seen, and what else it's been called.
+import locale
+import ../../src/catalog { Alias, Presence, Sighting }
+import ./layout { Shell }
+import ./species_parts { group_label }
+
+view SpeciesScreen(name: Text) at "/species/{name}" in Shell {
+  live profile = await Server.catalog.profile(name)
+  live species = @profile.listed.species
+
+  <title>{@species.name}</title>
+  <header>
+    <hgroup>
+      <h1>{@species.name}</h1>
+      first = @profile.first
+      <p>
+        "{group_label(@species.group)} · first found by {first.finder} on {locale.date(first.day)}"
+      </p>
+    </hgroup>
+  </header>
+  <div class="columns">
+    <section>
+      <h2>"Where it's been seen"</h2>
+      <ul class="list presences">
+        for presence in @profile.listed.presences { <PresenceRow presence={presence}/> }
+      </ul>
+    </section>
+    <section>
+      <h2>"Latest sightings"</h2>
+      <ul class="list sightings">
+        for sighting in @profile.latest { <SightingRow sighting={sighting}/> }
+      </ul>
+    </section>
+  </div>
+  if not @profile.listed.aliases.is_empty() {
+    <section>
+      <h2>"Names that count as {@species.name}"</h2>
+      <ul class="list aliases">
+        for alias in @profile.listed.aliases key alias.key { <AliasRow alias={alias}/> }
+      </ul>
+    </section>
+  }
+}
+
+view PresenceRow(presence: Presence) {
+  <li>
+    <div>
+      {presence.habitat}
+      <small>"On {presence.seen_on} of {presence.out_of.with_noun("outing", "outings")}"</small>
+    </div>
+    <meter aria-hidden="true" value={presence.seen_on} max={presence.out_of}></meter>
+  </li>
+}
+
+view SightingRow(sighting: Sighting) {
+  <li>
+    <div><a href="/outings/{sighting.outing_id}">{locale.date(sighting.day)}</a></div>
+    <span class="muted">"{sighting.finder} · {sighting.habitat}"</span>
+  </li>
+}
+
+view AliasRow(alias: Alias) {
+  <li><div>{alias.name}<small>"Merged into {alias.merged_into}"</small></div></li>
+}

@@ -1,0 +1,80 @@
+// The species that have been found, and where.
+import calls
+import time
+import server/backend { User }
+import ./account
+import ./checklists { Checklist }
+import ./habitats
+import ./naming { Species }
+import ./state { State }
+import ./tally
+
+// How many of a habitat's outings a species was seen on.
+pub data Presence { key habitat_id: Text, habitat: Text, seen_on: Int, out_of: Int }
+
+// A merged name. `merged_into` is the name that it was first merged into.
+pub data Alias { key: Text, name: Text, merged_into: Text }
+
+pub data Listed { species: Species, aliases: List<Alias>, presences: List<Presence> }
+
+export query list(_user: User, db: State) -> List<Listed> { all(db, checklists.in_park(db)) }
+
+// They come in the order of their keys.
+pub fn all(db: State, in_park: [Checklist]) -> List<Listed> {
+  var presences = Map<Text, List<Presence>>()
+  for habitat in habitats.all(db) {
+    in_habitat = checklists.in_habitat(in_park, habitat.id)
+    for key, seen_on in tally.outings_by_species(in_habitat) {
+      presence = Presence {
+        habitat_id: habitat.id,
+        habitat: habitat.details.name,
+        seen_on,
+        out_of: in_habitat.size,
+      }
+
+      presences.get_or_insert(key, []).push(presence)
+    }
+  }
+
+  presences.keys().sorted().map(key => Listed {
+    species: naming.species(db, key),
+    aliases: naming.aliases_of(db, key).filter_map(alias_key => alias(db, alias_key)),
+    presences: presences[key],
+  })
+}
+
+// Returns none unless this name is merged.
+pub fn alias(db: State, key: Str) -> Alias? {
+  name = try db.species_names.get(key)
+  merged_into = naming.name(db, try name.merged_through.first()).spelling
+  Alias { key, name: name.spelling, merged_into }
+}
+
+pub data Sighting { key outing_id: Text, day: time.Date, habitat: Text, finder: Text }
+
+// `latest` has the newest first.
+pub data Profile { listed: Listed, first: Sighting, latest: List<Sighting> }
+
+const latest_shown = 8
+
+// An old link to a merged name leads to the species that it counts as.
+export query profile(_user: User, db: State, key: Text) -> Profile {
+  (species, in_park) = (naming.species_of(db, key), checklists.in_park(db))
+  listed = all(db, in_park).first_where(it => it.species.key == species)
+    else fail calls.not_found("That species isn't on anyone's list.")
+  seen_on = in_park.filter(checklist => checklist.species.has(species))
+  Profile {
+    listed,
+    first: sighting(db, seen_on[0]),
+    latest: seen_on.last_items(latest_shown).map(checklist => sighting(db, checklist)).reversed(),
+  }
+}
+
+pub fn sighting(db: State, checklist: Checklist) -> Sighting {
+  Sighting {
+    outing_id: checklist.outing_id,
+    day: checklist.day,
+    habitat: habitats.name_of(db, checklist.habitat_id),
+    finder: account.name_of(db, checklist.author_id),
+  }
+}

@@ -1,0 +1,41 @@
+import test_tabs { css }
+import server/scenarios
+import ./main { play }
+import ./outings { park_with_pond, send_list }
+import ./progress { surveyed_park }
+
+with scenarios
+
+test "the table has each species once, with its habitats and outings" with test_tabs {
+  play(() => {
+    tab = surveyed_park().ann.open_tab("/species")
+    expect tab.is_visible("15 found in the park so far") and tab.count(css("tbody tr")) == 15
+    expect tab.texts(css("tbody tr:nth-child(14) td"))
+      == ["Wren", "Not checked yet", "Wood, Pond", "4"]
+  })
+}
+
+test "a species' screen says where and when it was seen" with test_tabs {
+  play(() => {
+    tab = surveyed_park().ann.open_tab("/species")
+    tab.click("Wren")
+    expect tab.is_visible("Not checked yet · first found by ann on Jan 1, 2027")
+    expect tab.texts(css(".presences small")) == ["On 3 of 4 outings", "On 1 of 3 outings"]
+    expect tab.texts(css(".sightings span"))
+      == ["bo · Pond", "bo · Wood", "bo · Wood", "ann · Wood"]
+    tab.visit("/species/dodo")
+    expect tab.is_visible("That species isn't on anyone's list.")
+  })
+}
+
+test "a name with odd characters still has a screen" with test_tabs {
+  play(() => {
+    (_, ann, pond) = park_with_pond()
+    name = each("Small/Essex skipper?", "Carex sp. #2 (50%)", "Mésange bleue", "index.html")
+    _ = send_list(ann, pond, name)
+    tab = ann.open_tab("/species")
+    tab.click(name)
+    tab.reload()
+    expect tab.texts(css("h1")) == [name]
+  })
+}
