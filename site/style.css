@@ -20,6 +20,7 @@ h1 { font-size: 1.9rem }
 .species { display: inline-flex; align-items: center; gap: 0.5rem; color: inherit; font-weight: 500; text-decoration: none }
 .species:hover { text-decoration: underline }
 .species svg { flex: none; color: var(--found) }
+.list-form { max-width: none }
 .also { display: block; padding-inline-start: 1.5rem }
 .presences meter { width: 9rem }
 .notes { white-space: pre-wrap }

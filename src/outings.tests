@@ -1,7 +1,9 @@
+import test_tabs { BrowserTab, css }
 import server/scenarios { TestClient, anonymous, kill, start, wait }
 import ./account { joined, signed_in }
 import ./habitats { add_habitat }
 import ./main { play }
+import ./logbook
 
 with scenarios
 
@@ -107,5 +109,91 @@ test "a list that's sent again after a restart is the same outing" {
     start([])
     expect send_list(same_call, pond, "Coot") == id
     expect ann.send(Server.outings.details(id)).names == ["Coot"]
+  })
+}
+
+// ## Through the page
+
+pub fn add_name(tab: BrowserTab, name: Str) {
+  tab.type("Species found", name)
+  tab.press("enter")
+}
+
+test "a volunteer ticks, picks, types and pastes a list" with test_tabs {
+  play(() => {
+    (leader, ann, pond) = park_with_pond()
+    _ = send_list(leader, pond, "Coot, Teal")
+    _ = send_list(leader, add_habitat(leader, "Wood"), "Tawny owl")
+    tab = ann.open_tab("/")
+    tab.click("Send a list from here")
+    expect tab.value("Day") == "2027-03-01"
+    expect tab.texts(css(".regulars label")) == ["Coot", "Teal"]
+
+    for name in ["Coot", "Teal", "Teal"] { tab.click(css(".regulars label", text: name)) }
+    tab.type("Species found", "owl")
+    tab.click(css("[role=option]"))
+    add_name(tab, "Smooth newt")
+    tab.paste("Species found", "Frog\nToad, COOT\n")
+    expect tab.has_text(css(".multi-select"), "Smooth newt (new name)")
+    tab.click("Send this list")
+
+    expect tab.texts(css("h1")) == ["5 species in Pond"]
+    expect tab.texts(css(".new_to_park li")) == ["Frog", "Smooth newt", "Toad"]
+    expect tab.texts(css(".new_to_habitat li")) == ["Tawny owl"]
+  })
+}
+
+test "a mistake is explained, and the list stays" with test_tabs {
+  play(() => {
+    (_, ann, pond) = park_with_pond()
+    tab = ann.open_tab("/send?habitat={pond}")
+    tab.click("Send this list")
+    expect tab.is_visible("Add at least one species.")
+    add_name(tab, "Coot")
+    tab.type("Day", "2027-04-01")
+    tab.click("Send this list")
+    expect tab.is_visible("That day hasn't come yet.") and tab.is_visible("1 name on your list")
+  })
+}
+
+test "a half-made list lasts through a reload" with test_tabs {
+  play(() => {
+    (_, ann, pond) = park_with_pond()
+    tab = ann.open_tab("/send?habitat={pond}")
+    for name in ["Coot", "Teal"] { add_name(tab, name) }
+    wait(5s)
+    tab.reload()
+    tab.click("Send this list")
+    expect tab.texts(css(".species-list li")) == ["Coot", "Teal"]
+  })
+}
+
+test "a list counts once, whatever the network does" with test_tabs {
+  play(() => {
+    (_, ann, pond) = park_with_pond()
+    tab = ann.open_tab("/send?habitat={pond}")
+    add_name(tab, "Coot")
+    tab.set_network(each(:lost_request(1), :lost_reply(1), :repeat(5s)))
+    tab.click("Send this list")
+    wait(45s)
+    expect ann.send(Server.logbook.entries()).size == 1
+    expect tab.texts(css("h1")) == ["1 species in Pond"]
+  })
+}
+
+test "a leader corrects a volunteer's list, and it says so" with test_tabs {
+  play(() => {
+    (leader, ann, pond) = park_with_pond()
+    _ = add_habitat(leader, "Wood")
+    tab = leader.open_tab("/outings/{send_list(ann, pond, "Coot, Dodo")}")
+    tab.click("Correct")
+    tab.click(css(".regulars label", text: "Dodo"))
+    add_name(tab, "Teal")
+    tab.type("Habitat", "Wood")
+    tab.type("Day", "2027-02-02")
+    tab.click("Save")
+    expect tab.texts(css("h1")) == ["2 species in Wood"]
+    expect tab.texts(css(".species-list li")) == ["Coot", "Teal"]
+    expect tab.is_visible("Tuesday, February 2, 2027 · sent by ann · corrected by Survey leader")
   })
 }

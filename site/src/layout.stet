@@ -1,5 +1,6 @@
 // What the screens share.
 import avatar { Avatar }
+import drafts
 import icons { Icon }
 import router
 import widgets/dialog
@@ -37,6 +38,9 @@ pub view Shell(children: view()) in Layout {
       <Brand/>
       <nav>
         <a href="/" aria-current={current("")}><Icon name={icons.trees}/>"Park"</a>
+        <a href="/send" aria-current={current("send")}>
+          <Icon name={icons.list_plus}/>"Send a list"
+        </a>
         <a href="/outings" aria-current={current("outings")}>
           <Icon name={icons.footprints}/>"Outings"
         </a>
@@ -44,7 +48,7 @@ pub view Shell(children: view()) in Layout {
       </nav>
       <div class="row"><AccountMenu name={@name} is_leader={@is_leader}/></div>
     </header>
-    <main class="flow">children()</main>
+    <main class="flow"><drafts.UnsavedDrafts/> children()</main>
   </div>
   <dialog.ConfirmDialog/>
   <toasts.ToastList/>

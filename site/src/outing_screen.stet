@@ -74,5 +74,6 @@ view OutingButtons(id: Str, details: Details) {
     }
   }
 
+  <a class="button" href="/outings/{id}/correct"><Icon name={icons.pencil}/>"Correct"</a>
   <button class="ghost" on.click={await delete()}><Icon name={icons.trash_2}/>"Delete"</button>
 }

@@ -14,6 +14,8 @@ h2 { font: 600 2.4rem/1.15 var(--font-heading); overflow-wrap: anywhere }
 .eyebrow { color: #f3c877; font-size: 0.8rem; font-weight: 600; letter-spacing: 0.08em; text-transform: uppercase }
 .reason { max-width: 36rem; font-size: 1.05rem }
 .directions, figcaption { color: #c9dcc0 }
+.button { width: fit-content; border: 0; background: #f3c877; color: #1d2a16; font-weight: 600 }
+.button:hover { background: #f9dca3 }
 
 figure { flex: 2 1 16rem; max-width: 26rem; margin: 0 }
 .leaves { display: flex; flex-wrap: wrap; gap: 0.4rem; --leaf: 1.35rem }

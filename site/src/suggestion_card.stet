@@ -16,6 +16,7 @@ pub view SuggestionCard(progress: Progress) {
       if not @details.directions.is_blank() {
         <p class="directions"><Icon name={icons.map_pin}/>{@details.directions}</p>
       }
+      <a class="button" href="/send?habitat={progress.habitat.id}">"Send a list from here"</a>
     </div>
     if progress.counts.has_estimate() { <Leaves counts={progress.counts}/> }
   </div>

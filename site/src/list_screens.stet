@@ -1,0 +1,106 @@
+// The forms for sending an outing's list, and for correcting one.
+import drafts
+import editing { Draft }
+import locale
+import router
+import widgets/toasts
+import ../../src/account
+import ../../src/catalog { Listed }
+import ../../src/habitats { Habitat }
+import ../../src/outings { Details }
+import ./layout { Field, Shell }
+import ./park_screen { NoHabitats }
+import ./species_picker { SpeciesPicker }
+
+view SendScreen(habitat: Text = "") at "/send" in Shell {
+  live places = await Server.habitats.list()
+  live known = await Server.catalog.list()
+  live is_leader = await Server.account.is_leader()
+
+  <title>"Send a list"</title>
+  if @places.is_empty() {
+    <NoHabitats is_leader={@is_leader}/>
+    return
+  }
+
+  <hgroup>
+    <h1>"What did you find?"</h1>
+    <p>"Send one list for each habitat that your group visited. Include the common species too."</p>
+  </hgroup>
+  <SendForm habitat_id={habitat} places={@places} known={@known}/>
+}
+
+view SendForm(habitat_id: Str, places: [Habitat], known: [Listed]) {
+  var today = locale.local_date(Clock.now())
+  var draft = Draft<Details>.blank().preset((edit new) => {
+    new.habitat_id.set(habitat_id)
+    if @today is some(today) { new.day.set(today) }
+  })
+
+  <form
+    class="list-form"
+    edits={edit @draft}
+    key={1}
+    on.submit={
+      id = await Server.outings.send(form)
+      form.reset()
+      toasts.show("Thank you! Your list has been counted.", kind: :success)
+      router.push("/outings/{id}")
+    }
+  >
+    <drafts.Autosave name="new list"/>
+    <ListFields details={edit @draft} places={places} known={known}/>
+    <footer><button class="primary">"Send this list"</button></footer>
+  </form>
+}
+
+view CorrectScreen(id: Text) at "/outings/{id}/correct" in Shell {
+  live details = await Server.outings.details(id)
+  live places = await Server.habitats.list()
+  live known = await Server.catalog.list()
+  var draft = Draft.of(@details)
+
+  <title>"Correct a list"</title>
+  <h1>"Correct this list"</h1>
+  <form
+    class="list-form"
+    edits={edit @draft}
+    key={id}
+    on.submit={
+      await Server.outings.correct(id, form)
+      router.push("/outings/{id}")
+    }
+  >
+    <ListFields details={edit @draft} places={@places} known={@known}/>
+    <footer>
+      <button class="primary">"Save"</button>
+      <button type="button" on.click={router.push("/outings/{id}")}>"Cancel"</button>
+    </footer>
+  </form>
+}
+
+view ListFields(edit details: Draft<Details>, places: [Habitat], known: [Listed]) {
+  <div class="columns">
+    <div>
+      <label>
+        "Habitat"
+        <select value={edit @details.habitat_id} required>
+          <option value="">"Choose one"</option>
+          for place in places { <option value={place.id}>{place.details.name}</option> }
+        </select>
+      </label>
+    </div>
+    <Field label="Day" type="date" value={edit @details.day} required/>
+  </div>
+  <SpeciesPicker
+    names={@details.names.value() else []}
+    known={known}
+    habitat_id={@details.habitat_id.text()}
+    on.change={@details.names.set(value)}
+  />
+  <label>
+    "Field notes"
+    <textarea value={edit @details.notes}></textarea>
+    <small>"Only you and the survey leaders can read these, so a nest's place is safe here."</small>
+  </label>
+}
