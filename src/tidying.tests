@@ -1,0 +1,137 @@
+import tasks
+import server/scenarios { TestClient, anonymous, kill, start }
+import ../share/chao2 { Counts }
+import ./main { play }
+import ./outings { list_of, park_with_pond, send_list }
+import ./people { invited }
+import ./progress
+
+with scenarios
+
+fn names(viewer: TestClient) -> List<Text> {
+  viewer.send(Server.catalog.list()).map(listed => listed.species.name)
+}
+
+fn pond_counts(viewer: TestClient) -> Counts {
+  viewer.send(Server.progress.overview()).habitats[0].counts
+}
+
+fn first_alias(viewer: TestClient, key: Str) -> Seen<Alias> {
+  Seen.of(viewer.send(Server.catalog.profile(key)).listed.aliases[0])
+}
+
+fn rename_as(leader: TestClient, was: Spelling, name: Spelling) {
+  change = Edit.of(Label { name: was, group: none }, Label { name, group: none })
+  _ = leader.send(Server.tidying.relabel(was.lower_ascii(), change))
+}
+
+test "only a leader can merge, undo a merge or rename" {
+  play(() => {
+    (leader, ann, pond) = park_with_pond()
+    _ = send_list(ann, pond, "Hern, Heron")
+    merging = Server.tidying.merge("hern", "heron")
+    expect ann.send(merging) fails e and e.message == "Only a survey leader can merge names."
+    expect anonymous().send(merging) fails e and e.kind is :signed_out
+    leader.send(merging)
+
+    undoing = Server.tidying.undo_merge(first_alias(ann, "heron"))
+    expect ann.send(undoing) fails e and e.kind is :forbidden
+    expect rename_as(ann, "Heron", "Stork") fails e and e.kind is :forbidden
+    expect names(ann) == ["Heron"]
+  })
+}
+
+test "old names follow a chain of merges after a restart, and count once on each list" {
+  play(() => {
+    (leader, ann, pond) = park_with_pond()
+    id = send_list(ann, pond, "Grey heron, Hern, Heron")
+    leader.send(Server.tidying.merge("hern", "heron"))
+    leader.send(Server.tidying.merge("heron", "grey heron"))
+    kill()
+    start([])
+
+    _ = send_list(ann, pond, "Hern, Heron")
+    change = Edit.of(list_of(pond, "Grey heron, Hern, Heron"), list_of(pond, "Hern, Heron, Coot"))
+    _ = ann.send(Server.outings.correct(id, change))
+    expect names(ann) == ["Coot", "Grey heron"]
+    expect pond_counts(ann) == Counts { outings: 2, found: 2, once: 1, twice: 1 }
+  })
+}
+
+test "undoing a merge also separates the lists that were sent meanwhile" {
+  play(() => {
+    (leader, ann, pond) = park_with_pond()
+    _ = send_list(ann, pond, "Coot, Moorhen, Teal")
+    leader.send(Server.tidying.merge("moorhen", "coot"))
+    _ = send_list(ann, pond, "Moorhen")
+    undoing = Server.tidying.undo_merge(first_alias(leader, "coot"))
+    leader.send(undoing)
+    expect ann.send(Server.catalog.list()).map(it => it.presences[0].seen_on) == [1, 2, 1]
+    expect leader.send(undoing) fails e and e.message == "That name is no longer merged."
+
+    // A late press of the old button mustn't undo a newer merge.
+    leader.send(Server.tidying.merge("moorhen", "teal"))
+    expect leader.send(undoing) fails e and e.code == "changed_elsewhere"
+  })
+}
+
+test "two leaders merge opposite ways while a list arrives, and just one of them succeeds" {
+  play(() => {
+    (leader, ann, pond) = park_with_pond()
+    (deputy, _) = invited("deputy", :leader)
+    _ = send_list(ann, pond, "Hern, Heron")
+    statuses = simulate(only: [], () => tasks.map_index(3, i => match i {
+      0 => leader.post_call(Server.tidying.merge("hern", "heron")).status()
+      1 => deputy.post_call(Server.tidying.merge("heron", "hern")).status()
+      else => ann.post_call(Server.outings.send(list_of(pond, "Hern, Heron"))).status()
+    }))
+
+    expect statuses == [200, 400, 200] or statuses == [400, 200, 200]
+    expect pond_counts(ann) == Counts { outings: 2, found: 1, once: 0, twice: 1 }
+  })
+}
+
+test "a merge that makes no sense is refused, with the reason" {
+  play(() => {
+    (leader, ann, pond) = park_with_pond()
+    _ = send_list(ann, pond, "Coot, Hern, Heron")
+    leader.send(Server.tidying.merge("hern", "heron"))
+    for (dropped, kept, reason) in [
+      ("coot", "coot", "Choose two different names."),
+      ("coot", "dodo", "Nobody has used that name."),
+      ("coot", "hern", "Hern has already been merged into Heron."),
+      ("hern", "coot", "Hern has already been merged into Heron."),
+    ] {
+      expect leader.send(Server.tidying.merge(dropped, kept)) fails e and e.message == reason
+    }
+  })
+}
+
+test "a renamed species keeps its old name's lists, and can take that name back" {
+  play(() => {
+    (leader, ann, pond) = park_with_pond()
+    _ = send_list(ann, pond, "COOT, Heron")
+    rename_as(leader, "COOT", "Coot")
+    rename_as(leader, "Heron", "Grey heron")
+    _ = send_list(ann, pond, "Heron")
+    expect names(ann) == ["Coot", "Grey heron"]
+    expect rename_as(leader, "Coot", each("heron", "Grey heron")) fails e
+      and e.message.starts_with("Grey heron already has that name.")
+
+    rename_as(leader, "Grey heron", "Heron")
+    expect names(ann) == ["Coot", "Heron"]
+    expect pond_counts(ann) == Counts { outings: 2, found: 2, once: 1, twice: 1 }
+  })
+}
+
+test "a species can take a name that's left over from a deleted list" {
+  play(() => {
+    (leader, ann, pond) = park_with_pond()
+    (_, id) = (send_list(ann, pond, "Hern"), send_list(ann, pond, "Grey heron, Heron"))
+    leader.send(Server.tidying.merge("heron", "grey heron"))
+    ann.send(Server.outings.delete(id, Seen.of(list_of(pond, "Grey heron, Heron"))))
+    name = each("Heron", "Grey heron")
+    rename_as(leader, "Hern", name)
+    expect names(ann) == [name]
+  })
+}
