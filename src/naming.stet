@@ -8,7 +8,7 @@ import ./state { State }
 import ./wording
 
 // A species as the page is told of it.
-pub data Species { key: Text, name: Text, group: Group? }
+pub data Species { key: Text, name: Spelling, group: Group? }
 
 pub fn species(db: State, key: Str) -> Species {
   saved = name(db, key)

@@ -113,6 +113,7 @@ test "a list that's sent again after a restart is the same outing" {
 }
 
 // ## Through the page
+// The picker measures itself, so these run in Chromium and are given longer.
 
 pub fn add_name(tab: BrowserTab, name: Str) {
   tab.type("Species found", name)
@@ -120,6 +121,7 @@ pub fn add_name(tab: BrowserTab, name: Str) {
 }
 
 test "a volunteer ticks, picks, types and pastes a list" with test_tabs {
+  set_time_limit(2m)
   play(() => {
     (leader, ann, pond) = park_with_pond()
     _ = send_list(leader, pond, "Coot, Teal")
@@ -131,7 +133,7 @@ test "a volunteer ticks, picks, types and pastes a list" with test_tabs {
 
     for name in ["Coot", "Teal", "Teal"] { tab.click(css(".regulars label", text: name)) }
     tab.type("Species found", "owl")
-    tab.click(css("[role=option]"))
+    tab.click(css("[role=option]", text: "Tawny owl"))
     add_name(tab, "Smooth newt")
     tab.paste("Species found", "Frog\nToad, COOT\n")
     expect tab.has_text(css(".multi-select"), "Smooth newt (new name)")
@@ -143,7 +145,21 @@ test "a volunteer ticks, picks, types and pastes a list" with test_tabs {
   })
 }
 
+test "a new name that's part of a known one is added as it was typed" with test_tabs {
+  set_time_limit(2m)
+  play(() => {
+    (_, ann, pond) = park_with_pond()
+    _ = send_list(ann, pond, "Yellow rattle")
+    tab = ann.open_tab("/send?habitat={pond}")
+    add_name(tab, "Rat")
+    tab.type("Species found", "Mole")  // This is still in the field when the list is sent.
+    tab.click("Send this list")
+    expect tab.texts(css(".species-list li")) == ["Mole", "Rat"]
+  })
+}
+
 test "a mistake is explained, and the list stays" with test_tabs {
+  set_time_limit(2m)
   play(() => {
     (_, ann, pond) = park_with_pond()
     tab = ann.open_tab("/send?habitat={pond}")
@@ -157,6 +173,7 @@ test "a mistake is explained, and the list stays" with test_tabs {
 }
 
 test "a half-made list lasts through a reload" with test_tabs {
+  set_time_limit(2m)
   play(() => {
     (_, ann, pond) = park_with_pond()
     tab = ann.open_tab("/send?habitat={pond}")
@@ -169,6 +186,7 @@ test "a half-made list lasts through a reload" with test_tabs {
 }
 
 test "a list counts once, whatever the network does" with test_tabs {
+  set_time_limit(2m)
   play(() => {
     (_, ann, pond) = park_with_pond()
     tab = ann.open_tab("/send?habitat={pond}")
@@ -182,6 +200,7 @@ test "a list counts once, whatever the network does" with test_tabs {
 }
 
 test "a leader corrects a volunteer's list, and it says so" with test_tabs {
+  set_time_limit(2m)
   play(() => {
     (leader, ann, pond) = park_with_pond()
     _ = add_habitat(leader, "Wood")

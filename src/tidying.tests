@@ -1,8 +1,9 @@
 import tasks
-import server/scenarios { TestClient, anonymous, kill, start }
+import test_tabs { css }
+import server/scenarios { TestClient, anonymous, kill, start, wait }
 import ../share/chao2 { Counts }
 import ./main { play }
-import ./outings { list_of, park_with_pond, send_list }
+import ./outings { add_name, list_of, park_with_pond, send_list }
 import ./people { invited }
 import ./progress
 
@@ -133,5 +134,66 @@ test "a species can take a name that's left over from a deleted list" {
     name = each("Heron", "Grey heron")
     rename_as(leader, "Hern", name)
     expect names(ann) == [name]
+  })
+}
+
+// ## Through the page
+
+test "a list that's on its way while a name is merged follows the merge" with test_tabs {
+  set_time_limit(2m)
+  play(() => {
+    (leader, ann, pond) = park_with_pond()
+    _ = send_list(ann, pond, "Hern, Heron")
+    tab = ann.open_tab("/send?habitat={pond}")
+    for name in ["Hern", "Heron"] { tab.click(css(".regulars label", text: name)) }
+    tab.set_network(:late_request(5s))
+    tab.click("Send this list")
+    leader.send(Server.tidying.merge("hern", "heron"))
+    wait(30s)
+    expect tab.texts(css("h1")) == ["1 species in Pond"]
+    expect tab.texts(css(".known .species")) == ["Heron"] and tab.is_visible("written as Hern")
+
+    tab.set_network(:ok)
+    tab.click("Send a list")
+    add_name(tab, "hern")
+    expect tab.has_text(css(".multi-select"), "hern → Heron")
+  })
+}
+
+test "a leader merges two names and undoes it, and a volunteer's estimate follows" with test_tabs {
+  set_time_limit(2m)
+  play(() => {
+    park = progress.surveyed_park()
+    (tab, watching) = (park.leader.open_tab("/species/heron"), park.ann.open_tab("/"))
+    tab.click("Merge")
+    tab.type("The other name", "grey")
+    tab.press("enter")
+    tab.click("Grey heron on 1 outing")
+    tab.click("Merge them")
+    expect tab.texts(css("h1")) == ["Grey heron"] and tab.is_visible("On 2 of 3 outings")
+
+    // 2/3 × (4 × 3) / (2 × 2) = 2
+    wait(15s)
+    expect watching.texts(css(".habitat:first-child dd")) == ["6", "4", "1", "2.0"]
+    tab.click("Undo the merge of Heron")
+    wait(15s)
+    expect watching.texts(css(".habitat:first-child dd")) == ["7", "5", "1", "3.3"]
+  })
+}
+
+test "a leader renames a species, and a volunteer isn't offered that" with test_tabs {
+  play(() => {
+    (leader, ann, pond) = park_with_pond()
+    _ = send_list(ann, pond, "Hern")
+    tab = leader.open_tab("/species/hern")
+    tab.click("Edit")
+    tab.type("Name", "Grey heron")
+    tab.type("Group", "Birds")
+    tab.click("Save")
+    expect tab.texts(css("h1")) == ["Grey heron"] and not tab.is_visible("Save")
+
+    other = ann.open_tab("/species/hern")
+    expect other.is_visible("Birds · first found by ann on Feb 1, 2027")
+    expect other.is_visible("Merged into Grey heron") and other.count(css("main button")) == 0
   })
 }

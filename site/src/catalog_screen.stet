@@ -4,7 +4,7 @@ import extra/data_table { column }
 import ../../src/catalog { Listed }
 import ../../src/naming { Species }
 import ./layout { Shell }
-import ./species_parts { group_label, SpeciesName }
+import ./species_parts { group_label, outing_count, SpeciesName }
 
 data Row { species: Species, aliases: Text, group: Text, habitats: Text, outings: Int }
 
@@ -16,7 +16,7 @@ fn Row.new(listed: Listed) -> Row {
     aliases: listed.aliases.map(alias => alias.name).join(", "),
     group: group_label(listed.species.group),
     habitats: listed.presences.map(presence => presence.habitat).join(", "),
-    outings: listed.presences.sum(presence => presence.seen_on),
+    outings: outing_count(listed),
   }
 }
 

@@ -1,6 +1,7 @@
 // How a species is shown, wherever it's named.
 import icons { Icon }
 import ../../share/groups { Group }
+import ../../src/catalog { Listed }
 import ../../src/naming { Species }
 
 pub view GroupIcon(group: Group?) {
@@ -24,3 +25,5 @@ pub view SpeciesName(species: Species) {
 }
 
 pub fn group_label(group: Group?) -> Text { group?.label else "Not checked yet" }
+
+pub fn outing_count(listed: Listed) -> Int { listed.presences.sum(presence => presence.seen_on) }

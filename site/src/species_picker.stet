@@ -7,7 +7,6 @@ import ./species_search { goes_by, search }
 
 pub view SpeciesPicker(names: [Text], known: [Listed], habitat_id: Str, on.change: List<Text>) {
   var typed = ""
-  live offered = search(known, @typed).filter(listed => not is_among(listed, names))
 
   <div class="picker">
     <label for="names">"Species found"</label>
@@ -15,9 +14,8 @@ pub view SpeciesPicker(names: [Text], known: [Listed], habitat_id: Str, on.chang
       id="names"
       allows_custom={true}
       placeholder="Type a name, or paste a list"
-      no_options="Press Enter to add this name."
       chosen={names.map(name => option(name))}
-      options={@offered.map(listed => option(listed.species.name))}
+      options={options_for(@typed.trim(), known, names)}
       on.search={@typed = value}
       on.change={on.change(value.map(chosen => chosen.value))}
     >
@@ -28,6 +26,20 @@ pub view SpeciesPicker(names: [Text], known: [Listed], habitat_id: Str, on.chang
     </small>
   </div>
   <Regulars names={names} known={known} habitat_id={habitat_id} on.change={on.change(value)}/>
+}
+
+// Enter takes the first option. That has to be what was typed, or "Rat" would turn into "Yellow
+// rattle".
+fn options_for(typed: Str, known: [Listed], names: [Text]) -> List<Option> {
+  var options = search(known, typed)
+    .filter(listed => not is_among(listed, names))
+    .map(listed => option(listed.species.name))
+  is_offered = options.first() is some(first) and text_search.equals_no_case(first.value, typed)
+  if not typed.is_empty() and not is_offered {
+    options.insert(0, Option { value: typed, label: "Add “{typed}”" })
+  }
+
+  options
 }
 
 fn option(name: Str) -> Option { Option { value: name, label: name } }

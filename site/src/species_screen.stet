@@ -1,11 +1,18 @@
 // One species: where it's been seen, and what else it's been called.
+import calls
+import icons { Icon }
 import locale
-import ../../src/catalog { Alias, Presence, Sighting }
+import ../../src/account
+import ../../src/catalog { Alias, Listed, Presence, Sighting }
+import ../../src/tidying
+import ./label_dialog { LabelDialog }
 import ./layout { Shell }
+import ./merge_dialog { MergeDialog }
 import ./species_parts { group_label }
 
 view SpeciesScreen(name: Text) at "/species/{name}" in Shell {
   live profile = await Server.catalog.profile(name)
+  live is_leader = await Server.account.is_leader()
   live species = @profile.listed.species
 
   <title>{@species.name}</title>
@@ -17,6 +24,7 @@ view SpeciesScreen(name: Text) at "/species/{name}" in Shell {
         "{group_label(@species.group)} · first found by {first.finder} on {locale.date(first.day)}"
       </p>
     </hgroup>
+    if @is_leader { <TidyButtons listed={@profile.listed}/> }
   </header>
   <div class="columns">
     <section>
@@ -36,9 +44,25 @@ view SpeciesScreen(name: Text) at "/species/{name}" in Shell {
     <section>
       <h2>"Names that count as {@species.name}"</h2>
       <ul class="list aliases">
-        for alias in @profile.listed.aliases key alias.key { <AliasRow alias={alias}/> }
+        for alias in @profile.listed.aliases key alias.key {
+          <AliasRow alias={alias} may_undo={@is_leader}/>
+        }
       </ul>
     </section>
+  }
+}
+
+view TidyButtons(listed: Listed) {
+  var is_editing = false
+  var is_merging = false
+
+  <button on.click={@is_editing = true}><Icon name={icons.pencil}/>"Edit"</button>
+  <button on.click={@is_merging = true}><Icon name={icons.merge}/>"Merge"</button>
+  if @is_editing {
+    <LabelDialog species={listed.species} on.close={@is_editing = false}/>
+  }
+  if @is_merging {
+    <MergeDialog listed={listed} on.close={@is_merging = false}/>
   }
 }
 
@@ -59,6 +83,18 @@ view SightingRow(sighting: Sighting) {
   </li>
 }
 
-view AliasRow(alias: Alias) {
-  <li><div>{alias.name}<small>"Merged into {alias.merged_into}"</small></div></li>
+view AliasRow(alias: Alias, may_undo: Bool) {
+  live decision = calls.deciding_on(alias)
+
+  <li>
+    <div>{alias.name}<small>"Merged into {alias.merged_into}"</small></div>
+    if may_undo {
+      <button
+        aria-label="Undo the merge of {alias.name}"
+        on.click={await Server.tidying.undo_merge(@decision.seen)}
+      >
+        <Icon name={icons.undo_2}/>"Undo the merge"
+      </button>
+    }
+  </li>
 }
