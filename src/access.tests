@@ -68,7 +68,9 @@ fn set_up_users(name: Str) -> Customer {
   Customer {
     people: [user],
     staff: [leader],  // They may see every user's data.
-    staff_only: ["/_calls/people/*", "/_calls/habitats/add", "/_calls/tidying/*"],
+    staff_only: [
+      "/_calls/people/*", "/_calls/habitats/add", "/_calls/review/*", "/_calls/tidying/*",
+    ],
     refused: [(signed_out, members_only), (leaver, members_only)],
   }
 }

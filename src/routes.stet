@@ -10,6 +10,7 @@ import ./outings
 import ./people
 import ./progress
 import ./reset
+import ./review
 import ./state { database }
 import ./tidying
 
@@ -30,6 +31,7 @@ pub fn add(edit router: backend.Router) {
   people.add_routes(edit router)
   progress.add_routes(edit router)
   reset.add_routes(edit router)
+  review.add_routes(edit router)
   tidying.add_routes(edit router)
   backend.add_sign_out(edit router, database)
   router.background(() => account_mail.send_codes(database))

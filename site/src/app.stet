@@ -11,6 +11,7 @@ import ./outing_screen
 import ./park_screen
 import ./people_screen
 import ./reset_screens
+import ./review_screen
 import ./setup_screen
 import ./sign_in { SignInForm }
 import ./species_screen

@@ -36,16 +36,7 @@ pub view Shell(children: view()) in Layout {
   <div class="shell">
     <header>
       <Brand/>
-      <nav>
-        <a href="/" aria-current={current("")}><Icon name={icons.trees}/>"Park"</a>
-        <a href="/send" aria-current={current("send")}>
-          <Icon name={icons.list_plus}/>"Send a list"
-        </a>
-        <a href="/outings" aria-current={current("outings")}>
-          <Icon name={icons.footprints}/>"Outings"
-        </a>
-        <a href="/species" aria-current={current("species")}><Icon name={icons.bird}/>"Species"</a>
-      </nav>
+      <Sections is_leader={@is_leader}/>
       <div class="row"><AccountMenu name={@name} is_leader={@is_leader}/></div>
     </header>
     <main class="flow"><drafts.UnsavedDrafts/> children()</main>
@@ -54,8 +45,24 @@ pub view Shell(children: view()) in Layout {
   <toasts.ToastList/>
 }
 
-fn current(section: Str) -> Literal? {
-  if (router.segments().first() else "") == section { "page" } else { none }
+view Sections(is_leader: Bool) {
+  <nav>
+    <Section path=""><Icon name={icons.trees}/>"Park"</Section>
+    <Section path="send"><Icon name={icons.list_plus}/>"Send a list"</Section>
+    <Section path="outings"><Icon name={icons.footprints}/>"Outings"</Section>
+    <Section path="species"><Icon name={icons.bird}/>"Species"</Section>
+    if is_leader {
+      <Section path="tidy"><Icon name={icons.tags}/>"Tidy names"</Section>
+    }
+  </nav>
+}
+
+view Section(path: Str, children: view()) {
+  live is_current = (router.segments().first() else "") == path
+
+  <a href="/{path}" aria-current={if @is_current { "page" }}>
+    children()
+  </a>
 }
 
 view Brand() {
