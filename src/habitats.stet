@@ -16,6 +16,10 @@ fn shown(id: Str, saved: rows.Habitat) -> Habitat {
 
 export query list(_user: User, db: State) -> List<Habitat> { all(db) }
 
+pub fn find(db: State, id: Str) -> Habitat {
+  shown(id, db.habitats.get(id) else fail calls.not_found("That habitat is no longer listed."))
+}
+
 pub fn name_of(db: State, id: Str) -> Text {
   db.habitats.get(id)?.name else panic("every outing is in a habitat that exists")
 }

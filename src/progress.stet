@@ -5,6 +5,7 @@ import ../share/chao2 { Counts }
 import ./catalog { Sighting }
 import ./checklists { Checklist }
 import ./habitats { Habitat }
+import ./logbook { Entry }
 import ./naming { Species }
 import ./state { State }
 import ./suggestion { Candidate }
@@ -62,4 +63,39 @@ fn latest_discoveries(db: State, in_park: [Checklist]) -> List<Discovery> {
   }
 
   latest
+}
+
+pub data Report {
+  progress: Progress,
+  entries: List<Entry>,  // There's one for each point of the curve.
+  once: List<Species>,
+  twice: List<Species>,
+  often: List<Species>,
+  elsewhere: List<Species>,  // These are the park's commonest species that haven't been seen here.
+}
+
+const elsewhere_shown = 12
+
+export query report(_user: User, db: State, id: Text) -> Report {
+  habitat = habitats.find(db, id)
+  in_park = checklists.in_park(db)
+  in_habitat = checklists.in_habitat(in_park, id)
+  here = tally.outings_by_species(in_habitat)
+  Report {
+    progress: progress(habitat, in_habitat),
+    entries: logbook.entries_in(db, in_habitat),
+    once: species_seen(db, here, outings => outings == 1),
+    twice: species_seen(db, here, outings => outings == 2),
+    often: species_seen(db, here, outings => outings > 2),
+    elsewhere: missing_from(db, here, tally.outings_by_species(in_park)),
+  }
+}
+
+fn species_seen(db: State, totals: Map<Text, Int>, is_wanted: fn(Int) -> Bool) -> List<Species> {
+  totals.keys().filter(key => is_wanted(totals[key])).sorted().map(key => naming.species(db, key))
+}
+
+fn missing_from(db: State, here: Map<Text, Int>, anywhere: Map<Text, Int>) -> List<Species> {
+  missing = anywhere.keys().filter(key => not here.has(key)).sorted_by(key => -anywhere[key])
+  missing.first_items(elsewhere_shown).map(key => naming.species(db, key))
 }

@@ -81,3 +81,48 @@ test "an empty park tells each person what comes next" with test_tabs {
     expect joined("ann").open_tab("/").has_text(css(".empty"), "once the survey leader has listed")
   })
 }
+
+test "a habitat's screen shows its working, and the species behind each count" with test_tabs {
+  play(() => {
+    tab = surveyed_park().ann.open_tab("/")
+    tab.click("Pond")
+    expect tab.texts(css(".stats dd")) == ["3", "7", "3.3", "10.3"]
+    expect tab.has_text(css(".working"), "In 3 outings, 5 species turned up just once, and 1 just")
+    expect tab.texts(css(".fraction > :not(.sr-only)")) == ["2", "3", "5 × (5 − 1)", "2 × (1 + 1)"]
+    expect tab.texts(css(".formula strong")) == ["3.3"]
+    expect tab.is_visible("So about 67% of what's here has been found.")
+    expect tab.texts(css(".once li")) == ["Frog", "Grey heron", "Newt", "Teal", "Wren"]
+    expect tab.texts(css(".twice li")) == ["Heron"] and tab.texts(css(".often li")) == ["Coot"]
+    expect tab.texts(css(".elsewhere li"))
+      == ["Oak", "Ash", "Ivy", "Yew", "Elm", "Owl", "Jay", "Fox"]
+  })
+}
+
+test "the chart puts each outing at its height on the axes, and leads to it" with test_tabs {
+  play(() => {
+    park = surveyed_park()
+    tab = park.ann.open_tab("/habitats/{park.pond}")
+    expect tab.texts(css("text.y")) == ["0", "2", "4", "6", "8", "10", "12"]
+    expect tab.texts(css("text.x")) == ["0", "1", "2", "3"]
+    expect tab.attribute(css("text.y", text: "8"), "y") == "33.3%"
+
+    // Five species is 7/12 of the way down.
+    second = css(".curve circle:nth-of-type(2)")
+    expect tab.attribute(second, "cx") == "66.7%" and tab.attribute(second, "cy") == "58.3%"
+    expect tab.attribute(second, "data-tip") == "Feb 10, 2027, ann: 3 new, making 5"
+    tab.click(second)
+    expect tab.texts(css("h1")) == ["5 species in Pond"]
+  })
+}
+
+test "a habitat with no outings, or one, has no estimate" with test_tabs {
+  play(() => {
+    leader = signed_in("leader")
+    lawn = add_habitat(leader, "Lawn")
+    tab = leader.open_tab("/habitats/{lawn}")
+    expect tab.texts(css(".stats dd")) == ["0", "0", "?", "?"]
+    _ = send_list(leader, lawn, "Daisy, Clover")
+    tab.reload()
+    expect tab.texts(css(".stats dd")) == ["1", "2", "?", "?"] and tab.count(css(".ceiling")) == 0
+  })
+}

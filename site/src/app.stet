@@ -5,6 +5,7 @@ import site
 import ./layout { Porch }
 import ./account_screen
 import ./catalog_screen
+import ./habitat_screen
 import ./list_screens
 import ./logbook_screen
 import ./outing_screen

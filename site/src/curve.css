@@ -12,3 +12,12 @@ line, polyline { vector-effect: non-scaling-stroke }
 .legend i { display: inline-block; width: 1.25rem; margin-inline-end: 0.4rem; vertical-align: middle }
 .solid { border-top: 3px solid var(--found) }
 .dashed { border-top: 2px dashed var(--unseen) }
+
+figure { margin: 0; padding: 1rem 0.75rem 0 2.25rem; --curve-height: 17rem }
+figcaption { margin-top: 1.75rem; color: var(--muted-foreground); font-size: 0.85rem; text-align: center }
+circle { fill: var(--found); stroke: transparent; stroke-width: 14; cursor: pointer }
+circle:hover { stroke: color-mix(in srgb, var(--found) 25%, transparent) }
+text { fill: var(--muted-foreground); font-size: 0.8rem }
+.x { text-anchor: middle }
+.y { text-anchor: end; dominant-baseline: middle }
+.grid { stroke: var(--foreground); opacity: 0.08 }

@@ -1,5 +1,8 @@
 // A habitat's rising curve of discoveries, under a dashed line at its estimated total.
+import locale
+import router
 import ../../share/chao2 { Counts }
+import ../../src/logbook { Entry }
 import ../../src/progress { Progress }
 
 // A round number of species that's high enough for all of these. Curves that share it can be
@@ -63,4 +66,41 @@ pub view Legend() {
     <span><i class="solid"></i>"Found, outing by outing"</span>
     <span><i class="dashed"></i>"Estimated total"</span>
   </p>
+}
+
+// The curve at full size, with axes, and a point that leads to each outing.
+pub view Chart(progress: Progress, entries: [Entry]) {
+  live top = top_for([progress.counts])
+
+  <figure>
+    <Curve progress={progress} top={@top}>
+      <Axes outings={entries.size} top={@top}/>
+      for i, entry in entries key entry.id {
+        height = progress.curve.get(i) else continue
+        <circle
+          cx="{percent(i + 1, entries.size)}%"
+          cy="{percent(@top - height, @top)}%"
+          r={if entries.size > 40 { 2 } else { 5 }}
+          data-tip="{locale.date(entry.day)}, {entry.author}: {entry.new_here} new, making {height}"
+          on.click={router.push("/outings/{entry.id}")}
+        />
+      }
+    </Curve>
+    <figcaption>"Outings, in order of their days"</figcaption>
+  </figure>
+}
+
+view Axes(outings: Int, top: Int) {
+  for species in 0..=top by tick_step(top) {
+    y = percent(top - species, top)
+    <line class="grid" x1="0" x2="100%" y1="{y}%" y2="{y}%"/>
+    <text class="y" x="-10" y="{y}%">"{species}"</text>
+  }
+  for outing in 0..=outings by tick_step(outings) {
+    <text class="x" x="{percent(outing, outings)}%" y="100%" dy="20">"{outing}"</text>
+  }
+}
+
+fn percent(part: Int, whole: Int) -> F64 {
+  (1_000.0 * F64(part) / F64(max(1, whole))).round() / 10.0
 }

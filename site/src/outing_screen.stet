@@ -15,7 +15,10 @@ view OutingScreen(id: Text) at "/outings/{id}" in Shell {
   <title>"{@report.habitat}, {locale.date(@report.day)}"</title>
   <header>
     <hgroup>
-      <h1>"{@report.finds.size} species in {@report.habitat}"</h1>
+      <h1>
+        "{@report.finds.size} species in "
+        <a href="/habitats/{@report.habitat_id}">{@report.habitat}</a>
+      </h1>
       <p>
         "{locale.date(@report.day, style: :full)} · sent by {@report.author}"
         if @report.corrected_by is some(leader) { " · corrected by {leader}" }

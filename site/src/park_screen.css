@@ -1,6 +1,9 @@
 .habitats { display: grid; grid-template-columns: repeat(auto-fit, minmax(min(100%, 16.5rem), 1fr)); gap: 1rem }
 
 .habitat { position: relative }
+.habitat:hover { border-color: var(--found) }
+.habitat a { color: inherit; text-decoration: none }
+.habitat a::after { content: ""; position: absolute; inset: 0 }
 .habitat hgroup { flex: 1 }
 .habitat h3 { font: 600 1.2rem var(--font-heading); overflow-wrap: anywhere }
 .habitat dl { display: flex; justify-content: space-between; gap: 0.5rem; margin: 0 }

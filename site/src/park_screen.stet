@@ -61,7 +61,7 @@ view HabitatCard(progress: Progress, top: Int) {
 
   <article class="card stack habitat">
     <hgroup>
-      <h3>{progress.habitat.details.name}</h3>
+      <h3><a href="/habitats/{progress.habitat.id}">{progress.habitat.details.name}</a></h3>
       <p>
         if progress.last_day is some(day) {
           "{@counts.outings.with_noun("outing", "outings")}, last on {locale.date(day)}"

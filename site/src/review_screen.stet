@@ -2,7 +2,6 @@
 import calls { Edit }
 import icons { Icon }
 import widgets/toasts
-import widgets/tooltips
 import ../../share/groups { Group }
 import ../../src/catalog { Listed }
 import ../../src/naming { Species }
@@ -44,7 +43,6 @@ view ReviewScreen() at "/tidy" in Shell {
   if @merging is some(merging) {
     <MergeDialog listed={merging.listed} suggested={merging.lookalike} on.close={@merging = none}/>
   }
-  <tooltips.Tooltips/>
 }
 
 view QueueRow(unchecked: Unchecked, on.merge: Listed?) {

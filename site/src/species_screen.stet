@@ -69,7 +69,7 @@ view TidyButtons(listed: Listed) {
 view PresenceRow(presence: Presence) {
   <li>
     <div>
-      {presence.habitat}
+      <a href="/habitats/{presence.habitat_id}">{presence.habitat}</a>
       <small>"On {presence.seen_on} of {presence.out_of.with_noun("outing", "outings")}"</small>
     </div>
     <meter aria-hidden="true" value={presence.seen_on} max={presence.out_of}></meter>
