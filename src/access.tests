@@ -16,6 +16,7 @@ test "each route keeps users apart" with scenarios {
     :shared("/_calls/reset/*"),
     :shared("/_calls/catalog/*"),
     :shared("/_calls/habitats/list"),
+    :shared("/_calls/habitats/park_name"),
     :shared("/_calls/logbook/*"),
     :shared("/_calls/progress/*"),
     :shared_input("/_calls/outings/*", "habitat_id"),
@@ -69,7 +70,9 @@ fn set_up_users(name: Str) -> Customer {
     people: [user],
     staff: [leader],  // They may see every user's data.
     staff_only: [
-      "/_calls/people/*", "/_calls/habitats/add", "/_calls/review/*", "/_calls/tidying/*",
+      "/_calls/people/*", "/_calls/habitats/add", "/_calls/habitats/update",
+      "/_calls/habitats/remove", "/_calls/habitats/name_park", "/_calls/review/*",
+      "/_calls/tidying/*",
     ],
     refused: [(signed_out, members_only), (leaver, members_only)],
   }

@@ -1,10 +1,12 @@
-// The park's habitats, which a leader lists.
-import calls
+// The park's name and its habitats, which a leader sets up.
+import calls { Edit, Seen }
 import server/backend { Tx, User }
 import ./access
-import ./rows { Directions, PlaceName }
+import ./rows { Directions }
 import ./state { State }
 import ./wording
+
+pub type PlaceName = rows.PlaceName
 
 pub data Details { name: PlaceName, directions: Directions = "", is_closed: Bool = false }
 pub data Habitat { key id: Text, details: Details }
@@ -34,6 +36,36 @@ export mutation add(user: User, edit db: State, edit tx: Tx, details: Details) -
   id = tx.new_id()
   db.habitats.insert(id, checked(db, id, details))
   id
+}
+
+export mutation update(user: User, edit db: State, id: Text, change: Edit<Details>) -> Details {
+  access.check_leader(user, "change a habitat")
+  changed = checked(db, id, change.over(find(db, id).details))
+  db.habitats.put(id, changed)
+  shown(id, changed).details
+}
+
+export mutation remove(user: User, edit db: State, seen: Seen<Habitat>) {
+  access.check_leader(user, "remove a habitat")
+  id = seen.value.id
+  if not db.habitats.has(id) { return }
+  habitat = find(db, id)
+  seen.check_unchanged(habitat)
+  if db.outings.count_by(it => it.habitat, id) > 0 {
+    fail calls.invalid(
+      "{habitat.details.name} has outings, so it can't be removed. You can close it instead."
+    )
+  }
+
+  db.habitats.remove(id)
+}
+
+export query park_name(_user: User, db: State) -> PlaceName { db.park_name }
+
+export mutation name_park(user: User, edit db: State, name: Edit<PlaceName>) -> PlaceName {
+  access.check_leader(user, "name the park")
+  db.park_name = name.over(db.park_name)
+  db.park_name
 }
 
 // Returns the row to save under `id`, unless another habitat has its name.

@@ -6,11 +6,12 @@ import server/private_rows { Private }
 import server/saved_state
 import server/store
 import ./roles { Role }
-import ./rows { FieldNotes, Habitat, Name, Outing, UserName }
+import ./rows { FieldNotes, Habitat, Name, Outing, PlaceName, UserName }
 
 pub type State {
   // By user id. Show these to others, and not email addresses.
   pub names: store.Table<Text, UserName> = store.Table(),
+  pub park_name: PlaceName = "Our park",
   pub habitats: store.Table<Text, Habitat> = store.Table(),  // by id
   pub outings: store.Table<Text, Outing, store.InMemory, OutingIndexes> = store.Table(),  // by id
   pub field_notes: store.Table<Text, Private<FieldNotes>> = store.Table(),  // by outing id
@@ -64,14 +65,15 @@ pub State is saved_state.Stored {
   // nothing is saved.
   fn rules(before: State, after: State, edit tx: saved_state.Tx) {
     // A new table won't compile until it's listed here. Give it a rule, or write `name: _`.
-    State { names, habitats, outings, field_notes, species_names } = after
+    State { names, park_name, habitats, outings, field_notes, species_names } = after
     is_leader = tx.role >= Role.leader.rank()
 
     only_own_name = names.all_changes(before.names, (member_id, _, _) => member_id == tx.user_id)
     tx.guard_rule("only a leader can set someone else's name", only_own_name or is_leader)
 
-    same_habitats = habitats.all_changes(before.habitats, (_, _, _) => false)
-    kept_park = tx.keeps_rule("only a leader sets up the park", is_leader or same_habitats)
+    same_park =
+      park_name == before.park_name and habitats.all_changes(before.habitats, (_, _, _) => false)
+    kept_park = tx.keeps_rule("only a leader sets up the park", is_leader or same_park)
     proved require kept_park
 
     only_adds_names = species_names.all_changes(before.species_names, (_, old_name, new_name) => {

@@ -49,20 +49,20 @@ pub view Shell(children: view()) in Layout {
 
 view Sections(is_leader: Bool) {
   <nav>
-    <Section path=""><Icon name={icons.trees}/>"Park"</Section>
-    <Section path="send"><Icon name={icons.list_plus}/>"Send a list"</Section>
-    <Section path="outings"><Icon name={icons.footprints}/>"Outings"</Section>
-    <Section path="species"><Icon name={icons.bird}/>"Species"</Section>
+    <Section href="/"><Icon name={icons.trees}/>"Park"</Section>
+    <Section href="/send"><Icon name={icons.list_plus}/>"Send a list"</Section>
+    <Section href="/outings"><Icon name={icons.footprints}/>"Outings"</Section>
+    <Section href="/species"><Icon name={icons.bird}/>"Species"</Section>
     if is_leader {
-      <Section path="tidy"><Icon name={icons.tags}/>"Tidy names"</Section>
+      <Section href="/tidy"><Icon name={icons.tags}/>"Tidy names"</Section>
     }
   </nav>
 }
 
-view Section(path: Str, children: view()) {
-  live is_current = (router.segments().first() else "") == path
+view Section(href: Href, children: view()) {
+  live is_current = "/{router.segments().first() else ""}" == "{href}"
 
-  <a href="/{path}" aria-current={if @is_current { "page" }}>
+  <a href={href} aria-current={if @is_current { "page" }}>
     children()
   </a>
 }

@@ -1,6 +1,7 @@
 // The first screen: where to go next, and how each habitat is coming along.
 import locale
 import ../../share/chao2 { Counts, decimal }
+import ../../src/habitats
 import ../../src/progress { Discovery, Progress }
 import ./curve { Curve, Legend }
 import ./layout { Shell }
@@ -10,12 +11,13 @@ import ../../src/account
 
 view ParkScreen() at "/" in Shell {
   live park = await Server.progress.overview()
+  live name = await Server.habitats.park_name()
   live is_leader = await Server.account.is_leader()
   live top = curve.top_for(@park.habitats.map(progress => progress.counts))
 
   <header>
     <hgroup>
-      <h1>"Our park"</h1>
+      <h1>{@name}</h1>
       if @park.outings > 0 {
         outings = @park.outings.with_noun("outing", "outings")
         people = @park.volunteers.with_noun("person", "people")
