@@ -8,12 +8,21 @@
   --found: light-dark(#3a6b35, #8cc57f);
   --unseen: light-dark(#9a5b09, #eab45c);
   --unseen-fill: light-dark(#fbefd5, #3a3020);
+  --forest: linear-gradient(120deg, #1d3a22, #2f5a31);
 }
 
 h1 { font-size: 1.9rem }
 .brand { font-family: var(--font-heading) }
-.porch { max-width: 28rem; padding-top: 10vh }
-.porch > .brand { justify-content: center; font-size: 1.2rem }
+main section { border-top-color: color-mix(in srgb, var(--found) 35%, transparent) }
+.toasts { --toasts-inset: auto 1rem 4.5rem auto }
+
+.porch { display: grid; min-height: 100dvh; align-content: start }
+.porch aside { display: grid; align-content: center; gap: 1.25rem; padding: 6vw; background: var(--forest); color: #f4f7ec }
+.porch aside p { max-width: 28rem; margin: 0; font-size: 1.1rem }
+.porch aside .title { font: 600 clamp(1.8rem, 4.5vw, 3.6rem)/1.1 var(--font-heading) }
+.porch main { place-self: center; width: min(100%, 27rem); padding: 1.5rem }
+@media (width >= 50rem) { .porch { grid-template-columns: 1fr 1fr; align-content: stretch } }
+@media (width < 50rem) { .porch figure { display: none } }
 
 .found { color: var(--found) }
 .unseen { color: var(--unseen) }
@@ -22,7 +31,9 @@ h1 { font-size: 1.9rem }
 .species svg { flex: none; color: var(--found) }
 .list-form { max-width: none }
 .also { display: block; padding-inline-start: 1.5rem }
-.presences meter { width: 9rem }
+.presences meter { align-self: center; width: 9rem }
+.people li { flex-wrap: wrap }
+.people li > div { flex: 1 1 14rem }
 .notes { white-space: pre-wrap }
 .species-list { display: flex; flex-wrap: wrap; gap: 0.5rem; padding: 0; list-style: none }
 .species-list li {

@@ -24,6 +24,7 @@ test "an outing says what was new to the park, and what only to its habitat" wit
     expect tab.texts(css(".new_to_park li")) == ["Teal"]
     expect tab.texts(css(".new_to_habitat li")) == ["Wren"]
     expect tab.texts(css(".known li")) == ["Coot"]
+    expect tab.texts(css(".habitat dd")) == ["7", "5", "1", "3.3"]
   })
 }
 

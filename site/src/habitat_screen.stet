@@ -4,8 +4,8 @@ import ../../share/chao2 { Counts, decimal }
 import ../../src/naming { Species }
 import ../../src/progress
 import ./curve { Chart, Legend }
+import ./habitat_card { Cautions, estimate }
 import ./layout { Shell }
-import ./park_screen { Cautions, estimate }
 import ./species_parts { SpeciesName }
 
 view HabitatScreen(id: Text) at "/habitats/{id}" in Shell {
@@ -40,7 +40,7 @@ view HabitatScreen(id: Text) at "/habitats/{id}" in Shell {
   <SpeciesSection class="often" heading="Seen on three or more" all={@report.often}/>
   <SpeciesSection
     class="elsewhere"
-    heading="Look out for these, found only elsewhere in the park"
+    heading="Some to look out for, from elsewhere in the park"
     all={@report.elsewhere}
   />
 }

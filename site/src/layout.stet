@@ -7,7 +7,9 @@ import widgets/dialog
 import widgets/menus
 import widgets/toasts
 import widgets/tooltips
+import ../../share/chao2 { Counts }
 import ../../src/account
+import ./leaves { Leaves }
 import ./sign_in { SignInAgain }
 
 // Goes around every screen.
@@ -23,8 +25,19 @@ pub view Layout(children: view()) {
 }
 
 // Goes around the screens that a visitor can see.
-pub view Porch(children: view()) in Layout {
-  <main class="flow narrow porch"><Brand/> children()</main>
+pub view VisitorLayout(children: view()) in Layout { <Porch>children()</Porch> }
+
+pub view Porch(children: view()) {
+  <div class="porch">
+    <aside>
+      <p class="title">"What We Haven't Found Yet"</p>
+      <p>
+        "Pool the species that you find in the park, and see where the most is left to discover."
+      </p>
+      <Leaves counts={Counts { outings: 6, found: 26, once: 11, twice: 3 }}/>
+    </aside>
+    <main class="stack">children()</main>
+  </div>
 }
 
 // Goes around the screens that need an account.
@@ -36,7 +49,7 @@ pub view Shell(children: view()) in Layout {
 
   <div class="shell">
     <header>
-      <Brand/>
+      <a class="brand" href="/"><Icon name={icons.binoculars}/>"What We Haven't Found Yet"</a>
       <Sections is_leader={@is_leader}/>
       <div class="row"><AccountMenu name={@name} is_leader={@is_leader}/></div>
     </header>
@@ -65,10 +78,6 @@ view Section(href: Href, children: view()) {
   <a href={href} aria-current={if @is_current { "page" }}>
     children()
   </a>
-}
-
-view Brand() {
-  <a class="brand" href="/"><Icon name={icons.binoculars}/>"What We Haven't Found Yet"</a>
 }
 
 view AccountMenu(name: Str, is_leader: Bool) {

@@ -98,9 +98,12 @@ view ListFields(edit details: Draft<Details>, places: [Habitat], known: [Listed]
     habitat_id={@details.habitat_id.text()}
     on.change={@details.names.set(value)}
   />
-  <label>
-    "Field notes"
-    <textarea value={edit @details.notes}></textarea>
-    <small>"Only you and the survey leaders can read these, so a nest's place is safe here."</small>
-  </label>
+  <div>
+    <label>
+      "Field notes" <textarea value={edit @details.notes} aria-describedby="notes-hint"></textarea>
+    </label>
+    <small id="notes-hint" class="muted">
+      "Only the list's sender and the survey leaders can read these, so you can say where a nest is."
+    </small>
+  </div>
 }

@@ -6,6 +6,9 @@ import router
 import widgets/dialog
 import ../../src/logbook { Find, Novelty }
 import ../../src/outings { Details }
+import ../../src/progress
+import ./curve
+import ./habitat_card { HabitatCard }
 import ./layout { Shell }
 import ./species_parts { SpeciesName }
 
@@ -30,12 +33,27 @@ view OutingScreen(id: Text) at "/outings/{id}" in Shell {
     <aside class="card stack">
       <p class="notes">{details.notes}</p>
       <small class="muted">
-        "Only {@report.author} and the survey leaders can read these notes."
+        "Only the list's sender and the survey leaders can read these notes."
       </small>
     </aside>
   }
+  <div class="columns">
+    <section class="wide" style.gap="2rem"><Finds all={@report.finds}/></section>
+    <section><h2>"The habitat now"</h2><HabitatNow id={@report.habitat_id}/></section>
+  </div>
+}
+
+view HabitatNow(id: Str) {
+  live report = Server.progress.report(id)
+
+  if @report?.progress is some(now) {
+    <HabitatCard progress={now} top={curve.top_for([now.counts])}/>
+  }
+}
+
+view Finds(all: [Find]) {
   for novelty in Novelty.all {
-    finds = @report.finds.filter(find => find.novelty == novelty)
+    finds = all.filter(find => find.novelty == novelty)
     if finds.is_empty() { continue }
     <section class={novelty.name}>
       <h2>"{heading(novelty)} ({finds.size})"</h2>

@@ -1,9 +1,10 @@
 // The first screen: where to go next, and how each habitat is coming along.
+import icons { Icon }
 import locale
-import ../../share/chao2 { Counts, decimal }
 import ../../src/habitats
-import ../../src/progress { Discovery, Progress }
-import ./curve { Curve, Legend }
+import ../../src/progress { Discovery }
+import ./curve { Legend }
+import ./habitat_card { HabitatCard }
 import ./layout { Shell }
 import ./species_parts { SpeciesName }
 import ./suggestion_card { SuggestionCard }
@@ -24,6 +25,9 @@ view ParkScreen() at "/" in Shell {
         <p>"{@park.found.with_commas()} species found on {outings} by {people}"</p>
       }
     </hgroup>
+    if @is_leader {
+      <a class="button" href="/setup"><Icon name={icons.map}/>"Edit the park"</a>
+    }
   </header>
   if @park.habitats.is_empty() {
     <NoHabitats is_leader={@is_leader}/>
@@ -56,41 +60,6 @@ pub view NoHabitats(is_leader: Bool) {
       <p>"You can send in what you find once the survey leader has listed the park's habitats."</p>
     }
   </div>
-}
-
-view HabitatCard(progress: Progress, top: Int) {
-  live counts = progress.counts
-
-  <article class="card stack habitat">
-    <hgroup>
-      <h3><a href="/habitats/{progress.habitat.id}">{progress.habitat.details.name}</a></h3>
-      <p>
-        if progress.last_day is some(day) {
-          "{@counts.outings.with_noun("outing", "outings")}, last on {locale.date(day)}"
-        } else {
-          "No outings yet"
-        }
-      </p>
-      <p class="row"><Cautions progress={progress}/></p>
-    </hgroup>
-    <Curve progress={progress} top={top}/>
-    <dl>
-      <div><dt>"Found"</dt><dd class="found">"{@counts.found}"</dd></div>
-      <div><dt>"Seen once"</dt><dd>"{@counts.once}"</dd></div>
-      <div><dt>"Seen twice"</dt><dd>"{@counts.twice}"</dd></div>
-      <div><dt>"Unseen"</dt><dd class="unseen">{estimate(@counts, @counts.unseen())}</dd></div>
-    </dl>
-  </article>
-}
-
-pub view Cautions(progress: Progress) {
-  if progress.habitat.details.is_closed { <span class="badge danger">"Closed"</span> }
-  if progress.counts.is_rough() { <span class="badge">"Rough estimate"</span> }
-  if not progress.counts.has_estimate() { <span class="badge">"No estimate yet"</span> }
-}
-
-pub fn estimate(counts: Counts, tenths: Int) -> Text {
-  if counts.has_estimate() { decimal(tenths) } else { "?" }
 }
 
 view Latest(discoveries: [Discovery]) {

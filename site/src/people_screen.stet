@@ -12,7 +12,7 @@ view PeopleScreen() at "/people" in Shell {
   <div class="columns">
     <section class="wide">
       <h2>"On the survey"</h2>
-      <ul class="list">
+      <ul class="list people">
         for person in @everyone { <PersonRow person={person}/> }
       </ul>
     </section>
@@ -44,9 +44,9 @@ view PersonRow(person: Person) {
   <li tabindex="-1">
     <Avatar name={person.name}/>
     <div>
-      "{person.name} ({person.email})"
+      {person.name}
       <small>
-        {person.role.name}
+        "{person.email} · {person.role.name}"
         if person.is_invited { ", invited" }
       </small>
     </div>

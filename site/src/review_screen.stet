@@ -27,6 +27,7 @@ view ReviewScreen() at "/tidy" in Shell {
   } else {
     <section>
       <h2>"{@waiting.total.with_noun("name", "names")} to check"</h2>
+      <GroupKey/>
       <ul class="list queue" tabindex="-1">
         for unchecked in @waiting.first key unchecked.listed.species.key {
           <QueueRow
@@ -43,6 +44,13 @@ view ReviewScreen() at "/tidy" in Shell {
   if @merging is some(merging) {
     <MergeDialog listed={merging.listed} suggested={merging.lookalike} on.close={@merging = none}/>
   }
+}
+
+// A touch screen has no tooltips to say what the buttons are.
+view GroupKey() {
+  <p class="row muted key" aria-hidden="true">
+    for group in Group.all { <span><GroupIcon group={group}/>{group.label}</span> }
+  </p>
 }
 
 view QueueRow(unchecked: Unchecked, on.merge: Listed?) {

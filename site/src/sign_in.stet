@@ -8,12 +8,9 @@ pub view SignInForm() {
   var is_joining = false
 
   <div class="card stack sign-in">
-    <hgroup>
-      <h1>"What's still out there?"</h1>
-      <p>
-        "Pool the species that you find in the park, and see where the most is left to discover."
-      </p>
-    </hgroup>
+    <h1>
+      if @is_joining { "Join the survey" } else { "Welcome" }
+    </h1>
     if @is_joining {
       <JoinForm/>
     } else {

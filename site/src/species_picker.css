@@ -1,5 +1,7 @@
 .picker { display: grid; gap: 0.4rem }
-.picker > p { font-weight: 500 }
+.picker > p { margin: 0; font-weight: 500 }
+.picker > small { margin: 0 }
+.picker :global(.multi-select input) { min-width: 13rem }
 .picker :global(.multi-select) { min-height: 4.5rem; align-content: start }
 
 .regulars { display: grid; grid-template-columns: repeat(auto-fill, minmax(min(45%, 13rem), 1fr)); gap: 0.4rem }

@@ -8,6 +8,8 @@ import ./species_search { goes_by, search }
 pub view SpeciesPicker(names: [Text], known: [Listed], habitat_id: Str, on.change: List<Text>) {
   var typed = ""
 
+  // The ticks come first, so that they don't move under a finger as the list grows.
+  <Regulars names={names} known={known} habitat_id={habitat_id} on.change={on.change(value)}/>
   <div class="picker">
     <label for="names">"Species found"</label>
     <combobox.MultiSelect
@@ -25,7 +27,6 @@ pub view SpeciesPicker(names: [Text], known: [Listed], habitat_id: Str, on.chang
       "{names.size.with_noun("name", "names")} on your list"
     </small>
   </div>
-  <Regulars names={names} known={known} habitat_id={habitat_id} on.change={on.change(value)}/>
 }
 
 // Enter takes the first option. That has to be what was typed, or "Rat" would turn into "Yellow
@@ -75,7 +76,7 @@ view Regulars(names: [Text], known: [Listed], habitat_id: Str, on.change: List<T
 
   if @regulars.is_empty() { return }
   <div class="picker" role="group" aria-labelledby="regulars">
-    <p id="regulars">"Or tick what's often seen here"</p>
+    <p id="regulars">"Seen here before. Tick the ones that you found, and add any others below."</p>
     <div class="regulars">
       for listed in @regulars key listed.species.key {
         <label>
