@@ -19,6 +19,7 @@ test "each route keeps users apart" with scenarios {
     :shared("/_calls/habitats/park_name"),
     :shared("/_calls/logbook/*"),
     :shared("/_calls/progress/*"),
+    :shared("/records.csv"),
     :shared_input("/_calls/outings/*", "habitat_id"),
   ])
 }
@@ -53,7 +54,8 @@ test "another volunteer can't tell what someone's field notes say" with scenario
 }
 
 const members_only = """
-  /_calls/* except /_calls/account/join /_calls/account/sign_in /_calls/reset/* /_calls/session
+  /records.csv /_calls/*
+  except /_calls/account/join /_calls/account/sign_in /_calls/reset/* /_calls/session
   /_calls/sign_out
   """
 

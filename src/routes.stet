@@ -9,6 +9,7 @@ import ./logbook
 import ./outings
 import ./people
 import ./progress
+import ./records
 import ./reset
 import ./review
 import ./state { database }
@@ -33,6 +34,7 @@ pub fn add(edit router: backend.Router) {
   reset.add_routes(edit router)
   review.add_routes(edit router)
   tidying.add_routes(edit router)
+  records.add_download(edit router)
   backend.add_sign_out(edit router, database)
   router.background(() => account_mail.send_codes(database))
   router.background(() => account_mail.send_links(database))

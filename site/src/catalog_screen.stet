@@ -1,5 +1,6 @@
 // The table of every species that's been found in the park.
 import fields
+import icons { Icon }
 import extra/data_table { column }
 import ../../src/catalog { Listed }
 import ../../src/naming { Species }
@@ -35,6 +36,9 @@ view CatalogScreen() at "/species" in Shell {
   <title>"Species"</title>
   <header>
     <hgroup><h1>"Species"</h1><p>"{@all.size.with_commas()} found in the park so far"</p></hgroup>
+    <a class="button" href="/records.csv" download="records.csv">
+      <Icon name={icons.download}/>"Download the records"
+    </a>
   </header>
   <data_table.DataTable
     table={@table}
