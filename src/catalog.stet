@@ -24,7 +24,7 @@ pub fn all(db: State, in_park: [Checklist]) -> List<Listed> {
   var presences = Map<Text, List<Presence>>()
   for habitat in habitats.all(db) {
     in_habitat = checklists.in_habitat(in_park, habitat.id)
-    for key, seen_on in tally.outings_by_species(in_habitat) {
+    for key, seen_on in tally.of(in_habitat).outings_with {
       presence = Presence {
         habitat_id: habitat.id,
         habitat: habitat.details.name,

@@ -66,7 +66,8 @@ pub fn written(db: State, user: User, id: Str, outing: Outing) -> Details {
     habitat_id: outing.habitat_id,
     day: outing.day,
     names: outing.names.keys().sorted().map(key => Text(naming.name(db, key).spelling)),
-    notes: access.field_notes(db, user, id) else "",
+    notes: access.field_notes(db, user, id)
+      else panic("whoever may change a list may read its notes"),
   }
 }
 

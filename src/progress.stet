@@ -33,7 +33,7 @@ export query overview(_user: User, db: State) -> Overview {
   candidates =
     all.map(it => Candidate { counts: it.counts, is_closed: it.habitat.details.is_closed })
   Overview {
-    found: tally.counts(in_park).found,
+    found: tally.of(in_park).counts().found,
     outings: in_park.size,
     volunteers: Set.of(in_park.map(checklist => checklist.author_id)).size,
     habitats: all.sorted_by(it => -it.counts.unseen()),
@@ -43,10 +43,11 @@ export query overview(_user: User, db: State) -> Overview {
 }
 
 fn progress(habitat: Habitat, in_habitat: [Checklist]) -> Progress {
+  counted = tally.of(in_habitat)
   Progress {
     habitat,
-    counts: tally.counts(in_habitat),
-    curve: tally.curve(in_habitat),
+    counts: counted.counts(),
+    curve: counted.curve,
     last_day: in_habitat.last()?.day,
   }
 }
@@ -80,14 +81,14 @@ export query report(_user: User, db: State, id: Text) -> Report {
   habitat = habitats.find(db, id)
   in_park = checklists.in_park(db)
   in_habitat = checklists.in_habitat(in_park, id)
-  here = tally.outings_by_species(in_habitat)
+  here = tally.of(in_habitat).outings_with
   Report {
     progress: progress(habitat, in_habitat),
     entries: logbook.entries_in(db, in_habitat),
     once: species_seen(db, here, outings => outings == 1),
     twice: species_seen(db, here, outings => outings == 2),
     often: species_seen(db, here, outings => outings > 2),
-    elsewhere: missing_from(db, here, tally.outings_by_species(in_park)),
+    elsewhere: missing_from(db, here, tally.of(in_park).outings_with),
   }
 }
 

@@ -113,7 +113,7 @@ pub State is saved_state.Stored {
 
   // How the rows agree with each other. A new release also tests these on the rows that it finds.
   fn invariants(before: State, after: State, edit checks: saved_state.Checks) {
-    State { habitats, outings, species_names, .. } = after
+    State { habitats, outings, field_notes, species_names, .. } = after
 
     habitats_exist = outings.all_new_values(
       before.outings,
@@ -127,12 +127,20 @@ pub State is saved_state.Stored {
     kept_habitats = checks.keeps_rule("every outing is in a habitat that exists", habitats_exist)
     proved require kept_habitats
 
+    notes_are_authors = field_notes.all_changes(before.field_notes, (id, _, notes) => {
+      notes?.owner == outings.get(id)?.author_id
+    })
+
+    kept_notes = checks.keeps_rule("field notes belong to their outing's author", notes_are_authors)
+    proved require kept_notes
+
     names_exist = outings.all_new_values(
       before.outings,
       outing => outing.names,
       keys => keys.all(key => species_names.has(key)),
     )
-    checks.guard_rule("every name on a list is known", names_exist)
+    kept_known = checks.keeps_rule("every name on a list is known", names_exist)
+    proved require kept_known
 
     merges_lead_somewhere = species_names.all_changes(before.species_names, (key, _, name) => {
       species = name?.merged_into() else return true

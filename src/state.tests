@@ -103,3 +103,9 @@ test "every name on a list is known" {
   fanciful = Outing { ..anns_outing, names: Set.of([Text("dodo")]) }
   expect not is_allowed("ann", current => current.outings.put("2", fanciful))
 }
+
+test "field notes belong to their outing's author" {
+  notes = FieldNotes("A den")
+  expect is_allowed("lea", leader, current => current.field_notes.put("1", Private("ann", notes)))
+  expect not is_allowed("ann", current => current.field_notes.put("1", Private("bo", notes)))
+}

@@ -2,30 +2,39 @@
 import ../share/chao2 { Counts }
 import ./checklists { Checklist }
 
-// How many of the outings each species was seen on.
-pub fn outings_by_species(checklists: [Checklist]) -> Map<Text, Int> {
-  // A species counts once for each outing that has it, and it's left out if none does.
-  claim every species: Text {
-    (result.get(species) else 0) == checklists.count(list => list.species.has(species))
-  }
-
-  claim every _, outings in result { outings >= 1 }
-
-  var totals = Map<Text, Int>()
-  for checklist in checklists {
-    for species in checklist.species { totals.get_or_insert(species, 0) += 1 }
-  }
-
-  totals
+pub data Tally {
+  outings_with: Map<Text, Int>,  // How many of the outings each species was seen on.
+  curve: List<Int>,              // How many species had been found by the end of each outing.
 }
 
-pub fn counts(checklists: [Checklist]) -> Counts {
-  totals = outings_by_species(checklists)
+pub fn of(checklists: [Checklist]) -> Tally {
+  // A species counts once for each outing that has it, and it's left out if none does.
+  claim every species: Text {
+    (result.outings_with.get(species) else 0) == checklists.count(list => list.species.has(species))
+  }
+
+  claim every _, outings in result.outings_with { outings >= 1 }
+
+  // The curve has a point for each outing, never falls, and ends at the number found.
+  claim result.curve.size == checklists.size
+  claim every i in 1..result.curve.size { result.curve[i - 1] <= result.curve[i] }
+  claim (result.curve.last() else 0) == result.counts().found
+
+  var outings_with = Map<Text, Int>(), curve = List<Int>()
+  for checklist in checklists {
+    for species in checklist.species { outings_with.get_or_insert(species, 0) += 1 }
+    curve.push(outings_with.size)
+  }
+
+  Tally { outings_with, curve }
+}
+
+pub fn Tally.counts(self) -> Counts {
   Counts {
-    outings: checklists.size,
-    found: totals.size,
-    once: totals.count((_, outings) => outings == 1),
-    twice: totals.count((_, outings) => outings == 2),
+    outings: @curve.size,
+    found: @outings_with.size,
+    once: @outings_with.count((_, outings) => outings == 1),
+    twice: @outings_with.count((_, outings) => outings == 2),
   }
 }
 
@@ -38,19 +47,4 @@ pub fn discoveries(checklists: [Checklist]) -> List<Set<Text>> {
   }
 
   firsts
-}
-
-// How many species had been found by the end of each outing.
-pub fn curve(checklists: [Checklist]) -> List<Int> {
-  // It has a point for each outing, and never falls.
-  claim result.size == checklists.size
-  claim every i in 1..result.size { result[i - 1] <= result[i] }
-
-  var known = Set<Text>(), heights = List<Int>()
-  for checklist in checklists {
-    known.add_all(checklist.species)
-    heights.push(known.size)
-  }
-
-  heights
 }

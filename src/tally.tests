@@ -20,9 +20,9 @@ test "a habitat's curve goes by day, and then by the order of sending" {
   add(edit db, 2, "a")
   add(edit db, 5, "x y z b", habitat_id: "wood")
   add(edit db, 9, "a e b")
-  expect curve(at_pond(db)) == [1, 4, 5]
+  expect of(at_pond(db)).curve == [1, 4, 5]
   expect discoveries(at_pond(db)).map(firsts => firsts.keys().join("")) == ["a", "bcd", "e"]
-  expect counts(at_pond(db)) == Counts { outings: 3, found: 5, once: 3, twice: 1 }
+  expect of(at_pond(db)).counts() == Counts { outings: 3, found: 5, once: 3, twice: 1 }
 }
 
 test "two names on one list count once after they're merged, and twice when that's undone" {
@@ -30,11 +30,12 @@ test "two names on one list count once after they're merged, and twice when that
   add(edit db, 1, "a b")
   add(edit db, 2, "c")
   naming.merge(edit db, "a", "b")
-  expect counts(at_pond(db)) == Counts { outings: 2, found: 2, once: 2, twice: 0 }
+  expect of(at_pond(db)).counts() == Counts { outings: 2, found: 2, once: 2, twice: 0 }
   naming.merge(edit db, "b", "c")
-  expect counts(at_pond(db)) == Counts { outings: 2, found: 1, once: 0, twice: 1 }
+  expect of(at_pond(db)).counts() == Counts { outings: 2, found: 1, once: 0, twice: 1 }
   naming.separate(edit db, "a")
-  expect counts(at_pond(db)) == Counts { outings: 2, found: 2, once: 1, twice: 1 }
+  expect of(at_pond(db)).counts() == Counts { outings: 2, found: 2, once: 1, twice: 1 }
 }
 
-expect curve([]).is_empty() and counts([]) == Counts { outings: 0, found: 0, once: 0, twice: 0 }
+expect of([]).curve.is_empty()
+expect of([]).counts() == Counts { outings: 0, found: 0, once: 0, twice: 0 }

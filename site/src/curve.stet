@@ -77,7 +77,10 @@ pub view Chart(progress: Progress, entries: [Entry]) {
       <Axes outings={entries.size} top={@top}/>
       for i, entry in entries key entry.id {
         height = progress.curve.get(i) else continue
+
+        // This is a shortcut for a pointer. The logbook has the same links for a keyboard.
         <circle
+          role="presentation"
           cx="{percent(i + 1, entries.size)}%"
           cy="{percent(@top - height, @top)}%"
           r={if entries.size > 40 { 2 } else { 5 }}

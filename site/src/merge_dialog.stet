@@ -59,6 +59,7 @@ view MergeForm(first: Listed, second: Listed, on.close) {
     await on.close()
   }
 
+  // allow(unchecked-edit): the radio buttons only suggest a choice, and show no saved value.
   <form on.submit={await merge(form)}>
     <h2>"Merge two names"</h2>
     <fieldset>
