@@ -1,4 +1,5 @@
 import server/access_test { Customer }
+import server/request_search
 import server/scenarios { anonymous }
 import server/two_worlds
 import ./account { joined, signed_in }
@@ -6,6 +7,7 @@ import ./habitats { add_habitat }
 import ./main { play }
 import ./outings { Details, list_of, park_with_pond }
 import ./people { invited }
+import ./tidying
 
 // This fails if a volunteer can see or change what's another's, or use what's only for leaders. It
 // finds each export by itself, so whatever is meant for everyone is listed here.
@@ -53,6 +55,11 @@ test "another volunteer can't tell what someone's field notes say" with scenario
   })
 }
 
+test "no request panics or breaks a rule" (seed: request_search.Seed) with scenarios {
+  set_time_limit(10m)
+  request_search.run(play, seed, set_up_users)
+}
+
 const members_only = """
   /records.csv /_calls/*
   except /_calls/account/join /_calls/account/sign_in /_calls/reset/* /_calls/session
@@ -66,8 +73,9 @@ fn set_up_users(name: Str) -> Customer {
   expect signed_out.post("/_calls/sign_out", "").status() == 204
   (leaver, leaver_id) = invited("left-{name}", :leader)
   leader.send(Server.people.set_disabled(leaver_id, true))
-  sent = list_of(add_habitat(leader, "Pond {name.size}"), "Coot, Heron")
+  sent = list_of(add_habitat(leader, "Pond {name.size}"), "Coot, Heron, Hern {name.size}")
   _ = user.send(Server.outings.send(Details { ..sent, notes: "Only {name} knows of the nest." }))
+  leader.send(Server.tidying.merge("hern {name.size}", "heron"))
   Customer {
     people: [user],
     staff: [leader],  // They may see every user's data.

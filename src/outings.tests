@@ -112,6 +112,18 @@ test "a list that's sent again after a restart is the same outing" {
   })
 }
 
+test "a list is saved whole and once, even if the server crashes or its disk fails" {
+  set_time_limit(2m)
+  play(() => {
+    (_, ann, pond) = park_with_pond()
+    same_call = ann.with_header("idempotency-key", "first-list")
+    sending = Server.outings.send(list_of(pond, "Coot, Teal"))
+    _ = simulate(() => same_call.post_call(sending))
+    _ = same_call.send(sending)
+    expect ann.send(Server.logbook.entries()).map(entry => entry.species) == [2]
+  })
+}
+
 // ## Through the page
 // The picker measures itself, so these run in Chromium and are given longer.
 
@@ -182,6 +194,22 @@ test "a half-made list lasts through a reload" with test_tabs {
     tab.reload()
     tab.click("Send this list")
     expect tab.texts(css(".species-list li")) == ["Coot", "Teal"]
+  })
+}
+
+test "a list that couldn't be sent from the field is still there to send later" with test_tabs {
+  set_time_limit(2m)
+  play(() => {
+    (_, ann, pond) = park_with_pond()
+    tab = ann.open_tab("/send?habitat={pond}")
+    tab.set_network(:offline)
+    add_name(tab, "Coot")
+    tab.click("Send this list")
+    wait(1m)
+    expect tab.has_text(css("body"), "can't be reached")
+    tab.set_network(:ok)
+    tab.click("Send this list")
+    expect tab.texts(css("h1")) == ["1 species in Pond"]
   })
 }
 
