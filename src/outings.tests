@@ -61,6 +61,16 @@ test "a list with a mistake is refused, whether it's sent or corrected" {
   })
 }
 
+test "the longest name is accepted in any script" {
+  play(() => {
+    (_, ann, pond) = park_with_pond()
+    for letter in ["a", "𠮷", "닭", "ΐ"] {
+      name = letter.repeat(80)
+      expect ann.send(Server.outings.details(send_list(ann, pond, name))).names == [name]
+    }
+  })
+}
+
 test "a day is accepted once it has begun somewhere" {
   play(() => {
     (_, ann, pond) = park_with_pond()
@@ -163,7 +173,7 @@ test "a new name that's part of a known one is added as it was typed" with test_
     (_, ann, pond) = park_with_pond()
     _ = send_list(ann, pond, "Yellow rattle")
     tab = ann.open_tab("/send?habitat={pond}")
-    add_name(tab, "Rat")
+    for _ in 0..2 { add_name(tab, "Rat") }
     tab.type("Species found", "Mole")  // This is still in the field when the list is sent.
     tab.click("Send this list")
     expect tab.texts(css(".species-list li")) == ["Mole", "Rat"]

@@ -126,3 +126,27 @@ test "a habitat with no outings, or one, has no estimate" with test_tabs {
     expect tab.texts(css(".stats dd")) == ["1", "2", "?", "?"] and tab.count(css(".ceiling")) == 0
   })
 }
+
+test "a park with nothing left to find, or with nowhere open, says so" with test_tabs {
+  play(() => {
+    leader = signed_in("leader")
+    lawn = add_habitat(leader, "Lawn")
+    for _ in 0..2 { _ = send_list(leader, lawn, "Daisy") }
+    tab = leader.open_tab("/")
+    expect tab.has_text(css(".reason"), "No open habitat shows signs of more to find")
+    expect tab.texts(css(".habitat .badge")) == ["Rough estimate"]
+
+    for button in [
+      "Edit the park",
+      "Edit Lawn",
+      "Closed for now, so don't suggest it",
+      "Save",
+      "Park",
+    ] {
+      tab.click(button)
+    }
+
+    expect tab.is_visible("Every habitat is closed for now, so there's nowhere to suggest.")
+    expect tab.texts(css(".habitat .badge")) == ["Closed", "Rough estimate"]
+  })
+}

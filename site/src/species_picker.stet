@@ -30,8 +30,9 @@ pub view SpeciesPicker(names: [Text], known: [Listed], habitat_id: Str, on.chang
 }
 
 // Enter takes the first option. That has to be what was typed, or "Rat" would turn into "Yellow
-// rattle".
+// rattle". A name that's already on the list can't be an option, so then there are none.
 fn options_for(typed: Str, known: [Listed], names: [Text]) -> List<Option> {
+  if names.has(typed) { return [] }
   var options = search(known, typed)
     .filter(listed => not is_among(listed, names))
     .map(listed => option(listed.species.name))
