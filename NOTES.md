@@ -25,14 +25,17 @@ The survey:
 - Every outing is in a habitat that exists, and none is dated in the future.
 
 ## Other rules
-- Names that differ only in capitals or spacing are the same name. A name has a letter in it, and at most 80 characters.
+- Names that differ only in capitals, extra spaces or the kind of apostrophe are the same name. A name has a letter in it, and at most 80 characters.
 - A list has from 1 to 500 names. Each list is one outing, even if another has the same day and habitat.
 - A day is in the future if it hasn't begun anywhere on Earth. Days before 1900 are refused as slips.
 - Curves and "first finds" go by the outings' days, and within a day by the order in which the lists were sent.
 - Estimates are rounded to the nearest tenth, with halves going up. If two are level, the habitat with fewer outings is suggested, and then the one that was listed first.
+- A habitat with fewer than two outings shows no estimate. The share found is rounded down.
 - An estimate from fewer than five outings is marked as rough.
 - Lists keep the names that were written, so undoing a merge restores the counts, even for lists sent meanwhile.
-- Renaming a species merges its old name into the new one.
+- Renaming a species merges its old name into the new one. It's refused if another species on someone's list has that name.
+- A merge from an old screen is refused, with the reason, if either name has been merged since.
+- A list that a leader has corrected for someone else says so.
 - A new name counts at once, and waits for a leader to merge it or give it a group.
 - A species that's no longer on any list isn't shown or offered.
-- A closed habitat still takes lists, since they may be from before it closed. A habitat with outings can't be removed.
+- A closed habitat still takes lists, since they may be from before it closed. A habitat with outings can't be removed, and no two have the same name.
