@@ -21,7 +21,7 @@ Open http://127.0.0.1:8081, sign in with those details as the first leader, and 
 - Only a leader merges names, undoes a merge, changes a name or sets up the park.
 - No species name is ever forgotten.
 - Nobody sends a list in someone else's name, and only its author or a leader changes it.
-- Every outing is in a habitat that exists, and none is given a day later than today's at UTC+14.
+- Every outing is in a habitat that exists, and none is dated after today. Working out which day that is, across time zones, is only tested.
 
 **Proved of the function that does the job.** That the screens give each one the right outings, and show its answer, is only tested.
 - A list counts as just the species that its names are now merged into (src/checklists.stet).

@@ -23,6 +23,8 @@ test "a species' screen says where and when it was seen" with test_tabs {
     expect tab.texts(css(".presences small")) == ["On 3 of 4 outings", "On 1 of 3 outings"]
     expect tab.texts(css(".sightings span"))
       == ["bo · Pond", "bo · Wood", "bo · Wood", "ann · Wood"]
+    bar = css(".presences li:first-child meter")
+    expect tab.attribute(bar, "max") == "4" and tab.attribute(bar, "value") == "3"
     tab.visit("/species/dodo")
     expect tab.is_visible("That species isn't on anyone's list.")
   })

@@ -40,6 +40,7 @@ test "only a leader sets up the park" {
   expect is_allowed("lea", leader, current => current.habitats.put("wood", wood))
   expect not is_allowed("ann", current => current.habitats.put(each("pond", "wood"), wood))
   expect not is_allowed("ann", current => current.habitats.remove("lawn"))
+  expect not is_allowed("ann", current => { current.park_name = "Ann's park" })
 }
 
 test "only a leader merges or tidies names" {

@@ -55,6 +55,7 @@ test "old names follow a chain of merges after a restart, and count once on each
     change = Edit.of(list_of(pond, "Grey heron, Hern, Heron"), list_of(pond, "Hern, Heron, Coot"))
     _ = ann.send(Server.outings.correct(id, change))
     expect names(ann) == ["Coot", "Grey heron"]
+    expect first_alias(ann, "grey heron").value.merged_into == "Heron"
     expect pond_counts(ann) == Counts { outings: 2, found: 2, once: 1, twice: 1 }
   })
 }
