@@ -16,6 +16,12 @@ h1 { font-size: 1.9rem }
 main section { border-top-color: color-mix(in srgb, var(--found) 35%, transparent) }
 .toasts { --toasts-inset: auto 1rem 4.5rem auto }
 
+/* On a tablet, the bar has no room for both the app's name and a leader's links. */
+@media (40rem <= width < 56rem) {
+  .brand span { position: absolute; width: 1px; overflow: hidden; white-space: nowrap; opacity: 0 }
+  .stats { grid-template-columns: repeat(4, 1fr) }
+}
+
 .porch { display: grid; min-height: 100dvh; align-content: start }
 .porch aside { display: grid; align-content: center; gap: 1.25rem; padding: 6vw; background: var(--forest); color: #f4f7ec }
 .porch aside p { max-width: 28rem; margin: 0; font-size: 1.1rem }
