@@ -1,3 +1,4 @@
+.columns > section:has(.formula) { min-width: 17rem }
 .formula {
   display: flex;
   flex-wrap: wrap;

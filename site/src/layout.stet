@@ -49,7 +49,9 @@ pub view Shell(children: view()) in Layout {
 
   <div class="shell">
     <header>
-      <a class="brand" href="/"><Icon name={icons.binoculars}/><span>"What We Haven't Found Yet"</span></a>
+      <a class="brand" href="/">
+        <Icon name={icons.binoculars}/><span>"What We Haven't Found Yet"</span>
+      </a>
       <Sections is_leader={@is_leader}/>
       <div class="row"><AccountMenu name={@name} is_leader={@is_leader}/></div>
     </header>
