@@ -1,13 +1,15 @@
+import calls { Edit, Seen }
 import server/access_test { Customer }
 import server/request_search
-import server/scenarios { anonymous }
+import server/scenarios { TestClient, anonymous }
 import server/two_worlds
 import ./account { joined, signed_in }
+import ./catalog
 import ./habitats { add_habitat }
 import ./main { play }
 import ./outings { Details, list_of, park_with_pond }
 import ./people { invited }
-import ./tidying
+import ./tidying { Label }
 
 // This fails if a volunteer can see or change what's another's, or use what's only for leaders. It
 // finds each export by itself, so whatever is meant for everyone is listed here.
@@ -74,8 +76,10 @@ fn set_up_users(name: Str) -> Customer {
   (leaver, leaver_id) = invited("left-{name}", :leader)
   leader.send(Server.people.set_disabled(leaver_id, true))
   sent = list_of(add_habitat(leader, "Pond {name.size}"), "Coot, Heron, Hern {name.size}")
-  _ = user.send(Server.outings.send(Details { ..sent, notes: "Only {name} knows of the nest." }))
-  leader.send(Server.tidying.merge("hern {name.size}", "heron"))
+  id = user.send(Server.outings.send(sent))
+  noted = Details { ..sent, notes: "Only {name} knows of the nest." }
+  _ = user.send(Server.outings.correct(id, Edit.of(user.send(Server.outings.details(id)), noted)))
+  tidy_up(leader, "hern {name.size}")
   Customer {
     people: [user],
     staff: [leader],  // They may see every user's data.
@@ -86,4 +90,14 @@ fn set_up_users(name: Str) -> Customer {
     ],
     refused: [(signed_out, members_only), (leaver, members_only)],
   }
+}
+
+// The tests above can't make up these requests, so this gives them one of each to copy.
+fn tidy_up(leader: TestClient, key: Str) {
+  name = leader.send(Server.catalog.profile(key)).listed.species.name
+  change = Edit.of(Label { name, group: none }, Label { name, group: :bird })
+  _ = leader.send(Server.tidying.relabel(key, change))
+  leader.send(Server.tidying.merge(key, "heron"))
+  leader.send(Server.tidying.undo_merge(Seen.of(catalog.Alias { key, name, merged_into: "Heron" })))
+  leader.send(Server.tidying.merge(key, "heron"))
 }
