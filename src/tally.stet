@@ -7,13 +7,49 @@ pub data Tally {
   curve: List<Int>,              // How many species had been found by the end of each outing.
 }
 
-pub fn of(checklists: [Checklist]) -> Tally {
-  // A species counts once for each outing that has it, and it's left out if none does.
-  claim every species: Text {
-    (result.outings_with.get(species) else 0) == checklists.count(list => list.species.has(species))
-  }
+// How many of the outings a species was seen on.
+pub spec fn times_seen(checklists: [Checklist], species: Text) -> Int {
+  checklists.count(list => list.species.has(species))
+}
 
-  claim every _, outings in result.outings_with { outings >= 1 }
+// The species that were seen on any of the outings.
+pub spec fn found_on(checklists: [Checklist]) -> SpecSet<Text> {
+  claim every species: Text { result.has(species) == (times_seen(checklists, species) > 0) }
+
+  last = checklists.last() else return SpecSet<Text>()
+  found_on(checklists[..checklists.size - 1]).union(SpecSet.of(last.species.keys()))
+}
+
+// How many species were seen on just this many of the outings.
+pub spec fn number_seen(checklists: [Checklist], times: Int) -> Int {
+  found_on(checklists).keys().count(species => times_seen(checklists, species) == times)
+}
+
+// Whether each species counts once for each outing that has it, and is left out if none does.
+pub spec fn is_tally_of(outings_with: Map<Text, Int>, checklists: [Checklist]) -> Bool {
+  (every species: Text {
+    (outings_with.get(species) else 0) == times_seen(checklists, species)
+  }) and every _, outings in outings_with { outings >= 1 }
+}
+
+// Whether these are the numbers that Chao2 asks for.
+pub spec fn are_counts_of(counts: Counts, checklists: [Checklist]) -> Bool {
+  counts.outings == checklists.size
+    and counts.found == found_on(checklists).size()
+    and counts.once == number_seen(checklists, 1)
+    and counts.twice == number_seen(checklists, 2)
+}
+
+// Whether each point is the number of species that had been found by the end of that outing.
+pub spec fn is_curve_of(curve: [Int], checklists: [Checklist]) -> Bool {
+  curve.size == checklists.size
+    and every i in 0..curve.size { curve[i] == found_on(checklists[..i + 1]).size() }
+}
+
+pub fn of(checklists: [Checklist]) -> Tally {
+  claim is_tally_of(result.outings_with, checklists)
+  claim are_counts_of(result.counts(), checklists)
+  claim is_curve_of(result.curve, checklists)
 
   // The curve has a point for each outing, never falls, and ends at the number found.
   claim result.curve.size == checklists.size
@@ -21,12 +57,35 @@ pub fn of(checklists: [Checklist]) -> Tally {
   claim (result.curve.last() else 0) == result.counts().found
 
   var outings_with = Map<Text, Int>(), curve = List<Int>()
-  for checklist in checklists {
-    for species in checklist.species { outings_with.get_or_insert(species, 0) += 1 }
+  for at, checklist in checklists {
+    invariant is_tally_of(outings_with, checklists[..at])
+    invariant curve.size == at
+    invariant every i in 0..at { curve[i] == found_on(checklists[..i + 1]).size() }
+
+    add_outing(edit outings_with, checklist.species)
+    prove is_tally_of(outings_with, checklists[..at + 1])
+    proof gives_the_counts(outings_with, checklists[..at + 1], 1)
     curve.push(outings_with.size)
   }
 
+  proof gives_the_counts(outings_with, checklists, 1)
+  proof gives_the_counts(outings_with, checklists, 2)
   Tally { outings_with, curve }
+}
+
+fn add_outing(edit outings_with: Map<Text, Int>, seen: Set<Text>) {
+  claim every species: Text {
+    outings_with.get(species)
+      == if seen.has(species) {
+        some(((old outings_with).get(species) else 0) + 1)
+      } else {
+        (old outings_with).get(species)
+      }
+  }
+
+  claim outings_with.size >= old outings_with.size
+
+  for species in seen { outings_with.get_or_insert(species, 0) += 1 }
 }
 
 pub fn Tally.counts(self) -> Counts {
@@ -40,11 +99,42 @@ pub fn Tally.counts(self) -> Counts {
 
 // For each outing, the species that no earlier one had.
 pub fn discoveries(checklists: [Checklist]) -> List<Set<Text>> {
+  claim result.size == checklists.size
+  claim every i, firsts in result {
+    every species: Text {
+      firsts.has(species)
+        == (checklists[i].species.has(species) and times_seen(checklists[..i], species) == 0)
+    }
+  }
+
   var known = Set<Text>(), firsts = List<Set<Text>>()
-  for checklist in checklists {
+  for at, checklist in checklists {
+    invariant every species: Text {
+      known.has(species) == (times_seen(checklists[..at], species) > 0)
+    }
+
+    invariant firsts.size == at
+
     firsts.push(checklist.species.difference(known))
     known.add_all(checklist.species)
   }
 
   firsts
+}
+
+// The map's keys are the species found, in another order, so they give the same counts.
+proof fn gives_the_counts(outings_with: Map<Text, Int>, checklists: [Checklist], times: Int) {
+  require is_tally_of(outings_with, checklists)
+  claim outings_with.size == found_on(checklists).size()
+  claim outings_with.count((_, outings) => outings == times) == number_seen(checklists, times)
+
+  (keys, found) = (outings_with.keys(), found_on(checklists).keys())
+  pigeonhole(keys, key => key, found)
+  pigeonhole(found, key => key, keys)
+  some_keys = keys.filter(species => times_seen(checklists, species) == times)
+  some_found = found.filter(species => times_seen(checklists, species) == times)
+  pigeonhole(some_keys, key => key, some_found)
+  pigeonhole(some_found, key => key, some_keys)
+  prove outings_with.count((_, outings) => outings == times)
+    == keys.count(species => times_seen(checklists, species) == times)
 }
