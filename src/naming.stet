@@ -47,12 +47,12 @@ pub fn name(db: State, key: Str) -> Name {
 }
 
 // The species that a name counts as.
+pub spec fn counts_as(db: State, key: Text) -> Text {
+  db.species_names.row(key)?.merged_through.last() else key
+}
+
 pub fn species_of(db: State, key: Str) -> Text {
-  claim if db.species_names.row(key) is some(saved) and saved.merged_through.last() is some(last) {
-    result == last
-  } else {
-    result == key
-  }
+  claim result == counts_as(db, key)
 
   db.species_names.get(key)?.merged_into() else key
 }

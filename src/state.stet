@@ -1,6 +1,5 @@
 // What the server saves, and the rules that it follows. Rows are held in memory, and each change is
 // synced to a log on disk before the reply is sent.
-import time
 import server/members
 import server/private_rows { Private }
 import server/saved_state
@@ -22,13 +21,10 @@ pub type State {
 
 pub State is store.Tables
 
-pub data OutingIndexes { habitat: store.Index<Text>, day: store.Index<time.Date> }
+pub data OutingIndexes { habitat: store.Index<Text> }
 
 pub OutingIndexes is store.Indexes<Text, Outing> {
-  fn add_keys(edit self, _id: Text, outing: Outing) {
-    @habitat.add(outing.habitat_id)
-    @day.add(outing.day)
-  }
+  fn add_keys(edit self, _id: Text, outing: Outing) { @habitat.add(outing.habitat_id) }
 }
 
 pub data NameIndexes { merged_into: store.Index<Text> }

@@ -1,6 +1,8 @@
 // These tests break each rule in `State.rules` on purpose. The mutations never do, so nothing else
 // would notice if a rule were weakened or removed.
 
+import time
+
 const leader = Role.leader.rank()
 const wood = Habitat { name: "Wood", directions: "", is_closed: false }
 
