@@ -11,6 +11,11 @@ pub type PlaceName = rows.PlaceName
 pub data Details { name: PlaceName, directions: Directions = "", is_closed: Bool = false }
 pub data Habitat { key id: Text, details: Details }
 
+pub spec fn is_saved(db: State, habitat: Habitat) -> Bool {
+  Details { name, directions, is_closed } = habitat.details
+  db.habitats.row(habitat.id) == rows.Habitat { name, directions, is_closed }
+}
+
 fn shown(id: Str, saved: rows.Habitat) -> Habitat {
   rows.Habitat { name, directions, is_closed } = saved
   Habitat { id, details: Details { name, directions, is_closed } }
@@ -28,7 +33,18 @@ pub fn name_of(db: State, id: Str) -> Text {
 
 // They come in the order that they were added.
 pub fn all(db: State) -> List<Habitat> {
-  db.habitats.all().map(row => shown(row.key(), row.value()))
+  claim every id: Text {
+    if db.habitats.row(id) is not none {
+      any habitat in result { habitat.id == id }
+    }
+  }
+
+  claim every habitat in result { is_saved(db, habitat) }
+  claim every j in 0..result.size {
+    every i in 0..j { result[i].id < result[j].id }
+  }
+
+  db.habitats.all().to_list().map(((id, saved)) => shown(id, saved))
 }
 
 export mutation add(user: User, edit db: State, edit tx: Tx, details: Details) -> Text {

@@ -13,6 +13,43 @@ import ./tally
 
 pub data Progress { habitat: Habitat, counts: Counts, curve: List<Int>, last_day: time.Date? }
 
+// checklists.stet proves that these are all of the habitat's outings, each once, and no others.
+spec fn outings_in(db: State, habitat_id: Text) -> [Checklist] {
+  checklists.in_habitat(checklists.in_park(db), habitat_id)
+}
+
+// Whether this is a saved habitat, with the counts and the curve of its own outings.
+spec fn is_accurate(db: State, shown: Progress) -> Bool {
+  habitats.is_saved(db, shown.habitat)
+    and tally.are_counts_of(shown.counts, outings_in(db, shown.habitat.id))
+    and tally.is_curve_of(shown.curve, outings_in(db, shown.habitat.id))
+}
+
+spec fn has_every_habitat(db: State, all: [Progress]) -> Bool {
+  every id: Text {
+    if db.habitats.row(id) is not none {
+      any shown in all { shown.habitat.id == id }
+    }
+  }
+}
+
+// A habitat's id sorts after those of the ones that were listed before it.
+spec fn are_as_listed(all: [Progress]) -> Bool {
+  every j in 0..all.size {
+    every i in 0..j { all[i].habitat.id < all[j].habitat.id }
+  }
+}
+
+// Whether this is open, no open habitat is ahead of it, and none that's level was listed earlier.
+spec fn is_best(chosen: Progress, all: [Progress]) -> Bool {
+  not chosen.habitat.details.is_closed and every other in all {
+    other.habitat.details.is_closed
+      or (not suggestion.is_ahead(other.counts, chosen.counts)
+        and (not (other.habitat.id < chosen.habitat.id)
+          or suggestion.is_ahead(chosen.counts, other.counts)))
+  }
+}
+
 pub data Discovery { species: Species, sighting: Sighting }
 
 pub data Overview {
@@ -27,22 +64,66 @@ pub data Overview {
 const latest_shown = 6
 
 export query overview(_user: User, db: State) -> Overview {
+  // Every habitat is shown once, with its own figures.
+  claim succeeds and has_every_habitat(db, result.habitats)
+  claim succeeds and result.habitats.all_distinct(shown => shown.habitat.id)
+  claim succeeds and every shown in result.habitats { is_accurate(db, shown) }
+
+  // The best of them is suggested, unless all are closed.
+  claim succeeds
+    and if result.suggested is some(chosen) {
+      is_accurate(db, chosen) and is_best(chosen, result.habitats)
+    } else {
+      every shown in result.habitats { shown.habitat.details.is_closed }
+    }
+
+  // Nobody is sent to a habitat that a leader has closed or removed.
+  claim if succeeds and result.suggested is some(chosen) {
+    db.habitats.row(chosen.habitat.id)?.is_closed == false
+  }
+
+  claim succeeds and result.outings == checklists.in_park(db).size
+  claim succeeds and result.found == tally.found_on(checklists.in_park(db)).size()
+
   in_park = checklists.in_park(db)
-  all = habitats.all(db)
-    .map(habitat => progress(habitat, checklists.in_habitat(in_park, habitat.id)))
-  candidates =
-    all.map(it => Candidate { counts: it.counts, is_closed: it.habitat.details.is_closed })
+  all = each_habitat(db, in_park)
   Overview {
     found: tally.of(in_park).counts().found,
     outings: in_park.size,
     volunteers: Set.of(in_park.map(checklist => checklist.author_id)).size,
     habitats: all.sorted_by(it => -it.counts.unseen()),
-    suggested: suggestion.choose(candidates).map(at => all[at]),
+    suggested: suggested(all),
     latest: latest_discoveries(db, in_park),
   }
 }
 
+fn each_habitat(db: State, in_park: [Checklist]) -> List<Progress> {
+  proved require identical(in_park, checklists.in_park(db))
+  claim has_every_habitat(db, result)
+  claim are_as_listed(result)
+  claim every shown in result { is_accurate(db, shown) }
+
+  habitats.all(db).map(habitat => progress(habitat, checklists.in_habitat(in_park, habitat.id)))
+}
+
+fn suggested(all: [Progress]) -> Progress? {
+  proved require are_as_listed(all)
+  claim if result is some(chosen) {
+    (any shown in all { identical(shown, chosen) }) and is_best(chosen, all)
+  } else {
+    every shown in all { shown.habitat.details.is_closed }
+  }
+
+  candidates =
+    all.map(it => Candidate { counts: it.counts, is_closed: it.habitat.details.is_closed })
+  suggestion.choose(candidates).map(at => all[at])
+}
+
 fn progress(habitat: Habitat, in_habitat: [Checklist]) -> Progress {
+  claim result.habitat == habitat
+  claim tally.are_counts_of(result.counts, in_habitat)
+    and tally.is_curve_of(result.curve, in_habitat)
+
   counted = tally.of(in_habitat)
   Progress {
     habitat,

@@ -3,6 +3,13 @@ import ../share/chao2 { Counts }
 
 pub data Candidate { counts: Counts, is_closed: Bool = false }
 
+// A habitat with fewer than two outings comes first, then the one with more unseen, and then the
+// one with fewer outings.
+pub spec fn is_ahead(one: Counts, other: Counts) -> Bool {
+  if one.outings < 2 or other.outings < 2 { return one.outings < other.outings }
+  one.unseen() > other.unseen() or (one.unseen() == other.unseen() and one.outings < other.outings)
+}
+
 // Returns the position of the habitat to go to. Of those that are level, the first is chosen.
 pub fn choose(candidates: [Candidate]) -> Int? {
   // Somewhere is suggested unless everywhere is closed, and it's never a closed habitat.
@@ -15,6 +22,15 @@ pub fn choose(candidates: [Candidate]) -> Int? {
       other.is_closed
         or candidates[at].counts.outings < 2
         or (other.counts.outings >= 2 and other.counts.unseen() <= candidates[at].counts.unseen())
+    }
+  }
+
+  // No open habitat is ahead of it, and it's ahead of each one that was listed before it.
+  claim if result is some(at) {
+    every i, other in candidates {
+      other.is_closed
+        or (not is_ahead(other.counts, candidates[at].counts)
+          and (i >= at or is_ahead(candidates[at].counts, other.counts)))
     }
   }
 
