@@ -44,6 +44,14 @@ pub fn Counts.is_rough(self) -> Bool { @has_estimate() and @outings < 5 }
 
 // This rounds down, so that it only says 100 if nothing is thought to be left.
 pub fn Counts.percent_found(self) -> Int {
+  claim if @found == 0 {
+    result == 0
+  } else {
+    result * @total() <= 1_000 * @found < (result + 1) * @total()
+  }
+
+  claim 0 <= result < 100 or (result == 100 and @unseen() == 0)
+
   if @found == 0 { 0 } else { 1_000 * @found / @total() }
 }
 

@@ -158,7 +158,32 @@ pub data Report {
 
 const elsewhere_shown = 12
 
+spec fn has_species(listed: [Species], key: Text) -> Bool {
+  any species in listed { species.key == key }
+}
+
 export query report(_user: User, db: State, id: Text) -> Report {
+  claim succeeds == (db.habitats.row(id) is not none)
+  claim if succeeds {
+    result.progress.habitat.id == id and is_accurate(db, result.progress)
+  }
+
+  // Each species is in the list for the number of the habitat's outings that it was seen on.
+  claim if succeeds {
+    every key: Text {
+      times = tally.times_seen(outings_in(db, id), key)
+      has_species(result.once, key) == (times == 1)
+        and has_species(result.twice, key) == (times == 2)
+        and has_species(result.often, key) == (times > 2)
+    }
+  }
+
+  // The lists agree with the numbers that go into the formula.
+  claim if succeeds {
+    result.once.size == result.progress.counts.once
+      and result.twice.size == result.progress.counts.twice
+  }
+
   habitat = habitats.find(db, id)
   in_park = checklists.in_park(db)
   in_habitat = checklists.in_habitat(in_park, id)
@@ -174,7 +199,15 @@ export query report(_user: User, db: State, id: Text) -> Report {
 }
 
 fn species_seen(db: State, totals: Map<Text, Int>, is_wanted: fn(Int) -> Bool) -> List<Species> {
-  totals.keys().filter(key => is_wanted(totals[key])).sorted().map(key => naming.species(db, key))
+  claim every key: Text {
+    has_species(result, key) == (totals.get(key) is some(outings) and is_wanted(outings))
+  }
+
+  claim result.size == totals.count((_, outings) => is_wanted(outings))
+
+  keys = totals.keys().filter(key => is_wanted(totals[key]))
+  prove keys.size == totals.count((_, outings) => is_wanted(outings))
+  keys.sorted().map(key => naming.species(db, key))
 }
 
 fn missing_from(db: State, here: Map<Text, Int>, anywhere: Map<Text, Int>) -> List<Species> {
