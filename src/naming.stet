@@ -1,5 +1,7 @@
 // Which species each name stands for. A species is known by the key of the name that it goes by.
 // Merging changes only the names, and never an outing's list, so it can be undone exactly.
+part proofs/naming
+
 import calls
 import unicode
 import ../share/groups { Group }
@@ -47,9 +49,7 @@ pub fn name(db: State, key: Str) -> Name {
 }
 
 // The species that a name counts as.
-pub spec fn counts_as(db: State, key: Text) -> Text {
-  db.species_names.row(key)?.merged_through.last() else key
-}
+pub spec fn counts_as(db: State, key: Text) -> Text { db.merges_of(key).last() else key }
 
 pub fn species_of(db: State, key: Str) -> Text {
   claim result == counts_as(db, key)
@@ -59,28 +59,91 @@ pub fn species_of(db: State, key: Str) -> Text {
 
 // The keys of the names that have been merged into this species.
 pub fn aliases_of(db: State, key: Str) -> List<Text> {
+  claim every alias: Text { result.has(alias) == (db.merges_of(alias).last() == key) }
+  claim result.all_distinct(alias => alias)
+
   db.species_names.all_with_key(it => it.merged_into, key).keys()
+}
+
+// Whether every name that counted as `dropped` now counts as `kept`, and the rest as they did.
+pub spec fn is_merge(before: State, after: State, dropped: Text, kept: Text) -> Bool {
+  every key: Text {
+    was = counts_as(before, key)
+    counts_as(after, key) == if was == dropped { kept } else { was }
+  }
+}
+
+// Whether `freed` and the names that were merged by way of it now count as it, and the rest as they
+// did.
+pub spec fn is_separation(before: State, after: State, freed: Text) -> Bool {
+  every key: Text {
+    counts_as(after, key)
+      == if key == freed or before.merges_of(key).has(freed) {
+        freed
+      } else {
+        counts_as(before, key)
+      }
+  }
+}
+
+pub spec fn differ_only_in_names(before: State, after: State) -> Bool {
+  identical(after, State { ..before, species_names: after.species_names })
+}
+
+pub spec fn has_same_label(before: State, after: State, key: Text) -> Bool {
+  (was, now) = (before.species_names.row(key), after.species_names.row(key))
+  now?.spelling == was?.spelling and now?.group == was?.group
+}
+
+pub spec fn differ_only_in_merges(before: State, after: State) -> Bool {
+  differ_only_in_names(before, after) and every key: Text { has_same_label(before, after, key) }
 }
 
 // From now on `dropped` and its aliases count as `kept`. Both have to be in use.
 pub fn merge(edit db: State, dropped: Str, kept: Str) {
   require dropped != kept
   require db.is_in_use(dropped) and db.is_in_use(kept)
+  claim is_merge(old db, db, dropped, kept) and differ_only_in_merges(old db, db)
+  claim every key: Text { db.merges_of(key) == after_merge(old db, key, dropped, kept) }
+  claim if (old db).has_sound_merges() { db.has_sound_merges() }
 
-  for key in aliases_of(db, dropped) {
+  aliases = aliases_of(db, dropped)
+  for done, key in aliases {
+    invariant differ_only_in_merges(old db, db)
+    invariant every other: Text {
+      was = (old db).merges_of(other)
+      db.merges_of(other) == if aliases[..done].has(other) { was + [kept] } else { was }
+    }
+
     _ = db.species_names.update(key, alias => { alias.merged_through.push(kept) })
   }
 
   _ = db.species_names.update(dropped, merged => { merged.merged_through.push(kept) })
+  proof merge_is_sound(old db, db, dropped, kept)
 }
 
 // Makes a name a species of its own again, along with the names that had been merged into it.
-pub fn separate(edit db: State, key: Str) {
-  for alias_key in aliases_of(db, species_of(db, key)) {
-    _ = db.species_names.update(alias_key, alias => {
-      if alias.merged_through.find(key) is some(at) { alias.merged_through.truncate(at + 1) }
+pub fn separate(edit db: State, freed: Str) {
+  require db.species_names.has(freed)
+  claim differ_only_in_merges(old db, db)
+  claim every key: Text { db.merges_of(key) == after_separation(old db, key, freed) }
+  claim if (old db).has_sound_merges() {
+    is_separation(old db, db, freed) and db.has_sound_merges()
+  }
+
+  aliases = aliases_of(db, species_of(db, freed))
+  for done, key in aliases {
+    invariant differ_only_in_merges(old db, db)
+    invariant every other: Text {
+      was = (old db).merges_of(other)
+      db.merges_of(other) == if aliases[..done].has(other) { up_to(was, freed) } else { was }
+    }
+
+    _ = db.species_names.update(key, alias => {
+      if alias.merged_through.find(freed) is some(at) { alias.merged_through.truncate(at + 1) }
     })
   }
 
-  _ = db.species_names.update(key, freed => { freed.merged_through.clear() })
+  _ = db.species_names.update(freed, name => { name.merged_through.clear() })
+  proof separation_is_sound(old db, db, freed)
 }

@@ -40,6 +40,25 @@ pub fn State.is_in_use(self, key: Str) -> Bool {
   @species_names.get(key) is some(name) and name.merged_through.is_empty()
 }
 
+// The names that this one has been merged through, of which the last is the one that it counts as.
+pub spec fn State.merges_of(self, key: Text) -> [Text] {
+  if @species_names.row(key) is some(name) { name.merged_through } else { [] }
+}
+
+// A merged name leads to one that's in use, by way of the name that it was first merged into.
+pub spec fn State.is_soundly_merged(self, key: Text) -> Bool {
+  merges = @merges_of(key)
+  species = merges.last() else return true
+  @species_names.row(species) is not none
+    and @merges_of(species).is_empty()
+    and @species_names.row(merges[0]) is not none
+    and merges[1..] == @merges_of(merges[0])
+}
+
+pub spec fn State.has_sound_merges(self) -> Bool {
+  every key: Text { @is_soundly_merged(key) }
+}
+
 pub const database = saved_state.Database<State>.new()
 
 // Users sign in with an email address that they've shown is theirs. Their session is in a cookie.

@@ -1,0 +1,90 @@
+// What a merge and an undo do to each name's record of merges, and why that has the right effect.
+part of naming
+
+spec fn after_merge(before: State, key: Text, dropped: Text, kept: Text) -> [Text] {
+  merges = before.merges_of(key)
+  if counts_as(before, key) == dropped { merges + [kept] } else { merges }
+}
+
+spec fn after_separation(before: State, key: Text, freed: Text) -> [Text] {
+  if key == freed { return [] }
+  merges = before.merges_of(key)
+  if counts_as(before, key) == counts_as(before, freed) { up_to(merges, freed) } else { merges }
+}
+
+spec fn up_to(merges: [Text], last: Text) -> [Text] {
+  if merges.find(last) is some(at) { merges[..at + 1] } else { merges }
+}
+
+proof fn merge_is_sound(before: State, after: State, dropped: Text, kept: Text) {
+  require dropped != kept and before.is_in_use(dropped) and before.is_in_use(kept)
+  require differ_only_in_merges(before, after)
+  require every key: Text {
+    after.merges_of(key) == after_merge(before, key, dropped, kept)
+  }
+
+  claim is_merge(before, after, dropped, kept)
+  claim if before.has_sound_merges() { after.has_sound_merges() }
+
+  if not before.has_sound_merges() { return }
+  prove every key: Text { after.is_soundly_merged(key) } by {
+    prove before.is_soundly_merged(key)
+    prove after.merges_of(kept).is_empty() and after.merges_of(dropped) == [kept]
+    prove has_same_label(before, after, kept)
+    if before.merges_of(key).first() is some(next) {
+      prove counts_as(before, next) == counts_as(before, key)
+      prove has_same_label(before, after, next)
+        and has_same_label(before, after, counts_as(before, key))
+      prove after.merges_of(key)[1..] == after.merges_of(next)
+    }
+  }
+}
+
+proof fn separation_is_sound(before: State, after: State, freed: Text) {
+  require before.species_names.row(freed) is not none and differ_only_in_merges(before, after)
+  require every key: Text { after.merges_of(key) == after_separation(before, key, freed) }
+  claim if before.has_sound_merges() { is_separation(before, after, freed) }
+  claim if before.has_sound_merges() { after.has_sound_merges() }
+
+  if not before.has_sound_merges() { return }
+  prove every key: Text {
+    if before.merges_of(key).has(freed) { counts_as(before, key) == counts_as(before, freed) }
+  } by {
+    leads_to_the_same(before, key, freed)
+  }
+
+  prove every key: Text {
+    key == freed or after.merges_of(key) == up_to(before.merges_of(key), freed)
+  }
+
+  prove after.merges_of(freed).is_empty()
+  prove every key: Text { after.is_soundly_merged(key) } by {
+    prove before.is_soundly_merged(key)
+    if key != freed and before.merges_of(key).first() is some(next) {
+      prove has_same_label(before, after, next)
+        and has_same_label(before, after, counts_as(before, key))
+        and has_same_label(before, after, freed)
+      rest_up_to(before.merges_of(key), freed)
+      prove after.merges_of(key)[1..] == after.merges_of(next)
+      prove after.merges_of(counts_as(before, key)).is_empty()
+    }
+  }
+}
+
+proof fn rest_up_to(merges: [Text], last: Text) {
+  require merges.size > 0
+  claim up_to(merges, last).size > 0 and up_to(merges, last)[0] == merges[0]
+  claim up_to(merges, last).size > 0
+    and up_to(merges, last)[1..] == if merges[0] == last { [] } else { up_to(merges[1..], last) }
+}
+
+// Each name on the way counts as the same species.
+proof fn leads_to_the_same(db: State, key: Text, other: Text) {
+  require db.has_sound_merges()
+  decreases db.merges_of(key).size
+  claim if db.merges_of(key).has(other) { counts_as(db, key) == counts_as(db, other) }
+
+  prove db.is_soundly_merged(key)
+
+  if db.merges_of(key).first() is some(next) { leads_to_the_same(db, next, other) }
+}
