@@ -39,6 +39,15 @@ fn has_letter(text: Str) -> Bool {
 
 // Returns the name's key, and adds the name if nobody has used it before.
 pub fn learn(edit db: State, spelling: Spelling) -> Text {
+  claim result == wording.key_of(spelling)
+  claim db.species_names.row(result) == ((old db).species_names.row(result) else Name { spelling })
+  claim every other: Text {
+    other == result or identical(db.species_names.row(other), (old db).species_names.row(other))
+  }
+
+  claim has_same_merges(old db, db) and differ_only_in_names(old db, db)
+  claim if (old db).has_sound_merges() { db.has_sound_merges() }
+
   key = wording.key_of(spelling)
   if not db.species_names.has(key) { db.species_names.insert(key, Name { spelling }) }
   key
@@ -88,6 +97,10 @@ pub spec fn is_separation(before: State, after: State, freed: Text) -> Bool {
 
 pub spec fn differ_only_in_names(before: State, after: State) -> Bool {
   identical(after, State { ..before, species_names: after.species_names })
+}
+
+pub spec fn has_same_merges(before: State, after: State) -> Bool {
+  every key: Text { after.merges_of(key) == before.merges_of(key) }
 }
 
 pub spec fn has_same_label(before: State, after: State, key: Text) -> Bool {

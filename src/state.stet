@@ -59,6 +59,17 @@ pub spec fn State.has_sound_merges(self) -> Bool {
   every key: Text { @is_soundly_merged(key) }
 }
 
+pub proof fn new_state_has_sound_merges() { claim State {}.has_sound_merges() }
+
+fn State.follows_its_merges(self, key: Str) -> Bool {
+  claim result == @is_soundly_merged(key)
+
+  name = @species_names.get(key) else return true
+  species = name.merged_into() else return true
+  next = @species_names.get(name.merged_through[0]) else return false
+  @is_in_use(species) and next.merged_through == name.merged_through[1..]
+}
+
 pub const database = saved_state.Database<State>.new()
 
 // Users sign in with an email address that they've shown is theirs. Their session is in a cookie.
@@ -124,6 +135,11 @@ pub State is saved_state.Stored {
     )
     kept_days = tx.keeps_rule("no outing is dated in the future", has_happened)
     proved require kept_days
+
+    // No change relies on the guards in `invariants` to keep the merges sound.
+    if not tx.skips_proof {
+      proved require if before.has_sound_merges() { after.has_sound_merges() }
+    }
   }
 
   // How the rows agree with each other. A new release also tests these on the rows that it finds.
@@ -157,11 +173,19 @@ pub State is saved_state.Stored {
     kept_known = checks.keeps_rule("every name on a list is known", names_exist)
     proved require kept_known
 
-    merges_lead_somewhere = species_names.all_changes(before.species_names, (key, _, name) => {
-      species = name?.merged_into() else return true
-      after.is_in_use(species) and species_names.count_by(it => it.merged_into, key) == 0
+    merges_lead_somewhere =
+      species_names.all_changes(before.species_names, (key, _, _) => after.follows_its_merges(key))
+    checks.guard_rule("a merged name leads to one that's in use", merges_lead_somewhere)
+
+    none_left_behind = species_names.all_changes(before.species_names, (key, _, _) => {
+      after.is_in_use(key) or species_names.count_by(it => it.merged_into, key) == 0
     })
 
-    checks.guard_rule("a merged name leads to one that's in use", merges_lead_somewhere)
+    checks.guard_rule("a merged name takes its aliases with it", none_left_behind)
+
+    // Those guards are enough to stop a server from starting on rows whose merges aren't sound.
+    proved require if before.has_sound_merges() and checks.have_passed() {
+      after.has_sound_merges()
+    }
   }
 }

@@ -75,6 +75,13 @@ test "a merged name leads to one that's in use" {
   })
 }
 
+test "a merged name follows the one that it was merged into" {
+  for (first, is_sound) in [("hern", true), ("coot", false), ("dodo", false), ("heron", false)] {
+    harn = Name { spelling: "Harn", merged_through: [first, "heron"] }
+    expect is_allowed("lea", leader, current => current.species_names.put("harn", harn)) == is_sound
+  }
+}
+
 test "nobody sends a list in someone else's name" {
   expect is_allowed("ann", current => current.outings.put("2", anns_outing))
   expect not is_allowed("bo", each(0, leader), current => current.outings.put("2", anns_outing))

@@ -6,11 +6,21 @@ import ./access
 import ./catalog { Alias }
 import ./checklists
 import ./naming
+import ./roles { Role }
 import ./rows { Name, Spelling }
 import ./state { State }
+import ./wording
 
 // From now on the species `dropped` counts as `kept`, on every list.
 export mutation merge(user: User, edit db: State, dropped: Text, kept: Text) {
+  claim succeeds
+    == (user.role >= Role.leader.rank()
+      and dropped != kept
+      and (old db).is_in_use(dropped)
+      and (old db).is_in_use(kept))
+  claim if succeeds { naming.is_merge(old db, db, dropped, kept) }
+  claim naming.differ_only_in_merges(old db, db)
+
   access.check_leader(user, "merge names")
   if dropped == kept { fail calls.invalid("Choose two different names.") }
   _ = (name_in_use(db, dropped), name_in_use(db, kept))
@@ -18,6 +28,14 @@ export mutation merge(user: User, edit db: State, dropped: Text, kept: Text) {
 }
 
 export mutation undo_merge(user: User, edit db: State, seen: Seen<Alias>) {
+  claim succeeds
+    == (user.role >= Role.leader.rank() and catalog.alias(old db, seen.value.key) == seen.value)
+  claim if succeeds and (old db).has_sound_merges() {
+    naming.is_separation(old db, db, seen.value.key)
+  }
+
+  claim naming.differ_only_in_merges(old db, db)
+
   access.check_leader(user, "undo a merge")
   alias =
     catalog.alias(db, seen.value.key) else fail calls.invalid("That name is no longer merged.")
@@ -27,7 +45,44 @@ export mutation undo_merge(user: User, edit db: State, seen: Seen<Alias>) {
 
 pub data Label { name: Spelling, group: Group? }
 
+// Whether every name of this species now counts as `new_key`, while each other species that's on a
+// list is still itself. So a rename never joins two species, or splits one.
+spec fn is_renaming(before: State, after: State, old_key: Text, new_key: Text) -> Bool {
+  every key: Text {
+    (was, now) = (naming.counts_as(before, key), naming.counts_as(after, key))
+    if was == old_key {
+      now == new_key
+    } else if is_on_a_list(before, key) {
+      now == was and now != new_key
+    }
+  }
+}
+
+spec fn is_on_a_list(db: State, key: Text) -> Bool {
+  any id: Text { db.outings.row(id) is some(outing) and outing.names.has(key) }
+}
+
 export mutation relabel(user: User, edit db: State, key: Text, change: Edit<Label>) -> Label {
+  // The name and the group that were asked for are saved, and no other name's are touched.
+  claim if succeeds {
+    (old db).species_names.row(key) is some(was)
+      and change.over(Label { name: was.spelling, group: was.group }) returns asked
+      and result.name == wording.tidy(asked.name)
+      and result.group == asked.group
+  }
+
+  claim if succeeds {
+    renamed = wording.key_of(result.name)
+    db.species_names.row(renamed) == Name { spelling: result.name, group: result.group }
+      and every other: Text { other == renamed or naming.has_same_label(old db, db, other) }
+  }
+
+  claim if succeeds and (old db).has_sound_merges() {
+    is_renaming(old db, db, key, wording.key_of(result.name)) and db.has_sound_merges()
+  }
+
+  claim naming.differ_only_in_names(old db, db)
+
   access.check_leader(user, "change a species' name or group")
   saved = name_in_use(db, key)
   wanted = change.over(Label { name: saved.spelling, group: saved.group })
@@ -41,6 +96,13 @@ export mutation relabel(user: User, edit db: State, key: Text, change: Edit<Labe
 // The old name is merged into the new one, so that lists which use it still count. The new one may
 // be one of this species' own aliases, or be left over from a list that was deleted.
 fn rename(edit db: State, old_key: Str, new_key: Str) {
+  claim if succeeds and (old db).has_sound_merges() {
+    is_renaming(old db, db, old_key, new_key) and db.has_sound_merges()
+  }
+
+  claim if succeeds { db.is_in_use(new_key) }
+  claim naming.differ_only_in_merges(old db, db)
+
   holder = naming.species_of(db, new_key)
   if holder != old_key and checklists.in_park(db).any(checklist => checklist.species.has(holder)) {
     other = naming.name(db, holder).spelling
