@@ -45,7 +45,7 @@ pub fn learn(edit db: State, spelling: Spelling) -> Text {
     other == result or identical(db.species_names.row(other), (old db).species_names.row(other))
   }
 
-  claim has_same_merges(old db, db) and differ_only_in_names(old db, db)
+  claim only_adds_names(old db, db) and differ_only_in_names(old db, db)
   claim if (old db).has_sound_merges() { db.has_sound_merges() }
 
   key = wording.key_of(spelling)
@@ -99,8 +99,12 @@ pub spec fn differ_only_in_names(before: State, after: State) -> Bool {
   identical(after, State { ..before, species_names: after.species_names })
 }
 
-pub spec fn has_same_merges(before: State, after: State) -> Bool {
-  every key: Text { after.merges_of(key) == before.merges_of(key) }
+// Whether each name is as it was, and any new one is a species of its own, with no group.
+pub spec fn only_adds_names(before: State, after: State) -> Bool {
+  every key: Text {
+    (was, now) = (before.species_names.row(key), after.species_names.row(key))
+    identical(now, was) or (was is none and after.merges_of(key).is_empty() and now?.group is none)
+  }
 }
 
 pub spec fn has_same_label(before: State, after: State, key: Text) -> Bool {

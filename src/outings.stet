@@ -7,12 +7,56 @@ import ./access
 import ./naming
 import ./rows { FieldNotes, max_names, Outing }
 import ./state { State }
+import ./wording
 
 // A list is sent as names, and not as ids. No name is ever forgotten, so whatever an old screen
 // offered still leads to the right species.
 pub data Details { habitat_id: Text, day: time.Date, names: List<Text>, notes: FieldNotes = "" }
 
+// Whether this outing has the habitat, the day, the notes and just the names that were sent.
+spec fn is_saved_as(db: State, id: Text, sent: Details) -> Bool {
+  db.outings.row(id) is some(outing)
+    and (outing.habitat_id, outing.day) == (sent.habitat_id, sent.day)
+    and are_keys_of(outing.names, sent.names)
+    and db.field_notes.row(id) == Private(outing.author_id, sent.notes)
+}
+
+spec fn are_keys_of(keys: Set<Text>, typed: [Text]) -> Bool {
+  (every name in typed { keys.has(wording.key_of(wording.tidy(name))) }) and every key in keys {
+    any name in typed { wording.key_of(wording.tidy(name)) == key }
+  }
+}
+
+spec fn are_good_names(typed: [Text]) -> Bool {
+  1 <= typed.size <= 500 and every name in typed { naming.spelling_of(name) succeeds }
+}
+
+// Whether all else is as it was, apart from any new names.
+spec fn changes_one_outing(before: State, after: State, id: Text) -> Bool {
+  State { outings, field_notes, species_names, .. } = after
+  identical(after, State { ..before, outings, field_notes, species_names })
+    and outings.differs_only_at(before.outings, id)
+    and field_notes.differs_only_at(before.field_notes, id)
+    and naming.only_adds_names(before, after)
+}
+
 export mutation send(user: User, edit db: State, edit tx: Tx, sent: Details) -> Text {
+  claim if succeeds {
+    is_saved_as(db, result, sent) and changes_one_outing(old db, db, result)
+  }
+
+  claim if succeeds {
+    (old db).outings.row(result) is none and db.outings.row(result)?.author_id == user.id
+  }
+
+  // A good list is accepted, whatever has been merged or closed since its screen was opened.
+  claim if (old db).habitats.row(sent.habitat_id) is not none
+      and sent.day.year >= 1900
+      and sent.day <= rows.latest_day(old tx.now)
+      and are_good_names(sent.names) {
+    succeeds
+  }
+
   check_place_and_day(db, sent, tx.now)
   names = learn_names(edit db, sent.names)
   id = tx.new_id()
@@ -39,6 +83,18 @@ export mutation correct(
   id: Text,
   change: Edit<Details>,
 ) -> Details {
+  claim if succeeds { changes_one_outing(old db, db, id) }
+  claim if succeeds {
+    (old db).outings.row(id) is some(saved)
+      and db.outings.row(id)?.author_id == saved.author_id
+      and change.over(written(old db, user, id, saved)) returns asked
+      and if asked == written(old db, user, id, saved) {
+        identical(db, old db)
+      } else {
+        is_saved_as(db, id, asked)
+      }
+  }
+
   var outing = access.outing_to_change(db, user, id)
   was = written(db, user, id, outing)
   wanted = change.over(was)
@@ -55,6 +111,13 @@ export mutation correct(
 }
 
 export mutation delete(user: User, edit db: State, id: Text, seen: Seen<Details>) {
+  claim if succeeds {
+    db.outings.row(id) is none and changes_one_outing(old db, db, id)
+  }
+
+  // Its notes don't outlive it.
+  claim if succeeds and (old db).outings.row(id) is not none { db.field_notes.row(id) is none }
+
   if not db.outings.has(id) { return }
   seen.check_unchanged(written(db, user, id, access.outing_to_change(db, user, id)))
   db.outings.remove(id)
@@ -87,8 +150,15 @@ fn check_place_and_day(db: State, sent: Details, now: Moment) {
 
 // Returns the names' keys.
 fn learn_names(edit db: State, typed: [Text]) -> Set<Text> {
+  claim if succeeds { are_keys_of(result, typed) }
+  claim if are_good_names(typed) { succeeds }
+  claim naming.only_adds_names(old db, db) and naming.differ_only_in_names(old db, db)
+
   var keys = Set<Text>()
-  for name in typed {
+  for done, name in typed {
+    invariant are_keys_of(keys, typed[..done]) and keys.size <= done
+    invariant naming.only_adds_names(old db, db) and naming.differ_only_in_names(old db, db)
+
     keys.add(naming.learn(edit db, naming.spelling_of(name)))
     if keys.size > max_names {
       fail calls.invalid("A list can have up to {max_names} species.")
