@@ -82,16 +82,24 @@ pub spec fn is_merge(before: State, after: State, dropped: Text, kept: Text) -> 
   }
 }
 
+// Whether `key` is this name, or was merged by way of it.
+pub spec fn goes_through(db: State, key: Text, name: Text) -> Bool {
+  key == name or db.merges_of(key).has(name)
+}
+
+// Whether undoing the merge of `dropped` would take back just the names that had counted as it.
+pub spec fn can_be_undone(before: State, after: State, dropped: Text) -> Bool {
+  every key: Text {
+    goes_through(after, key, dropped) == (counts_as(before, key) == dropped)
+  }
+}
+
 // Whether `freed` and the names that were merged by way of it now count as it, and the rest as they
 // did.
 pub spec fn is_separation(before: State, after: State, freed: Text) -> Bool {
   every key: Text {
     counts_as(after, key)
-      == if key == freed or before.merges_of(key).has(freed) {
-        freed
-      } else {
-        counts_as(before, key)
-      }
+      == if goes_through(before, key, freed) { freed } else { counts_as(before, key) }
   }
 }
 
@@ -122,7 +130,9 @@ pub fn merge(edit db: State, dropped: Str, kept: Str) {
   require db.is_in_use(dropped) and db.is_in_use(kept)
   claim is_merge(old db, db, dropped, kept) and differ_only_in_merges(old db, db)
   claim every key: Text { db.merges_of(key) == after_merge(old db, key, dropped, kept) }
-  claim if (old db).has_sound_merges() { db.has_sound_merges() }
+  claim if (old db).has_sound_merges() {
+    can_be_undone(old db, db, dropped) and db.has_sound_merges()
+  }
 
   aliases = aliases_of(db, dropped)
   for done, key in aliases {

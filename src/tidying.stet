@@ -19,6 +19,10 @@ export mutation merge(user: User, edit db: State, dropped: Text, kept: Text) {
       and (old db).is_in_use(dropped)
       and (old db).is_in_use(kept))
   claim if succeeds { naming.is_merge(old db, db, dropped, kept) }
+  claim if succeeds and (old db).has_sound_merges() {
+    naming.can_be_undone(old db, db, dropped) and db.has_sound_merges()
+  }
+
   claim naming.differ_only_in_merges(old db, db)
 
   access.check_leader(user, "merge names")

@@ -24,9 +24,16 @@ proof fn merge_is_sound(before: State, after: State, dropped: Text, kept: Text) 
   }
 
   claim is_merge(before, after, dropped, kept)
+  claim if before.has_sound_merges() { can_be_undone(before, after, dropped) }
   claim if before.has_sound_merges() { after.has_sound_merges() }
 
   if not before.has_sound_merges() { return }
+  prove every key: Text {
+    if before.merges_of(key).has(dropped) { counts_as(before, key) == dropped }
+  } by {
+    leads_to_the_same(before, key, dropped)
+  }
+
   prove every key: Text { after.is_soundly_merged(key) } by {
     prove before.is_soundly_merged(key)
     prove after.merges_of(kept).is_empty() and after.merges_of(dropped) == [kept]

@@ -1,0 +1,72 @@
+// Proves what happens when a list and a merge cross, by making the calls in turn. Nothing runs
+// this code: `stet prove` shows that its claims hold for any saved data and any arguments.
+import calls { Seen }
+import server/backend { Tx, User }
+import ./catalog { Alias }
+import ./checklists { Checklist }
+import ./naming
+import ./outings { Details }
+import ./state { State }
+import ./tidying
+import ./wording
+
+// A list that was written before a merge, and arrives after it, counts in its habitat as just the
+// species that it meant, with `kept` in place of `dropped`.
+pub fn late_list_follows_the_merge(
+  edit db: State,
+  edit tx: Tx,
+  leader: User,
+  dropped: Text,
+  kept: Text,
+  volunteer: User,
+  sent: Details,
+) -> Checklist? {
+  claim if succeeds {
+    result is some(counted) and every species: Text {
+      is_meant = means(old db, sent, species) or (species == kept and means(old db, sent, dropped))
+      counted.species.has(species) == (is_meant and species != dropped)
+    }
+  }
+
+  tidying.merge(leader, edit db, dropped, kept)
+  id = outings.send(volunteer, edit db, edit tx, sent)
+  prove naming.is_merge(old db, db, dropped, kept)
+  in_habitat = checklists.in_habitat(checklists.in_park(db), sent.habitat_id)
+  counted = try in_habitat.first_where(list => list.outing_id == id)
+  prove db.outings.row(id) is some(outing)
+    and every key: Text { outing.names.has(key) == has_name(sent, key) }
+  prove checklists.is_saved(db, counted)
+  prove every species: Text { counted.species.has(species) == means(db, sent, species) }
+  counted
+}
+
+spec fn means(db: State, sent: Details, species: Text) -> Bool {
+  any key: Text { has_name(sent, key) and naming.counts_as(db, key) == species }
+}
+
+spec fn has_name(sent: Details, key: Text) -> Bool {
+  any name in sent.names { wording.key_of(wording.tidy(name)) == key }
+}
+
+// Undoing a merge makes every name count as it did before, even if a list arrived meanwhile.
+pub fn undo_restores_every_name(
+  edit db: State,
+  edit tx: Tx,
+  leader: User,
+  dropped: Seen<Alias>,
+  kept: Text,
+  volunteer: User,
+  sent: Details,
+) {
+  proved require db.has_sound_merges()
+  claim if succeeds {
+    every key: Text { naming.counts_as(db, key) == naming.counts_as(old db, key) }
+  }
+
+  tidying.merge(leader, edit db, dropped.value.key, kept)
+  _ = outings.send(volunteer, edit db, edit tx, sent)
+  prove db.has_sound_merges()
+  prove naming.can_be_undone(old db, db, dropped.value.key)
+  prove naming.is_merge(old db, db, dropped.value.key, kept)
+  tidying.undo_merge(leader, edit db, dropped)
+}
