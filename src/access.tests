@@ -1,15 +1,17 @@
 import calls { Edit, Seen }
 import server/access_test { Customer }
 import server/request_search
-import server/scenarios { TestClient, anonymous }
+import server/scenarios { TestClient, anonymous, checkpoint }
 import server/two_worlds
-import ./account { joined, signed_in }
+import ./account { joined, mailed_code, signed_in }
 import ./catalog
 import ./habitats { add_habitat }
 import ./main { play }
 import ./outings { Details, list_of, park_with_pond }
-import ./people { invited }
+import ./people { id_of, invited }
 import ./tidying { Label }
+import ./reset
+import ./logbook
 
 // This fails if a volunteer can see or change what's another's, or use what's only for leaders. It
 // finds each export by itself, so whatever is meant for everyone is listed here.
@@ -40,6 +42,15 @@ test "only a leader can tell what a member's email address is" with scenarios {
       () => leader.post_call(Server.people.invite("Ann", "ann@example.com", :volunteer)),
       () => leader.post_call(Server.people.invite("Ann", "amy@example.com", :volunteer)),
     )
+
+    // A right guess mustn't be answered differently from a wrong one.
+    for outsider in [bo, anonymous()] {
+      _ = outsider.post_call(Server.account.sign_in("ann@example.com", "a-password"))
+      _ = outsider.post_call(Server.account.join("Ann", "ann@example.com", "a-password", none))
+      _ = outsider.post_call(Server.reset.send_link("ann@example.com"))
+    }
+
+    try_other_writes([bo, anonymous()])
   })
 }
 
@@ -47,14 +58,40 @@ test "another volunteer can't tell what someone's field notes say" with scenario
   set_time_limit(5m)
   two_worlds.run(play, worlds => {
     (_, ann, pond) = park_with_pond()
-    sent = list_of(pond, "Bittern")
+    (bo, sent) = (joined("bo"), list_of(pond, "Bittern"))
+    noted = Details { ..sent, notes: "Nest by the sluice" }
     _ = worlds.secretly_either(
       owner: ann,
-      outsiders: [joined("bo"), anonymous()],
-      () => ann.post_call(Server.outings.send(Details { ..sent, notes: "Nest by the sluice" })),
+      outsiders: [bo, anonymous()],
+      () => ann.post_call(Server.outings.send(noted)),
       () => ann.post_call(Server.outings.send(sent)),
     )
+
+    // Nor can they test a guess, by passing it off as what their screen showed.
+    id = bo.send(Server.logbook.entries())[0].id
+    _ = bo.post_call(Server.outings.correct(id, Edit.of(noted, noted)))
+    _ = bo.post_call(Server.outings.delete(id, Seen.of(noted)))
+    try_other_writes([bo, anonymous()])
   })
+}
+
+// The two tests above can't make up a merged name or a mailed code by themselves.
+fn try_other_writes(outsiders: [TestClient]) {
+  leader = signed_in("leader")
+  _ = outings.send_list(leader, add_habitat(leader, "Marsh"), "Hern, Heron")
+  leader.send(Server.tidying.merge("hern", "heron"))
+  alias = Seen.of(leader.send(Server.catalog.profile("heron")).listed.aliases[0])
+  for i, outsider in outsiders {
+    expect outsider.send(Server.tidying.undo_merge(alias)) fails e
+      and e.kind is :forbidden | :signed_out
+    outsider.send(Server.reset.set_password(invitation_code(leader, "guest-{i}"), "a-password"))
+  }
+}
+
+fn invitation_code(leader: TestClient, name: Str) -> Text {
+  since = checkpoint()
+  leader.send(Server.people.invite(name, "{name}@example.com", :volunteer))
+  mailed_code(name, since)
 }
 
 test "no request panics or breaks a rule" (seed: request_search.Seed) with scenarios {
@@ -79,6 +116,7 @@ fn set_up_users(name: Str) -> Customer {
   id = user.send(Server.outings.send(sent))
   noted = Details { ..sent, notes: "Only {name} knows of the nest." }
   _ = user.send(Server.outings.correct(id, Edit.of(user.send(Server.outings.details(id)), noted)))
+  invite_guests(leader, user, name)
   tidy_up(leader, "hern {name.size}")
   Customer {
     people: [user],
@@ -94,10 +132,24 @@ fn set_up_users(name: Str) -> Customer {
 
 // The tests above can't make up these requests, so this gives them one of each to copy.
 fn tidy_up(leader: TestClient, key: Str) {
+  // This one is put back, so that a copy of it still works.
+  (plain, grouped) = (Label { name: "Coot", group: none }, Label { name: "Coot", group: :bird })
+  _ = leader.send(Server.tidying.relabel("coot", Edit.of(plain, grouped)))
+  _ = leader.send(Server.tidying.relabel("coot", Edit.of(grouped, plain)))
+
   name = leader.send(Server.catalog.profile(key)).listed.species.name
   change = Edit.of(Label { name, group: none }, Label { name, group: :bird })
   _ = leader.send(Server.tidying.relabel(key, change))
   leader.send(Server.tidying.merge(key, "heron"))
   leader.send(Server.tidying.undo_merge(Seen.of(catalog.Alias { key, name, merged_into: "Heron" })))
   leader.send(Server.tidying.merge(key, "heron"))
+}
+
+// Withdrawing or accepting an invitation only works once, so this leaves one open for the search.
+// That can't read mail, and learns the open one's code from a request that's refused.
+fn invite_guests(leader: TestClient, user: TestClient, name: Str) {
+  user.send(Server.reset.set_password(invitation_code(leader, "guest-{name}"), "a-password"))
+  code = invitation_code(leader, "slow-{name}")
+  _ = id_of(leader, "slow-{name}")
+  expect user.send(Server.reset.set_password(code, "short")) fails e and e.kind is :invalid
 }

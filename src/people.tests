@@ -14,7 +14,7 @@ pub fn invited(name: Str, role: Role = :volunteer) -> (TestClient, Text) {
   (signed_in(name), id_of(leader, name))
 }
 
-fn id_of(leader: TestClient, name: Str) -> Text {
+pub fn id_of(leader: TestClient, name: Str) -> Text {
   everyone = leader.send(Server.people.list())
   copy (everyone.first_where(it => it.email == "{name}@example.com") else panic("not listed")).id
 }
