@@ -15,11 +15,22 @@ import server/saved_state
 import ./access
 import ./old_screens  // so that its proofs are checked
 import ./people
+import ./privacy  // so that its proofs are checked
 import ./routes
 import ./state { database }
+import ./logbook
+import ./outings
 
 // Nothing else can look inside saved field notes.
 claim never uses private_rows.read_as except [access.field_notes]
+
+// Only these ask for them. To list another, first give it a proof in privacy.stet.
+claim never uses access.field_notes except [
+  logbook.report,
+  outings.details,
+  outings.correct,
+  outings.delete,
+]
 
 fn main() {
   system.private_file_modes()  // so that this machine's other users can't read what it saves

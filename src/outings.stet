@@ -95,6 +95,8 @@ export mutation correct(
       }
   }
 
+  claim before access.field_notes(_, _, outing_id) { outing_id == id }
+
   var outing = access.outing_to_change(db, user, id)
   was = written(db, user, id, outing)
   wanted = change.over(was)
