@@ -138,6 +138,21 @@ test "a species can take a name that's left over from a deleted list" {
   })
 }
 
+test "the longest names can be merged, and that can be undone after a restart" {
+  play(() => {
+    (leader, ann, pond) = park_with_pond()
+    _ = send_list(ann, pond, "{"\u{fdfa}".repeat(80)}, {"𠮷".repeat(80)}")
+    keys = ann.send(Server.catalog.list()).map(listed => listed.species.key)
+    kept = each(0, 1)
+    leader.send(Server.tidying.merge(keys[1 - kept], keys[kept]))
+    expect pond_counts(ann).found == 1
+    kill()
+    start([])
+    leader.send(Server.tidying.undo_merge(first_alias(leader, keys[kept])))
+    expect pond_counts(ann).found == 2
+  })
+}
+
 // ## Through the page
 
 test "a list that's on its way while a name is merged follows the merge" with test_tabs {
