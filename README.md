@@ -19,23 +19,40 @@ Open http://127.0.0.1:8081, sign in with those details as the first leader, and 
 
 **Proved for every change to the saved data** (src/state.stet):
 - Only a leader merges names, undoes a merge, changes a name or sets up the park.
-- No species name is ever forgotten.
+- No species name is ever forgotten, and a merged name leads to one that's in use.
 - Nobody sends a list in someone else's name, and only its author or a leader changes it.
 - Every outing is in a habitat that exists, and none is dated after today. Working out which day that is, across time zones, is only tested.
 
-**Proved of the function that does the job.** That the screens give each one the right outings, and show its answer, is only tested.
-- A list counts as just the species that its names are now merged into (src/checklists.stet).
-- A species counts once for each outing that has it. A curve never falls, and ends at the number found (src/tally.stet). Picking out the species seen once or twice is only tested.
-- The estimate is Chao2 to the nearest tenth, and the total is never below the number found (share/chao2.stet).
-- An open habitat is suggested whenever there is one: one with fewer than two outings if there's any, and otherwise one with the most unseen (src/suggestion.stet). Breaking ties is only tested.
-- Saved field notes are only read for their author or a leader (src/access.stet). That no reply gives them away is tested.
+**Proved of lists and names** (src/outings.stet, src/tidying.stet, src/old_screens.stet):
+- Sending or correcting a list saves just the names, habitat, day and notes that were sent. Deleting one removes its notes too. None of these changes another list or a known name.
+- A new list of up to 500 good names, for a listed habitat and a day from 1900 to today, is accepted whatever has been merged. What makes a good name, and which spellings are the same name, are only tested.
+- A leader's merge of two different names in use is accepted. Every name that counted as the one then counts as the other, and no other name changes.
+- A list sent from an old screen follows the merge, from the leader's request to the species that are counted for that outing.
+- An undo frees just that name and those merged by way of it. After a merge, a list and an undo of that merge, every name counts as it did before.
+- A renamed species keeps all its names, and no other species on a list is joined to it or split.
 
-**Checked on every change:** a merged name leads to one that's in use.
+**Proved of the replies for the first screen and a habitat's screen** (src/progress.stet):
+- A habitat's figures come from all of its outings, each once, and no others. They go by day, and within a day by id (src/checklists.stet).
+- A species counts once for each outing that has any of its names. The numbers found, seen once and seen twice count just those species, and the habitat's screen lists the same ones (src/tally.stet).
+- Each point of a curve is the number found by then, so it never falls, and ends at the number found.
+- Every habitat is shown once. An open one is suggested whenever there is one: one with fewer than two outings if there's any, and otherwise one with the most unseen. Ties go to the fewest outings, and then by id (src/suggestion.stet).
+- The estimate that the page works out from those counts is Chao2 to the nearest tenth, and the total is never below the number found (share/chao2.stet).
 
-**Only tested:** that merging, undoing and renaming change the right names, which spellings are the same name, the lookalikes, the spreadsheet, accounts, and everything on the page. The tests include old screens, leaders merging at once, lost replies and crashes. test/large_survey.py checks the built server against a separate calculation on 2,000 outings. Each screen counts afresh from all the lists, which at that size takes about a tenth of a second.
+**Proved of field notes** (src/access.stet, src/privacy.stet): saved notes are only read for their author or a leader, and only to show, open, correct or delete an outing. What they say makes no difference to another volunteer's reply or refusal there. For correcting some other list, it's only proved that they aren't asked for. That no other route gives them away is only tested, and timing isn't checked.
+
+**Where the proofs stop.** They're about calls that return, so that no request panics is only tested. They trust Stet's store, that its ids sort in the order they were made, and that sign-in finds the right person. Apart from the formula, they don't cover the page.
+
+**Checked as it runs:** each rule in src/state.stet is also checked on every change, and "only a leader sets someone else's name" is only checked. Rows that another release saved are checked against `State.invariants` when the server starts.
+
+**Only tested:**
+- That a fair correction, deletion or rename is accepted, and that one from a screen that's behind is refused.
+- That only a leader can tell a member's email address, and that a visitor sees nothing.
+- The catalog, the logbook, the newest finds, the order of the habitats, the lookalikes, the spreadsheet, accounts, and everything on the page.
+
+The tests include old screens, leaders merging at once, lost replies and crashes. src/routes.tests compares the server with a plain model over generated runs of lists, merges, undos and renames. src/access.tests tries every route for leaks, panics and broken rules. test/large_survey.py checks the built server against a separate calculation on 2,000 outings. Each screen counts afresh from all the lists, which at that size takes about a tenth of a second.
 
 ## Reading the code
-Begin with src/rows.stet and src/state.stet, for what's saved and its rules. An outing keeps the names that were written, and a merge changes only the table of names (src/naming.stet). src/checklists.stet applies the merges as lists are read, and every figure starts from there. The screens are in site/src/, and share/ has what both sides use.
+Begin with src/rows.stet and src/state.stet, for what's saved and its rules. An outing keeps the names that were written, and a merge changes only the table of names (src/naming.stet). src/checklists.stet applies the merges as lists are read, and every figure starts from there. The screens are in site/src/, and share/ has what both sides use. src/old_screens.stet, src/privacy.stet and src/proofs/ only hold proofs, and never run.
 
 The page uses Stet's look, data table, combobox, dialogs, menus, toasts, tooltips, avatars and icons. The curves are drawn by hand, since there's no part for charts. Tabs are left out, so that a habitat's lists of species can be read together. The queue of names, the habitats and the people are lists of things to act on, with no columns to sort, so they aren't data tables.
 
