@@ -18,6 +18,7 @@ spec fn is_saved_as(db: State, id: Text, sent: Details) -> Bool {
   db.outings.row(id) is some(outing)
     and (outing.habitat_id, outing.day) == (sent.habitat_id, sent.day)
     and are_keys_of(outing.names, sent.names)
+    and are_known(db, outing.names)
     and db.field_notes.row(id) == Private(outing.author_id, sent.notes)
 }
 
@@ -25,6 +26,10 @@ spec fn are_keys_of(keys: Set<Text>, typed: [Text]) -> Bool {
   (every name in typed { keys.has(wording.key_of(wording.tidy(name))) }) and every key in keys {
     any name in typed { wording.key_of(wording.tidy(name)) == key }
   }
+}
+
+spec fn are_known(db: State, keys: Set<Text>) -> Bool {
+  every key in keys { db.species_names.row(key) is not none }
 }
 
 spec fn are_good_names(typed: [Text]) -> Bool {
@@ -152,13 +157,13 @@ fn check_place_and_day(db: State, sent: Details, now: Moment) {
 
 // Returns the names' keys.
 fn learn_names(edit db: State, typed: [Text]) -> Set<Text> {
-  claim if succeeds { are_keys_of(result, typed) }
+  claim if succeeds { are_keys_of(result, typed) and are_known(db, result) }
   claim if are_good_names(typed) { succeeds }
   claim naming.only_adds_names(old db, db) and naming.differ_only_in_names(old db, db)
 
   var keys = Set<Text>()
   for done, name in typed {
-    invariant are_keys_of(keys, typed[..done]) and keys.size <= done
+    invariant are_keys_of(keys, typed[..done]) and are_known(db, keys) and keys.size <= done
     invariant naming.only_adds_names(old db, db) and naming.differ_only_in_names(old db, db)
 
     keys.add(naming.learn(edit db, naming.spelling_of(name)))
