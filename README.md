@@ -24,7 +24,7 @@ Open http://127.0.0.1:8081, sign in with those details as the first leader, and 
 - Every outing is in a habitat that exists, and none is dated after today. Working out which day that is, across time zones, is only tested.
 
 **Proved of lists and names** (src/outings.stet, src/tidying.stet, src/old_screens.stet):
-- Sending or correcting a list saves just the names, habitat, day and notes that were sent. Deleting one removes its notes too. None of these changes another list or a known name.
+- Sending or correcting a list saves just the names, habitat, day and notes that were sent. Deleting one removes its notes too. None of these changes another list or a known name. A correction that matches the list as it's shown saves nothing, and showing it is only tested.
 - A new list of up to 500 good names, for a listed habitat and a day from 1900 to today, is accepted whatever has been merged. What makes a good name, and which spellings are the same name, are only tested.
 - A leader's merge of two different names in use is accepted. Every name that counted as the one then counts as the other, and no other name changes.
 - A list sent from an old screen follows the merge, from the leader's request to the species that are counted for that outing.

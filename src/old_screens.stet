@@ -30,7 +30,6 @@ pub fn late_list_follows_the_merge(
 
   tidying.merge(leader, edit db, dropped, kept)
   id = outings.send(volunteer, edit db, edit tx, sent)
-  prove naming.is_merge(old db, db, dropped, kept)
   in_habitat = checklists.in_habitat(checklists.in_park(db), sent.habitat_id)
   counted = try in_habitat.first_where(list => list.outing_id == id)
   prove db.outings.row(id) is some(outing)

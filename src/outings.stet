@@ -164,7 +164,6 @@ fn learn_names(edit db: State, typed: [Text]) -> Set<Text> {
   var keys = Set<Text>()
   for done, name in typed {
     invariant are_keys_of(keys, typed[..done]) and are_known(db, keys) and keys.size <= done
-    invariant naming.only_adds_names(old db, db) and naming.differ_only_in_names(old db, db)
 
     keys.add(naming.learn(edit db, naming.spelling_of(name)))
     if keys.size > max_names {

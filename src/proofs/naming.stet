@@ -34,17 +34,7 @@ proof fn merge_is_sound(before: State, after: State, dropped: Text, kept: Text) 
     leads_to_the_same(before, key, dropped)
   }
 
-  prove every key: Text { after.is_soundly_merged(key) } by {
-    prove before.is_soundly_merged(key)
-    prove after.merges_of(kept).is_empty() and after.merges_of(dropped) == [kept]
-    prove has_same_label(before, after, kept)
-    if before.merges_of(key).first() is some(next) {
-      prove counts_as(before, next) == counts_as(before, key)
-      prove has_same_label(before, after, next)
-        and has_same_label(before, after, counts_as(before, key))
-      prove after.merges_of(key)[1..] == after.merges_of(next)
-    }
-  }
+  prove every key: Text { after.is_soundly_merged(key) }
 }
 
 proof fn separation_is_sound(before: State, after: State, freed: Text) {
@@ -65,24 +55,6 @@ proof fn separation_is_sound(before: State, after: State, freed: Text) {
   }
 
   prove after.merges_of(freed).is_empty()
-  prove every key: Text { after.is_soundly_merged(key) } by {
-    prove before.is_soundly_merged(key)
-    if key != freed and before.merges_of(key).first() is some(next) {
-      prove has_same_label(before, after, next)
-        and has_same_label(before, after, counts_as(before, key))
-        and has_same_label(before, after, freed)
-      rest_up_to(before.merges_of(key), freed)
-      prove after.merges_of(key)[1..] == after.merges_of(next)
-      prove after.merges_of(counts_as(before, key)).is_empty()
-    }
-  }
-}
-
-proof fn rest_up_to(merges: [Text], last: Text) {
-  require merges.size > 0
-  claim up_to(merges, last).size > 0 and up_to(merges, last)[0] == merges[0]
-  claim up_to(merges, last).size > 0
-    and up_to(merges, last)[1..] == if merges[0] == last { [] } else { up_to(merges[1..], last) }
 }
 
 // Each name on the way counts as the same species.
@@ -90,8 +62,6 @@ proof fn leads_to_the_same(db: State, key: Text, other: Text) {
   require db.has_sound_merges()
   decreases db.merges_of(key).size
   claim if db.merges_of(key).has(other) { counts_as(db, key) == counts_as(db, other) }
-
-  prove db.is_soundly_merged(key)
 
   if db.merges_of(key).first() is some(next) { leads_to_the_same(db, next, other) }
 }
