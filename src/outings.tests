@@ -34,6 +34,16 @@ test "a name that's written twice is saved once" {
   })
 }
 
+test "a name is one species, whichever apostrophe a keyboard or a paste gave it" {
+  play(() => {
+    (_, ann, pond) = park_with_pond()
+    _ = send_list(ann, pond, "Rosa 'Peace', Cetti's warbler, Moorhen")
+    id = send_list(ann, pond, "Rosa \u{2018}Peace\u{2019}, Cetti\u{b4}s warbler, Moor\u{2}hen")
+    expect ann.send(Server.logbook.report(id)).finds.map(find => find.novelty)
+      == [:known, :known, :known]
+  })
+}
+
 test "a list with a mistake is refused, whether it's sent or corrected" {
   play(() => {
     (_, ann, pond) = park_with_pond()
