@@ -25,7 +25,7 @@ The survey:
 - Every outing is in a habitat that exists, and none is dated in the future.
 
 ## Other rules
-- Names that differ only in capitals, extra spaces, invisible marks or the kind of apostrophe are the same name. A name has a letter in it, and at most 80 characters.
+- Names that differ only in capitals, extra spaces, invisible marks or the kind of apostrophe are the same name. The okina, and an accent typed by itself, count as apostrophes. A name has a letter in it, and at most 80 characters.
 - A list has from 1 to 500 names. Each list is one outing, even if another has the same day and habitat.
 - A day is in the future if it hasn't begun anywhere on Earth. Days before 1900 are refused as slips.
 - Curves and "first finds" go by the outings' days, and within a day by the order in which the lists were sent.

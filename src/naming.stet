@@ -37,9 +37,50 @@ fn has_letter(text: Str) -> Bool {
   false
 }
 
+// The key that a name is saved under, or will be. That's its `wording.key_of`, unless an earlier
+// release, which told more spellings apart, saved it under another.
+pub fn key_for(db: State, spelling: Str) -> Text {
+  claim is_saved_under(db, wording.key_of(spelling), result)
+  claim every saved: Text {
+    if is_saved_under(db, wording.key_of(spelling), saved) { saved == result }
+  }
+
+  key = wording.key_of(spelling)
+  if db.species_names.has(key) { return key }
+  db.species_names.all_with_key(it => it.spelled, key).keys().min() else key
+}
+
+pub spec fn is_saved_under(db: State, key: Text, saved: Text) -> Bool {
+  opaque
+
+  if db.species_names.row(key) is none and any other: Text { is_spelled(db, other, key) } {
+    is_spelled(db, saved, key) and every other: Text {
+      if is_spelled(db, other, key) { saved <= other }
+    }
+  } else {
+    saved == key
+  }
+}
+
+spec fn is_spelled(db: State, saved: Text, key: Text) -> Bool {
+  db.species_names.row(saved) is some(name) and wording.key_of(name.spelling) == key
+}
+
+pub spec fn have_same_keys(before: State, after: State) -> Bool {
+  every key: Text {
+    every saved: Text {
+      is_saved_under(after, key, saved) == is_saved_under(before, key, saved)
+    }
+  }
+}
+
 // Returns the name's key, and adds the name if nobody has used it before.
 pub fn learn(edit db: State, spelling: Spelling) -> Text {
-  claim result == wording.key_of(spelling)
+  claim every saved: Text {
+    is_saved_under(old db, wording.key_of(spelling), saved) == (saved == result)
+  }
+
+  claim have_same_keys(old db, db)
   claim db.species_names.row(result) == ((old db).species_names.row(result) else Name { spelling })
   claim every other: Text {
     other == result or identical(db.species_names.row(other), (old db).species_names.row(other))
@@ -48,8 +89,9 @@ pub fn learn(edit db: State, spelling: Spelling) -> Text {
   claim only_adds_names(old db, db) and differ_only_in_names(old db, db)
   claim if (old db).has_sound_merges() { db.has_sound_merges() }
 
-  key = wording.key_of(spelling)
+  key = key_for(db, spelling)
   if not db.species_names.has(key) { db.species_names.insert(key, Name { spelling }) }
+  proof keys_stay_the_same(old db, db)
   key
 }
 

@@ -18,6 +18,15 @@ test "a name keeps its first spelling, and stays merged when it's used again" {
   expect counted_as(db) == "bbcde"
 }
 
+test "a name that an earlier release saved under another key is still found, and still merged" {
+  var db = five_names()
+  old_key = "rosa \u{2018}peace'"
+  db.species_names.insert(old_key, Name { spelling: "Rosa \u{2018}Peace\u{2019}" })
+  merge(edit db, old_key, "a")
+  key = learn(edit db, each("Rosa \u{2018}Peace\u{2019}", "Rosa 'Peace'"))
+  expect key == old_key and species_of(db, key) == "a" and db.species_names.size() == 6
+}
+
 test "a chain of merges is followed to its end, and each can be undone by itself" {
   var db = five_names()
   merge(edit db, "a", "b")

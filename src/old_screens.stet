@@ -8,7 +8,6 @@ import ./naming
 import ./outings { Details }
 import ./state { State }
 import ./tidying
-import ./wording
 
 // A list that was written before a merge, and arrives after it, counts in its habitat as just the
 // species that it meant, with `kept` in place of `dropped`.
@@ -29,22 +28,31 @@ pub fn late_list_follows_the_merge(
   }
 
   tidying.merge(leader, edit db, dropped, kept)
+  proof naming.keys_stay_the_same(old db, db)
   id = outings.send(volunteer, edit db, edit tx, sent)
   in_habitat = checklists.in_habitat(checklists.in_park(db), sent.habitat_id)
   counted = try in_habitat.first_where(list => list.outing_id == id)
   prove db.outings.row(id) is some(outing)
-    and every key: Text { outing.names.has(key) == has_name(sent, key) }
+    and every key: Text { outing.names.has(key) == has_name(old db, sent, key) }
   prove checklists.is_saved(db, counted)
-  prove every species: Text { counted.species.has(species) == means(db, sent, species) }
+  prove naming.is_merge(old db, db, dropped, kept)
+  prove every species: Text {
+    counted.species.has(species) == any key: Text {
+      has_name(old db, sent, key) and naming.counts_as(db, key) == species
+    }
+  }
+
   counted
 }
 
 spec fn means(db: State, sent: Details, species: Text) -> Bool {
-  any key: Text { has_name(sent, key) and naming.counts_as(db, key) == species }
+  any key: Text {
+    has_name(db, sent, key) and naming.counts_as(db, key) == species
+  }
 }
 
-spec fn has_name(sent: Details, key: Text) -> Bool {
-  any name in sent.names { wording.key_of(wording.tidy(name)) == key }
+spec fn has_name(db: State, sent: Details, key: Text) -> Bool {
+  any name in sent.names { outings.is_key_of(db, key, name) }
 }
 
 // Undoing a merge makes every name count as it did before, even if a list arrived meanwhile.

@@ -14,18 +14,27 @@ import ./wording
 pub data Details { habitat_id: Text, day: time.Date, names: List<Text>, notes: FieldNotes = "" }
 
 // Whether this outing has the habitat, the day, the notes and just the names that were sent.
-spec fn is_saved_as(db: State, id: Text, sent: Details) -> Bool {
-  db.outings.row(id) is some(outing)
+spec fn is_saved_as(before: State, after: State, id: Text, sent: Details) -> Bool {
+  after.outings.row(id) is some(outing)
     and (outing.habitat_id, outing.day) == (sent.habitat_id, sent.day)
-    and are_keys_of(outing.names, sent.names)
-    and are_known(db, outing.names)
-    and db.field_notes.row(id) == Private(outing.author_id, sent.notes)
+    and are_keys_of(before, outing.names, sent.names)
+    and are_known(after, outing.names)
+    and after.field_notes.row(id) == Private(outing.author_id, sent.notes)
 }
 
-spec fn are_keys_of(keys: Set<Text>, typed: [Text]) -> Bool {
-  (every name in typed { keys.has(wording.key_of(wording.tidy(name))) }) and every key in keys {
-    any name in typed { wording.key_of(wording.tidy(name)) == key }
-  }
+spec fn are_keys_of(db: State, keys: Set<Text>, typed: [Text]) -> Bool {
+  (every name in typed {
+    every key: Text {
+      if is_key_of(db, key, name) { keys.has(key) }
+    }
+  })
+    and every key in keys {
+      any name in typed { is_key_of(db, key, name) }
+    }
+}
+
+pub spec fn is_key_of(db: State, key: Text, typed: Text) -> Bool {
+  naming.is_saved_under(db, wording.key_of(wording.tidy(typed)), key)
 }
 
 spec fn are_known(db: State, keys: Set<Text>) -> Bool {
@@ -47,7 +56,7 @@ spec fn changes_one_outing(before: State, after: State, id: Text) -> Bool {
 
 export mutation send(user: User, edit db: State, edit tx: Tx, sent: Details) -> Text {
   claim if succeeds {
-    is_saved_as(db, result, sent) and changes_one_outing(old db, db, result)
+    is_saved_as(old db, db, result, sent) and changes_one_outing(old db, db, result)
   }
 
   claim if succeeds {
@@ -96,7 +105,7 @@ export mutation correct(
       and if asked == written(old db, user, id, saved) {
         identical(db, old db)
       } else {
-        is_saved_as(db, id, asked)
+        is_saved_as(old db, db, id, asked)
       }
   }
 
@@ -157,15 +166,19 @@ fn check_place_and_day(db: State, sent: Details, now: Moment) {
 
 // Returns the names' keys.
 fn learn_names(edit db: State, typed: [Text]) -> Set<Text> {
-  claim if succeeds { are_keys_of(result, typed) and are_known(db, result) }
+  claim if succeeds { are_keys_of(old db, result, typed) and are_known(db, result) }
   claim if are_good_names(typed) { succeeds }
   claim naming.only_adds_names(old db, db) and naming.differ_only_in_names(old db, db)
 
   var keys = Set<Text>()
   for done, name in typed {
-    invariant are_keys_of(keys, typed[..done]) and are_known(db, keys) and keys.size <= done
+    invariant naming.have_same_keys(old db, db)
+    invariant are_keys_of(old db, keys, typed[..done]) and are_known(db, keys) and keys.size <= done
 
-    keys.add(naming.learn(edit db, naming.spelling_of(name)))
+    key = naming.learn(edit db, naming.spelling_of(name))
+    prove every other: Text { is_key_of(old db, other, name) == (other == key) }
+    prove is_key_of(old db, key, typed[..done + 1][done])
+    keys.add(key)
     if keys.size > max_names {
       fail calls.invalid("A list can have up to {max_names} species.")
     }

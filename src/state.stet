@@ -6,6 +6,7 @@ import server/saved_state
 import server/store
 import ./roles { Role }
 import ./rows { FieldNotes, Habitat, Name, Outing, PlaceName, UserName }
+import ./wording
 
 pub type State {
   // By user id. Show these to others, and not email addresses.
@@ -15,7 +16,7 @@ pub type State {
   pub outings: store.Table<Text, Outing, store.InMemory, OutingIndexes> = store.Table(),  // by id
   pub field_notes: store.Table<Text, Private<FieldNotes>> = store.Table(),  // by outing id
 
-  // By `wording.key_of` their spelling.
+  // By `naming.key_for` their spelling.
   pub species_names: store.Table<Text, Name, store.InMemory, NameIndexes> = store.Table(),
 }
 
@@ -27,11 +28,12 @@ pub OutingIndexes is store.Indexes<Text, Outing> {
   fn add_keys(edit self, _id: Text, outing: Outing) { @habitat.add(outing.habitat_id) }
 }
 
-pub data NameIndexes { merged_into: store.Index<Text> }
+pub data NameIndexes { merged_into: store.Index<Text>, spelled: store.Index<Text> }
 
 pub NameIndexes is store.Indexes<Text, Name> {
   fn add_keys(edit self, _key: Text, name: Name) {
     if name.merged_into() is some(species) { @merged_into.add(species) }
+    @spelled.add(wording.key_of(name.spelling))
   }
 }
 

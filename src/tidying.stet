@@ -76,13 +76,13 @@ export mutation relabel(user: User, edit db: State, key: Text, change: Edit<Labe
   }
 
   claim if succeeds {
-    renamed = wording.key_of(result.name)
+    renamed = naming.key_for(old db, result.name)
     db.species_names.row(renamed) == Name { spelling: result.name, group: result.group }
       and every other: Text { other == renamed or naming.has_same_label(old db, db, other) }
   }
 
   claim if succeeds and (old db).has_sound_merges() {
-    is_renaming(old db, db, key, wording.key_of(result.name)) and db.has_sound_merges()
+    is_renaming(old db, db, key, naming.key_for(old db, result.name)) and db.has_sound_merges()
   }
 
   claim naming.differ_only_in_names(old db, db)

@@ -8,15 +8,30 @@ pub fn tidy(typed: Str) -> Text {
   unicode.words(unmarked).map(word => Text(word)).join(" ")
 }
 
-// Two names are the same if they have the same key. Phones type a curly apostrophe where a
-// keyboard types a straight one, and pasted text can carry marks that nobody can see.
+// Two names are the same if they have the same key. Each keyboard has its own idea of an
+// apostrophe, and pasted text can carry marks that nobody can see.
 pub fn key_of(typed: Str) -> Text {
   var visible = ""
   for char in typed.chars {
-    if not unicode.is_default_ignorable(char) { visible.push_char(char) }
+    if is_apostrophe(char) {
+      visible.push('\'')
+    } else if not is_invisible(char) {
+      visible.push_char(char)
+    }
   }
 
-  unicode.name_key(tidy(visible).replace("’", "'"))
+  unicode.name_key(tidy(visible))
+}
+
+fn is_apostrophe(char: Char) -> Bool {
+  is_quote = char is '\u{2018}' | '\u{2019}' | '\u{2032}' | '\u{ff07}'
+  is_letter = char is '\u{2bb}' | '\u{2bc}'  // The first is the okina, in Hawaiian names.
+  is_accent = char is '`' | '\u{b4}'
+  is_quote or is_letter or is_accent
+}
+
+fn is_invisible(char: Char) -> Bool {
+  unicode.is_default_ignorable(char) or (unicode.category(char) is :control and not char.is_space())
 }
 
 expect tidy("  Grey \t\u{a0}heron\n") == "Grey heron"

@@ -1,5 +1,16 @@
-// What a merge and an undo do to each name's record of merges, and why that has the right effect.
+// What learning, merging and undoing do to each name's row, and why that has the right effect.
 part of naming
+
+// Each name keeps its spelling, and any new one is saved where it was already being looked for.
+pub proof fn keys_stay_the_same(before: State, after: State) {
+  require every key: Text {
+    (was, now) = (before.species_names.row(key), after.species_names.row(key))
+    now?.spelling == was?.spelling
+      or (was is none and is_spelled(after, key, key) and is_saved_under(before, key, key))
+  }
+
+  claim have_same_keys(before, after)
+}
 
 spec fn after_merge(before: State, key: Text, dropped: Text, kept: Text) -> [Text] {
   merges = before.merges_of(key)
