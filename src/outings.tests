@@ -190,6 +190,20 @@ test "a new name that's part of a known one is added as it was typed" with test_
   })
 }
 
+test "a known name with a phone's apostrophe is ticked, and isn't marked as new" with test_tabs {
+  set_time_limit(2m)
+  play(() => {
+    (_, ann, pond) = park_with_pond()
+    _ = send_list(ann, pond, "Cetti's warbler")
+    tab = ann.open_tab("/send?habitat={pond}")
+    add_name(tab, "Cetti\u{2019}s warbler")
+    expect tab.count(css(".multi-select small")) == 0
+    expect tab.is_checked(css(".regulars input"))
+    tab.click(css(".regulars label"))
+    expect tab.is_visible("0 names on your list")
+  })
+}
+
 test "a mistake is explained, and the list stays" with test_tabs {
   set_time_limit(2m)
   play(() => {
