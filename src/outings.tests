@@ -4,6 +4,8 @@ import ./account { joined, signed_in }
 import ./habitats { add_habitat }
 import ./main { play }
 import ./logbook
+import ./catalog
+import ./tidying
 
 with scenarios
 
@@ -201,6 +203,47 @@ test "a known name with a phone's apostrophe is ticked, and isn't marked as new"
     expect tab.is_checked(css(".regulars input"))
     tab.click(css(".regulars label"))
     expect tab.is_visible("0 names on your list")
+  })
+}
+
+const fillings: List<Text> = [
+  "", "'", "\u{2019}", "\u{2bb}", " ", "  ", "\u{a0}", "\u{ad}", "\u{200b}", "e", "E", "é",
+  "e\u{301}", "ß", "SS", "-",
+]
+
+type Filling = Int where 0 <= it < fillings.size
+
+fn spelled_with(filling: Filling) -> Text { "Cetti{fillings[filling]}s" }
+
+test "the form takes a name for the species that the server will" (known: Filling, is_merged: Bool)
+    with test_tabs {
+  set_time_limit(3m)
+  play(() => {
+    (leader, ann, pond) = park_with_pond()
+    _ = send_list(ann, pond, spelled_with(known))
+    var species = copy ann.send(Server.catalog.list())[0].species.key
+    if is_merged {
+      _ = send_list(ann, pond, "Warbler")
+      leader.send(Server.tidying.merge(species, "warbler"))
+      species = "warbler"
+    }
+
+    tab = ann.open_tab("/send?habitat={pond}")
+    var marks = List<(Bool, Bool)>()
+    for filling in 0..fillings.size {
+      add_name(tab, spelled_with(filling))
+      marks.push(
+        (tab.count(css(".multi-select .unseen")) == 0, tab.is_checked(css(".regulars input")))
+      )
+      tab.click(css(".multi-select [aria-label^=Remove]"))
+    }
+
+    tab.close()
+    for filling, (is_shown_as_known, is_ticked) in marks {
+      report = ann.send(Server.logbook.report(send_list(ann, pond, spelled_with(filling))))
+      is_known = report.finds[0].species.key == species
+      expect (filling, is_shown_as_known, is_ticked) == (filling, is_known, is_known)
+    }
   })
 }
 
