@@ -4,7 +4,7 @@ import server/backend { Tx, User }
 import ./access
 import ./rows { Directions }
 import ./state { State }
-import ./wording
+import ../share/wording
 
 pub type PlaceName = rows.PlaceName
 

@@ -7,7 +7,7 @@ import unicode
 import ../share/groups { Group }
 import ./rows { Name, Spelling }
 import ./state { State }
-import ./wording
+import ../share/wording
 
 // A species as the page is told of it.
 pub data Species { key: Text, name: Spelling, group: Group? }

@@ -7,7 +7,7 @@ import ./access
 import ./naming
 import ./rows { FieldNotes, max_names, Outing }
 import ./state { State }
-import ./wording
+import ../share/wording
 
 // A list is sent as names, and not as ids. No name is ever forgotten, so whatever an old screen
 // offered still leads to the right species.

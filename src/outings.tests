@@ -211,13 +211,11 @@ const fillings: List<Text> = [
   "e\u{301}", "ß", "SS", "-",
 ]
 
-type Filling = Int where 0 <= it < fillings.size
+fn spelled_with(filling: Int) -> Text { "Cetti{fillings[filling]}s" }
 
-fn spelled_with(filling: Filling) -> Text { "Cetti{fillings[filling]}s" }
-
-test "the form takes a name for the species that the server will" (known: Filling, is_merged: Bool)
-    with test_tabs {
-  set_time_limit(3m)
+test "the form takes a name for the species that the server will" with test_tabs {
+  set_time_limit(5m)
+  (known, is_merged) = (each(0..fillings.size), each(false, true))
   play(() => {
     (leader, ann, pond) = park_with_pond()
     _ = send_list(ann, pond, spelled_with(known))

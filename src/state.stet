@@ -6,7 +6,7 @@ import server/saved_state
 import server/store
 import ./roles { Role }
 import ./rows { FieldNotes, Habitat, Name, Outing, PlaceName, UserName }
-import ./wording
+import ../share/wording
 
 pub type State {
   // By user id. Show these to others, and not email addresses.

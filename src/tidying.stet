@@ -9,7 +9,7 @@ import ./naming
 import ./roles { Role }
 import ./rows { Name, Spelling }
 import ./state { State }
-import ./wording
+import ../share/wording
 
 // From now on the species `dropped` counts as `kept`, on every list.
 export mutation merge(user: User, edit db: State, dropped: Text, kept: Text) {

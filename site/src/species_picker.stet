@@ -1,15 +1,24 @@
 // Making a list of species, by typing or pasting names, or by ticking the habitat's usual ones.
-import text_search
 import widgets/combobox { Option }
+import ../../share/wording { key_of }
 import ../../src/catalog { Listed }
+import ../../src/naming { Species }
 import ./species_parts { GroupIcon }
-import ./species_search { goes_by, search }
+import ./species_search { Directory, search }
 
 pub view SpeciesPicker(names: [Text], known: [Listed], habitat_id: Str, on.change: List<Text>) {
   var typed = ""
+  live directory = Directory(known)
+  live found = Set.of(names.filter_map(name => @directory.species_called(name)?.key))
+
+  fn tick(species: Species, is_found: Bool) {
+    var ticked = names.filter(name => @directory.species_called(name)?.key != species.key)
+    if is_found { ticked.push(species.name) }
+    on.change(ticked)
+  }
 
   // The ticks come first, so that they don't move under a finger as the list grows.
-  <Regulars names={names} known={known} habitat_id={habitat_id} on.change={on.change(value)}/>
+  <Regulars found={@found} known={known} habitat_id={habitat_id} on.tick={tick(value.0, value.1)}/>
   <div class="picker">
     <label for="names">"Species found"</label>
     <combobox.MultiSelect
@@ -17,11 +26,11 @@ pub view SpeciesPicker(names: [Text], known: [Listed], habitat_id: Str, on.chang
       allows_custom={true}
       placeholder="Type a name, or paste a list"
       chosen={names.map(name => option(name))}
-      options={options_for(@typed.trim(), known, names)}
+      options={options_for(@typed.trim(), known, names, @found)}
       on.search={@typed = value}
       on.change={on.change(value.map(chosen => chosen.value))}
     >
-      view chip(chosen) { <Chip name={chosen.label} known={known}/> }
+      view chip(chosen) { <Chip name={chosen.label} species={@directory.species_called(chosen.label)}/> }
     </combobox.MultiSelect>
     <small class="muted" role="status">
       "{names.size.with_noun("name", "names")} on your list"
@@ -31,12 +40,12 @@ pub view SpeciesPicker(names: [Text], known: [Listed], habitat_id: Str, on.chang
 
 // Enter takes the first option. That has to be what was typed, or "Rat" would turn into "Yellow
 // rattle". A name that's already on the list can't be an option, so then there are none.
-fn options_for(typed: Str, known: [Listed], names: [Text]) -> List<Option> {
+fn options_for(typed: Str, known: [Listed], names: [Text], found: Set<Text>) -> List<Option> {
   if names.has(typed) { return [] }
   var options = search(known, typed)
-    .filter(listed => not is_among(listed, names))
+    .filter(listed => not found.has(listed.species.key))
     .map(listed => option(listed.species.name))
-  is_offered = options.first() is some(first) and text_search.equals_no_case(first.value, typed)
+  is_offered = options.first() is some(first) and key_of(first.value) == key_of(typed)
   if not typed.is_empty() and not is_offered {
     options.insert(0, Option { value: typed, label: "Add “{typed}”" })
   }
@@ -46,15 +55,13 @@ fn options_for(typed: Str, known: [Listed], names: [Text]) -> List<Option> {
 
 fn option(name: Str) -> Option { Option { value: name, label: name } }
 
-fn is_among(listed: Listed, names: [Text]) -> Bool { names.any(name => goes_by(listed, name)) }
-
 // Marking a new name gives people the chance to notice a slip.
-view Chip(name: Str, known: [Listed]) {
+view Chip(name: Str, species: Species?) {
   {name}
-  match known.first_where(listed => goes_by(listed, name)) {
+  match species {
     none => <small class="unseen">" (new name)"</small>
-    some(listed) => if not text_search.equals_no_case(listed.species.name, name) {
-      <small class="muted">" → {listed.species.name}"</small>
+    some(known) => if key_of(known.name) != key_of(name) {
+      <small class="muted">" → {known.name}"</small>
     }
   }
 }
@@ -62,18 +69,12 @@ view Chip(name: Str, known: [Listed]) {
 const regulars_shown = 40
 
 // The species that are most often seen in this habitat, in the order of their names.
-view Regulars(names: [Text], known: [Listed], habitat_id: Str, on.change: List<Text>) {
+view Regulars(found: Set<Text>, known: [Listed], habitat_id: Str, on.tick: (Species, Bool)) {
   live regulars = known
     .filter(listed => times_seen(listed, habitat_id) > 0)
     .sorted_by(listed => -times_seen(listed, habitat_id))
     .first_items(regulars_shown)
     .sorted_by(listed => listed.species.key[..])
-
-  fn tick(listed: Listed, is_found: Bool) {
-    var ticked = names.filter(name => not goes_by(listed, name))
-    if is_found { ticked.push(listed.species.name) }
-    on.change(ticked)
-  }
 
   if @regulars.is_empty() { return }
   <div class="picker" role="group" aria-labelledby="regulars">
@@ -83,8 +84,8 @@ view Regulars(names: [Text], known: [Listed], habitat_id: Str, on.change: List<T
         <label>
           <input
             type="checkbox"
-            checked={is_among(listed, names)}
-            on.change={tick(listed, checked)}
+            checked={found.has(listed.species.key)}
+            on.change={on.tick((listed.species, checked))}
           />
           <span>{listed.species.name}</span>
           <GroupIcon group={listed.species.group}/>

@@ -1,20 +1,32 @@
-// Finding a species by any of its names. This only helps people to choose: it's the server that
-// decides what a name counts as.
+// Finding a species by any of its names, which are compared as the server compares them.
 import text_search
+import ../../share/wording { key_of }
 import ../../src/catalog { Listed }
+import ../../src/naming { Species }
 
 const most_offered = 30
 
-pub fn goes_by(listed: Listed, name: Str) -> Bool {
-  has_name(listed, known => text_search.equals_no_case(known, name))
+// Which species each known name counts as.
+pub type Directory { by_key: Map<Text, Species> }
+
+pub fn Directory.new(known: [Listed]) -> Directory {
+  var by_key = Map<Text, Species>()
+  for listed in known {
+    for key in keys_of(listed) { by_key[key] = listed.species }
+  }
+
+  Directory { by_key }
 }
 
+pub fn Directory.species_called(self, name: Str) -> Species? { copy @by_key.get(key_of(name)) }
+
+// A species that has just that name comes first.
 pub fn search(known: [Listed], typed: Str) -> List<Listed> {
-  matches =
-    known.filter(listed => has_name(listed, name => text_search.contains(name, typed.trim())))
-  matches.sorted_by(listed => not goes_by(listed, typed.trim())).first_items(most_offered).list()
+  wanted = key_of(typed)
+  matches = known.filter(listed => keys_of(listed).any(key => text_search.contains(key, wanted)))
+  matches.sorted_by(listed => not keys_of(listed).has(wanted)).first_items(most_offered).list()
 }
 
-fn has_name(listed: Listed, fits: fn(Str) -> Bool) -> Bool {
-  fits(listed.species.name) or listed.aliases.any(alias => fits(alias.name))
+fn keys_of(listed: Listed) -> List<Text> {
+  [key_of(listed.species.name)] + listed.aliases.map(alias => key_of(alias.name))
 }
