@@ -321,3 +321,16 @@ test "a leader corrects a volunteer's list, and it says so" with test_tabs {
     expect tab.is_visible("Tuesday, February 2, 2027 · sent by ann · corrected by Survey leader")
   })
 }
+
+test "names that were added to a correction last through a reload" with test_tabs {
+  set_time_limit(2m)
+  play(() => {
+    (_, ann, pond) = park_with_pond()
+    tab = ann.open_tab("/outings/{send_list(ann, pond, "Coot")}/correct")
+    add_name(tab, "Teal")
+    wait(5s)
+    tab.reload()
+    tab.click("Save")
+    expect tab.texts(css(".species-list li")) == ["Coot", "Teal"]
+  })
+}
