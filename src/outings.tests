@@ -334,3 +334,42 @@ test "names that were added to a correction last through a reload" with test_tab
     expect tab.texts(css(".species-list li")) == ["Coot", "Teal"]
   })
 }
+
+type Interruption = reload | other_screen | closed_tab
+
+test "each kind of edit to a list lasts through an interruption, on either form" with test_tabs {
+  set_time_limit(5m)
+  play(() => {
+    (_, ann, pond) = park_with_pond()
+    wood = add_habitat(signed_in("leader"), "Wood")
+    _ = send_list(ann, wood, "Wren")
+    id = send_list(ann, pond, "Dodo")
+    is_new = each(true, false)
+    address: Text = if is_new { "/send?habitat={pond}" } else { "/outings/{id}/correct" }
+    var tab = ann.open_tab(address)
+    if is_new { add_name(tab, "Dodo") }
+    tab.click(css(".multi-select [aria-label^=Remove]"))
+    tab.type("Habitat", "Wood")
+    tab.type("Day", "2027-02-02")
+    tab.click(css(".regulars label", text: "Wren"))
+    add_name(tab, "Teal")
+    tab.type("Field notes", "A nest")
+    wait(5s)
+
+    match each(Interruption.reload, :other_screen, :closed_tab) {
+      :reload => tab.reload()
+      :other_screen => {
+        tab.click("Species")
+        tab.back()
+      }
+      :closed_tab => {
+        tab.close()
+        tab = ann.open_tab(address)
+      }
+    }
+
+    tab.click(if is_new { "Send this list" } else { "Save" })
+    saved = ann.send(Server.outings.details(tab.address().replace("/outings/", "")))
+    expect saved == Details { ..list_of(wood, "Teal, Wren", "2027-02-02"), notes: "A nest" }
+  })
+}
