@@ -373,3 +373,26 @@ test "each kind of edit to a list lasts through an interruption, on either form"
     expect saved == Details { ..list_of(wood, "Teal, Wren", "2027-02-02"), notes: "A nest" }
   })
 }
+
+test "a kept correction goes at Cancel, and asks before it replaces a newer one" with test_tabs {
+  set_time_limit(2m)
+  play(() => {
+    (leader, ann, pond) = park_with_pond()
+    id = send_list(ann, pond, "Coot")
+    tab = ann.open_tab("/outings/{id}/correct")
+    add_name(tab, "Dodo")
+    wait(5s)
+    tab.click("Cancel")
+    tab.click("Correct")
+    expect tab.is_visible("1 name on your list")
+
+    add_name(tab, "Teal")
+    wait(5s)
+    tab.click("Species")
+    newer = list_of(pond, "Moorhen")
+    _ = leader.send(Server.outings.correct(id, Edit.of(list_of(pond, "Coot"), newer)))
+    tab.back()
+    tab.click("Save")
+    expect tab.is_visible("Keep mine") and ann.send(Server.outings.details(id)) == newer
+  })
+}

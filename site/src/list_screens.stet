@@ -71,10 +71,11 @@ view CorrectScreen(id: Text) at "/outings/{id}/correct" in Shell {
       router.push("/outings/{id}")
     }
   >
+    <drafts.Autosave name="correction"/>
     <ListFields details={edit @draft} places={@places} known={@known}/>
     <footer>
       <button class="primary">"Save"</button>
-      <button type="button" on.click={router.push("/outings/{id}")}>"Cancel"</button>
+      <button type="button" on.click={form.reset(); router.push("/outings/{id}")}>"Cancel"</button>
     </footer>
   </form>
 }
