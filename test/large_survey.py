@@ -5,39 +5,14 @@ The expected figures are worked out here with exact fractions, so they share no 
 server. It prints how long each screen's query takes.
 """
 import datetime
-import http.client
-import json
-import os
 import random
-import subprocess
 import time
-import uuid
 from collections import Counter
 from fractions import Fraction
 
+from client import leader_of_new_server
+
 HABITATS, OUTINGS, NAMES, MERGES = 8, 2_000, 2_000, 150
-LEADER = {"email": "leader@example.com", "password": "a-long-password"}
-
-
-class Client:
-    def __init__(self):
-        self.connection = http.client.HTTPConnection("127.0.0.1", os.environ["PORT"], timeout=60)
-        self.headers = {"content-type": "application/json", "origin": os.environ["URL"]}
-        for _ in range(300):
-            try:
-                return self.connection.connect()
-            except ConnectionRefusedError:
-                time.sleep(0.1)
-
-    def call(self, export, **arguments):
-        headers = {**self.headers, "idempotency-key": str(uuid.uuid4())}
-        self.connection.request("POST", f"/_calls/{export}", json.dumps(arguments), headers)
-        reply = self.connection.getresponse()
-        body = reply.read()
-        assert reply.status == 200, (export, reply.status, body)
-        if cookie := reply.getheader("set-cookie"):
-            self.headers["cookie"] = cookie.split(";")[0]
-        return json.loads(body)
 
 
 def send_lists(client, names):
@@ -86,7 +61,6 @@ def expected(lists):
 
 
 def check(client):
-    client.call("account/sign_in", **LEADER)
     names = ["".join(random.choices("abcdefghij", k=12)) for _ in range(NAMES)]
     lists = send_lists(client, names)
     merge_some(client, names, lists)
@@ -107,9 +81,5 @@ def check(client):
 
 
 random.seed(1)
-settings = {"ADMIN_EMAIL": LEADER["email"], "ADMIN_PASSWORD": LEADER["password"]}
-with subprocess.Popen([os.environ["PROGRAM"]], env={**os.environ, **settings}) as server:
-    try:
-        check(Client())
-    finally:
-        server.terminate()
+with leader_of_new_server() as leader:
+    check(leader)

@@ -1,0 +1,43 @@
+"""What the scripts share: starting the built server, and calling it as its leader."""
+import contextlib
+import http.client
+import json
+import os
+import subprocess
+import time
+import uuid
+
+LEADER = {"email": "leader@example.com", "password": "a-long-password"}
+
+
+class Client:
+    def __init__(self):
+        self.connection = http.client.HTTPConnection("127.0.0.1", os.environ["PORT"], timeout=60)
+        self.headers = {"content-type": "application/json", "origin": os.environ["URL"]}
+        for _ in range(300):
+            try:
+                return self.connection.connect()
+            except ConnectionRefusedError:
+                time.sleep(0.1)
+
+    def call(self, export, **arguments):
+        headers = {**self.headers, "idempotency-key": str(uuid.uuid4())}
+        self.connection.request("POST", f"/_calls/{export}", json.dumps(arguments), headers)
+        reply = self.connection.getresponse()
+        body = reply.read()
+        assert reply.status == 200, (export, reply.status, body)
+        if cookie := reply.getheader("set-cookie"):
+            self.headers["cookie"] = cookie.split(";")[0]
+        return json.loads(body)
+
+
+@contextlib.contextmanager
+def leader_of_new_server():
+    settings = {"ADMIN_EMAIL": LEADER["email"], "ADMIN_PASSWORD": LEADER["password"]}
+    with subprocess.Popen([os.environ["PROGRAM"]], env={**os.environ, **settings}) as server:
+        try:
+            client = Client()
+            client.call("account/sign_in", **LEADER)
+            yield client
+        finally:
+            server.terminate()
