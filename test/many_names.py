@@ -1,7 +1,11 @@
 #!/usr/bin/env python3
-"""Sends 200 of the longest lists, with no name twice, as anyone who has joined can."""
+"""Sends the longest lists with no name twice, as anyone who has joined can.
+
+No screen's query may take much more than five times as long for five times the names.
+"""
 import random
 import string
+import time
 
 from client import leader_of_new_server
 
@@ -10,14 +14,53 @@ def word():
     return "".join(random.choices(string.ascii_lowercase, k=8))
 
 
+SHAPES = {
+    "plain": lambda: f"{word()} {word()}",
+    "the same but for the middle": lambda: f"{'a' * 36}{word()}{'z' * 36}",
+    "many words": lambda: word() + " a" * 36,
+}
+
+
 def send(client, habitat, names):
     sent = {"habitat_id": habitat, "day": "2020-01-01", "names": names, "notes": ""}
     return client.call("outings/send", sent=sent)
 
 
-def check(client):
-    details = {"name": "Pond", "directions": "", "is_closed": False}
-    habitat = client.call("habitats/add", details=details)
+def seconds(client, query, arguments):
+    """The best of three, since other scripts share the machine."""
+    times = []
+    for _ in range(3):
+        start = time.monotonic()
+        client.call(query, **arguments)
+        times.append(time.monotonic() - start)
+    return min(times)
+
+
+def check_growth(client, habitat, shape):
+    def send_lists(count):
+        return [send(client, habitat, [SHAPES[shape]() for _ in range(500)]) for _ in range(count)]
+
+    outings = send_lists(8)
+    queries = {
+        "catalog/list": {},
+        "catalog/profile": {"key": client.call("catalog/list")[0]["species"]["key"]},
+        "logbook/entries": {},
+        "logbook/report": {"id": outings[-1]},
+        "progress/overview": {},
+        "progress/report": {"id": habitat},
+        "review/queue": {},
+    }
+    before = {query: seconds(client, query, arguments) for query, arguments in queries.items()}
+    outings += send_lists(32)
+    for query, arguments in queries.items():
+        after = seconds(client, query, arguments)
+        assert after < 12 * before[query] + 1, (shape, query, before[query], after)
+
+    for id in outings:
+        client.call("outings/delete", id=id, seen=client.call("outings/details", id=id))
+
+
+def check_queue(client, habitat):
     send(client, habitat, ["Zebra spider", "Zebra spidre"])
     for _ in range(200):
         send(client, habitat, [f"{word()} {word()}" for _ in range(500)])
@@ -29,4 +72,8 @@ def check(client):
 
 random.seed(1)
 with leader_of_new_server() as leader:
-    check(leader)
+    details = {"name": "Pond", "directions": "", "is_closed": False}
+    pond = leader.call("habitats/add", details=details)
+    for shape in SHAPES:
+        check_growth(leader, pond, shape)
+    check_queue(leader, pond)
