@@ -1,44 +1,80 @@
-// Spotting names that may be the same species. This only suggests, and a leader decides.
+// Spotting names that may be the same species. This only suggests, and a leader decides. There may
+// be too many names to try every pair, so they're looked up in maps. lookalikes.tests has the same
+// rules for one pair at a time.
 import text_search
 import unicode
 
-// A name's words, in lower case and without accents or punctuation, and the same run together.
-pub type Plain { words: List<Text>, letters: Text }
+// For each name, the position of the first other that's a slip for it. A slip is likelier to be the
+// same species than a short form is, so only failing that, it's the first that it's short for.
+pub fn find(names: [Text]) -> List<Int?> {
+  words = names.map(name => plain_words(name))
+  slips = first_slips(words.map(it => it.join("")))
+  longer_forms = first_longer_forms(words.map(it => it.join(" ")))
+  List.filled_by(names.size, at => if slips[at] is none { longer_forms[at] } else { slips[at] })
+}
 
-pub fn plain(name: Str) -> Plain {
+// A name's words, in lower case and without accents or punctuation.
+fn plain_words(name: Str) -> List<Text> {
   folded = text_search.fold(name)
-  words = unicode
+  unicode
     .split_where(folded, char => not unicode.is_word_char(char))
     .filter(word => not word.is_empty())
     .map(word => Text(word))
-  Plain { letters: words.join(""), words }
 }
+
+// Two names are one slip apart if they have a blur in common at some place.
+fn first_slips(names: [Text]) -> List<Int?> {
+  var firsts = List<Int?>.filled(names.size, none)
+  for place in 0..=(names.map(name => name.size).max() else 0) {
+    var first_with = Map<Blur, Int>()
+    for at, name in names {
+      for blur in take blurs(name.bytes, place) {
+        other = copy first_with.get_or_insert(blur, at)
+        if other == at { continue }
+        firsts[at] = min(other, firsts[at] else other)
+        firsts[other] = min(at, firsts[other] else at)
+      }
+    }
+  }
+
+  firsts
+}
+
+type Blur =
+  | short(List<u8>)
+  | one_letter(List<u8>)  // One is missing or wrong.
+  | order(List<u8>)       // Two have changed places.
 
 // Short names such as Bat and Rat are often one letter apart without being slips.
 const shortest_slip = 5
 
-pub fn is_slip_for(one: Plain, other: Plain) -> Bool {
-  (a, b) = (one.letters.bytes, other.letters.bytes)
-  if min(a.size, b.size) < shortest_slip { return a == b }
+// The name with whatever a slip at this place would change left out.
+fn blurs(name: [u8], place: Int) -> List<Blur> {
+  if place > name.size { return [] }
+  if name.size < shortest_slip { return [:short(name)] }
+  var all: List<Blur> = [:one_letter(name)]
+  if place < name.size {
+    all.push(:one_letter(concat([name[..place], name[place + 1..]])))
+  }
 
-  // What's left between the shared start and end is one letter, or two that have changed places.
-  start = a.common_prefix(b).size
-  end = a[start..].common_suffix(b[start..]).size
-  (left, right) = (a[start..a.size - end], b[start..b.size - end])
-  max(left.size, right.size) <= 1 or (left.size == 2 and left.reversed() == right)
+  if place + 1 < name.size {
+    all.push(:order(concat([name[..place], name[place..place + 2].sorted(), name[place + 2..]])))
+  }
+
+  all
 }
 
-// Robin is short for European robin.
-pub fn is_short_for(one: Plain, other: Plain) -> Bool { other.words.ends_with(one.words) }
+// Robin is short for European robin. Each name has one space between its words.
+fn first_longer_forms(names: [Text]) -> List<Int?> {
+  whole = Set.of(names)
+  var first_ending_in = Map<Text, Int>()
+  for at, name in names {
+    var rest: Str = name
+    while rest.cut(' ').1 is some(ending) {
+      if whole.has(ending) and not first_ending_in.has(ending) { first_ending_in[ending] = at }
+      rest = ending
+    }
+  }
 
-test "one slip, or a difference in punctuation, makes a lookalike" {
-  typed = each("Gray heron", "Grey herron", "Grey hern", "Grey heorn", "Grey-Héron", "rey heron")
-  expect is_slip_for(plain(typed), plain("Grey heron"))
-  expect is_slip_for(plain("Grey heron"), plain(typed))
+  names.map(name => copy first_ending_in.get(name))
 }
-
-expect not is_slip_for(plain("Gray herron"), plain("Grey heron"))
-expect not is_slip_for(plain("Bat"), plain("Rat"))
-expect is_short_for(plain("Robin"), plain("European robin"))
-expect not is_short_for(plain("Ant"), plain("Cormorant"))
-expect not is_short_for(plain("Blue tit"), plain("Great tit"))
