@@ -7,6 +7,8 @@ test "one slip, or a difference in punctuation, makes a lookalike" {
 
 expect not are_alike("Gray herron", "Grey heron")
 expect not are_alike("Bat", "Rat")
+expect are_alike("Цапля серя", "Цапля серая")
+expect not are_alike("Кот", "Кит")
 expect are_alike("Robin", "European robin")
 expect not are_alike("Ant", "Cormorant")
 expect not are_alike("Blue tit", "Great tit")
