@@ -15,9 +15,17 @@ expect not are_alike("Blue tit", "Great tit")
 
 // ## A slow model, which tries every pair
 
+fn letters_of(name: Str) -> List<Char> {
+  var letters = List<Char>()
+  for word in plain_words(name) {
+    for letter in word.chars { letters.push(letter) }
+  }
+
+  letters
+}
+
 fn is_slip_for(one: Str, other: Str) -> Bool {
-  (letters, other_letters) = (plain_words(one).join(""), plain_words(other).join(""))
-  (a, b) = (letters.bytes, other_letters.bytes)
+  (a, b) = (letters_of(one), letters_of(other))
   if min(a.size, b.size) < 5 { return a == b }
 
   // What's left between the shared start and end is one letter, or two that have changed places.
@@ -54,4 +62,10 @@ type Pieces = List<Piece> where 1 <= it.size <= 6
 test "each name gets the lookalike that trying every pair gives" (drawn: List<Pieces>) {
   names = drawn.map(pieces => pieces.map(piece => Text(piece.text)).join(""))
   expect find(names) == List.filled_by(names.size, at => slow_find(names, at))
+}
+
+test "lookalikes are the same in any alphabet" (drawn: List<Pieces>) {
+  names = drawn.map(pieces => pieces.map(piece => Text(piece.text)).join(""))
+  (a, b) = each(("α", "β"), ("蛾", "鷺"), ("𠮷", "𠮟"))
+  expect find(names.map(name => name.replace("a", a).replace("b", b))) == find(names)
 }
