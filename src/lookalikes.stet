@@ -8,7 +8,7 @@ import unicode
 // same species than a short form is, so only failing that, it's the first that it's short for.
 pub fn find(names: [Text]) -> List<Int?> {
   words = names.map(name => plain_words(name))
-  slips = first_slips(words.map(it => it.join("")))
+  slips = first_slips(words.map(it => it.join("").chars.list()))
   longer_forms = first_longer_forms(words.map(it => it.join(" ")))
   List.filled_by(names.size, at => if slips[at] is none { longer_forms[at] } else { slips[at] })
 }
@@ -23,12 +23,12 @@ fn plain_words(name: Str) -> List<Text> {
 }
 
 // Two names are one slip apart if they have a blur in common at some place.
-fn first_slips(names: [Text]) -> List<Int?> {
+fn first_slips(names: [List<Char>]) -> List<Int?> {
   var firsts = List<Int?>.filled(names.size, none)
   for place in 0..=(names.map(name => name.size).max() else 0) {
     var first_with = Map<Blur, Int>()
     for at, name in names {
-      for blur in take blurs(name.bytes, place) {
+      for blur in take blurs(name, place) {
         other = copy first_with.get_or_insert(blur, at)
         if other == at { continue }
         firsts[at] = min(other, firsts[at] else other)
@@ -41,24 +41,22 @@ fn first_slips(names: [Text]) -> List<Int?> {
 }
 
 type Blur =
-  | short(List<u8>)
-  | one_letter(List<u8>)  // One is missing or wrong.
-  | order(List<u8>)       // Two have changed places.
+  | short(List<Char>)
+  | one_letter(List<Char>)  // One is missing or wrong.
+  | order(List<Char>)       // Two have changed places.
 
 // Short names such as Bat and Rat are often one letter apart without being slips.
 const shortest_slip = 5
 
 // The name with whatever a slip at this place would change left out.
-fn blurs(name: [u8], place: Int) -> List<Blur> {
+fn blurs(name: [Char], place: Int) -> List<Blur> {
   if place > name.size { return [] }
   if name.size < shortest_slip { return [:short(name)] }
   var all: List<Blur> = [:one_letter(name)]
-  if place < name.size {
-    all.push(:one_letter(concat([name[..place], name[place + 1..]])))
-  }
+  if place < name.size { all.push(:one_letter(name[..place] + name[place + 1..])) }
 
   if place + 1 < name.size {
-    all.push(:order(concat([name[..place], name[place..place + 2].sorted(), name[place + 2..]])))
+    all.push(:order(name[..place] + name[place..place + 2].sorted() + name[place + 2..]))
   }
 
   all
