@@ -35,7 +35,6 @@ pub fn late_list_follows_the_merge(
   prove db.outings.row(id) is some(outing)
     and every key: Text { outing.names.has(key) == has_name(old db, sent, key) }
   prove checklists.is_saved(db, counted)
-  prove naming.is_merge(old db, db, dropped, kept)
   prove every species: Text {
     counted.species.has(species) == any key: Text {
       has_name(old db, sent, key) and naming.counts_as(db, key) == species

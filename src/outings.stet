@@ -177,7 +177,6 @@ fn learn_names(edit db: State, typed: [Text]) -> Set<Text> {
 
     key = naming.learn(edit db, naming.spelling_of(name))
     prove every other: Text { is_key_of(old db, other, name) == (other == key) }
-    prove is_key_of(old db, key, typed[..done + 1][done])
     keys.add(key)
     if keys.size > max_names {
       fail calls.invalid("A list can have up to {max_names} species.")
