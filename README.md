@@ -2,7 +2,7 @@
 
 Volunteers pool the species that they find in a park, and the app estimates which habitat has the most left to discover.
 
-- **Volunteers** tick, type or paste each outing's list, and see at once what was new. A half-made list is kept on the device.
+- **Volunteers** tick, type or paste each outing's list, and see at once what was new. A half-made list or correction is kept on the device.
 - **Everyone** sees each habitat's curve of discoveries, the species seen just once or twice, the bias-corrected Chao2 estimate with its working, and where to go next. The records download as a spreadsheet.
 - **Survey leaders** list the habitats and work through the new names, with likely duplicates first. Any merge can be undone.
 
@@ -20,8 +20,8 @@ Open http://127.0.0.1:8081, sign in with those details as the first leader, and 
 **Proved for every change to the saved data** (src/state.stet):
 - Only a leader merges names, undoes a merge, changes a name or sets up the park.
 - No species name is ever forgotten, and a merged name leads to one that's in use.
-- Nobody sends a list in someone else's name, and only its author or a leader changes it.
-- Every outing is in a habitat that exists, and none is dated after today. Working out which day that is, across time zones, is only tested.
+- Nobody sends a list from someone else's account, and only its author or a leader changes it. The name shown on it is whatever that person calls themselves.
+- Every outing is in a habitat that exists, and none is dated after today in the time zone that's furthest ahead, which may be tomorrow in the park. Working out that day is only tested.
 
 **Proved of lists and names** (src/outings.stet, src/tidying.stet, src/old_screens.stet):
 - Sending or correcting a list saves just the names, habitat, day and notes that were sent. Deleting one removes its notes too. None of these changes another list or a known name. A correction that matches the list as it's shown saves nothing, and showing it is only tested.
@@ -49,7 +49,7 @@ Open http://127.0.0.1:8081, sign in with those details as the first leader, and 
 - That only a leader can tell a member's email address, and that a visitor sees nothing.
 - The catalog, the logbook, the newest finds, the order of the habitats, the lookalikes, the spreadsheet, accounts, and everything on the page.
 
-The tests include old screens, leaders merging at once, lost replies and crashes. src/routes.tests compares the server with a plain model over generated runs of lists, merges, undos and renames. src/access.tests tries every route for leaks, panics and broken rules. test/large_survey.py checks the built server against a separate calculation on 2,000 outings. Each screen counts afresh from all the lists, which at that size takes about a tenth of a second.
+The tests include old screens, leaders merging at once, lost replies and crashes. src/routes.tests compares the server with a plain model over generated runs of lists, merges, undos and renames. src/access.tests tries every route for leaks, panics and broken rules. test/large_survey.py checks the built server against a separate calculation on 2,000 outings. Each screen counts afresh from all the lists, which at that size takes about a tenth of a second. test/many_names.py checks that no screen slows down much faster than the names grow, and opens the queue with 100,000 of them.
 
 ## Reading the code
 Begin with src/rows.stet and src/state.stet, for what's saved and its rules. An outing keeps the names that were written, and a merge changes only the table of names (src/naming.stet). src/checklists.stet applies the merges as lists are read, and every figure starts from there. The screens are in site/src/, and share/ has what both sides use. src/old_screens.stet, src/privacy.stet and src/proofs/ only hold proofs, and never run.
