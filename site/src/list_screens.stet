@@ -75,7 +75,15 @@ view CorrectScreen(id: Text) at "/outings/{id}/correct" in Shell {
     <ListFields details={edit @draft} places={@places} known={@known}/>
     <footer>
       <button class="primary">"Save"</button>
-      <button type="button" on.click={form.reset(); router.push("/outings/{id}")}>"Cancel"</button>
+      <button
+        type="button"
+        on.click={
+          form.reset()
+          router.push("/outings/{id}")
+        }
+      >
+        "Cancel"
+      </button>
     </footer>
   </form>
 }

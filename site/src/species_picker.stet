@@ -30,7 +30,9 @@ pub view SpeciesPicker(names: [Text], known: [Listed], habitat_id: Str, on.chang
       on.search={@typed = value}
       on.change={on.change(value.map(chosen => chosen.value))}
     >
-      view chip(chosen) { <Chip name={chosen.label} species={@directory.species_called(chosen.label)}/> }
+      view chip(chosen) {
+        <Chip name={chosen.label} species={@directory.species_called(chosen.label)}/>
+      }
     </combobox.MultiSelect>
     <small class="muted" role="status">
       "{names.size.with_noun("name", "names")} on your list"
