@@ -1,13 +1,7 @@
 # Notes
 
 ## Open questions
-- **Which form of bias-corrected Chao2?** We use the one with the small-sample factor: unseen = (m − 1)/m × Q1(Q1 − 1) / (2(Q2 + 1)), for m outings, Q1 species seen on just one, and Q2 on just two. Some books leave out (m − 1)/m, and get more.
-- **Should a habitat that has hardly been visited be suggested?** The formula gives 0 for it, so it never would be. We send people there first, until it has two outings.
-- **Is there one park, and one leader?** A server holds one park. Its first leader can make others leaders too.
-- **May anyone join?** For now they may, and then they see every list. Nothing limits how many lists they send, and a disabled account's lists still count until a leader deletes each one. So one stranger can spoil every estimate. share/joining.stet can make it by invitation only.
-- **May two people show the same name?** For now they may, so a volunteer can call themselves Survey leader, and their lists say that. Only a leader's People screen tells the two apart, and a list doesn't lead there. We could refuse a name that's taken.
 - **Should a leader's open invitations end when that leader is removed?** They don't, so someone who was invited as a leader can still accept for up to a week. People lists them as invited, and another leader can delete them.
-- **Should the park have a time zone?** It has none, so a list dated tomorrow is accepted for much of the day, and in the Americas for nearly all of it.
 - **Should more spellings be the same name?** A hyphen of another kind, or a pasted bullet or number as in "1. Robin", makes a new name, which counts until a leader merges it.
 
 ## Rules that always hold
@@ -18,7 +12,8 @@ Who may do what:
 - Only a leader merges two names, undoes a merge, renames a species or gives it a group.
 - Nobody sends a list from someone else's account. Only its author or a leader corrects or deletes it.
 - Field notes may say where a nest or a rare plant is, so only their outing's author and the leaders read them.
-- Only a leader sees email addresses, invites people, gives roles and disables accounts.
+- Only a leader sees another person's email address, invites people, gives roles and disables accounts.
+- Only a leader clears an account of its lists. That removes all of them or none, and never anyone else's.
 
 The survey:
 - A list sent from an old screen follows the merge. No name is ever forgotten, and a merged name always leads to one that's in use.
@@ -29,13 +24,18 @@ The survey:
 - Every outing is in a habitat that exists, and none is dated in the future.
 
 ## Other rules
+- A server holds one park, with any number of leaders. Anyone may join, and then sees every list and may send any number.
+- Two people may show the same name, so a leader sees the sender's email address on a list's own screen.
+- People shows how many of each account's lists are still there. Disabling an account deletes nothing, and its lists go on counting.
+- For a disabled account that has lists, People offers "Delete their lists", and asks first, giving the number. They go with their notes, and no name or merge is forgotten. It's refused if the account isn't disabled, or if the number is no longer the one that was shown.
 - Names that differ only in capitals, extra spaces, invisible marks or the kind of apostrophe are the same name. The okina, and an accent typed by itself, count as apostrophes. A name has a letter in it, and at most 80 characters.
 - In the form, a comma, a semicolon, a tab or a new line ends a name, unless it's in double quotes. So "Gull, Herring" pasted without them is two names.
 - A list has from 1 to 500 names. Each list is one outing, even if another has the same day and habitat.
-- A day is in the future if it hasn't begun anywhere on Earth. Days before 1900 are refused as slips.
+- The park has no time zone, so a day is in the future if it hasn't begun anywhere on Earth. Days before 1900 are refused as slips.
 - Curves and "first finds" go by the outings' days, and within a day by the order in which the lists were sent.
+- The estimate has the small-sample factor: unseen = (m − 1)/m × Q1(Q1 − 1) / (2(Q2 + 1)), for m outings, Q1 species seen on just one, and Q2 on just two.
 - Estimates are rounded to the nearest tenth, with halves going up. If two are level, the habitat with fewer outings is suggested, and then the one that was listed first.
-- A habitat with fewer than two outings shows no estimate. The share found is rounded down.
+- A habitat with fewer than two outings is suggested first, and shows no estimate. The share found is rounded down.
 - An estimate from fewer than five outings is marked as rough.
 - Lists keep the names that were written, so undoing a merge restores the counts, even for lists sent meanwhile.
 - Renaming a species merges its old name into the new one. It's refused if another species on someone's list has that name.
