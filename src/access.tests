@@ -1,14 +1,14 @@
 import calls { Edit, Seen }
 import server/access_test { Customer }
 import server/request_search
-import server/scenarios { TestClient, anonymous, checkpoint }
+import server/scenarios { TestClient, anonymous }
 import server/two_worlds
-import ./account { joined, mailed_code, signed_in }
+import ./account { joined, signed_in }
 import ./catalog
 import ./habitats { add_habitat }
 import ./main { play }
 import ./outings { Details, list_of, park_with_pond }
-import ./people { id_of, invited }
+import ./people { id_of, invitation_code, invited }
 import ./tidying { Label }
 import ./reset
 import ./logbook
@@ -86,12 +86,6 @@ fn try_other_writes(outsiders: [TestClient]) {
       and e.kind is :forbidden | :signed_out
     outsider.send(Server.reset.set_password(invitation_code(leader, "guest-{i}"), "a-password"))
   }
-}
-
-fn invitation_code(leader: TestClient, name: Str) -> Text {
-  since = checkpoint()
-  leader.send(Server.people.invite(name, "{name}@example.com", :volunteer))
-  mailed_code(name, since)
 }
 
 test "no request panics or breaks a rule" (seed: request_search.Seed) with scenarios {

@@ -1,5 +1,5 @@
 import test_tabs { open_tab }
-import server/scenarios { TestClient, anonymous, checkpoint }
+import server/scenarios { TestClient, anonymous, checkpoint, kill, start }
 import ./account { mailed_code, signed_in }
 import ./main { play }
 import ./people
@@ -8,10 +8,19 @@ import ./roles { Role }
 
 // Returns someone whom the leader has invited, and their account's id.
 pub fn invited(name: Str, role: Role = :volunteer) -> (TestClient, Text) {
-  (leader, since) = (signed_in("leader"), checkpoint())
-  leader.send(Server.people.invite(name, "{name}@example.com", role))
-  anonymous().send(Server.reset.set_password(mailed_code(name, since), "a-password"))
+  leader = signed_in("leader")
+  accept(invitation_code(leader, name, role))
   (signed_in(name), id_of(leader, name))
+}
+
+pub fn invitation_code(leader: TestClient, name: Str, role: Role = :volunteer) -> Text {
+  since = checkpoint()
+  leader.send(Server.people.invite(name, "{name}@example.com", role))
+  mailed_code(name, since)
+}
+
+fn accept(code: Str) {
+  anonymous().send(Server.reset.set_password(code, "a-password"))
 }
 
 pub fn id_of(leader: TestClient, name: Str) -> Text {
@@ -56,5 +65,37 @@ test "a leader can disable another, even the first, but not themselves" with sce
     ann.send(Server.people.set_disabled(id_of(ann, "leader"), true))
     expect first.send(Server.people.list()) fails e and e.kind is :signed_out
     expect ann.send(Server.people.set_disabled(ann_id, true)) fails e and e.kind is :forbidden
+  })
+}
+
+fn leaders(viewer: TestClient) -> List<Text> {
+  everyone = viewer.send(Server.people.list())
+  everyone.filter(it => it.role == :leader).map(it => it.name).sorted()
+}
+
+test "a removed leader's open invitations end, and no others do" with scenarios {
+  play(() => {
+    (leader, (rex, rex_id)) = (signed_in("leader"), invited("rex", :leader))
+    sams = invitation_code(rex, "sam", :leader)
+    accept(invitation_code(rex, "tia", :leader))
+    umas = invitation_code(leader, "uma", :leader)
+    if each(false, true) {
+      kill()
+      start([])
+    }
+
+    (removal, comeback) = each(
+      (Server.people.set_role(rex_id, :volunteer), Server.people.set_role(rex_id, :leader)),
+      (Server.people.set_disabled(rex_id, true), Server.people.set_disabled(rex_id, false)),
+    )
+    for change in [removal, comeback] {
+      leader.send(change)
+      expect accept(sams) fails e and e.code == "bad-link"
+    }
+
+    expect leaders(signed_in("tia")) == ["Survey leader", "rex", "tia", "uma"]
+    accept(umas)
+    accept(invitation_code(leader, "sam", :leader))
+    expect leaders(signed_in("sam")) == ["Survey leader", "rex", "sam", "tia", "uma"]
   })
 }
