@@ -99,3 +99,99 @@ test "a removed leader's open invitations end, and no others do" with scenarios 
     expect leaders(signed_in("sam")) == ["Survey leader", "rex", "sam", "tia", "uma"]
   })
 }
+
+// ## Against a plain model
+
+// With so few people, the steps often meet. Rex and Tia start as leaders.
+type Who = rex | tia | sam | uma
+type Deed = invite(Role) | withdraw | set_role(Role) | set_disabled(Bool)
+type Step = act(actor: Who, target: Who, deed: Deed) | accept(Who) | restart
+type Steps = List<Step> where it.size <= 16
+
+data Link { sender: Text, code: Text }
+
+// `link` is none once they've accepted.
+data Account { role: Role, link: Link? = none, is_disabled: Bool = false }
+
+fn Account.is_in_office(self) -> Bool { @role == :leader and @link is none and not @is_disabled }
+
+// `ended` has the codes that must never work again.
+data Model { accounts: Map<Text, Account> = Map(), ended: List<Text> = [] }
+
+fn Model.drop(edit self, name: Str) {
+  if @accounts.swap_remove(name)?.link is some(link) { @ended.push(link.code) }
+}
+
+// Does it on the server too, unless it makes no sense for this target.
+fn Model.act(edit self, actor: Str, target: Str, deed: Deed) {
+  (client, was) = (signed_in(actor), copy @accounts.get(target))
+  match deed {
+    :invite(role) => if was is none
+        or (was is some(it) and it.link is not none and not it.is_disabled) {
+      @drop(target)
+      link = Link { sender: actor, code: invitation_code(client, target, role) }
+      @accounts[target] = Account { role, link }
+    }
+    :withdraw => if was?.link is not none {
+      client.send(Server.people.withdraw(id_of(client, target)))
+      @drop(target)
+    }
+    :set_role(role) => if edit @accounts.get(target) is some(account) {
+      client.send(Server.people.set_role(id_of(client, target), role))
+      account.role = role
+    }
+    :set_disabled(is_disabled) => if edit @accounts.get(target) is some(account) {
+      client.send(Server.people.set_disabled(id_of(client, target), is_disabled))
+      account.is_disabled = is_disabled
+    }
+  }
+}
+
+fn Model.is_in_office(self, name: Str) -> Bool {
+  name == "leader" or @accounts.get(name)?.is_in_office() == true
+}
+
+fn Model.take_step(edit self, step: Step) {
+  match step {
+    :act(actor, target, deed) => {
+      is_able = actor != target and @is_in_office(actor.name)
+      @act(if is_able { actor.name } else { "leader" }, target.name, deed)
+    }
+    :accept(who) => if edit @accounts.get(who.name) is some(account) and not account.is_disabled {
+      if account.link.take() is some(link) { accept(link.code) }
+    }
+    :restart => {
+      kill()
+      start([])
+    }
+  }
+
+  for name, account in copy @accounts {
+    if account.link is some(link) and not @is_in_office(link.sender) { @drop(name) }
+  }
+}
+
+const opening: List<Step> = [
+  :act(:tia, :rex, :invite(:leader)),
+  :accept(:rex),
+  :act(:rex, :tia, :invite(:leader)),
+  :accept(:tia),
+  :act(:rex, :sam, :invite(:leader)),
+]
+
+test "an invitation lasts just as long as its last sender stays in office" (steps: Steps)
+    with scenarios {
+  set_time_limit(5m)
+  play(() => {
+    var model = Model {}
+    for step in opening + steps {
+      model.take_step(step)
+      listed = signed_in("leader").send(Server.people.list()).filter(it => it.may_change)
+      expect listed.map(it => (it.name, it.is_invited)).sorted()
+        == model.accounts.map((name, it) => (name, it.link is not none)).sorted()
+    }
+
+    for code in model.ended { expect accept(code) fails e and e.code == "bad-link" }
+    for who in Who.all { model.take_step(:accept(who)) }
+  })
+}
