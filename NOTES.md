@@ -1,7 +1,6 @@
 # Notes
 
 ## Open questions
-- **Should a leader's open invitations end when that leader is removed?** They don't, so someone who was invited as a leader can still accept for up to a week. People lists them as invited, and another leader can delete them.
 - **Should more spellings be the same name?** A hyphen of another kind, or a pasted bullet or number as in "1. Robin", makes a new name, which counts until a leader merges it.
 
 ## Rules that always hold
@@ -13,6 +12,7 @@ Who may do what:
 - Nobody sends a list from someone else's account. Only its author or a leader corrects or deletes it.
 - Field notes may say where a nest or a rare plant is, so only their outing's author and the leaders read them.
 - Only a leader sees another person's email address, invites people, gives roles and disables accounts.
+- No invitation works once its sender has been demoted or disabled, unless it's from before senders were recorded.
 - Only a leader clears an account of its lists. That removes all of them or none, and never anyone else's.
 
 The survey:
@@ -25,6 +25,7 @@ The survey:
 
 ## Other rules
 - A server holds one park, with any number of leaders. Anyone may join, and then sees every list and may send any number.
+- Demoting or disabling a leader deletes the invitations that they sent and nobody has accepted, for good. The sender is whoever invited that address last.
 - Two people may show the same name, so a leader sees the sender's email address on a list's own screen.
 - People shows how many of each account's lists are still there. Disabling an account deletes nothing, and its lists go on counting.
 - For a disabled account that has lists, People offers "Delete their lists", and asks first, giving the number. They go with their notes, and no name or merge is forgotten. It's refused if the account isn't disabled, or if the number is no longer the one that was shown.

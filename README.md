@@ -12,7 +12,7 @@ NOTES.md has the rules, and the questions that the brief left open.
 
     ADMIN_EMAIL=you@example.com ADMIN_PASSWORD=choose-a-password stet run --watch
 
-Open http://127.0.0.1:8081, sign in with those details as the first leader, and list the habitats. Volunteers create their own accounts, and `stet run` prints the codes that it would mail them. A leader can make other leaders, and any leader can demote or disable the rest. This needs Node 22.15 or later.
+Open http://127.0.0.1:8081, sign in with those details as the first leader, and list the habitats. Volunteers create their own accounts, and `stet run` prints the codes that it would mail them. A leader can make other leaders, and any leader can demote or disable the rest, which ends their open invitations. This needs Node 22.15 or later.
 
 ## What's proved, and what's tested
 `stet prove --thorough` and `stet test --thorough --scripts` check all of this. The tests need Chromium and Python.
@@ -42,7 +42,7 @@ Open http://127.0.0.1:8081, sign in with those details as the first leader, and 
 
 **Where the proofs stop.** They're about calls that return, so that no request panics is only tested. They trust Stet's store, that its ids sort in the order they were made, and that sign-in finds the right person. Apart from the formula, they don't cover the page.
 
-**Checked as it runs:** each rule in src/state.stet is also checked on every change, and "only a leader sets someone else's name" is only checked. Rows that another release saved are checked against `State.invariants` when the server starts.
+**Checked as it runs:** each rule in src/state.stet is also checked on every change, and two are only checked: that only a leader sets someone else's name, and that no open invitation's recorded sender has been demoted or disabled. Rows that another release saved are checked against `State.invariants` when the server starts.
 
 **Only tested:**
 - That a fair correction, deletion or rename is accepted, and that one from a screen that's behind is refused.

@@ -1,3 +1,4 @@
+import tasks
 import test_tabs { open_tab }
 import server/scenarios { TestClient, anonymous, checkpoint, kill, start }
 import ./account { mailed_code, signed_in }
@@ -97,6 +98,34 @@ test "a removed leader's open invitations end, and no others do" with scenarios 
     accept(umas)
     accept(invitation_code(leader, "sam", :leader))
     expect leaders(signed_in("sam")) == ["Survey leader", "rex", "sam", "tia", "uma"]
+  })
+}
+
+test "a leader who is removed while inviting someone leaves no invitation" with scenarios {
+  play(() => {
+    (leader, (rex, rex_id)) = (signed_in("leader"), invited("rex", :leader))
+    removal =
+      each(Server.people.set_role(rex_id, :volunteer), Server.people.set_disabled(rex_id, true))
+    statuses = simulate(only: [], () => tasks.map_index(2, i => match i {
+      0 => rex.post_call(Server.people.invite("sam", "sam@example.com", :leader)).status()
+      else => leader.post_call(removal).status()
+    }))
+
+    expect statuses[0] is 200 | 401 | 403 and statuses[1] == 200
+    expect leader.send(Server.people.list()).map(it => it.name).sorted() == ["Survey leader", "rex"]
+  })
+}
+
+test "an invitation that's accepted as its sender is removed goes wholly or stays" with scenarios {
+  play(() => {
+    (leader, (rex, rex_id)) = (signed_in("leader"), invited("rex", :leader))
+    accepting = Server.reset.set_password(invitation_code(rex, "sam", :leader), "a-password")
+    statuses = simulate(only: [], () => tasks.map_index(2, i => match i {
+      0 => anonymous().post_call(accepting).status()
+      else => leader.post_call(Server.people.set_role(rex_id, :volunteer)).status()
+    }))
+
+    expect statuses == if leaders(leader).has("sam") { [200, 200] } else { [400, 200] }
   })
 }
 

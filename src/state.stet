@@ -11,6 +11,9 @@ import ../share/wording
 pub type State {
   // By user id. Show these to others, and not email addresses.
   pub names: store.Table<Text, UserName> = store.Table(),
+
+  // Who last sent each open invitation, by the invitee's id. Early releases didn't record that.
+  pub inviters: store.Table<Text, Text> = store.Table(),
   pub park_name: PlaceName = "Our park",
   pub habitats: store.Table<Text, Habitat> = store.Table(),  // by id
   pub outings: store.Table<Text, Outing, store.InMemory, OutingIndexes> = store.Table(),  // by id
@@ -93,11 +96,19 @@ pub State is saved_state.Stored {
   // nothing is saved.
   fn rules(before: State, after: State, edit tx: saved_state.Tx) {
     // A new table won't compile until it's listed here. Give it a rule, or write `name: _`.
-    State { names, park_name, habitats, outings, field_notes, species_names } = after
+    State { names, inviters, park_name, habitats, outings, field_notes, species_names } = after
     is_leader = tx.role >= Role.leader.rank()
 
     only_own_name = names.all_changes(before.names, (member_id, _, _) => member_id == tx.user_id)
     tx.guard_rule("only a leader can set someone else's name", only_own_name or is_leader)
+
+    are_in_office = inviters.all().values().all(id => {
+      tx.members.get(id) is some(sender)
+        and sender.role >= Role.leader.rank()
+        and not sender.disabled
+    })
+
+    tx.guard_rule("no invitation outlasts its sender's time as a leader", are_in_office)
 
     same_park =
       park_name == before.park_name and habitats.all_changes(before.habitats, (_, _, _) => false)

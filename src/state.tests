@@ -38,6 +38,10 @@ test "only a leader can set someone else's name" {
   expect is_allowed("bo", leader, current => current.names.put("ann", "Ann"))
 }
 
+test "no invitation outlasts its sender's time as a leader" {
+  expect not is_allowed("lea", leader, current => current.inviters.put("sam", "rex"))
+}
+
 test "only a leader sets up the park" {
   expect is_allowed("lea", leader, current => current.habitats.put("wood", wood))
   expect not is_allowed("ann", current => current.habitats.put(each("pond", "wood"), wood))
