@@ -179,6 +179,28 @@ test "a volunteer ticks, picks, types and pastes a list" with test_tabs {
   })
 }
 
+test "a pasted list loses its bullets, numbers and counts, on either form" with test_tabs {
+  set_time_limit(2m)
+  play(() => {
+    (_, ann, pond) = park_with_pond()
+    _ = send_list(ann, pond, "Coot")
+    is_new = each(true, false)
+    id = send_list(ann, pond, "Dodo")
+    tab = ann.open_tab(if is_new { "/send?habitat={pond}" } else { "/outings/{id}/correct" })
+    if not is_new { tab.click("Remove Dodo") }
+    lines: List<Text> = [
+      "1. Coot", "12) Teal", "- Wren", "• Mallard x3", "* Jay ×12", "7-spot ladybird",
+      "Carex sp. 2", "Salix x rubens",
+    ]
+    tab.paste("Species found", lines.join("\n"))
+    expect tab.count(css(".multi-select .unseen")) == 7
+    tab.click(if is_new { "Send this list" } else { "Save" })
+    expect tab.texts(css(".known li")) == ["Coot"]
+    expect tab.texts(css(".new_to_park li"))
+      == ["7-spot ladybird", "Carex sp. 2", "Jay", "Mallard", "Salix x rubens", "Teal", "Wren"]
+  })
+}
+
 test "a new name that's part of a known one is added as it was typed" with test_tabs {
   set_time_limit(2m)
   play(() => {
