@@ -201,6 +201,68 @@ test "a pasted list loses its bullets, numbers and counts, on either form" with 
   })
 }
 
+// What may come before a name or after it, and whether that's dropped.
+const openings: List<(Text, Bool)> = [
+  ("", true), ("- ", true), ("\u{2013} ", true), ("* ", true), ("•\u{a0} ", true), ("7. ", true),
+  ("120) ", true), ("3] ", true), ("-", false), ("7.", false), ("7 ", false), (". ", false),
+  ("a) ", false), ("(7) ", false), ("1.2. ", false), ("+ ", false), ("** ", false),
+]
+
+const closings: List<(Text, Bool)> = [
+  ("", true), (" x3", true), ("  ×120", true), ("x3", false), (" x", false), (" x 3", false),
+  (" X3", false), (" 3", false), (" 3x", false), (" x3a", false), (" (x3)", false),
+]
+
+test "a name loses just an opening marker and a closing count, in any pairing" with test_tabs {
+  set_time_limit(2m)
+  play(() => {
+    (_, ann, pond) = park_with_pond()
+    var lines = List<Text>(), meant = List<Text>()
+    for (opening, is_marker) in openings {
+      for (closing, is_count) in closings {
+        name = "Moth x2 - no. {lines.size}b"
+        lines.push(opening + name + closing)
+        start = if is_marker { name } else { opening + name }
+        meant.push(if is_count { start } else { start + closing })
+      }
+    }
+
+    tab = ann.open_tab("/send?habitat={pond}")
+    tab.paste("Species found", lines.join("\n"))
+    tab.click("Send this list")
+    expect tab.texts(css(".species-list li")).sorted() == meant.sorted()
+  })
+}
+
+type WayIn = enter | comma | paste | clicked_option | left_in_field
+
+test "a marker goes however a name is entered, and saved names stay as they are" with test_tabs {
+  set_time_limit(5m)
+  play(() => {
+    (_, ann, pond) = park_with_pond()
+    _ = send_list(ann, pond, "1. Coot, Carex x2, Jay x9")
+    tab = ann.open_tab("/outings/{send_list(ann, pond, "2. Teal, Wren")}/correct")
+    tab.click(css(".regulars label", text: "Jay x9"))
+    tab.type("Species found", "care")
+    tab.click(css("[role=option]", text: "Carex x2"))
+    add_name(tab, "- Wren")
+    way = each(WayIn.enter, :comma, :paste, :clicked_option, :left_in_field)
+    if way != :paste { tab.type("Species found", "1. Coot") }
+    match way {
+      :enter => tab.press("enter")
+      :comma => tab.press(",")
+      :paste => tab.paste("Species found", "1. Coot\nCoot x3\n- x3\n")
+      :clicked_option => tab.click(css("[role=option]:first-child"))
+      :left_in_field => tab.focus("Field notes")
+    }
+
+    expect tab.is_visible("5 names on your list")
+    tab.click("Save")
+    expect tab.texts(css(".species-list li")).sorted()
+      == ["2. Teal", "Carex x2", "Coot", "Jay x9", "Wren"]
+  })
+}
+
 test "a new name that's part of a known one is added as it was typed" with test_tabs {
   set_time_limit(2m)
   play(() => {
