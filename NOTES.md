@@ -31,6 +31,7 @@ The survey:
 - For a disabled account that has lists, People offers "Delete their lists", and asks first, giving the number. They go with their notes, and no name or merge is forgotten. It's refused if the account isn't disabled, or if the number is no longer the one that was shown.
 - Names that differ only in capitals, extra spaces, invisible marks or the kind of apostrophe are the same name. The okina, and an accent typed by itself, count as apostrophes. A name has a letter in it, and at most 80 characters.
 - In the form, a comma, a semicolon, a tab or a new line ends a name, unless it's in double quotes. So "Gull, Herring" pasted without them is two names.
+- Any kind of hyphen will do as a pasted line's marker. A line that's only a marker and a count adds nothing. A known name that's ticked or picked keeps any marker or count that it has.
 - A list has from 1 to 500 names. Each list is one outing, even if another has the same day and habitat.
 - The park has no time zone, so a day is in the future if it hasn't begun anywhere on Earth. Days before 1900 are refused as slips.
 - Curves and "first finds" go by the outings' days, and within a day by the order in which the lists were sent.

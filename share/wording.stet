@@ -30,6 +30,8 @@ fn is_apostrophe(char: Char) -> Bool {
   is_quote or is_letter or is_accent
 }
 
+pub fn is_hyphen(char: Char) -> Bool { char is '-' | '\u{2010}'..='\u{2014}' | '\u{2212}' }
+
 fn is_invisible(char: Char) -> Bool {
   unicode.is_default_ignorable(char) or (unicode.category(char) is :control and not char.is_space())
 }

@@ -187,7 +187,7 @@ test "a pasted list loses its bullets, numbers and counts, on either form" with 
     is_new = each(true, false)
     id = send_list(ann, pond, "Dodo")
     tab = ann.open_tab(if is_new { "/send?habitat={pond}" } else { "/outings/{id}/correct" })
-    if not is_new { tab.click("Remove Dodo") }
+    if not is_new { tab.click(css(".regulars label", text: "Dodo")) }
     lines: List<Text> = [
       "1. Coot", "12) Teal", "- Wren", "• Mallard x3", "* Jay ×12", "7-spot ladybird",
       "Carex sp. 2", "Salix x rubens",
@@ -244,8 +244,8 @@ test "a marker goes however a name is entered, and saved names stay as they are"
     tab = ann.open_tab("/outings/{send_list(ann, pond, "2. Teal, Wren")}/correct")
     tab.click(css(".regulars label", text: "Jay x9"))
     tab.type("Species found", "care")
-    tab.click(css("[role=option]", text: "Carex x2"))
-    add_name(tab, "- Wren")
+    tab.click(css("[role=option]", showing: "Carex x2"))
+    for line in ["- Wren", "- x3"] { add_name(tab, line) }
     way = each(WayIn.enter, :comma, :paste, :clicked_option, :left_in_field)
     if way != :paste { tab.type("Species found", "1. Coot") }
     match way {

@@ -3,6 +3,7 @@ import widgets/combobox { Option }
 import ../../share/wording { key_of }
 import ../../src/catalog { Listed }
 import ../../src/naming { Species }
+import ./list_marks
 import ./species_parts { GroupIcon }
 import ./species_search { Directory, search }
 
@@ -17,6 +18,14 @@ pub view SpeciesPicker(names: [Text], known: [Listed], habitat_id: Str, on.chang
     on.change(ticked)
   }
 
+  // Only what has just been typed or pasted loses its marks. That has its text for a label.
+  fn names_in(chosen: [Option]) -> List<Text> {
+    entered = chosen.map(it => {
+      if it.label == it.value and not names.has(it.value) { list_marks.strip(it.value) } else { it.value }
+    })
+    Set.of(entered.filter(name => not name.is_empty())).keys()
+  }
+
   // The ticks come first, so that they don't move under a finger as the list grows.
   <Regulars found={@found} known={known} habitat_id={habitat_id} on.tick={tick(value.0, value.1)}/>
   <div class="picker">
@@ -26,9 +35,9 @@ pub view SpeciesPicker(names: [Text], known: [Listed], habitat_id: Str, on.chang
       allows_custom={true}
       placeholder="Type a name, or paste a list"
       chosen={names.map(name => option(name))}
-      options={options_for(@typed.trim(), known, names, @found)}
+      options={options_for(@typed, known, names, @found)}
       on.search={@typed = value}
-      on.change={on.change(value.map(chosen => chosen.value))}
+      on.change={on.change(names_in(value))}
     >
       view chip(chosen) {
         <Chip name={chosen.label} species={@directory.species_called(chosen.label)}/>
@@ -42,20 +51,29 @@ pub view SpeciesPicker(names: [Text], known: [Listed], habitat_id: Str, on.chang
 
 // Enter takes the first option. That has to be what was typed, or "Rat" would turn into "Yellow
 // rattle". A name that's already on the list can't be an option, so then there are none.
-fn options_for(typed: Str, known: [Listed], names: [Text], found: Set<Text>) -> List<Option> {
-  if names.has(typed) { return [] }
+fn options_for(line: Str, known: [Listed], names: [Text], found: Set<Text>) -> List<Option> {
+  typed = list_marks.strip(line)
+  is_only_marks = typed.is_empty() and not line.is_blank()
+  if names.has(typed) or is_only_marks { return [] }
   var options = search(known, typed)
     .filter(listed => not found.has(listed.species.key))
-    .map(listed => option(listed.species.name))
+    .map(listed => offer(listed.species.name))
   is_offered = options.first() is some(first) and key_of(first.value) == key_of(typed)
   if not typed.is_empty() and not is_offered {
-    options.insert(0, Option { value: typed, label: "Add “{typed}”" })
+    options.insert(0, addition(typed))
   }
 
   options
 }
 
 fn option(name: Str) -> Option { Option { value: name, label: name } }
+
+fn addition(name: Str) -> Option { Option { value: name, label: "Add “{name}”" } }
+
+// A known name that has marks keeps them when it's picked, so it mustn't pass for typed text.
+fn offer(name: Str) -> Option {
+  if list_marks.strip(name) == name { option(name) } else { addition(name) }
+}
 
 // Marking a new name gives people the chance to notice a slip.
 view Chip(name: Str, species: Species?) {
