@@ -1,11 +1,13 @@
 import test_tabs { BrowserTab, css }
 import server/scenarios { TestClient, anonymous, kill, start, wait }
+import ../share/chao2 { Counts }
 import ./account { joined, signed_in }
 import ./habitats { add_habitat }
 import ./main { play }
 import ./logbook
 import ./catalog
 import ./tidying
+import ./progress
 
 with scenarios
 
@@ -43,6 +45,17 @@ test "a name is one species, whichever apostrophe a keyboard or a paste gave it"
     id = send_list(ann, pond, "Rosa \u{2018}Peace\u{2019}, Cetti\u{b4}s warbler, Moor\u{2}hen")
     expect ann.send(Server.logbook.report(id)).finds.map(find => find.novelty)
       == [:known, :known, :known]
+  })
+}
+
+test "a name is one species, whichever hyphen it has" {
+  play(() => {
+    ((_, ann, pond), bo) = (park_with_pond(), joined("bo"))
+    _ = send_list(ann, pond, "Six-spot burnet")
+    _ = send_list(bo, pond, "Six\u{2011}spot burnet")
+    _ = send_list(bo, pond, "Six\u{2013}spot burnet", "2027-02-02")
+    expect ann.send(Server.progress.report(pond)).progress.counts
+      == Counts { outings: 3, found: 1, once: 0, twice: 0 }
   })
 }
 
