@@ -11,7 +11,7 @@ test "tidying a name never changes which name it is" (typed: Text, odd: List<Odd
 }
 
 // This tries every character, and asks other tables than key_of's which kind each one is.
-test "no apostrophe, space or unseen mark makes a new name, and any other character does" {
+test "no apostrophe, hyphen, space or unseen mark makes a new name, and any other character does" {
   set_time_limit(1m)
   var wrong = List<Text>()
   for code in 0..0x10000 {
@@ -19,12 +19,14 @@ test "no apostrophe, space or unseen mark makes a new name, and any other charac
     key = key_of("Cetti{char}s")
     is_right = if text_search.fold("{char}") == "'" or typed_for_apostrophes.has("{char}") {
       key == key_of("Cetti's")
+    } else if hyphens.has(code) {
+      key == key_of("Cetti-s")
     } else if char.is_space() {
       key == key_of("Cetti s")
     } else if unicode.category(char) is :control or unicode.is_default_ignorable(char) {
       key == key_of("Cettis")
     } else {
-      ["Cetti's", "Cetti s", "Cettis"].all(other => key != key_of(other))
+      ["Cetti's", "Cetti-s", "Cetti s", "Cettis"].all(other => key != key_of(other))
     }
 
     if not is_right { wrong.push(code.hex(4)) }
@@ -35,3 +37,5 @@ test "no apostrophe, space or unseen mark makes a new name, and any other charac
 
 // People press these accents' keys on keyboards where the apostrophe is hard to reach.
 const typed_for_apostrophes: List<Text> = ["`", "\u{b4}"]
+
+const hyphens: List<Int> = [0x2d, 0x2010, 0x2011, 0x2012, 0x2013, 0x2014, 0x2212]
