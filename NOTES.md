@@ -1,7 +1,7 @@
 # Notes
 
 ## Open questions
-- **Should more spellings be the same name?** A hyphen of another kind, or a pasted bullet or number as in "1. Robin", makes a new name, which counts until a leader merges it.
+There are none.
 
 ## Rules that always hold
 Who may do what:
@@ -29,7 +29,8 @@ The survey:
 - Two people may show the same name, so a leader sees the sender's email address on a list's own screen.
 - People shows how many of each account's lists are still there. Disabling an account deletes nothing, and its lists go on counting.
 - For a disabled account that has lists, People offers "Delete their lists", and asks first, giving the number. They go with their notes, and no name or merge is forgotten. It's refused if the account isn't disabled, or if the number is no longer the one that was shown.
-- Names that differ only in capitals, extra spaces, invisible marks or the kind of apostrophe are the same name. The okina, and an accent typed by itself, count as apostrophes. A name has a letter in it, and at most 80 characters.
+- Names that differ only in capitals, extra spaces, invisible marks or the kind of apostrophe or hyphen are the same name. The okina, and an accent typed by itself, count as apostrophes, and U+2010 to U+2014 and U+2212 as hyphens. A name has a letter in it, and at most 80 characters.
+- Two such spellings that an earlier release saved as two species stay so until a leader merges them. New lists count toward one of them, which is the plainly spelled one if there is one.
 - In the form, a comma, a semicolon, a tab or a new line ends a name, unless it's in double quotes. So "Gull, Herring" pasted without them is two names.
 - Any kind of hyphen will do as a pasted line's marker. A line that's only a marker and a count adds nothing. A known name that's ticked or picked keeps any marker or count that it has.
 - A list has from 1 to 500 names. Each list is one outing, even if another has the same day and habitat.

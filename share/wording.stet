@@ -9,12 +9,14 @@ pub fn tidy(typed: Str) -> Text {
 }
 
 // Two names are the same if they have the same key. Each keyboard has its own idea of an
-// apostrophe, and pasted text can carry marks that nobody can see.
+// apostrophe, and pasted text can carry other hyphens, and marks that nobody can see.
 pub fn key_of(typed: Str) -> Text {
   var visible = ""
   for char in typed.chars {
     if is_apostrophe(char) {
       visible.push('\'')
+    } else if is_hyphen(char) {
+      visible.push('-')
     } else if not is_invisible(char) {
       visible.push_char(char)
     }

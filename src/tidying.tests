@@ -2,7 +2,7 @@ import tasks
 import test_tabs { css }
 import server/scenarios { TestClient, anonymous, kill, start, wait }
 import ../share/chao2 { Counts }
-import ./main { play }
+import ./main { play, play_with_split_name }
 import ./outings { add_name, list_of, park_with_pond, send_list }
 import ./people { invited }
 import ./progress
@@ -194,6 +194,30 @@ test "a leader merges two names and undoes it, and a volunteer's estimate follow
     tab.click("Undo the merge of Heron")
     wait(15s)
     expect watching.texts(css(".habitat:first-child dd")) == ["7", "5", "1", "3.3"]
+  })
+}
+
+test "two spellings that an earlier release split can be ticked, and merged" with test_tabs {
+  set_time_limit(2m)
+  play_with_split_name(() => {
+    (leader, ann, pond) = park_with_pond()
+    start([])
+    expect pond_counts(ann).found == 2
+    form = ann.open_tab("/send?habitat={pond}")
+    for box in [".regulars label:first-child input", ".regulars label:last-child input"] {
+      form.click(css(box))
+      expect form.is_checked(css(box)) and form.is_visible("1 name on your list")
+      form.click(css(box))
+      expect form.is_visible("0 names on your list")
+    }
+
+    tab = leader.open_tab("/species/{each("six-spot", "six\u{2013}spot")} burnet")
+    tab.click("Merge")
+    tab.type("The other name", "six-spot")
+    tab.press("enter")
+    tab.click("Merge them")
+    _ = send_list(ann, pond, "Six\u{2011}spot burnet")
+    expect pond_counts(ann) == Counts { outings: 2, found: 1, once: 0, twice: 1 }
   })
 }
 

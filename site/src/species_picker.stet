@@ -10,10 +10,10 @@ import ./species_search { Directory, search }
 pub view SpeciesPicker(names: [Text], known: [Listed], habitat_id: Str, on.change: List<Text>) {
   var typed = ""
   live directory = Directory(known)
-  live found = Set.of(names.filter_map(name => @directory.species_called(name)?.key))
+  live found = Set.of(names.filter_map(name => @directory.counted_as(name)))
 
   fn tick(species: Species, is_found: Bool) {
-    var ticked = names.filter(name => @directory.species_called(name)?.key != species.key)
+    var ticked = names.filter(name => @directory.counted_as(name) != key_of(species.name))
     if is_found { ticked.push(species.name) }
     on.change(ticked)
   }
@@ -56,7 +56,7 @@ fn options_for(line: Str, known: [Listed], names: [Text], found: Set<Text>) -> L
   is_only_marks = typed.is_empty() and not line.is_blank()
   if names.has(typed) or is_only_marks { return [] }
   var options = search(known, typed)
-    .filter(listed => not found.has(listed.species.key))
+    .filter(listed => not found.has(key_of(listed.species.name)))
     .map(listed => offer(listed.species.name))
   is_offered = options.first() is some(first) and key_of(first.value) == key_of(typed)
   if not typed.is_empty() and not is_offered {
@@ -104,7 +104,7 @@ view Regulars(found: Set<Text>, known: [Listed], habitat_id: Str, on.tick: (Spec
         <label>
           <input
             type="checkbox"
-            checked={found.has(listed.species.key)}
+            checked={found.has(key_of(listed.species.name))}
             on.change={on.tick((listed.species, checked))}
           />
           <span>{listed.species.name}</span>

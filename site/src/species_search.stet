@@ -20,6 +20,10 @@ pub fn Directory.new(known: [Listed]) -> Directory {
 
 pub fn Directory.species_called(self, name: Str) -> Species? { copy @by_key.get(key_of(name)) }
 
+// The key of the species' name. Two species that an earlier release told apart can share that, and
+// the server then takes either's name for the same one.
+pub fn Directory.counted_as(self, name: Str) -> Text? { key_of((try @species_called(name)).name) }
+
 // A species that has just that name comes first.
 pub fn search(known: [Listed], typed: Str) -> List<Listed> {
   wanted = key_of(typed)
