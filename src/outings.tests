@@ -6,7 +6,8 @@ import ./habitats { add_habitat }
 import ./main { play }
 import ./logbook
 import ./catalog
-import ./tidying
+import ./rows { Spelling }
+import ./tidying { Label }
 import ./progress
 
 with scenarios
@@ -491,5 +492,49 @@ test "a kept correction goes at Cancel, and asks before it replaces a newer one"
     tab.back()
     tab.click("Save")
     expect tab.is_visible("Keep mine") and ann.send(Server.outings.details(id)) == newer
+  })
+}
+
+// ## Two people change one list
+
+fn respell(leader: TestClient, was: Spelling, name: Spelling) {
+  change = Edit.of(Label { name: was, group: none }, Label { name, group: none })
+  _ = leader.send(Server.tidying.relabel(wording.key_of(was), change))
+}
+
+fn species_on(viewer: TestClient, id: Str) -> List<Text> {
+  viewer.send(Server.logbook.report(id)).finds.map(find => find.species.name)
+}
+
+fn correct_names(client: TestClient, id: Str, names: Str) {
+  was = client.send(Server.outings.details(id))
+  _ = client.send(Server.outings.correct(id, Edit.of(was, list_of(was.habitat_id, names))))
+}
+
+test "a clash says which names the other person added and took off" with test_tabs {
+  set_time_limit(2m)
+  play(() => {
+    (leader, ann, pond) = park_with_pond()
+    id = send_list(ann, pond, "Coot, Hern")
+    tab = ann.open_tab("/outings/{id}/correct")
+    add_name(tab, "Teal")
+    correct_names(leader, id, "Coot, Moorhen")
+    tab.click("Save")
+    expect tab.texts(css(".their-changes li")) == ["Moorhen was added.", "Hern was taken off."]
+    expect tab.has_text(css(".multi-select"), "Teal") and species_on(ann, id) == ["Coot", "Moorhen"]
+  })
+}
+
+test "a leader's change to a name's capitals is no clash" with test_tabs {
+  set_time_limit(2m)
+  play(() => {
+    (leader, ann, pond) = park_with_pond()
+    id = send_list(ann, pond, "grey heron, Coot")
+    tab = ann.open_tab("/outings/{id}/correct")
+    add_name(tab, "Teal")
+    respell(leader, "grey heron", "Grey heron")
+    tab.click("Save")
+    expect tab.address() == "/outings/{id}"
+      and species_on(ann, id) == ["Coot", "Grey heron", "Teal"]
   })
 }
