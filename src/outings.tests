@@ -538,3 +538,70 @@ test "a leader's change to a name's capitals is no clash" with test_tabs {
       and species_on(ann, id) == ["Coot", "Grey heron", "Teal"]
   })
 }
+
+// When the other person acts: while Ann is at her form, while her Save is on its way, or while
+// she's away from it.
+type Timing = form_open | saving | tab_closed
+
+// What a leader does meanwhile to a list of Coot, grey heron and Hern.
+type Meanwhile = respell | rename | merge | add | take_off | all_sorts
+
+// Returns what Ann has to be told.
+fn Meanwhile.happen(self, leader: TestClient, id: Str) -> List<Text> {
+  match self {
+    :respell => respell(leader, "grey heron", "Grey heron")
+    :rename => respell(leader, "Hern", "Bittern")
+    :merge => leader.send(Server.tidying.merge("hern", "grey heron"))
+    :add => {
+      correct_names(leader, id, "Coot, grey heron, Hern, Moorhen")
+      return ["Moorhen was added."]
+    }
+    :take_off => {
+      correct_names(leader, id, "Coot, grey heron")
+      return ["Hern was taken off."]
+    }
+    :all_sorts => {
+      correct_names(leader, id, "Coot, grey heron, Wren")
+      correct_names(leader, id, "grey heron, Wren, Jay")
+      respell(leader, "grey heron", "Grey heron")
+      return ["Jay was added.", "Wren was added.", "Coot was taken off.", "Hern was taken off."]
+    }
+  }
+
+  []
+}
+
+test "a correction is stopped just if names came or went meanwhile, and says which" with test_tabs {
+  set_time_limit(5m)
+  (meanwhile, timing) = (each(Meanwhile.all), each(Timing.all))
+  play(() => {
+    (leader, ann, pond) = park_with_pond()
+    id = send_list(ann, pond, "Coot, grey heron, Hern")
+    var tab = ann.open_tab("/outings/{id}/correct")
+    tab.click(css(".regulars label", text: "Coot"))
+    tab.paste("Species found", "Teal\n")
+    wait(5s)
+    if timing == :tab_closed { tab.close() }
+    if timing == :saving {
+      tab.set_network(:late_request(1s))
+      tab.click("Save")
+    }
+
+    told = meanwhile.happen(leader, id)
+    theirs = ann.send(Server.outings.details(id))
+    wait(15s)
+    if timing == :tab_closed { tab = ann.open_tab("/outings/{id}/correct") }
+    if timing == :saving { tab.set_network(:ok) } else { tab.click("Save") }
+
+    expect tab.texts(css(".their-changes li")) == told
+    if not told.is_empty() {
+      expect ann.send(Server.outings.details(id)) == theirs
+      tab.click("Keep mine")
+      tab.click("Save")
+    }
+
+    expect tab.address() == "/outings/{id}"
+    expect ann.send(Server.outings.details(id)).names.map(name => name.lower_ascii())
+      == ["grey heron", "hern", "teal"]
+  })
+}
