@@ -43,6 +43,7 @@ The survey:
 - Lists keep the names that were written, so undoing a merge restores the counts, even for lists sent meanwhile.
 - Renaming a species merges its old name into the new one. It's refused if another species on someone's list has that name.
 - A merge from an old screen is refused, with the reason, if either name has been merged since.
+- If two people change a list's names at once, the second Save is refused. That form says which names the other added and took off, and offers "Keep mine" or "Use theirs". Respelling, renaming or merging a name changes no list, so it stops no correction or deletion.
 - A list that a leader has corrected for someone else says so.
 - A new name counts at once, and waits for a leader to merge it or give it a group.
 - A species that's no longer on any list isn't shown or offered.

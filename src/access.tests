@@ -7,7 +7,7 @@ import ./account { joined, signed_in }
 import ./catalog
 import ./habitats { add_habitat }
 import ./main { play }
-import ./outings { Details, list_of, park_with_pond }
+import ./outings { Details, Line, Written, as_saved, list_of, park_with_pond, retyped }
 import ./people { id_of, invitation_code, invited }
 import ./tidying { Label }
 import ./reset
@@ -69,8 +69,8 @@ test "another volunteer can't tell what someone's field notes say" with scenario
 
     // Nor can they test a guess, by passing it off as what their screen showed.
     id = bo.send(Server.logbook.entries())[0].id
-    _ = bo.post_call(Server.outings.correct(id, Edit.of(noted, noted)))
-    _ = bo.post_call(Server.outings.delete(id, Seen.of(noted)))
+    _ = bo.post_call(Server.outings.correct(id, retyped(noted, noted)))
+    _ = bo.post_call(Server.outings.delete(id, Seen.of(as_saved(noted))))
     try_other_writes([bo, anonymous()])
   })
 }
@@ -108,8 +108,15 @@ fn set_up_users(name: Str) -> Customer {
   leader.send(Server.people.set_disabled(leaver_id, true))
   sent = list_of(add_habitat(leader, "Pond {name.size}"), "Coot, Heron, Hern {name.size}")
   id = user.send(Server.outings.send(sent))
-  noted = Details { ..sent, notes: "Only {name} knows of the nest." }
-  _ = user.send(Server.outings.correct(id, Edit.of(user.send(Server.outings.details(id)), noted)))
+  was = user.send(Server.outings.details(id))
+  lines: List<Line> = [
+    :kept("coot"),
+    :taken_off("heron"),
+    :added("Heron"),
+    :added("Hern {name.size}"),
+  ]
+  noted = Written { ..was, names: lines, notes: "Only {name} knows of the nest." }
+  _ = user.send(Server.outings.correct(id, Edit.of(was, noted)))
   invite_guests(leader, user, name)
   tidy_up(leader, "hern {name.size}")
   Customer {

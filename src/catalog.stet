@@ -50,6 +50,16 @@ pub fn alias(db: State, key: Str) -> Alias? {
   Alias { key, name: name.spelling, merged_into }
 }
 
+// How these names are spelled, by key. A name that's no longer on any list isn't in `list`.
+export query spellings(_user: User, db: State, keys: List<Text>) -> Map<Text, Text> {
+  var found = Map<Text, Text>()
+  for key in keys {
+    if db.species_names.get(key) is some(name) { found[key] = name.spelling }
+  }
+
+  found
+}
+
 pub data Sighting { key outing_id: Text, day: time.Date, habitat: Text, finder: Text }
 
 // `latest` has the newest first.

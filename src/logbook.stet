@@ -61,7 +61,7 @@ pub data Report {
   author: Text,
   corrected_by: Text?,
   finds: List<Find>,
-  editable: outings.Details?,  // This is none unless the user may change the list.
+  editable: outings.Written?,  // This is none unless the user may change the list.
 }
 
 export query report(user: User, db: State, id: Text) -> Report {

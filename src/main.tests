@@ -41,7 +41,12 @@ fn save_split_name() {
       }
 
       names = Set.of(split_name.map(spelling => spelling.lower_ascii()))
-      db.outings.insert(tx.new_id(), Outing { author_id: "", habitat_id, day: time.date(tx.now), names })
+      db.outings.insert(tx.new_id(), Outing {
+        author_id: "",
+        habitat_id,
+        day: time.date(tx.now),
+        names,
+      })
     })
   }
 }

@@ -13,23 +13,44 @@ import ../share/wording
 // offered still leads to the right species.
 pub data Details { habitat_id: Text, day: time.Date, names: List<Text>, notes: FieldNotes = "" }
 
+// A saved list, as it's corrected or deleted. As the server gives it, all its names are `kept`.
+pub data Written { habitat_id: Text, day: time.Date, names: List<Line>, notes: FieldNotes }
+
+// A saved name goes by its key, so a leader who respells it changes no list. One that's taken off
+// stays here, so that a half-made correction always knows which names it began with.
+pub type Line = kept(key: Text) | taken_off(key: Text) | added(name: Text)
+
 // Whether this outing has the habitat, the day, the notes and just the names that were sent.
 spec fn is_saved_as(before: State, after: State, id: Text, sent: Details) -> Bool {
   after.outings.row(id) is some(outing)
     and (outing.habitat_id, outing.day) == (sent.habitat_id, sent.day)
-    and are_keys_of(before, outing.names, sent.names)
+    and are_keys_of(before, outing.names, [], sent.names)
     and are_known(after, outing.names)
     and after.field_notes.row(id) == Private(outing.author_id, sent.notes)
 }
 
-spec fn are_keys_of(db: State, keys: Set<Text>, typed: [Text]) -> Bool {
-  (every name in typed {
-    every key: Text {
-      if is_key_of(db, key, name) { keys.has(key) }
-    }
-  })
+// The same for a correction, whose names are just those that it keeps or adds.
+spec fn is_corrected_to(before: State, after: State, id: Text, asked: Written) -> Bool {
+  after.outings.row(id) is some(outing)
+    and (outing.habitat_id, outing.day) == (asked.habitat_id, asked.day)
+    and (every key: Text {
+      outing.names.has(key) == any line in asked.names {
+        line == :kept(key) or (line is :added(name) and is_key_of(before, key, name))
+      }
+    })
+    and are_known(after, outing.names)
+    and after.field_notes.row(id) == Private(outing.author_id, asked.notes)
+}
+
+spec fn are_keys_of(db: State, keys: Set<Text>, kept: [Text], typed: [Text]) -> Bool {
+  (every key in kept { keys.has(key) })
+    and (every name in typed {
+      every key: Text {
+        if is_key_of(db, key, name) { keys.has(key) }
+      }
+    })
     and every key in keys {
-      any name in typed { is_key_of(db, key, name) }
+      kept.has(key) or any name in typed { is_key_of(db, key, name) }
     }
 }
 
@@ -71,8 +92,8 @@ export mutation send(user: User, edit db: State, edit tx: Tx, sent: Details) -> 
     succeeds
   }
 
-  check_place_and_day(db, sent, tx.now)
-  names = learn_names(edit db, sent.names)
+  check_place_and_day(db, sent.habitat_id, sent.day, tx.now)
+  names = learn_names(edit db, [], sent.names)
   id = tx.new_id()
   db.outings.insert(id, Outing {
     author_id: user.id,
@@ -86,7 +107,7 @@ export mutation send(user: User, edit db: State, edit tx: Tx, sent: Details) -> 
 }
 
 // The list as it was written, for someone who may change it.
-export query details(user: User, db: State, id: Text) -> Details {
+export query details(user: User, db: State, id: Text) -> Written {
   written(db, user, id, access.outing_to_change(db, user, id))
 }
 
@@ -95,8 +116,8 @@ export mutation correct(
   edit db: State,
   edit tx: Tx,
   id: Text,
-  change: Edit<Details>,
-) -> Details {
+  change: Edit<Written>,
+) -> Written {
   claim if succeeds { changes_one_outing(old db, db, id) }
   claim if succeeds {
     (old db).outings.row(id) is some(saved)
@@ -105,7 +126,7 @@ export mutation correct(
       and if asked == written(old db, user, id, saved) {
         identical(db, old db)
       } else {
-        is_saved_as(old db, db, id, asked)
+        is_corrected_to(old db, db, id, asked)
       }
   }
 
@@ -116,8 +137,10 @@ export mutation correct(
   wanted = change.over(was)
   if wanted == was { return was }
 
-  check_place_and_day(db, wanted, tx.now)
-  outing.names = learn_names(edit db, wanted.names)
+  check_place_and_day(db, wanted.habitat_id, wanted.day, tx.now)
+  kept = wanted.names.filter_map(line => if line is :kept(key) { some(key) } else { none })
+  added = wanted.names.filter_map(line => if line is :added(name) { some(name) } else { none })
+  outing.names = learn_names(edit db, kept, added)
   outing.habitat_id = wanted.habitat_id
   outing.day = wanted.day
   if user.id != outing.author_id { outing.corrected_by = user.id }
@@ -126,7 +149,7 @@ export mutation correct(
   written(db, user, id, outing)
 }
 
-export mutation delete(user: User, edit db: State, id: Text, seen: Seen<Details>) {
+export mutation delete(user: User, edit db: State, id: Text, seen: Seen<Written>) {
   claim if succeeds {
     db.outings.row(id) is none and changes_one_outing(old db, db, id)
   }
@@ -140,49 +163,62 @@ export mutation delete(user: User, edit db: State, id: Text, seen: Seen<Details>
   db.field_notes.remove(id)
 }
 
-pub fn written(db: State, user: User, id: Str, outing: Outing) -> Details {
-  Details {
+pub fn written(db: State, user: User, id: Str, outing: Outing) -> Written {
+  Written {
     habitat_id: outing.habitat_id,
     day: outing.day,
-    names: outing.names.keys().sorted().map(key => Text(naming.name(db, key).spelling)),
+    names: outing.names.keys().sorted().map(key => Line.kept(key)),
     notes: access.field_notes(db, user, id)
       else panic("whoever may change a list may read its notes"),
   }
 }
 
-fn check_place_and_day(db: State, sent: Details, now: Moment) {
-  if not db.habitats.has(sent.habitat_id) {
+fn check_place_and_day(db: State, habitat_id: Str, day: time.Date, now: Moment) {
+  if not db.habitats.has(habitat_id) {
     fail calls.invalid("That habitat is no longer listed. Choose another.", field: "habitat_id")
   }
 
-  if sent.day > rows.latest_day(now) {
+  if day > rows.latest_day(now) {
     fail calls.invalid("That day hasn't come yet.", field: "day")
   }
 
-  if sent.day.year < 1900 {
+  if day.year < 1900 {
     fail calls.invalid("That's too long ago. Check the year.", field: "day")
   }
 }
 
-// Returns the names' keys.
-fn learn_names(edit db: State, typed: [Text]) -> Set<Text> {
-  claim if succeeds { are_keys_of(old db, result, typed) and are_known(db, result) }
-  claim if are_good_names(typed) { succeeds }
+// Returns the typed names' keys, along with those that are kept.
+fn learn_names(edit db: State, kept: [Text], typed: [Text]) -> Set<Text> {
+  claim if succeeds {
+    are_keys_of(old db, result, kept, typed) and are_known(db, result)
+  }
+
+  claim if kept.is_empty() and are_good_names(typed) { succeeds }
   claim naming.only_adds_names(old db, db) and naming.differ_only_in_names(old db, db)
 
-  var keys = Set<Text>()
+  if not kept.all(key => db.species_names.has(key)) {
+    fail calls.invalid("Nobody has used that name.")
+  }
+
+  var keys = Set.of(kept)
   for done, name in typed {
     invariant naming.have_same_keys(old db, db)
-    invariant are_keys_of(old db, keys, typed[..done]) and are_known(db, keys) and keys.size <= done
+    invariant are_keys_of(old db, keys, kept, typed[..done]) and are_known(db, keys)
+    invariant keys.size <= kept.size + done
 
     key = naming.learn(edit db, naming.spelling_of(name))
     prove every other: Text { is_key_of(old db, other, name) == (other == key) }
     keys.add(key)
-    if keys.size > max_names {
-      fail calls.invalid("A list can have up to {max_names} species.")
-    }
+    check_room(keys)
   }
 
+  check_room(keys)
   if keys.is_empty() { fail calls.invalid("Add at least one species.") }
   keys
+}
+
+fn check_room(keys: Set<Text>) {
+  if keys.size > max_names {
+    fail calls.invalid("A list can have up to {max_names} species.")
+  }
 }

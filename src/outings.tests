@@ -24,6 +24,27 @@ pub fn send_list(sender: TestClient, habitat_id: Str, names: Str, day: Str = "20
   sender.send(Server.outings.send(list_of(habitat_id, names, day)))
 }
 
+// The list as its correction's form begins, once it has been saved.
+pub fn as_saved(list: Details) -> Written {
+  Details { habitat_id, day, names, notes } = list
+  keys = names.map(name => wording.key_of(name)).sorted()
+  Written { habitat_id, day, names: keys.map(key => Line.kept(key)), notes }
+}
+
+// A correction that enters each of its names afresh.
+pub fn retyped(was: Details, now: Details) -> Edit<Written> {
+  Edit.of(as_saved(was), Written {
+    ..as_saved(now),
+    names: now.names.map(name => Line.added(name)),
+  })
+}
+
+pub fn saved_list(viewer: TestClient, id: Str) -> Details {
+  Written { habitat_id, day, names, notes } = viewer.send(Server.outings.details(id))
+  keys = names.map(line => if line is :kept(key) { key } else { panic("that name isn't saved") })
+  Details { habitat_id, day, names: viewer.send(Server.catalog.spellings(keys)).values(), notes }
+}
+
 // Returns the leader, a volunteer called Ann, and the id of the pond.
 pub fn park_with_pond() -> (TestClient, TestClient, Text) {
   leader = signed_in("leader")
@@ -35,7 +56,7 @@ test "a name that's written twice is saved once" {
   play(() => {
     (_, ann, pond) = park_with_pond()
     id = send_list(ann, pond, "Grey  heron, Coot, GREY HERON")
-    expect ann.send(Server.outings.details(id)) == list_of(pond, "Coot, Grey heron")
+    expect saved_list(ann, id) == list_of(pond, "Coot, Grey heron")
   })
 }
 
@@ -76,7 +97,7 @@ test "a list with a mistake is refused, whether it's sent or corrected" {
     ]
     for (bad, reason) in mistakes {
       expect ann.send(Server.outings.send(bad)) fails e and e.message.contains(reason)
-      expect ann.send(Server.outings.correct(id, Edit.of(good, bad))) fails e
+      expect ann.send(Server.outings.correct(id, retyped(good, bad))) fails e
         and e.message.contains(reason)
     }
 
@@ -87,12 +108,28 @@ test "a list with a mistake is refused, whether it's sent or corrected" {
   })
 }
 
+test "a correction can't keep a name that nobody has used, or keep too many" {
+  play(() => {
+    (_, ann, pond) = park_with_pond()
+    moths = Details { ..list_of(pond, ""), names: List.filled_by(500, i => "Moth {i}") }
+    (id, was) = (ann.send(Server.outings.send(moths)), as_saved(moths))
+    _ = send_list(ann, pond, "Coot")
+    (line, reason) = each(
+      (Line.kept("dodo"), "Nobody has used that name."),
+      (Line.kept("coot"), "A list can have up to 500 species."),
+      (Line.added("Coot"), "A list can have up to 500 species."),
+    )
+    change = Edit.of(was, Written { ..was, names: was.names + [line] })
+    expect ann.send(Server.outings.correct(id, change)) fails e and e.message == reason
+  })
+}
+
 test "the longest name is accepted in any script" {
   play(() => {
     (_, ann, pond) = park_with_pond()
     for letter in ["a", "𠮷", "닭", "ΐ"] {
       name = letter.repeat(80)
-      expect ann.send(Server.outings.details(send_list(ann, pond, name))).names == [name]
+      expect saved_list(ann, send_list(ann, pond, name)).names == [name]
     }
   })
 }
@@ -111,15 +148,16 @@ test "another volunteer can't open, correct or delete a list, and a leader can" 
     (leader, ann, pond) = park_with_pond()
     (sent, id) = (list_of(pond, "Coot"), send_list(ann, pond, "Coot"))
     corrected = list_of(pond, "Moorhen")
-    (bo, correction) = (joined("bo"), Server.outings.correct(id, Edit.of(sent, corrected)))
+    (bo, correction) = (joined("bo"), Server.outings.correct(id, retyped(sent, corrected)))
     expect bo.send(Server.outings.details(id)) fails e and e.kind is :forbidden
     expect bo.send(correction) fails e and e.kind is :forbidden
-    expect bo.send(Server.outings.delete(id, Seen.of(sent))) fails e and e.kind is :forbidden
+    expect bo.send(Server.outings.delete(id, Seen.of(as_saved(sent)))) fails e
+      and e.kind is :forbidden
     expect anonymous().send(correction) fails e and e.kind is :signed_out
 
-    expect leader.send(correction) == corrected
-    expect ann.send(Server.outings.details(id)) == corrected
-    leader.send(Server.outings.delete(id, Seen.of(corrected)))
+    expect leader.send(correction) == as_saved(corrected)
+    expect saved_list(ann, id) == corrected
+    leader.send(Server.outings.delete(id, Seen.of(as_saved(corrected))))
     expect ann.send(correction) fails e and e.message == "That outing has been deleted."
   })
 }
@@ -128,10 +166,10 @@ test "a screen that's behind can't overwrite or delete someone's correction" {
   play(() => {
     (leader, ann, pond) = park_with_pond()
     (sent, id) = (list_of(pond, "Coot"), send_list(ann, pond, "Coot"))
-    _ = ann.send(Server.outings.correct(id, Edit.of(sent, list_of(pond, "Coot, Teal"))))
-    expect leader.send(Server.outings.correct(id, Edit.of(sent, list_of(pond, "Moorhen")))) fails e
+    _ = ann.send(Server.outings.correct(id, retyped(sent, list_of(pond, "Coot, Teal"))))
+    expect leader.send(Server.outings.correct(id, retyped(sent, list_of(pond, "Moorhen")))) fails e
       and e.code == "changed_elsewhere"
-    expect leader.send(Server.outings.delete(id, Seen.of(sent))) fails e
+    expect leader.send(Server.outings.delete(id, Seen.of(as_saved(sent)))) fails e
       and e.code == "changed_elsewhere"
   })
 }
@@ -144,7 +182,7 @@ test "a list that's sent again after a restart is the same outing" {
     kill()
     start([])
     expect send_list(same_call, pond, "Coot") == id
-    expect ann.send(Server.outings.details(id)).names == ["Coot"]
+    expect saved_list(ann, id).names == ["Coot"]
   })
 }
 
@@ -467,7 +505,7 @@ test "each kind of edit to a list lasts through an interruption, on either form"
     }
 
     tab.click(if is_new { "Send this list" } else { "Save" })
-    saved = ann.send(Server.outings.details(tab.address().replace("/outings/", "")))
+    saved = saved_list(ann, tab.address().replace("/outings/", ""))
     expect saved == Details { ..list_of(wood, "Teal, Wren", "2027-02-02"), notes: "A nest" }
   })
 }
@@ -488,10 +526,10 @@ test "a kept correction goes at Cancel, and asks before it replaces a newer one"
     wait(5s)
     tab.click("Species")
     newer = list_of(pond, "Moorhen")
-    _ = leader.send(Server.outings.correct(id, Edit.of(list_of(pond, "Coot"), newer)))
+    _ = leader.send(Server.outings.correct(id, retyped(list_of(pond, "Coot"), newer)))
     tab.back()
     tab.click("Save")
-    expect tab.is_visible("Keep mine") and ann.send(Server.outings.details(id)) == newer
+    expect tab.is_visible("Keep mine") and saved_list(ann, id) == newer
   })
 }
 
@@ -507,8 +545,8 @@ fn species_on(viewer: TestClient, id: Str) -> List<Text> {
 }
 
 fn correct_names(client: TestClient, id: Str, names: Str) {
-  was = client.send(Server.outings.details(id))
-  _ = client.send(Server.outings.correct(id, Edit.of(was, list_of(was.habitat_id, names))))
+  was = saved_list(client, id)
+  _ = client.send(Server.outings.correct(id, retyped(was, list_of(was.habitat_id, names))))
 }
 
 test "a clash says which names the other person added and took off" with test_tabs {
@@ -536,6 +574,34 @@ test "a leader's change to a name's capitals is no clash" with test_tabs {
     tab.click("Save")
     expect tab.address() == "/outings/{id}"
       and species_on(ann, id) == ["Coot", "Grey heron", "Teal"]
+  })
+}
+
+test "a respelling doesn't stop a list from being deleted" {
+  play(() => {
+    (leader, ann, pond) = park_with_pond()
+    id = send_list(ann, pond, "grey heron")
+    seen = Seen.of(ann.send(Server.outings.details(id)))
+    respell(leader, "grey heron", "Grey heron")
+    ann.send(Server.outings.delete(id, seen))
+    expect ann.send(Server.logbook.entries()).is_empty()
+  })
+}
+
+test "Use theirs takes the other person's names, and the correction goes on from those"
+    with test_tabs {
+  set_time_limit(2m)
+  play(() => {
+    (leader, ann, pond) = park_with_pond()
+    id = send_list(ann, pond, "Coot, Hern")
+    tab = ann.open_tab("/outings/{id}/correct")
+    add_name(tab, "Teal")
+    correct_names(leader, id, "Coot, Moorhen")
+    for button in ["Save", "Use theirs"] { tab.click(button) }
+    add_name(tab, "Wren")
+    expect tab.count(css(".their-changes")) == 0
+    tab.click("Save")
+    expect species_on(ann, id) == ["Coot", "Moorhen", "Wren"]
   })
 }
 
@@ -588,20 +654,20 @@ test "a correction is stopped just if names came or went meanwhile, and says whi
     }
 
     told = meanwhile.happen(leader, id)
-    theirs = ann.send(Server.outings.details(id))
+    theirs = saved_list(ann, id)
     wait(15s)
     if timing == :tab_closed { tab = ann.open_tab("/outings/{id}/correct") }
     if timing == :saving { tab.set_network(:ok) } else { tab.click("Save") }
 
     expect tab.texts(css(".their-changes li")) == told
     if not told.is_empty() {
-      expect ann.send(Server.outings.details(id)) == theirs
+      expect saved_list(ann, id) == theirs
       tab.click("Keep mine")
       tab.click("Save")
     }
 
     expect tab.address() == "/outings/{id}"
-    expect ann.send(Server.outings.details(id)).names.map(name => name.lower_ascii())
+    expect saved_list(ann, id).names.map(name => name.lower_ascii())
       == ["grey heron", "hern", "teal"]
   })
 }

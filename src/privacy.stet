@@ -4,7 +4,7 @@ import calls { Edit, Seen }
 import server/backend { Tx, User }
 import server/private_rows { Private }
 import ./logbook
-import ./outings { Details }
+import ./outings { Written }
 import ./roles { Role }
 import ./rows { FieldNotes }
 import ./state { State }
@@ -53,7 +53,7 @@ pub fn deleting_hides_notes(
   user: User,
   secret: Rewording,
   id: Text,
-  seen: Seen<Details>,
+  seen: Seen<Written>,
 ) -> ProofOnly<Bool> fails nothing {
   claim result
 
@@ -71,7 +71,7 @@ pub fn correcting_hides_notes(
   edit tx: Tx,
   user: User,
   secret: Rewording,
-  change: Edit<Details>,
+  change: Edit<Written>,
 ) -> ProofOnly<Bool> fails nothing {
   claim result
 

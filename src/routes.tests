@@ -5,7 +5,7 @@ import server/scenarios { TestClient, kill, start }
 import ../share/chao2 { Counts }
 import ./habitats { add_habitat }
 import ./main { play }
-import ./outings { Details, list_of, park_with_pond }
+import ./outings { Details, list_of, park_with_pond, retyped, saved_list }
 import ./tidying { Label }
 
 // With so few of each, the steps often meet.
@@ -64,7 +64,7 @@ fn take_step(park: Park, edit model: Model, step: Step) {
     }
     :correct(which, sheet) => if not model.lists.is_empty() {
       edit sent = model.lists[Int(which) % model.lists.size]
-      change = Edit.of(ann.send(Server.outings.details(sent.id)), park.details(sheet))
+      change = retyped(saved_list(ann, sent.id), park.details(sheet))
       _ = ann.send(Server.outings.correct(sent.id, change))
       sent.sheet = sheet
       model.learn(sheet.words)

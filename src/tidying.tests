@@ -3,7 +3,7 @@ import test_tabs { css }
 import server/scenarios { TestClient, anonymous, kill, start, wait }
 import ../share/chao2 { Counts }
 import ./main { play, play_with_split_name }
-import ./outings { add_name, list_of, park_with_pond, send_list }
+import ./outings { add_name, as_saved, list_of, park_with_pond, retyped, send_list }
 import ./people { invited }
 import ./progress
 
@@ -52,7 +52,7 @@ test "old names follow a chain of merges after a restart, and count once on each
     start([])
 
     _ = send_list(ann, pond, "Hern, Heron")
-    change = Edit.of(list_of(pond, "Grey heron, Hern, Heron"), list_of(pond, "Hern, Heron, Coot"))
+    change = retyped(list_of(pond, "Grey heron, Hern, Heron"), list_of(pond, "Hern, Heron, Coot"))
     _ = ann.send(Server.outings.correct(id, change))
     expect names(ann) == ["Coot", "Grey heron"]
     expect first_alias(ann, "grey heron").value.merged_into == "Heron"
@@ -131,7 +131,7 @@ test "a species can take a name that's left over from a deleted list" {
     (leader, ann, pond) = park_with_pond()
     (_, id) = (send_list(ann, pond, "Hern"), send_list(ann, pond, "Grey heron, Heron"))
     leader.send(Server.tidying.merge("heron", "grey heron"))
-    ann.send(Server.outings.delete(id, Seen.of(list_of(pond, "Grey heron, Heron"))))
+    ann.send(Server.outings.delete(id, Seen.of(as_saved(list_of(pond, "Grey heron, Heron")))))
     name = each("Heron", "Grey heron")
     rename_as(leader, "Hern", name)
     expect names(ann) == [name]

@@ -17,9 +17,13 @@ fn is_marker(word: Str) -> Bool {
   [".", ")", "]"].any(end => is_number(word.strip_suffix(end) else ""))
 }
 
-fn is_count(word: Str) -> Bool { ["x", "×"].any(sign => is_number(word.strip_prefix(sign) else "")) }
+fn is_count(word: Str) -> Bool {
+  ["x", "×"].any(sign => is_number(word.strip_prefix(sign) else ""))
+}
 
-fn is_number(text: Str) -> Bool { not text.is_empty() and text.bytes.all(byte => byte.is_digit()) }
+fn is_number(text: Str) -> Bool {
+  not text.is_empty() and text.bytes.all(byte => byte.is_digit())
+}
 
 expect strip(" 12)  Grey heron x3") == "Grey heron"
 expect strip("1. 2. Coot x3 x4") == "2. Coot x3"

@@ -3,11 +3,14 @@ import drafts
 import editing { Draft }
 import locale
 import router
+import time
 import widgets/toasts
 import ../../src/account
 import ../../src/catalog { Listed }
 import ../../src/habitats { Habitat }
 import ../../src/outings { Details }
+import ../../src/rows { FieldNotes }
+import ./correcting { Spellings, TheirChanges }
 import ./layout { Field, Shell }
 import ./park_screen { NoHabitats }
 import ./species_picker { SpeciesPicker }
@@ -49,7 +52,14 @@ view SendForm(habitat_id: Str, places: [Habitat], known: [Listed]) {
     }
   >
     <drafts.Autosave name="new list"/>
-    <ListFields details={edit @draft} places={places} known={known}/>
+    <PlaceAndDay habitat_id={edit @draft.habitat_id} day={edit @draft.day} places={places}/>
+    <SpeciesPicker
+      names={@draft.names.value() else []}
+      known={known}
+      habitat_id={@draft.habitat_id.text()}
+      on.change={@draft.names.set(value)}
+    />
+    <NotesField notes={edit @draft.notes}/>
     <footer><button class="primary">"Send this list"</button></footer>
   </form>
 }
@@ -59,6 +69,13 @@ view CorrectScreen(id: Text) at "/outings/{id}/correct" in Shell {
   live places = await Server.habitats.list()
   live known = await Server.catalog.list()
   var draft = Draft.of(@details)
+  live lines = @draft.names.value() else []
+
+  // If someone else takes a name off the only list that has it, it's no longer among the known.
+  live in_catalog = correcting.spellings_in(@known)
+  live unlisted =
+    Server.catalog.spellings(correcting.saved_keys(@lines).filter(key => not @in_catalog.has(key)))
+  live spellings = Spellings { listed: @in_catalog, unlisted: @unlisted else Map() }
 
   <title>"Correct a list"</title>
   <h1>"Correct this list"</h1>
@@ -72,7 +89,15 @@ view CorrectScreen(id: Text) at "/outings/{id}/correct" in Shell {
     }
   >
     <drafts.Autosave name="correction"/>
-    <ListFields details={edit @draft} places={@places} known={@known}/>
+    <PlaceAndDay habitat_id={edit @draft.habitat_id} day={edit @draft.day} places={@places}/>
+    <SpeciesPicker
+      names={correcting.names_on(@lines, @spellings)}
+      known={@known}
+      habitat_id={@draft.habitat_id.text()}
+      on.change={@draft.names.set(correcting.with_names(@lines, value, @spellings))}
+    />
+    <NotesField notes={edit @draft.notes}/>
+    <TheirChanges mine={@lines} theirs={@details.names} spellings={@spellings}/>
     <footer>
       <button class="primary">"Save"</button>
       <button
@@ -88,28 +113,25 @@ view CorrectScreen(id: Text) at "/outings/{id}/correct" in Shell {
   </form>
 }
 
-view ListFields(edit details: Draft<Details>, places: [Habitat], known: [Listed]) {
+view PlaceAndDay(edit habitat_id: Draft<Text>, edit day: Draft<time.Date>, places: [Habitat]) {
   <div class="columns">
     <div>
       <label>
         "Habitat"
-        <select value={edit @details.habitat_id} required>
+        <select value={edit @habitat_id} required>
           <option value="">"Choose one"</option>
           for place in places { <option value={place.id}>{place.details.name}</option> }
         </select>
       </label>
     </div>
-    <Field label="Day" type="date" value={edit @details.day} required/>
+    <Field label="Day" type="date" value={edit @day} required/>
   </div>
-  <SpeciesPicker
-    names={@details.names.value() else []}
-    known={known}
-    habitat_id={@details.habitat_id.text()}
-    on.change={@details.names.set(value)}
-  />
+}
+
+view NotesField(edit notes: Draft<FieldNotes>) {
   <div>
     <label>
-      "Field notes" <textarea value={edit @details.notes} aria-describedby="notes-hint"></textarea>
+      "Field notes" <textarea value={edit @notes} aria-describedby="notes-hint"></textarea>
     </label>
     <small id="notes-hint" class="muted">
       "Only the list's sender and the survey leaders can read these, so you can say where a nest is."

@@ -5,7 +5,7 @@ import locale
 import router
 import widgets/dialog
 import ../../src/logbook { Find, Novelty }
-import ../../src/outings { Details }
+import ../../src/outings { Written }
 import ../../src/progress
 import ./curve
 import ./habitat_card { HabitatCard }
@@ -79,7 +79,7 @@ view FindItem(find: Find) {
   </li>
 }
 
-view OutingButtons(id: Str, details: Details) {
+view OutingButtons(id: Str, details: Written) {
   live decision = calls.deciding_on(details)
 
   fn delete() {

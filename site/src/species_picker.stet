@@ -21,8 +21,13 @@ pub view SpeciesPicker(names: [Text], known: [Listed], habitat_id: Str, on.chang
   // Only what has just been typed or pasted loses its marks. That has its text for a label.
   fn names_in(chosen: [Option]) -> List<Text> {
     entered = chosen.map(it => {
-      if it.label == it.value and not names.has(it.value) { list_marks.strip(it.value) } else { it.value }
+      if it.label == it.value and not names.has(it.value) {
+        list_marks.strip(it.value)
+      } else {
+        it.value
+      }
     })
+
     Set.of(entered.filter(name => not name.is_empty())).keys()
   }
 
@@ -59,9 +64,7 @@ fn options_for(line: Str, known: [Listed], names: [Text], found: Set<Text>) -> L
     .filter(listed => not found.has(key_of(listed.species.name)))
     .map(listed => offer(listed.species.name))
   is_offered = options.first() is some(first) and key_of(first.value) == key_of(typed)
-  if not typed.is_empty() and not is_offered {
-    options.insert(0, addition(typed))
-  }
+  if not typed.is_empty() and not is_offered { options.insert(0, addition(typed)) }
 
   options
 }
