@@ -237,3 +237,17 @@ test "a leader renames a species, and a volunteer isn't offered that" with test_
     expect other.is_visible("Merged into Grey heron") and other.count(css("main button")) == 0
   })
 }
+
+test "undoing a rename leads to the freed name, unless the new one is on a list" with test_tabs {
+  play(() => {
+    (leader, ann, pond) = park_with_pond()
+    _ = send_list(ann, pond, "Hern")
+    rename_as(leader, "Hern", "Grey heron")
+    is_listed = each(false, true)
+    if is_listed { _ = send_list(ann, pond, "Grey heron") }
+    tab = leader.open_tab("/species")
+    tab.click("Grey heron")
+    tab.click("Undo the merge of Hern")
+    expect tab.texts(css("h1")) == [if is_listed { "Grey heron" } else { "Hern" }]
+  })
+}
