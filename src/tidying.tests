@@ -251,3 +251,26 @@ test "undoing a rename leads to the freed name, unless the new one is on a list"
     expect tab.texts(css("h1")) == [if is_listed { "Grey heron" } else { "Hern" }]
   })
 }
+
+// Hern was merged into Heron, and that into Egret. A page can be at any of their addresses.
+const chain: List<Text> = ["Hern", "Heron", "Egret"]
+
+test "any undo ends on the page's species if that's on a list, or else on the freed name"
+    with test_tabs {
+  set_time_limit(5m)
+  (listed, address, freed) = (each(0..3), each(0..3), each(0..2))
+  play(() => {
+    (leader, ann, pond) = park_with_pond()
+    _ = send_list(ann, pond, chain[listed])
+    id = send_list(ann, pond, chain.join(","))
+    ann.send(Server.outings.delete(id, Seen.of(ann.send(Server.outings.details(id)))))
+    leader.send(Server.tidying.merge("hern", "heron"))
+    leader.send(Server.tidying.merge("heron", "egret"))
+
+    tab = leader.open_tab("/species/{chain[address].lower_ascii()}")
+    tab.set_network(each(:ok, :lost_reply(1)), only: "/_calls/tidying/undo_merge", optional: true)
+    tab.click("Undo the merge of {chain[freed]}")
+    wait(45s)
+    expect tab.texts(css("h1")) == [chain[if listed > freed { 2 } else { freed }]]
+  })
+}
