@@ -41,6 +41,7 @@ The survey:
 - A habitat with fewer than two outings is suggested first, and shows no estimate. The share found is rounded down.
 - An estimate from fewer than five outings is marked as rough.
 - Lists keep the names that were written, so undoing a merge restores the counts, even for lists sent meanwhile.
+- After an undo the leader stays on that species' page, or goes to the freed name's if the species is now on no list.
 - Renaming a species merges its old name into the new one. It's refused if another species on someone's list has that name.
 - A merge from an old screen is refused, with the reason, if either name has been merged since.
 - If two people change a list's names at once, the second Save is refused. That form says which names the other added and took off, and offers "Keep mine" or "Use theirs". Respelling, renaming or merging a name changes no list, so it stops no correction or deletion.

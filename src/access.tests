@@ -142,7 +142,12 @@ fn tidy_up(leader: TestClient, key: Str) {
   change = Edit.of(Label { name, group: none }, Label { name, group: :bird })
   _ = leader.send(Server.tidying.relabel(key, change))
   leader.send(Server.tidying.merge(key, "heron"))
-  leader.send(Server.tidying.undo_merge(Seen.of(catalog.Alias { key, name, merged_into: "Heron" })))
+  _ = leader.send(Server.tidying.undo_merge(Seen.of(catalog.Alias {
+    key,
+    name,
+    merged_into: "Heron",
+  })))
+
   leader.send(Server.tidying.merge(key, "heron"))
 }
 

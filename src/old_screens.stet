@@ -74,5 +74,5 @@ pub fn undo_restores_every_name(
   prove db.has_sound_merges()
   prove naming.can_be_undone(old db, db, dropped.value.key)
   prove naming.is_merge(old db, db, dropped.value.key, kept)
-  tidying.undo_merge(leader, edit db, dropped)
+  _ = tidying.undo_merge(leader, edit db, dropped)
 }

@@ -31,7 +31,9 @@ export mutation merge(user: User, edit db: State, dropped: Text, kept: Text) {
   naming.merge(edit db, dropped, kept)
 }
 
-export mutation undo_merge(user: User, edit db: State, seen: Seen<Alias>) {
+// Returns the species to show next. That's the one which the name counted as, unless it's now on no
+// list, and so has no page. Then it's the freed name.
+export mutation undo_merge(user: User, edit db: State, seen: Seen<Alias>) -> Text {
   claim succeeds
     == (user.role >= Role.leader.rank() and catalog.alias(old db, seen.value.key) == seen.value)
   claim if succeeds and (old db).has_sound_merges() {
@@ -44,7 +46,9 @@ export mutation undo_merge(user: User, edit db: State, seen: Seen<Alias>) {
   alias =
     catalog.alias(db, seen.value.key) else fail calls.invalid("That name is no longer merged.")
   seen.check_unchanged(alias)
+  species = naming.species_of(db, alias.key)
   naming.separate(edit db, alias.key)
+  if is_found(db, species) { species } else { alias.key }
 }
 
 pub data Label { name: Spelling, group: Group? }
@@ -108,13 +112,17 @@ fn rename(edit db: State, old_key: Str, new_key: Str) {
   claim naming.differ_only_in_merges(old db, db)
 
   holder = naming.species_of(db, new_key)
-  if holder != old_key and checklists.in_park(db).any(checklist => checklist.species.has(holder)) {
+  if holder != old_key and is_found(db, holder) {
     other = naming.name(db, holder).spelling
     fail calls.invalid("{other} already has that name. If they're the same species, merge them.")
   }
 
   naming.separate(edit db, new_key)
   naming.merge(edit db, old_key, new_key)
+}
+
+fn is_found(db: State, species: Str) -> Bool {
+  checklists.in_park(db).any(checklist => checklist.species.has(species))
 }
 
 // A leader who is looking at an old screen is told what has happened since, and decides again.

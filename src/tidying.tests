@@ -67,7 +67,7 @@ test "undoing a merge also separates the lists that were sent meanwhile" {
     leader.send(Server.tidying.merge("moorhen", "coot"))
     _ = send_list(ann, pond, "Moorhen")
     undoing = Server.tidying.undo_merge(first_alias(leader, "coot"))
-    leader.send(undoing)
+    _ = leader.send(undoing)
     expect ann.send(Server.catalog.list()).map(it => it.presences[0].seen_on) == [1, 2, 1]
     expect leader.send(undoing) fails e and e.message == "That name is no longer merged."
 
@@ -148,7 +148,7 @@ test "the longest names can be merged, and that can be undone after a restart" {
     expect pond_counts(ann).found == 1
     kill()
     start([])
-    leader.send(Server.tidying.undo_merge(first_alias(leader, keys[kept])))
+    _ = leader.send(Server.tidying.undo_merge(first_alias(leader, keys[kept])))
     expect pond_counts(ann).found == 2
   })
 }

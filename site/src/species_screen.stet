@@ -2,6 +2,7 @@
 import calls
 import icons { Icon }
 import locale
+import router
 import ../../src/account
 import ../../src/catalog { Alias, Listed, Presence, Sighting }
 import ../../src/tidying
@@ -91,7 +92,10 @@ view AliasRow(alias: Alias, may_undo: Bool) {
     if may_undo {
       <button
         aria-label="Undo the merge of {alias.name}"
-        on.click={await Server.tidying.undo_merge(@decision.seen)}
+        on.click={
+          species = await Server.tidying.undo_merge(@decision.seen)
+          router.replace("/species/{species}")
+        }
       >
         <Icon name={icons.undo_2}/>"Undo the merge"
       </button>
