@@ -117,6 +117,7 @@ fn set_up_users(name: Str) -> Customer {
   ]
   noted = Written { ..was, names: lines, notes: "Only {name} knows of the nest." }
   _ = user.send(Server.outings.correct(id, Edit.of(was, noted)))
+  _ = leader.send(Server.people.sender_email(id))
   invite_guests(leader, user, name)
   tidy_up(leader, "hern {name.size}")
   Customer {

@@ -454,7 +454,9 @@ test "a leader corrects a volunteer's list, and it says so" with test_tabs {
     expect ann.open_tab(tab.address()).is_visible("That was a teal.")
     expect tab.texts(css("h1")) == ["2 species in Wood"]
     expect tab.texts(css(".species-list li")) == ["Coot", "Teal"]
-    expect tab.is_visible("Tuesday, February 2, 2027 · sent by ann · corrected by Survey leader")
+    expect tab.is_visible(
+      "Tuesday, February 2, 2027 · sent by ann (ann@example.com) · corrected by Survey leader"
+    )
   })
 }
 

@@ -1,11 +1,14 @@
+import calls { Edit }
 import tasks
-import test_tabs { open_tab }
+import test_tabs { css, open_tab }
 import server/scenarios { TestClient, anonymous, checkpoint, kill, start }
-import ./account { mailed_code, signed_in }
+import ./account { joined, mailed_code, signed_in }
 import ./main { play }
+import ./outings { park_with_pond, send_list }
 import ./people
 import ./reset
 import ./roles { Role }
+import ./tidying
 
 // Returns someone whom the leader has invited, and their account's id.
 pub fn invited(name: Str, role: Role = :volunteer) -> (TestClient, Text) {
@@ -126,6 +129,48 @@ test "an invitation that's accepted as its sender is removed goes wholly or stay
     }))
 
     expect statuses == if leaders(leader).has("sam") { [200, 200] } else { [400, 200] }
+  })
+}
+
+// ## Cleaning up after a stranger
+
+pub data SpoiledPark {
+  leader: TestClient,
+  ann: TestClient,
+  pond: Text,
+  anns: List<Text>,
+  bos: List<Text>,
+}
+
+// Bo calls himself ann, and sends junk, of which the leader has merged one name into Coot.
+pub fn spoiled_park() -> SpoiledPark {
+  ((leader, ann, pond), bo) = (park_with_pond(), joined("bo"))
+  _ = bo.send(Server.account.rename(Edit.of("bo", "ann")))
+  anns = ["Coot, Teal", "Coot, Wren"].map(names => send_list(ann, pond, names))
+  bos = ["Coot, Junk", "Trash", "Rubbish"].map(names => send_list(bo, pond, names))
+  leader.send(Server.tidying.merge("trash", "coot"))
+  SpoiledPark { leader, ann, pond, anns, bos }
+}
+
+test "only a leader sees which account sent a list, and how many each has sent"
+    with scenarios, test_tabs {
+  play(() => {
+    SpoiledPark { leader, ann, anns, bos, .. } = spoiled_park()
+    (office, home) = (leader.open_tab("/people"), ann.open_tab("/outings"))
+    expect office.texts(css(".people small")).sorted() == [
+      "ann@example.com · volunteer · 2 lists",
+      "bo@example.com · volunteer · 3 lists",
+      "leader@example.com · leader · 0 lists",
+    ]
+
+    for id in anns + bos {
+      for tab in [office, home] { tab.visit("/outings/{id}") }
+      sender = if anns.has(id) { "ann" } else { "bo" }
+      expect office.is_visible("Monday, February 1, 2027 · sent by ann ({sender}@example.com)")
+      expect home.is_visible("Monday, February 1, 2027 · sent by ann")
+      expect not home.received_text().contains("@example.com")
+      expect ann.send(Server.people.sender_email(id)) fails e and e.kind is :forbidden
+    }
   })
 }
 

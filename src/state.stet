@@ -25,10 +25,13 @@ pub type State {
 
 pub State is store.Tables
 
-pub data OutingIndexes { habitat: store.Index<Text> }
+pub data OutingIndexes { habitat: store.Index<Text>, author: store.Index<Text> }
 
 pub OutingIndexes is store.Indexes<Text, Outing> {
-  fn add_keys(edit self, _id: Text, outing: Outing) { @habitat.add(outing.habitat_id) }
+  fn add_keys(edit self, _id: Text, outing: Outing) {
+    @habitat.add(outing.habitat_id)
+    @author.add(outing.author_id)
+  }
 }
 
 pub data NameIndexes { merged_into: store.Index<Text>, spelled: store.Index<Text> }

@@ -4,8 +4,10 @@ import icons { Icon }
 import locale
 import router
 import widgets/dialog
+import ../../src/account
 import ../../src/logbook { Find, Novelty }
 import ../../src/outings { Written }
+import ../../src/people
 import ../../src/progress
 import ./curve
 import ./habitat_card { HabitatCard }
@@ -14,6 +16,7 @@ import ./species_parts { SpeciesName }
 
 view OutingScreen(id: Text) at "/outings/{id}" in Shell {
   live report = await Server.logbook.report(id)
+  live is_leader = await Server.account.is_leader()
 
   <title>"{@report.habitat}, {locale.date(@report.day)}"</title>
   <header>
@@ -24,6 +27,7 @@ view OutingScreen(id: Text) at "/outings/{id}" in Shell {
       </h1>
       <p>
         "{locale.date(@report.day, style: :full)} · sent by {@report.author}"
+        if @is_leader { <SenderEmail outing_id={id}/> }
         if @report.corrected_by is some(leader) { " · corrected by {leader}" }
       </p>
     </hgroup>
@@ -41,6 +45,12 @@ view OutingScreen(id: Text) at "/outings/{id}" in Shell {
     <section class="wide" style.gap="2rem"><Finds all={@report.finds}/></section>
     <section><h2>"The habitat now"</h2><HabitatNow id={@report.habitat_id}/></section>
   </div>
+}
+
+view SenderEmail(outing_id: Str) {
+  live email = Server.people.sender_email(outing_id)
+
+  if @email is some(some(address)) { " ({address})" }
 }
 
 view HabitatNow(id: Str) {

@@ -48,6 +48,7 @@ view PersonRow(person: Person) {
       <small>
         "{person.email} · {person.role.name}"
         if person.is_invited { ", invited" }
+        " · {person.lists.with_noun("list", "lists")}"
       </small>
     </div>
     if person.may_change {
