@@ -4,7 +4,7 @@ Volunteers pool the species that they find in a park, and the app estimates whic
 
 - **Volunteers** tick, type or paste each outing's list, and see at once what was new. A half-made list or correction is kept on the device.
 - **Everyone** sees each habitat's curve of discoveries, the species seen just once or twice, the bias-corrected Chao2 estimate with its working, and where to go next. The records download as a spreadsheet.
-- **Survey leaders** list the habitats and work through the new names, with likely duplicates first. Any merge can be undone.
+- **Survey leaders** list the habitats and work through the new names, with likely duplicates first. Any merge can be undone. If someone sends junk, a leader finds their address on one of the lists, disables them on People, and deletes all their lists there.
 
 As a name is typed or pasted, it loses one opening marker that has a space after it (`-`, `*`, `•`, or digits and then `.`, `)` or `]`), and one closing count that has a space before it (`x` or `×`, and then digits). So "1. Coot x3" is Coot. Nothing else is guessed at: "1.Coot", "a) Coot", "Coot 3" and "Coot (x3)" are new names until a leader merges them. Names that are already on a list stay as they are.
 

@@ -54,6 +54,33 @@ test "only a leader can tell what a member's email address is" with scenarios {
   })
 }
 
+// Joining and signing in are left to the test above, since here an outsider would be handed Ann's
+// own code and password.
+test "only a leader can tell which address a list came from" with scenarios {
+  set_time_limit(5m)
+  two_worlds.run(
+    play,
+    worlds => {
+      (leader, (bo, _)) = (signed_in("leader"), invited("bo"))
+      sending = Server.outings.send(list_of(add_habitat(leader, "Pond"), "Coot"))
+      _ = worlds.secretly_either(
+        owner: leader,
+        outsiders: [bo, anonymous()],
+        () => joined_as_ann("ann").post_call(sending),
+        () => joined_as_ann("amy").post_call(sending),
+      )
+      try_other_writes([bo, anonymous()])
+    },
+    except: ["POST /_calls/account/join", "POST /_calls/account/sign_in"],
+  )
+}
+
+fn joined_as_ann(address: Str) -> TestClient {
+  member = joined(address)
+  _ = member.send(Server.account.rename(Edit.of(address, "Ann")))
+  member
+}
+
 test "another volunteer can't tell what someone's field notes say" with scenarios {
   set_time_limit(5m)
   two_worlds.run(play, worlds => {
@@ -75,13 +102,16 @@ test "another volunteer can't tell what someone's field notes say" with scenario
   })
 }
 
-// The two tests above can't make up a merged name or a mailed code by themselves.
+// The tests above can't make up these requests by themselves.
 fn try_other_writes(outsiders: [TestClient]) {
   leader = signed_in("leader")
   _ = outings.send_list(leader, add_habitat(leader, "Marsh"), "Hern, Heron")
   leader.send(Server.tidying.merge("hern", "heron"))
   alias = Seen.of(leader.send(Server.catalog.profile("heron")).listed.aliases[0])
   for i, outsider in outsiders {
+    _ = outsider.post_call(Server.habitats.name_park(Edit.of("Our park", "Mine")))
+    expect outsider.send(Server.outings.delete_all_by(id_of(leader, "bo"), 0)) fails e
+      and e.kind is :forbidden | :signed_out
     expect outsider.send(Server.tidying.undo_merge(alias)) fails e
       and e.kind is :forbidden | :signed_out
     outsider.send(Server.reset.set_password(invitation_code(leader, "guest-{i}"), "a-password"))
@@ -107,6 +137,7 @@ fn set_up_users(name: Str) -> Customer {
   (leaver, leaver_id) = invited("left-{name}", :leader)
   leader.send(Server.people.set_disabled(leaver_id, true))
   sent = list_of(add_habitat(leader, "Pond {name.size}"), "Coot, Heron, Hern {name.size}")
+  clear_out(leader, sent, name)
   id = user.send(Server.outings.send(sent))
   was = user.send(Server.outings.details(id))
   lines: List<Line> = [
@@ -126,7 +157,7 @@ fn set_up_users(name: Str) -> Customer {
     staff_only: [
       "/_calls/people/*", "/_calls/habitats/add", "/_calls/habitats/update",
       "/_calls/habitats/remove", "/_calls/habitats/name_park", "/_calls/review/*",
-      "/_calls/tidying/*",
+      "/_calls/tidying/*", "/_calls/outings/delete_all_by",
     ],
     refused: [(signed_out, members_only), (leaver, members_only)],
   }
@@ -150,6 +181,16 @@ fn tidy_up(leader: TestClient, key: Str) {
   })))
 
   leader.send(Server.tidying.merge(key, "heron"))
+}
+
+// Clearing an account only works once, so this clears one and leaves another for the search.
+fn clear_out(leader: TestClient, sent: Details, name: Str) {
+  for is_cleared in [true, false] {
+    (stranger, id) = invited("junk-{is_cleared}-{name}")
+    _ = stranger.send(Server.outings.send(sent))
+    leader.send(Server.people.set_disabled(id, true))
+    if is_cleared { leader.send(Server.outings.delete_all_by(id, 1)) }
+  }
 }
 
 // Withdrawing or accepting an invitation only works once, so this leaves one open for the search.

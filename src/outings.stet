@@ -5,6 +5,7 @@ import server/backend { Tx, User }
 import server/private_rows { Private }
 import ./access
 import ./naming
+import ./roles { Role }
 import ./rows { FieldNotes, max_names, Outing }
 import ./state { State }
 import ../share/wording
@@ -161,6 +162,54 @@ export mutation delete(user: User, edit db: State, id: Text, seen: Seen<Written>
   seen.check_unchanged(written(db, user, id, access.outing_to_change(db, user, id)))
   db.outings.remove(id)
   db.field_notes.remove(id)
+}
+
+// Cleans up after someone who has sent junk. `shown` is the number of lists that the leader agreed
+// to.
+export mutation delete_all_by(
+  user: User,
+  edit db: State,
+  edit tx: Tx,
+  author_id: Text,
+  shown: Int,
+) {
+  claim if succeeds {
+    user.role >= Role.leader.rank()
+      and (old tx).members.get(author_id)?.disabled == true
+      and (old db).outings.rows_with(it => it.author, author_id).size() == shown
+  }
+
+  claim if succeeds { loses_lists_of(old db, db, author_id) } else { identical(db, old db) }
+
+  access.check_leader(user, "delete all of someone's lists")
+  if tx.members.get(author_id)?.disabled != true {
+    fail calls.invalid("That account isn't disabled, so its lists weren't deleted.")
+  }
+
+  ids = db.outings.all_with_key(it => it.author, author_id).keys()
+  if ids.size != shown {
+    fail calls.invalid(
+      "That account now has {ids.size.with_noun("list", "lists")}, so none were deleted."
+    )
+  }
+
+  for id in ids {
+    db.outings.remove(id)
+    db.field_notes.remove(id)
+  }
+}
+
+// Whether each of this author's lists has gone with its notes, and all else is as it was.
+spec fn loses_lists_of(before: State, after: State, author_id: Text) -> Bool {
+  State { outings, field_notes, .. } = after
+  identical(after, State { ..before, outings, field_notes }) and every id: Text {
+    if before.outings.row(id)?.author_id == author_id {
+      outings.row(id) is none and field_notes.row(id) is none
+    } else {
+      identical(outings.row(id), before.outings.row(id))
+        and identical(field_notes.row(id), before.field_notes.row(id))
+    }
+  }
 }
 
 pub fn written(db: State, user: User, id: Str, outing: Outing) -> Written {

@@ -1,5 +1,8 @@
 // The leaders' list of accounts. For anyone else the query is refused, and they get the error page.
 import avatar { Avatar }
+import widgets/dialog
+import widgets/toasts
+import ../../src/outings
 import ../../src/people { Person }
 import ../../src/roles { Role }
 import ./layout { Field, Shell }
@@ -41,6 +44,23 @@ view InvitationForm() {
 }
 
 view PersonRow(person: Person) {
+  action delete_lists() {
+    skip if running
+
+    // The row may be drawn again while the question is open, and the answer is about this number.
+    shown = person.lists
+    lists = shown.with_noun("list", "lists")
+    if await dialog.confirm(
+      "Delete {lists} from {person.email}?",
+      detail: "The lists and their notes will be gone for good, and the estimates will change.",
+      accept: "Delete {lists}",
+      is_destructive: true,
+    ) {
+      await Server.outings.delete_all_by(person.id, shown)
+      toasts.show("Deleted {lists}.", kind: :success)
+    }
+  }
+
   <li tabindex="-1">
     <Avatar name={person.name}/>
     <div>
@@ -67,6 +87,12 @@ view PersonRow(person: Person) {
       >
         {verb}
       </button>
+      // The question would vanish with its button, if another leader enabled the account meanwhile.
+      if (person.is_disabled and person.lists > 0) or delete_lists.running {
+        <button aria-label="Delete their lists: {person.email}" on.click={delete_lists()}>
+          "Delete their lists"
+        </button>
+      }
       if person.is_invited {
         <button
           aria-label="Delete {person.email}"
