@@ -3,9 +3,11 @@
 import calls { Edit, Seen }
 import server/scenarios { TestClient, kill, start }
 import ../share/chao2 { Counts }
+import ./account { joined, signed_in }
 import ./habitats { add_habitat }
 import ./main { play }
 import ./outings { Details, list_of, park_with_pond, retyped, saved_list }
+import ./people { id_of }
 import ./tidying { Label }
 
 // With so few of each, the steps often meet.
@@ -13,18 +15,22 @@ type Word = a | b | c | d | e
 type Place = pond | wood
 type Day = Int where 1 <= it <= 3
 
-data Sheet { place: Place, day: Day, words: List<Word> } where 1 <= words.size <= 4
+type Words = List<Word> where 1 <= it.size <= 4
+type Sender = ann | bo
+
+data Sheet { place: Place, day: Day, words: Words }
 
 type Step =
-  | send(Sheet)
+  | send(Sender, Sheet)
   | correct(which: u8, sheet: Sheet)
   | delete(which: u8)
+  | clear_bo
   | merge(dropped: Word, kept: Word)
   | undo(Word)
   | rename(from: Word, to: Word)
   | restart
 
-data Sent { id: Text, sheet: Sheet }
+data Sent { id: Text, sender: Sender, sheet: Sheet }
 
 // `parents` has every name that's been used, with the one that it's merged into, if any.
 data Model { lists: List<Sent> = [], parents: Map<Word, Word?> = Map() }
@@ -56,22 +62,36 @@ fn Park.details(self, sheet: Sheet) -> Details {
 
 // Takes a step on both. The server has to accept just the ones that the model does.
 fn take_step(park: Park, edit model: Model, step: Step) {
-  Park { leader, ann, .. } = park
+  leader = park.leader
   match step {
-    :send(sheet) => {
-      model.lists.push(Sent { id: ann.send(Server.outings.send(park.details(sheet))), sheet })
+    :send(sender, sheet) => {
+      id = signed_in(sender.name).send(Server.outings.send(park.details(sheet)))
+      model.lists.push(Sent { id, sender, sheet })
       model.learn(sheet.words)
     }
     :correct(which, sheet) => if not model.lists.is_empty() {
       edit sent = model.lists[Int(which) % model.lists.size]
-      change = retyped(saved_list(ann, sent.id), park.details(sheet))
-      _ = ann.send(Server.outings.correct(sent.id, change))
+      author = signed_in(sent.sender.name)
+      change = retyped(saved_list(author, sent.id), park.details(sheet))
+      _ = author.send(Server.outings.correct(sent.id, change))
       sent.sheet = sheet
       model.learn(sheet.words)
     }
     :delete(which) => if not model.lists.is_empty() {
-      id = model.lists.remove(Int(which) % model.lists.size).id
-      ann.send(Server.outings.delete(id, Seen.of(ann.send(Server.outings.details(id)))))
+      Sent { id, sender, .. } = model.lists.remove(Int(which) % model.lists.size)
+      author = signed_in(sender.name)
+      author.send(Server.outings.delete(id, Seen.of(author.send(Server.outings.details(id)))))
+    }
+    :clear_bo => {
+      (id, count) = (id_of(leader, "bo"), model.lists.count(sent => sent.sender == :bo))
+      leader.send(Server.people.set_disabled(id, true))
+      for shown in [count - 1, count + 1, count] {
+        reply = leader.post_call(Server.outings.delete_all_by(id, shown))
+        expect is_accepted(reply) == (shown == count)
+      }
+
+      leader.send(Server.people.set_disabled(id, false))
+      model.lists.retain(sent => sent.sender != :bo)
     }
     :merge(dropped, kept) => {
       is_fair = dropped != kept and model.is_in_use(dropped) and model.is_in_use(kept)
@@ -143,8 +163,8 @@ fn expect_same_screens(park: Park, model: Model, place: Place) {
 
 // Each run starts with names to merge, and with one to spare for a rename.
 const opening: List<Step> = [
-  :send(Sheet { place: :pond, day: 2, words: [:a, :b, :c] }),
-  :send(Sheet { place: :pond, day: 2, words: [:b, :d] }),
+  :send(:ann, Sheet { place: :pond, day: 2, words: [:a, :b, :c] }),
+  :send(:bo, Sheet { place: :pond, day: 2, words: [:b, :d] }),
 ]
 
 type Steps = List<Step> where it.size <= 20
@@ -154,6 +174,7 @@ test "the server agrees with a plain model of the survey" (steps: Steps) with sc
   play(() => {
     (leader, ann, pond) = park_with_pond()
     park = Park { leader, ann, habitat_ids: [pond, add_habitat(leader, "Wood")] }
+    _ = joined("bo")
     var model = Model {}
     for step in opening + steps {
       take_step(park, edit model, step)
