@@ -173,12 +173,10 @@ export mutation delete_all_by(
   author_id: Text,
   shown: Int,
 ) {
-  claim if succeeds {
-    user.role >= Role.leader.rank()
+  claim succeeds
+    == (user.role >= Role.leader.rank()
       and (old tx).members.get(author_id)?.disabled == true
-      and (old db).outings.rows_with(it => it.author, author_id).size() == shown
-  }
-
+      and (old db).outings.rows_with(it => it.author, author_id).size() == shown)
   claim if succeeds { loses_lists_of(old db, db, author_id) } else { identical(db, old db) }
 
   access.check_leader(user, "delete all of someone's lists")
@@ -193,7 +191,9 @@ export mutation delete_all_by(
     )
   }
 
-  for id in ids {
+  for done, id in ids {
+    invariant every other: Text { has_gone_if(old db, db, other, ids[..done].has(other)) }
+
     db.outings.remove(id)
     db.field_notes.remove(id)
   }
@@ -201,14 +201,18 @@ export mutation delete_all_by(
 
 // Whether each of this author's lists has gone with its notes, and all else is as it was.
 spec fn loses_lists_of(before: State, after: State, author_id: Text) -> Bool {
-  State { outings, field_notes, .. } = after
-  identical(after, State { ..before, outings, field_notes }) and every id: Text {
-    if before.outings.row(id)?.author_id == author_id {
-      outings.row(id) is none and field_notes.row(id) is none
-    } else {
-      identical(outings.row(id), before.outings.row(id))
-        and identical(field_notes.row(id), before.field_notes.row(id))
+  identical(after, State { ..before, outings: after.outings, field_notes: after.field_notes })
+    and every id: Text {
+      has_gone_if(before, after, id, before.outings.row(id)?.author_id == author_id)
     }
+}
+
+spec fn has_gone_if(before: State, after: State, id: Text, is_deleted: Bool) -> Bool {
+  if is_deleted {
+    after.outings.row(id) is none and after.field_notes.row(id) is none
+  } else {
+    identical(after.outings.row(id), before.outings.row(id))
+      and identical(after.field_notes.row(id), before.field_notes.row(id))
   }
 }
 
