@@ -7,7 +7,7 @@ import subprocess
 import time
 import uuid
 
-LEADER = {"email": "leader@example.com", "password": "a-long-password"}
+PASSWORD = "a-long-password"
 
 
 class Client:
@@ -32,12 +32,13 @@ class Client:
 
 
 @contextlib.contextmanager
-def leader_of_new_server():
-    settings = {"ADMIN_EMAIL": LEADER["email"], "ADMIN_PASSWORD": LEADER["password"]}
+def leader_of_new_server(email="leader@example.com"):
+    """A second start with another address adds another leader to the same data."""
+    settings = {"ADMIN_EMAIL": email, "ADMIN_PASSWORD": PASSWORD}
     with subprocess.Popen([os.environ["PROGRAM"]], env={**os.environ, **settings}) as server:
         try:
             client = Client()
-            client.call("account/sign_in", **LEADER)
+            client.call("account/sign_in", email=email, password=PASSWORD)
             yield client
         finally:
             server.terminate()
