@@ -26,7 +26,8 @@ Open http://127.0.0.1:8081, sign in with those details as the first leader, and 
 - Every outing is in a habitat that exists, and none is dated after today in the time zone that's furthest ahead, which may be tomorrow in the park. Working out that day is only tested.
 
 **Proved of lists and names** (src/outings.stet, src/tidying.stet, src/old_screens.stet):
-- Sending or correcting a list saves just the names, habitat, day and notes that were sent. Deleting one removes its notes too. None of these changes another list or a known name. A correction that matches the list as it's shown saves nothing, and showing it is only tested.
+- Sending or correcting a list saves just the names, habitat, day and notes that were sent, which for a correction are the names that it keeps or adds. Deleting one removes its notes too. None of these changes another list or a known name. A correction that matches the list as it's shown saves nothing, and showing it is only tested.
+- Clearing an account is accepted just when a leader asks, the account is disabled, and it has the number of lists that they gave. All of its lists then go with their notes, and nothing else changes. A refusal changes nothing. That the page gives the number which it showed is only tested.
 - A new list of up to 500 good names, for a listed habitat and a day from 1900 to today, is accepted whatever has been merged. What makes a good name, and which spellings are the same name, are only tested.
 - A leader's merge of two different names in use is accepted. Every name that counted as the one then counts as the other, and no other name changes.
 - A list sent from an old screen follows the merge, from the leader's request to the species that are counted for that outing.
@@ -48,10 +49,12 @@ Open http://127.0.0.1:8081, sign in with those details as the first leader, and 
 
 **Only tested:**
 - That a fair correction, deletion or rename is accepted, and that one from a screen that's behind is refused.
+- That removing a leader ends their open invitations and no others, and that those links then fail.
+- That a pasted name loses just its marker and count, that a clash names what the other person changed, that a respelling is no clash, and which page an undo leads to.
 - That only a leader can tell a member's email address, and that a visitor sees nothing.
 - The catalog, the logbook, the newest finds, the order of the habitats, the lookalikes, the spreadsheet, accounts, and everything on the page.
 
-The tests include old screens, leaders merging at once, lost replies and crashes. src/routes.tests compares the server with a plain model over generated runs of lists, merges, undos and renames. src/access.tests tries every route for leaks, panics and broken rules. test/large_survey.py checks the built server against a separate calculation on 2,000 outings. Each screen counts afresh from all the lists, which at that size takes about a tenth of a second. test/many_names.py checks that no screen slows down much faster than the names grow, and opens the queue with 100,000 of them.
+The tests include old screens, leaders merging at once, lost replies and crashes. src/routes.tests compares the server with a plain model over generated runs of lists, merges, undos, renames and clearings, and src/people.tests does so for invitations. src/access.tests tries every route for leaks, panics and broken rules. test/large_survey.py checks the built server against a separate calculation on 2,000 outings. Each screen counts afresh from all the lists, which at that size takes about a tenth of a second. test/many_names.py checks that no screen slows down much faster than the names grow, and opens the queue with 100,000 of them. test/many_lists.py clears an account of 5,000 lists.
 
 ## Reading the code
 Begin with src/rows.stet and src/state.stet, for what's saved and its rules. An outing keeps the names that were written, and a merge changes only the table of names (src/naming.stet). src/checklists.stet applies the merges as lists are read, and every figure starts from there. The screens are in site/src/, and share/ has what both sides use. src/old_screens.stet, src/privacy.stet and src/proofs/ only hold proofs, and never run.
