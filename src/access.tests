@@ -165,7 +165,9 @@ fn set_up_users(name: Str) -> Customer {
 
 // The tests above can't make up these requests, so this gives them one of each to copy.
 fn tidy_up(leader: TestClient, key: Str) {
-  // This one is put back, so that a copy of it still works.
+  // These are put back, so that a copy of each still works.
+  _ = leader.send(Server.habitats.name_park(Edit.of("Our park", "Mill Common")))
+  _ = leader.send(Server.habitats.name_park(Edit.of("Mill Common", "Our park")))
   (plain, grouped) = (Label { name: "Coot", group: none }, Label { name: "Coot", group: :bird })
   _ = leader.send(Server.tidying.relabel("coot", Edit.of(plain, grouped)))
   _ = leader.send(Server.tidying.relabel("coot", Edit.of(grouped, plain)))
@@ -194,10 +196,11 @@ fn clear_out(leader: TestClient, sent: Details, name: Str) {
 }
 
 // Withdrawing or accepting an invitation only works once, so this leaves one open for the search.
-// That can't read mail, and learns the open one's code from a request that's refused.
+// That can't read mail, and learns the open one's id and code from requests that are refused.
 fn invite_guests(leader: TestClient, user: TestClient, name: Str) {
   user.send(Server.reset.set_password(invitation_code(leader, "guest-{name}"), "a-password"))
   code = invitation_code(leader, "slow-{name}")
-  _ = id_of(leader, "slow-{name}")
+  withdrawal = Server.people.withdraw(id_of(leader, "slow-{name}"))
+  expect user.send(withdrawal) fails e and e.kind is :forbidden
   expect user.send(Server.reset.set_password(code, "short")) fails e and e.kind is :invalid
 }
