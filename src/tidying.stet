@@ -97,7 +97,11 @@ export mutation relabel(user: User, edit db: State, key: Text, change: Edit<Labe
   spelling = naming.spelling_of(wanted.name)
   new_key = naming.learn(edit db, spelling)
   if new_key != key { rename(edit db, key, new_key) }
+  spec renamed_db = db
   db.species_names.put(new_key, Name { spelling, group: wanted.group })
+
+  // The label changes no merge. Without this step, the proof needs the longer search.
+  prove every other: Text { db.merges_of(other) == renamed_db.merges_of(other) }
   Label { name: spelling, group: wanted.group }
 }
 
