@@ -3,7 +3,7 @@ import calls
 import server/backend { User }
 import server/private_rows
 import ./roles { Role }
-import ./rows { FieldNotes, Outing }
+import ./rows { FieldNotes, SentList }
 import ./state { State }
 
 pub fn is_leader(user: User) -> Bool { user.role >= Role.leader.rank() }
@@ -13,17 +13,17 @@ pub fn check_leader(user: User, deed: Str) {
   if not is_leader(user) { fail calls.forbidden("Only a survey leader can {deed}.") }
 }
 
-// Everyone who is signed in may read every outing.
-pub fn outing(db: State, _user: User, id: Str) -> Outing {
-  db.outings.get(id) else fail calls.not_found("That outing has been deleted.")
+// Everyone who is signed in may read every list.
+pub fn list(db: State, _user: User, id: Str) -> SentList {
+  db.lists.get(id) else fail calls.not_found("That list has been deleted.")
 }
 
-pub fn may_change(user: User, saved: Outing) -> Bool {
+pub fn may_change(user: User, saved: SentList) -> Bool {
   saved.author_id == user.id or is_leader(user)
 }
 
-pub fn outing_to_change(db: State, user: User, id: Str) -> Outing {
-  saved = outing(db, user, id)
+pub fn list_to_change(db: State, user: User, id: Str) -> SentList {
+  saved = list(db, user, id)
   if not may_change(user, saved) {
     fail calls.forbidden("Only the person who sent this list, or a survey leader, can change it.")
   }
@@ -31,13 +31,13 @@ pub fn outing_to_change(db: State, user: User, id: Str) -> Outing {
   saved
 }
 
-// Returns none unless the user is the outing's author or a leader.
-pub fn field_notes(db: State, user: User, outing_id: Str) -> FieldNotes? {
+// Returns none unless the user is the list's author or a leader.
+pub fn field_notes(db: State, user: User, list_id: Str) -> FieldNotes? {
   claim if result is not none {
-    db.field_notes.row(outing_id)?.owner == user.id or user.role >= Role.leader.rank()
+    db.field_notes.row(list_id)?.owner == user.id or user.role >= Role.leader.rank()
   }
 
-  stored = try db.field_notes.get(outing_id)
+  stored = try db.field_notes.get(list_id)
   if stored.owner != user.id and not is_leader(user) { return none }
   copy try stored.read(private_rows.read_as(stored.owner))
 }

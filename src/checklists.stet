@@ -1,7 +1,7 @@
 // Outings as they're counted, with every merge applied. All the app's figures start from these.
 import time
 import ./naming
-import ./rows { Outing }
+import ./rows { SentList }
 import ./state { State }
 
 pub data Checklist {
@@ -14,10 +14,10 @@ pub data Checklist {
 
 // Whether this is a saved outing, with the species that each of its names counts as, and no other.
 pub spec fn is_saved(db: State, list: Checklist) -> Bool {
-  db.outings.row(list.outing_id) is some(outing) and follows_merges(db, list, outing)
+  db.lists.row(list.outing_id) is some(outing) and follows_merges(db, list, outing)
 }
 
-spec fn follows_merges(db: State, list: Checklist, outing: Outing) -> Bool {
+spec fn follows_merges(db: State, list: Checklist, outing: SentList) -> Bool {
   (list.author_id, list.habitat_id, list.day) == (outing.author_id, outing.habitat_id, outing.day)
     and (every key in outing.names { list.species.has(naming.counts_as(db, key)) })
     and every found in list.species {
@@ -36,10 +36,10 @@ spec fn are_in_order(lists: [Checklist]) -> Bool {
   }
 }
 
-pub fn of_outing(db: State, outing_id: Str, outing: Outing) -> Checklist {
+pub fn of_outing(db: State, outing_id: Str, outing: SentList) -> Checklist {
   claim result.outing_id == outing_id and follows_merges(db, result, outing)
 
-  Outing { author_id, habitat_id, day, names, .. } = outing
+  SentList { author_id, habitat_id, day, names, .. } = outing
   species = Set.of(names.map(key => naming.species_of(db, key)))
   Checklist { outing_id, author_id, habitat_id, day, species }
 }
@@ -47,7 +47,7 @@ pub fn of_outing(db: State, outing_id: Str, outing: Outing) -> Checklist {
 pub fn in_park(db: State) -> List<Checklist> {
   // It has every saved outing, each once, and nothing else.
   claim every id: Text {
-    if db.outings.row(id) is not none {
+    if db.lists.row(id) is not none {
       any list in result { list.outing_id == id }
     }
   }
@@ -64,7 +64,7 @@ pub fn in_park(db: State) -> List<Checklist> {
 // An outing's id sorts after those of the lists that were sent before it.
 fn as_sent(db: State) -> List<Checklist> {
   claim every id: Text {
-    if db.outings.row(id) is not none {
+    if db.lists.row(id) is not none {
       any list in result { list.outing_id == id }
     }
   }
@@ -74,7 +74,7 @@ fn as_sent(db: State) -> List<Checklist> {
     every i in 0..j { result[i].outing_id < result[j].outing_id }
   }
 
-  db.outings.all().map(row => of_outing(db, row.key(), row.value()))
+  db.lists.all().map(row => of_outing(db, row.key(), row.value()))
 }
 
 pub fn in_habitat(checklists: [Checklist], habitat_id: Str) -> List<Checklist> {
@@ -85,7 +85,7 @@ pub fn in_habitat(checklists: [Checklist], habitat_id: Str) -> List<Checklist> {
 pub proof fn habitat_has_its_own_outings(db: State, habitat_id: Text) {
   spec lists = in_habitat(in_park(db), habitat_id)
   claim every id: Text {
-    (db.outings.row(id)?.habitat_id == habitat_id) == any list in lists { list.outing_id == id }
+    (db.lists.row(id)?.habitat_id == habitat_id) == any list in lists { list.outing_id == id }
   }
 
   claim lists.all_distinct(list => list.outing_id)

@@ -67,7 +67,7 @@ export mutation remove(user: User, edit db: State, seen: Seen<Habitat>) {
   if not db.habitats.has(id) { return }
   habitat = find(db, id)
   seen.check_unchanged(habitat)
-  if db.outings.count_by(it => it.habitat, id) > 0 {
+  if db.lists.count_by(it => it.habitat, id) > 0 {
     fail calls.invalid(
       "{habitat.details.name} has outings, so it can't be removed. You can close it instead."
     )

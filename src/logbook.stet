@@ -8,7 +8,7 @@ import ./checklists { Checklist }
 import ./habitats
 import ./naming { Species }
 import ./outings
-import ./rows { Outing }
+import ./rows { SentList }
 import ./state { State }
 import ./tally
 
@@ -65,31 +65,30 @@ pub data Report {
 }
 
 export query report(user: User, db: State, id: Text) -> Report {
-  outing = access.outing(db, user, id)
+  list = access.list(db, user, id)
   Report {
-    day: outing.day,
-    habitat_id: outing.habitat_id,
-    habitat: habitats.name_of(db, outing.habitat_id),
-    author: account.name_of(db, outing.author_id),
-    corrected_by: outing.corrected_by.map(leader_id => account.name_of(db, leader_id)),
-    finds: finds(db, id, outing),
-    editable: if access.may_change(user, outing) {
-      outings.written(db, user, id, outing)
+    day: list.day,
+    habitat_id: list.habitat_id,
+    habitat: habitats.name_of(db, list.habitat_id),
+    author: account.name_of(db, list.author_id),
+    corrected_by: list.corrected_by.map(leader_id => account.name_of(db, leader_id)),
+    finds: finds(db, id, list),
+    editable: if access.may_change(user, list) {
+      outings.written(db, user, id, list)
     } else {
       none
     },
   }
 }
 
-fn finds(db: State, id: Str, outing: Outing) -> List<Find> {
+fn finds(db: State, id: Str, list: SentList) -> List<Find> {
   in_park = checklists.in_park(db)
   position = in_park.find_where(it => it.outing_id == id) else panic("every outing is listed")
   in_park[position].species.keys().sorted().map(key => {
-    merged =
-      outing.names.filter(written => written != key and naming.species_of(db, written) == key)
+    merged = list.names.filter(written => written != key and naming.species_of(db, written) == key)
     Find {
       species: naming.species(db, key),
-      novelty: novelty(in_park[..position], outing.habitat_id, key),
+      novelty: novelty(in_park[..position], list.habitat_id, key),
       written_as: merged.map(written => Text(naming.name(db, written).spelling)),
     }
   })

@@ -2,7 +2,7 @@
 import time
 import server/rules
 import server/scenarios
-import ./rows { Name, Outing }
+import ./rows { Name, SentList }
 import ./account { joined }  // so that stet eval has it
 
 // Starts the server and runs a scene.
@@ -41,7 +41,7 @@ fn save_split_name() {
       }
 
       names = Set.of(split_name.map(spelling => spelling.lower_ascii()))
-      db.outings.insert(tx.new_id(), Outing {
+      db.lists.insert(tx.new_id(), SentList {
         author_id: "",
         habitat_id,
         day: time.date(tx.now),

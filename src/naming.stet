@@ -1,5 +1,5 @@
 // Which species each name stands for. A species is known by the key of the name that it goes by.
-// Merging changes only the names, and never an outing's list, so it can be undone exactly.
+// Merging changes only the names, and never a list, so it can be undone exactly.
 part proofs/naming
 
 import calls

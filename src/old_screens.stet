@@ -32,8 +32,8 @@ pub fn late_list_follows_the_merge(
   id = outings.send(volunteer, edit db, edit tx, sent)
   in_habitat = checklists.in_habitat(checklists.in_park(db), sent.habitat_id)
   counted = try in_habitat.first_where(list => list.outing_id == id)
-  prove db.outings.row(id) is some(outing)
-    and every key: Text { outing.names.has(key) == has_name(old db, sent, key) }
+  prove db.lists.row(id) is some(saved)
+    and every key: Text { saved.names.has(key) == has_name(old db, sent, key) }
   prove checklists.is_saved(db, counted)
   prove every species: Text {
     counted.species.has(species) == any key: Text {

@@ -6,7 +6,7 @@ import server/private_rows { Private }
 import ./access
 import ./naming
 import ./roles { Role }
-import ./rows { FieldNotes, max_names, Outing }
+import ./rows { FieldNotes, max_names, SentList }
 import ./state { State }
 import ../share/wording
 
@@ -21,26 +21,26 @@ pub data Written { habitat_id: Text, day: time.Date, names: List<Line>, notes: F
 // stays here, so that a half-made correction always knows which names it began with.
 pub type Line = kept(key: Text) | taken_off(key: Text) | added(name: Text)
 
-// Whether this outing has the habitat, the day, the notes and just the names that were sent.
+// Whether this list has the habitat, the day, the notes and just the names that were sent.
 spec fn is_saved_as(before: State, after: State, id: Text, sent: Details) -> Bool {
-  after.outings.row(id) is some(outing)
-    and (outing.habitat_id, outing.day) == (sent.habitat_id, sent.day)
-    and are_keys_of(before, outing.names, [], sent.names)
-    and are_known(after, outing.names)
-    and after.field_notes.row(id) == Private(outing.author_id, sent.notes)
+  after.lists.row(id) is some(list)
+    and (list.habitat_id, list.day) == (sent.habitat_id, sent.day)
+    and are_keys_of(before, list.names, [], sent.names)
+    and are_known(after, list.names)
+    and after.field_notes.row(id) == Private(list.author_id, sent.notes)
 }
 
 // The same for a correction, whose names are just those that it keeps or adds.
 spec fn is_corrected_to(before: State, after: State, id: Text, asked: Written) -> Bool {
-  after.outings.row(id) is some(outing)
-    and (outing.habitat_id, outing.day) == (asked.habitat_id, asked.day)
+  after.lists.row(id) is some(list)
+    and (list.habitat_id, list.day) == (asked.habitat_id, asked.day)
     and (every key: Text {
-      outing.names.has(key) == any line in asked.names {
+      list.names.has(key) == any line in asked.names {
         line == :kept(key) or (line is :added(name) and is_key_of(before, key, name))
       }
     })
-    and are_known(after, outing.names)
-    and after.field_notes.row(id) == Private(outing.author_id, asked.notes)
+    and are_known(after, list.names)
+    and after.field_notes.row(id) == Private(list.author_id, asked.notes)
 }
 
 spec fn are_keys_of(db: State, keys: Set<Text>, kept: [Text], typed: [Text]) -> Bool {
@@ -68,21 +68,21 @@ spec fn are_good_names(typed: [Text]) -> Bool {
 }
 
 // Whether all else is as it was, apart from any new names.
-spec fn changes_one_outing(before: State, after: State, id: Text) -> Bool {
-  State { outings, field_notes, species_names, .. } = after
-  identical(after, State { ..before, outings, field_notes, species_names })
-    and outings.differs_only_at(before.outings, id)
+spec fn changes_one_list(before: State, after: State, id: Text) -> Bool {
+  State { lists, field_notes, species_names, .. } = after
+  identical(after, State { ..before, lists, field_notes, species_names })
+    and lists.differs_only_at(before.lists, id)
     and field_notes.differs_only_at(before.field_notes, id)
     and naming.only_adds_names(before, after)
 }
 
 export mutation send(user: User, edit db: State, edit tx: Tx, sent: Details) -> Text {
   claim if succeeds {
-    is_saved_as(old db, db, result, sent) and changes_one_outing(old db, db, result)
+    is_saved_as(old db, db, result, sent) and changes_one_list(old db, db, result)
   }
 
   claim if succeeds {
-    (old db).outings.row(result) is none and db.outings.row(result)?.author_id == user.id
+    (old db).lists.row(result) is none and db.lists.row(result)?.author_id == user.id
   }
 
   // A good list is accepted, whatever has been merged or closed since its screen was opened.
@@ -96,7 +96,7 @@ export mutation send(user: User, edit db: State, edit tx: Tx, sent: Details) -> 
   check_place_and_day(db, sent.habitat_id, sent.day, tx.now)
   names = learn_names(edit db, [], sent.names)
   id = tx.new_id()
-  db.outings.insert(id, Outing {
+  db.lists.insert(id, SentList {
     author_id: user.id,
     habitat_id: sent.habitat_id,
     day: sent.day,
@@ -109,7 +109,7 @@ export mutation send(user: User, edit db: State, edit tx: Tx, sent: Details) -> 
 
 // The list as it was written, for someone who may change it.
 export query details(user: User, db: State, id: Text) -> Written {
-  written(db, user, id, access.outing_to_change(db, user, id))
+  written(db, user, id, access.list_to_change(db, user, id))
 }
 
 export mutation correct(
@@ -119,10 +119,10 @@ export mutation correct(
   id: Text,
   change: Edit<Written>,
 ) -> Written {
-  claim if succeeds { changes_one_outing(old db, db, id) }
+  claim if succeeds { changes_one_list(old db, db, id) }
   claim if succeeds {
-    (old db).outings.row(id) is some(saved)
-      and db.outings.row(id)?.author_id == saved.author_id
+    (old db).lists.row(id) is some(saved)
+      and db.lists.row(id)?.author_id == saved.author_id
       and change.over(written(old db, user, id, saved)) returns asked
       and if asked == written(old db, user, id, saved) {
         identical(db, old db)
@@ -131,36 +131,36 @@ export mutation correct(
       }
   }
 
-  claim before access.field_notes(_, _, outing_id) { outing_id == id }
+  claim before access.field_notes(_, _, list_id) { list_id == id }
 
-  var outing = access.outing_to_change(db, user, id)
-  was = written(db, user, id, outing)
+  var list = access.list_to_change(db, user, id)
+  was = written(db, user, id, list)
   wanted = change.over(was)
   if wanted == was { return was }
 
   check_place_and_day(db, wanted.habitat_id, wanted.day, tx.now)
   kept = wanted.names.filter_map(line => if line is :kept(key) { some(key) } else { none })
   added = wanted.names.filter_map(line => if line is :added(name) { some(name) } else { none })
-  outing.names = learn_names(edit db, kept, added)
-  outing.habitat_id = wanted.habitat_id
-  outing.day = wanted.day
-  if user.id != outing.author_id { outing.corrected_by = user.id }
-  db.outings.put(id, outing)
-  db.field_notes.put(id, Private(outing.author_id, wanted.notes))
-  written(db, user, id, outing)
+  list.names = learn_names(edit db, kept, added)
+  list.habitat_id = wanted.habitat_id
+  list.day = wanted.day
+  if user.id != list.author_id { list.corrected_by = user.id }
+  db.lists.put(id, list)
+  db.field_notes.put(id, Private(list.author_id, wanted.notes))
+  written(db, user, id, list)
 }
 
 export mutation delete(user: User, edit db: State, id: Text, seen: Seen<Written>) {
   claim if succeeds {
-    db.outings.row(id) is none and changes_one_outing(old db, db, id)
+    db.lists.row(id) is none and changes_one_list(old db, db, id)
   }
 
   // Its notes don't outlive it.
-  claim if succeeds and (old db).outings.row(id) is not none { db.field_notes.row(id) is none }
+  claim if succeeds and (old db).lists.row(id) is not none { db.field_notes.row(id) is none }
 
-  if not db.outings.has(id) { return }
-  seen.check_unchanged(written(db, user, id, access.outing_to_change(db, user, id)))
-  db.outings.remove(id)
+  if not db.lists.has(id) { return }
+  seen.check_unchanged(written(db, user, id, access.list_to_change(db, user, id)))
+  db.lists.remove(id)
   db.field_notes.remove(id)
 }
 
@@ -176,7 +176,7 @@ export mutation delete_all_by(
   claim succeeds
     == (user.role >= Role.leader.rank()
       and (old tx).members.get(author_id)?.disabled == true
-      and (old db).outings.rows_with(it => it.author, author_id).size() == shown)
+      and (old db).lists.rows_with(it => it.author, author_id).size() == shown)
   claim if succeeds { loses_lists_of(old db, db, author_id) } else { identical(db, old db) }
 
   access.check_leader(user, "delete all of someone's lists")
@@ -184,7 +184,7 @@ export mutation delete_all_by(
     fail calls.invalid("That account isn't disabled, so its lists weren't deleted.")
   }
 
-  ids = db.outings.all_with_key(it => it.author, author_id).keys()
+  ids = db.lists.all_with_key(it => it.author, author_id).keys()
   if ids.size != shown {
     fail calls.invalid(
       "That account now has {ids.size.with_noun("list", "lists")}, so none were deleted."
@@ -194,33 +194,33 @@ export mutation delete_all_by(
   for done, id in ids {
     invariant every other: Text { has_gone_if(old db, db, other, ids[..done].has(other)) }
 
-    db.outings.remove(id)
+    db.lists.remove(id)
     db.field_notes.remove(id)
   }
 }
 
 // Whether each of this author's lists has gone with its notes, and all else is as it was.
 spec fn loses_lists_of(before: State, after: State, author_id: Text) -> Bool {
-  identical(after, State { ..before, outings: after.outings, field_notes: after.field_notes })
+  identical(after, State { ..before, lists: after.lists, field_notes: after.field_notes })
     and every id: Text {
-      has_gone_if(before, after, id, before.outings.row(id)?.author_id == author_id)
+      has_gone_if(before, after, id, before.lists.row(id)?.author_id == author_id)
     }
 }
 
 spec fn has_gone_if(before: State, after: State, id: Text, is_deleted: Bool) -> Bool {
   if is_deleted {
-    after.outings.row(id) is none and after.field_notes.row(id) is none
+    after.lists.row(id) is none and after.field_notes.row(id) is none
   } else {
-    identical(after.outings.row(id), before.outings.row(id))
+    identical(after.lists.row(id), before.lists.row(id))
       and identical(after.field_notes.row(id), before.field_notes.row(id))
   }
 }
 
-pub fn written(db: State, user: User, id: Str, outing: Outing) -> Written {
+pub fn written(db: State, user: User, id: Str, list: SentList) -> Written {
   Written {
-    habitat_id: outing.habitat_id,
-    day: outing.day,
-    names: outing.names.keys().sorted().map(key => Line.kept(key)),
+    habitat_id: list.habitat_id,
+    day: list.day,
+    names: list.names.keys().sorted().map(key => Line.kept(key)),
     notes: access.field_notes(db, user, id)
       else panic("whoever may change a list may read its notes"),
   }

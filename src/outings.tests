@@ -19,7 +19,7 @@ pub fn list_of(habitat_id: Str, names: Str, day: Str = "2027-02-01") -> Details 
   Details { habitat_id, day: date(day), names: names.split(',').list().map(it => Text(it.trim())) }
 }
 
-// Returns the new outing's id.
+// Returns the new list's id.
 pub fn send_list(sender: TestClient, habitat_id: Str, names: Str, day: Str = "2027-02-01") -> Text {
   sender.send(Server.outings.send(list_of(habitat_id, names, day)))
 }
@@ -158,7 +158,7 @@ test "another volunteer can't open, correct or delete a list, and a leader can" 
     expect leader.send(correction) == as_saved(corrected)
     expect saved_list(ann, id) == corrected
     leader.send(Server.outings.delete(id, Seen.of(as_saved(corrected))))
-    expect ann.send(correction) fails e and e.message == "That outing has been deleted."
+    expect ann.send(correction) fails e and e.message == "That list has been deleted."
   })
 }
 

@@ -44,15 +44,15 @@ export query list(staff: Staff) -> List<Person> {
     role: roles.with_rank(member.role),
     is_invited: member.invited,
     is_disabled: member.disabled,
-    lists: database.state().outings.count_by(it => it.author, member.id),
+    lists: database.state().lists.count_by(it => it.author, member.id),
     may_change: member.id != staff.id,
   })
 }
 
 // Two people may show the same name, so this tells a leader whose account a list came from.
-export query sender_email(_: Staff, outing_id: Text) -> Text? {
-  outing = try database.state().outings.get(outing_id)
-  database.members().get(outing.author_id)?.name
+export query sender_email(_: Staff, list_id: Text) -> Text? {
+  list = try database.state().lists.get(list_id)
+  database.members().get(list.author_id)?.name
 }
 
 // Adds a member, and mails them a link. Until they've used it, inviting them again sends a new one.

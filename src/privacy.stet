@@ -9,16 +9,16 @@ import ./roles { Role }
 import ./rows { FieldNotes }
 import ./state { State }
 
-// Other words for one outing's notes.
-pub data Rewording { outing_id: Text, notes: FieldNotes }
+// Other words for one list's notes.
+pub data Rewording { list_id: Text, notes: FieldNotes }
 
 // Returns none if the user may read those notes. It doesn't ask access.stet, since a mistake there
 // would then change the rule along with the code.
 fn reworded(db: State, user: User, secret: Rewording) -> State? {
-  owner = (try db.field_notes.get(secret.outing_id)).owner
+  owner = (try db.field_notes.get(secret.list_id)).owner
   if user.id == owner or user.role >= Role.leader.rank() { return none }
   var other = copy db
-  other.field_notes.put(secret.outing_id, Private(owner, secret.notes))
+  other.field_notes.put(secret.list_id, Private(owner, secret.notes))
   other
 }
 
@@ -76,7 +76,7 @@ pub fn correcting_hides_notes(
   claim result
 
   var other = reworded(db, user, secret) else return proof_only(true)
-  id = secret.outing_id
+  id = secret.list_id
   first = outcome(() => outings.correct(user, edit db, edit tx, id, change))
 
   // allow(lost-edit): Only the replies are compared.

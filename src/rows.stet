@@ -30,7 +30,7 @@ pub fn Name.merged_into(self) -> Text? { @merged_through.last() }
 pub const max_names = 500
 
 // `names` has the keys of the names as they were written, whatever they've been merged into since.
-pub data Outing {
+pub data SentList {
   author_id: Text,
   habitat_id: Text,
   day: time.Date,

@@ -5,7 +5,7 @@ import server/private_rows { Private }
 import server/saved_state
 import server/store
 import ./roles { Role }
-import ./rows { FieldNotes, Habitat, Name, Outing, PlaceName, UserName }
+import ./rows { FieldNotes, Habitat, Name, PlaceName, SentList, UserName }
 import ../share/wording
 
 pub type State {
@@ -16,21 +16,21 @@ pub type State {
   pub inviters: store.Table<Text, Text> = store.Table(),
   pub park_name: PlaceName = "Our park",
   pub habitats: store.Table<Text, Habitat> = store.Table(),  // by id
-  pub outings: store.Table<Text, Outing, store.InMemory, OutingIndexes> = store.Table(),  // by id
-  pub field_notes: store.Table<Text, Private<FieldNotes>> = store.Table(),  // by outing id
+  pub lists: store.Table<Text, SentList, store.InMemory, ListIndexes> = store.Table(),  // by id
+  pub field_notes: store.Table<Text, Private<FieldNotes>> = store.Table(),  // by list id
 
   // By `naming.key_for` their spelling.
   pub species_names: store.Table<Text, Name, store.InMemory, NameIndexes> = store.Table(),
 }
 
-pub State is store.Tables
+pub State is store.Tables { lists as "outings" }
 
-pub data OutingIndexes { habitat: store.Index<Text>, author: store.Index<Text> }
+pub data ListIndexes { habitat: store.Index<Text>, author: store.Index<Text> }
 
-pub OutingIndexes is store.Indexes<Text, Outing> {
-  fn add_keys(edit self, _id: Text, outing: Outing) {
-    @habitat.add(outing.habitat_id)
-    @author.add(outing.author_id)
+pub ListIndexes is store.Indexes<Text, SentList> {
+  fn add_keys(edit self, _id: Text, list: SentList) {
+    @habitat.add(list.habitat_id)
+    @author.add(list.author_id)
   }
 }
 
@@ -99,7 +99,7 @@ pub State is saved_state.Stored {
   // nothing is saved.
   fn rules(before: State, after: State, edit tx: saved_state.Tx) {
     // A new table won't compile until it's listed here. Give it a rule, or write `name: _`.
-    State { names, inviters, park_name, habitats, outings, field_notes, species_names } = after
+    State { names, inviters, park_name, habitats, lists, field_notes, species_names } = after
     is_leader = tx.role >= Role.leader.rank()
 
     only_own_name = names.all_changes(before.names, (member_id, _, _) => member_id == tx.user_id)
@@ -133,22 +133,18 @@ pub State is saved_state.Stored {
     kept_names = tx.keeps_rule("no name is ever forgotten", names_stay)
     proved require kept_names
 
-    is_author =
-      outings.all_new_values(before.outings, outing => outing.author_id, id => id == tx.user_id)
+    is_author = lists.all_new_values(before.lists, list => list.author_id, id => id == tx.user_id)
     kept_authors = tx.keeps_rule("nobody sends a list in someone else's name", is_author)
     proved require kept_authors
 
-    only_own_lists = outings.all_old_rows(before.outings, outing => outing.author_id == tx.user_id)
+    only_own_lists = lists.all_old_rows(before.lists, list => list.author_id == tx.user_id)
       and field_notes.all_old_rows(before.field_notes, notes => notes.owner == tx.user_id)
     kept_lists =
       tx.keeps_rule("only its author or a leader changes a list", is_leader or only_own_lists)
     proved require kept_lists
 
-    has_happened = outings.all_new_values(
-      before.outings,
-      outing => outing.day,
-      day => day <= rows.latest_day(tx.now),
-    )
+    has_happened =
+      lists.all_new_values(before.lists, list => list.day, day => day <= rows.latest_day(tx.now))
     kept_days = tx.keeps_rule("no outing is dated in the future", has_happened)
     proved require kept_days
 
@@ -160,30 +156,30 @@ pub State is saved_state.Stored {
 
   // How the rows agree with each other. A new release also tests these on the rows that it finds.
   fn invariants(before: State, after: State, edit checks: saved_state.Checks) {
-    State { habitats, outings, field_notes, species_names, .. } = after
+    State { habitats, lists, field_notes, species_names, .. } = after
 
-    habitats_exist = outings.all_new_values(
-      before.outings,
-      outing => outing.habitat_id,
+    habitats_exist = lists.all_new_values(
+      before.lists,
+      list => list.habitat_id,
       id => habitats.has(id),
     )
       and habitats.all_changes(before.habitats, (id, _, _) => {
-        habitats.has(id) or outings.count_by(it => it.habitat, id) == 0
+        habitats.has(id) or lists.count_by(it => it.habitat, id) == 0
       })
 
     kept_habitats = checks.keeps_rule("every outing is in a habitat that exists", habitats_exist)
     proved require kept_habitats
 
     notes_are_authors = field_notes.all_changes(before.field_notes, (id, _, notes) => {
-      notes?.owner == outings.get(id)?.author_id
+      notes?.owner == lists.get(id)?.author_id
     })
 
-    kept_notes = checks.keeps_rule("field notes belong to their outing's author", notes_are_authors)
+    kept_notes = checks.keeps_rule("field notes belong to their list's author", notes_are_authors)
     proved require kept_notes
 
-    names_exist = outings.all_new_values(
-      before.outings,
-      outing => outing.names,
+    names_exist = lists.all_new_values(
+      before.lists,
+      list => list.names,
       keys => keys.all(key => species_names.has(key)),
     )
     kept_known = checks.keeps_rule("every name on a list is known", names_exist)

@@ -8,7 +8,7 @@ const wood = Habitat { name: "Wood", directions: "", is_closed: false }
 
 fn merged_into(key: Str) -> Name { Name { spelling: "Hern", merged_through: [key] } }
 
-const anns_outing = Outing {
+const anns_list = SentList {
   author_id: "ann",
   habitat_id: "pond",
   day: time.date(Moment.epoch()),
@@ -16,7 +16,7 @@ const anns_outing = Outing {
 }
 
 // Returns whether the rules let `user_id` make this edit to a park that has two habitats, one
-// outing, and three names, of which Hern has been merged into Heron.
+// list, and three names, of which Hern has been merged into Heron.
 fn is_allowed(user_id: Str, role: Int = 0, make_edit: fn(edit State)) -> Bool {
   var before = State {}
   before.habitats.insert("pond", Habitat { ..wood, name: "Pond" })
@@ -24,7 +24,7 @@ fn is_allowed(user_id: Str, role: Int = 0, make_edit: fn(edit State)) -> Bool {
   before.species_names.insert("coot", Name { spelling: "Coot" })
   before.species_names.insert("heron", Name { spelling: "Heron" })
   before.species_names.insert("hern", merged_into("heron"))
-  before.outings.insert("1", anns_outing)
+  before.lists.insert("1", anns_list)
   before.field_notes.insert("1", Private("ann", FieldNotes("A nest")))
   var after = copy before, tx = saved_state.fake_tx(user_id, Moment.epoch(), role)
   make_edit(edit after)
@@ -87,38 +87,38 @@ test "a merged name follows the one that it was merged into" {
 }
 
 test "nobody sends a list in someone else's name" {
-  expect is_allowed("ann", current => current.outings.put("2", anns_outing))
-  expect not is_allowed("bo", each(0, leader), current => current.outings.put("2", anns_outing))
+  expect is_allowed("ann", current => current.lists.put("2", anns_list))
+  expect not is_allowed("bo", each(0, leader), current => current.lists.put("2", anns_list))
 }
 
 test "only its author or a leader changes a list" {
-  expect is_allowed("ann", current => current.outings.remove("1"))
-  expect is_allowed("lea", leader, current => current.outings.remove("1"))
-  expect not is_allowed("bo", current => current.outings.remove("1"))
+  expect is_allowed("ann", current => current.lists.remove("1"))
+  expect is_allowed("lea", leader, current => current.lists.remove("1"))
+  expect not is_allowed("bo", current => current.lists.remove("1"))
   expect not is_allowed("bo", current => current.field_notes.remove("1"))
 
-  moved = Outing { ..anns_outing, habitat_id: "lawn", author_id: each("ann", "bo") }
-  expect not is_allowed("bo", current => current.outings.put("1", moved))
+  moved = SentList { ..anns_list, habitat_id: "lawn", author_id: each("ann", "bo") }
+  expect not is_allowed("bo", current => current.lists.put("1", moved))
 }
 
 test "no outing is dated in the future" {
-  tomorrows = Outing { ..anns_outing, day: time.date(Moment.epoch() + 24h) }
-  expect not is_allowed("ann", current => current.outings.put(each("1", "2"), tomorrows))
+  tomorrows = SentList { ..anns_list, day: time.date(Moment.epoch() + 24h) }
+  expect not is_allowed("ann", current => current.lists.put(each("1", "2"), tomorrows))
 }
 
 test "every outing is in a habitat that exists" {
-  lost = Outing { ..anns_outing, habitat_id: "moon" }
-  expect not is_allowed("ann", current => current.outings.put("2", lost))
+  lost = SentList { ..anns_list, habitat_id: "moon" }
+  expect not is_allowed("ann", current => current.lists.put("2", lost))
   expect not is_allowed("lea", leader, current => current.habitats.remove("pond"))
   expect is_allowed("lea", leader, current => current.habitats.remove("lawn"))
 }
 
 test "every name on a list is known" {
-  fanciful = Outing { ..anns_outing, names: Set.of([Text("dodo")]) }
-  expect not is_allowed("ann", current => current.outings.put("2", fanciful))
+  fanciful = SentList { ..anns_list, names: Set.of([Text("dodo")]) }
+  expect not is_allowed("ann", current => current.lists.put("2", fanciful))
 }
 
-test "field notes belong to their outing's author" {
+test "field notes belong to their list's author" {
   notes = FieldNotes("A den")
   expect is_allowed("lea", leader, current => current.field_notes.put("1", Private("ann", notes)))
   expect not is_allowed("ann", current => current.field_notes.put("1", Private("bo", notes)))

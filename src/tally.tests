@@ -1,15 +1,15 @@
 import time
 import ./checklists
 import ./naming
-import ./rows { Outing }
+import ./rows { SentList }
 import ./state { State }
 
 // Each letter is a name.
 fn add(edit db: State, day_of_month: Int, letters: Str, habitat_id: Str = "pond") {
   names = Set.of(letters.split(' ').list().map(letter => naming.learn(edit db, letter)))
   day = time.Date.of(2027, 1, day_of_month) else never
-  id = db.outings.size().zero_pad(3)
-  db.outings.insert(id, Outing { author_id: "ann", habitat_id, day, names })
+  id = db.lists.size().zero_pad(3)
+  db.lists.insert(id, SentList { author_id: "ann", habitat_id, day, names })
 }
 
 fn at_pond(db: State) -> List<Checklist> { checklists.in_habitat(checklists.in_park(db), "pond") }

@@ -67,7 +67,7 @@ spec fn is_renaming(before: State, after: State, old_key: Text, new_key: Text) -
 }
 
 spec fn is_on_a_list(db: State, key: Text) -> Bool {
-  any id: Text { db.outings.row(id) is some(outing) and outing.names.has(key) }
+  any id: Text { db.lists.row(id) is some(list) and list.names.has(key) }
 }
 
 export mutation relabel(user: User, edit db: State, key: Text, change: Edit<Label>) -> Label {

@@ -6,9 +6,9 @@ import ./layout { Layout, Porch }
 import ./account_screen
 import ./catalog_screen
 import ./habitat_screen
-import ./list_screens
+import ./list_forms
+import ./list_screen
 import ./logbook_screen
-import ./outing_screen
 import ./park_screen
 import ./people_screen
 import ./reset_screens

@@ -1,4 +1,4 @@
-// One outing's list, sorted by how much of a discovery each species was.
+// One list, sorted by how much of a discovery each species was.
 import calls
 import icons { Icon }
 import locale
@@ -14,7 +14,7 @@ import ./habitat_card { HabitatCard }
 import ./layout { Shell }
 import ./species_parts { SpeciesName }
 
-view OutingScreen(id: Text) at "/outings/{id}" in Shell {
+view ListScreen(id: Text) at "/outings/{id}" in Shell {
   live report = await Server.logbook.report(id)
   live is_leader = await Server.account.is_leader()
 
@@ -27,11 +27,11 @@ view OutingScreen(id: Text) at "/outings/{id}" in Shell {
       </h1>
       <p>
         "{locale.date(@report.day, style: :full)} · sent by {@report.author}"
-        if @is_leader { <SenderEmail outing_id={id}/> }
+        if @is_leader { <SenderEmail list_id={id}/> }
         if @report.corrected_by is some(leader) { " · corrected by {leader}" }
       </p>
     </hgroup>
-    if @report.editable is some(details) { <OutingButtons id={id} details={details}/> }
+    if @report.editable is some(details) { <ListButtons id={id} details={details}/> }
   </header>
   if @report.editable is some(details) and not details.notes.is_blank() {
     <aside class="card stack">
@@ -47,8 +47,8 @@ view OutingScreen(id: Text) at "/outings/{id}" in Shell {
   </div>
 }
 
-view SenderEmail(outing_id: Str) {
-  live email = Server.people.sender_email(outing_id)
+view SenderEmail(list_id: Str) {
+  live email = Server.people.sender_email(list_id)
 
   if @email is some(some(address)) { " ({address})" }
 }
@@ -89,13 +89,13 @@ view FindItem(find: Find) {
   </li>
 }
 
-view OutingButtons(id: Str, details: Written) {
+view ListButtons(id: Str, details: Written) {
   live decision = calls.deciding_on(details)
 
   fn delete() {
-    detail = "Its list and notes will be gone for good, and the estimates will change."
+    detail = "Its names and notes will be gone for good, and the estimates will change."
     if await dialog.confirm(
-      "Delete this outing?",
+      "Delete this list?",
       detail: detail,
       accept: "Delete it",
       is_destructive: true,
