@@ -95,7 +95,7 @@ test "another volunteer can't tell what someone's field notes say" with scenario
     )
 
     // Nor can they test a guess, by passing it off as what their screen showed.
-    id = bo.send(Server.logbook.entries())[0].id
+    id = bo.send(Server.logbook.entries())[0].party
     _ = bo.post_call(Server.outings.correct(id, retyped(noted, noted)))
     _ = bo.post_call(Server.outings.delete(id, Seen.of(as_saved(noted))))
     try_other_writes([bo, anonymous()])

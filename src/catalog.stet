@@ -6,6 +6,7 @@ import ./account
 import ./checklists { Checklist }
 import ./habitats
 import ./naming { Species }
+import ./rows { OutingKey }
 import ./state { State }
 import ./tally
 
@@ -60,7 +61,8 @@ export query spellings(_user: User, db: State, keys: List<Text>) -> Map<Text, Te
   found
 }
 
-pub data Sighting { key outing_id: Text, day: time.Date, habitat: Text, finder: Text }
+// `finders` has everyone on the outing who listed the species.
+pub data Sighting { key party: Text, day: time.Date, habitat: Text, finders: List<Text> }
 
 // `latest` has the newest first.
 pub data Profile { listed: Listed, first: Sighting, latest: List<Sighting> }
@@ -72,19 +74,25 @@ export query profile(_user: User, db: State, key: Text) -> Profile {
   (species, in_park) = (naming.species_of(db, key), checklists.in_park(db))
   listed = all(db, in_park).first_where(it => it.species.key == species)
     else fail calls.not_found("That species isn't on anyone's list.")
-  seen_on = in_park.filter(checklist => checklist.species.has(species))
+  seen_on = in_park.filter_map(it => if it.species.has(species) { some(it.outing) } else { none })
   Profile {
     listed,
-    first: sighting(db, seen_on[0]),
-    latest: seen_on.last_items(latest_shown).map(checklist => sighting(db, checklist)).reversed(),
+    first: sighting_of(db, species, seen_on[0]),
+    latest: seen_on.last_items(latest_shown)
+      .map(outing => sighting_of(db, species, outing))
+      .reversed(),
   }
 }
 
-pub fn sighting(db: State, checklist: Checklist) -> Sighting {
+fn sighting_of(db: State, species: Str, outing: OutingKey) -> Sighting {
+  sighting(db, outing, checklists.finders(db, outing)[species])
+}
+
+pub fn sighting(db: State, outing: OutingKey, finder_ids: Set<Text>) -> Sighting {
   Sighting {
-    outing_id: checklist.outing_id,
-    day: checklist.day,
-    habitat: habitats.name_of(db, checklist.habitat_id),
-    finder: account.name_of(db, checklist.author_id),
+    party: outing.party,
+    day: outing.day,
+    habitat: habitats.name_of(db, outing.habitat_id),
+    finders: account.names_of(db, finder_ids.keys()),
   }
 }

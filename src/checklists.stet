@@ -1,94 +1,102 @@
 // Outings as they're counted, with every merge applied. All the app's figures start from these.
-import time
 import ./naming
-import ./rows { SentList }
+import ./rows { OutingKey, SentList }
 import ./state { State }
 
+// `list_ids` and `sender_ids` are in the order of sending, and have nothing twice.
 pub data Checklist {
-  outing_id: Text,
-  author_id: Text,
-  habitat_id: Text,
-  day: time.Date,
+  outing: OutingKey,
+  list_ids: List<Text>,
+  sender_ids: List<Text>,
   species: Set<Text>,
 }
 
-// Whether this is a saved outing, with the species that each of its names counts as, and no other.
-pub spec fn is_saved(db: State, list: Checklist) -> Bool {
-  db.lists.row(list.outing_id) is some(outing) and follows_merges(db, list, outing)
+// Whether this list has a name that counts as the species.
+pub spec fn has_species(db: State, list_id: Text, species: Text) -> Bool {
+  db.lists.row(list_id) is some(list)
+    and any key in list.names { naming.counts_as(db, key) == species }
 }
 
-spec fn follows_merges(db: State, list: Checklist, outing: SentList) -> Bool {
-  (list.author_id, list.habitat_id, list.day) == (outing.author_id, outing.habitat_id, outing.day)
-    and (every key in outing.names { list.species.has(naming.counts_as(db, key)) })
-    and every found in list.species {
-      any key in outing.names { naming.counts_as(db, key) == found }
+// Whether this is a saved outing, with just its own lists, and just the species that they have.
+pub spec fn is_saved(db: State, it: Checklist) -> Bool {
+  it.list_ids.size > 0
+    and (every id: Text { it.list_ids.has(id) == (db.outing_of(id) == it.outing) })
+    and (every id in it.list_ids { it.list_ids[0] <= id })
+    and every species: Text {
+      it.species.has(species) == any id in it.list_ids { has_species(db, id, species) }
     }
 }
 
-// The earliest day comes first, and within a day, the list that was sent first.
+// The earliest day comes first, and within a day, the outing that has the list that was sent first.
 spec fn comes_before(one: Checklist, other: Checklist) -> Bool {
-  one.day < other.day or (one.day == other.day and one.outing_id < other.outing_id)
+  one.outing.day < other.outing.day
+    or (one.outing.day == other.outing.day and one.list_ids[0] < other.list_ids[0])
 }
 
-spec fn are_in_order(lists: [Checklist]) -> Bool {
-  every j in 0..lists.size {
-    every i in 0..j { comes_before(lists[i], lists[j]) }
+spec fn are_in_order(all: [Checklist]) -> Bool {
+  every j in 0..all.size {
+    every i in 0..j { comes_before(all[i], all[j]) }
   }
 }
 
-pub fn of_outing(db: State, outing_id: Str, outing: SentList) -> Checklist {
-  claim result.outing_id == outing_id and follows_merges(db, result, outing)
+pub fn species_on(db: State, list: SentList) -> List<Text> {
+  list.names.map(key => naming.species_of(db, key))
+}
 
-  SentList { author_id, habitat_id, day, names, .. } = outing
-  species = Set.of(names.map(key => naming.species_of(db, key)))
-  Checklist { outing_id, author_id, habitat_id, day, species }
+fn of_outing(db: State, outing: OutingKey) -> Checklist {
+  var senders = Set<Text>(), species = Set<Text>()
+  for row in db.lists.all_with_key(it => it.outing, outing) {
+    senders.add(row.value().author_id)
+    for key in row.value().names { species.put(naming.species_of(db, key)) }
+  }
+
+  Checklist { outing, list_ids: db.lists_in(outing), sender_ids: senders.into_list(), species }
 }
 
 pub fn in_park(db: State) -> List<Checklist> {
   // It has every saved outing, each once, and nothing else.
   claim every id: Text {
-    if db.lists.row(id) is not none {
-      any list in result { list.outing_id == id }
+    if db.outing_of(id) is some(outing) {
+      any it in result { it.outing == outing }
     }
   }
 
-  claim result.all_distinct(list => list.outing_id)
-  claim every list in result { is_saved(db, list) }
+  claim result.all_distinct(it => it.outing)
+  claim every it in result { is_saved(db, it) }
   claim are_in_order(result)
 
-  var lists = as_sent(db)
-  lists.sort_by(list => list.day)
-  lists
+  outings = Set.of(db.lists.all().map(row => row.value().outing(row.key())))
+  var all = outings.map(outing => of_outing(db, outing))
+
+  // A list's id sorts after those of the ones that were sent before it.
+  all.sort_by(it => (it.outing.day, it.list_ids[0][..]))
+  all
 }
 
-// An outing's id sorts after those of the lists that were sent before it.
-fn as_sent(db: State) -> List<Checklist> {
-  claim every id: Text {
-    if db.lists.row(id) is not none {
-      any list in result { list.outing_id == id }
+// The ids of those who listed each of an outing's species, in the order of sending.
+pub fn finders(db: State, outing: OutingKey) -> Map<Text, Set<Text>> {
+  var by_species = Map<Text, Set<Text>>()
+  for row in db.lists.all_with_key(it => it.outing, outing) {
+    for species in species_on(db, row.value()) {
+      by_species.get_or_insert(species, Set()).add(row.value().author_id)
     }
   }
 
-  claim every list in result { is_saved(db, list) }
-  claim every j in 0..result.size {
-    every i in 0..j { result[i].outing_id < result[j].outing_id }
-  }
-
-  db.lists.all().map(row => of_outing(db, row.key(), row.value()))
+  by_species
 }
 
 pub fn in_habitat(checklists: [Checklist], habitat_id: Str) -> List<Checklist> {
-  checklists.filter(checklist => checklist.habitat_id == habitat_id)
+  checklists.filter(checklist => checklist.outing.habitat_id == habitat_id)
 }
 
 // A habitat's figures come from all of its outings, each once, and no others.
 pub proof fn habitat_has_its_own_outings(db: State, habitat_id: Text) {
-  spec lists = in_habitat(in_park(db), habitat_id)
+  spec here = in_habitat(in_park(db), habitat_id)
   claim every id: Text {
-    (db.lists.row(id)?.habitat_id == habitat_id) == any list in lists { list.outing_id == id }
+    (db.lists.row(id)?.habitat_id == habitat_id) == any it in here { it.list_ids.has(id) }
   }
 
-  claim lists.all_distinct(list => list.outing_id)
-  claim every list in lists { is_saved(db, list) }
-  claim are_in_order(lists)
+  claim here.all_distinct(it => it.outing)
+  claim every it in here { is_saved(db, it) }
+  claim are_in_order(here)
 }

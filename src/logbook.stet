@@ -13,10 +13,10 @@ import ./state { State }
 import ./tally
 
 pub data Entry {
-  id: Text,
+  party: Text,
   day: time.Date,
   habitat: Text,
-  author: Text,
+  senders: List<Text>,
   species: Int,
   new_here: Int,
 }
@@ -31,7 +31,8 @@ export query entries(_user: User, db: State) -> List<Entry> {
     all.append(entries_in(db, checklists.in_habitat(in_park, habitat.id)))
   }
 
-  all.sorted_by(entry => (entry.day, entry.id[..])).reversed()
+  order = Set.of(in_park.map(checklist => checklist.outing.party))
+  all.sorted_by(entry => order.position(entry.party) else never).reversed()
 }
 
 pub fn entries_in(db: State, in_habitat: [Checklist]) -> List<Entry> {
@@ -39,10 +40,10 @@ pub fn entries_in(db: State, in_habitat: [Checklist]) -> List<Entry> {
   List.filled_by(in_habitat.size, i => {
     checklist = in_habitat[i]
     Entry {
-      id: checklist.outing_id,
-      day: checklist.day,
-      habitat: habitats.name_of(db, checklist.habitat_id),
-      author: account.name_of(db, checklist.author_id),
+      party: checklist.outing.party,
+      day: checklist.outing.day,
+      habitat: habitats.name_of(db, checklist.outing.habitat_id),
+      senders: account.names_of(db, checklist.sender_ids),
       species: checklist.species.size,
       new_here: firsts[i].size,
     }
@@ -82,9 +83,9 @@ export query report(user: User, db: State, id: Text) -> Report {
 }
 
 fn finds(db: State, id: Str, list: SentList) -> List<Find> {
-  in_park = checklists.in_park(db)
-  position = in_park.find_where(it => it.outing_id == id) else panic("every outing is listed")
-  in_park[position].species.keys().sorted().map(key => {
+  (in_park, outing) = (checklists.in_park(db), list.outing(id))
+  position = in_park.find_where(it => it.outing == outing) else panic("every outing is listed")
+  Set.of(checklists.species_on(db, list)).keys().sorted().map(key => {
     merged = list.names.filter(written => written != key and naming.species_of(db, written) == key)
     Find {
       species: naming.species(db, key),
@@ -95,6 +96,6 @@ fn finds(db: State, id: Str, list: SentList) -> List<Find> {
 }
 
 fn novelty(earlier: [Checklist], habitat_id: Str, key: Str) -> Novelty {
-  if earlier.any(it => it.habitat_id == habitat_id and it.species.has(key)) { return :known }
+  if earlier.any(it => it.outing.habitat_id == habitat_id and it.species.has(key)) { return :known }
   if earlier.any(it => it.species.has(key)) { :new_to_habitat } else { :new_to_park }
 }

@@ -31,7 +31,7 @@ pub fn late_list_follows_the_merge(
   proof naming.keys_stay_the_same(old db, db)
   id = outings.send(volunteer, edit db, edit tx, sent)
   in_habitat = checklists.in_habitat(checklists.in_park(db), sent.habitat_id)
-  counted = try in_habitat.first_where(list => list.outing_id == id)
+  counted = try in_habitat.first_where(it => it.list_ids.has(id))
   prove db.lists.row(id) is some(saved)
     and every key: Text { saved.names.has(key) == has_name(old db, sent, key) }
   prove checklists.is_saved(db, counted)

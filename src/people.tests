@@ -238,7 +238,7 @@ test "an account's lists all go or all stay, even if the server crashes or its d
     bo_id = id_of(park.leader, "bo")
     park.leader.send(Server.people.set_disabled(bo_id, true))
     reply = simulate(() => park.leader.post_call(Server.outings.delete_all_by(bo_id, 3)))
-    left = park.ann.send(Server.logbook.entries()).map(entry => entry.id).sorted()
+    left = park.ann.send(Server.logbook.entries()).map(entry => entry.party).sorted()
     expect left == park.anns or (left == park.anns + park.bos and reply.end != :status(200))
   })
 }

@@ -90,7 +90,7 @@ export query overview(_user: User, db: State) -> Overview {
   Overview {
     found: tally.of(in_park).counts().found,
     outings: in_park.size,
-    volunteers: Set.of(in_park.map(checklist => checklist.author_id)).size,
+    volunteers: Set.of(in_park.flat_map(checklist => checklist.sender_ids)).size,
     habitats: all.sorted_by(it => -it.counts.unseen()),
     suggested: suggested(all),
     latest: latest_discoveries(db, in_park),
@@ -129,7 +129,7 @@ fn progress(habitat: Habitat, in_habitat: [Checklist]) -> Progress {
     habitat,
     counts: counted.counts(),
     curve: counted.curve,
-    last_day: in_habitat.last()?.day,
+    last_day: in_habitat.last()?.outing.day,
   }
 }
 
@@ -137,9 +137,11 @@ fn progress(habitat: Habitat, in_habitat: [Checklist]) -> Progress {
 fn latest_discoveries(db: State, in_park: [Checklist]) -> List<Discovery> {
   var latest = List<Discovery>()
   for i, firsts in reverse tally.discoveries(in_park) {
+    if firsts.is_empty() { continue }
+    finders = checklists.finders(db, in_park[i].outing)
     for key in firsts {
       if latest.size == latest_shown { return latest }
-      sighting = catalog.sighting(db, in_park[i])
+      sighting = catalog.sighting(db, in_park[i].outing, finders[key])
       latest.push(Discovery { species: naming.species(db, key), sighting })
     }
   }

@@ -20,11 +20,12 @@ fn sheet(db: State) -> csv.Writer {
   var writer = csv.Writer.for_people(',')
   writer.write_row(["Outing", "Day", "Habitat", "Sent by", "Species", "Group"])
   for i, checklist in checklists.in_park(db) {
-    seen = catalog.sighting(db, checklist)
+    finders = checklists.finders(db, checklist.outing)
     for key in checklist.species.keys().sorted() {
+      seen = catalog.sighting(db, checklist.outing, finders[key])
       species = naming.species(db, key)
-      group = species.group?.label else ""
-      writer.write_row(["{i + 1}", "{seen.day}", seen.habitat, seen.finder, species.name, group])
+      (senders, group) = (seen.finders.join("; "), species.group?.label else "")
+      writer.write_row(["{i + 1}", "{seen.day}", seen.habitat, senders, species.name, group])
     }
   }
 

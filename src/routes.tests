@@ -146,7 +146,7 @@ fn expect_same_screens(park: Park, model: Model, place: Place) {
   expect report.progress.counts
     == Counts { outings: here.size, found: seen.size, once: once.size, twice: twice.size }
   expect report.once.map(it => it.key) == once and report.twice.map(it => it.key) == twice
-  expect report.entries.map(entry => entry.id) == here.map(sent => sent.id)
+  expect report.entries.map(entry => entry.party) == here.map(sent => sent.id)
   for i, entry in report.entries {
     expect report.progress.curve[i] == model.found(here[..i + 1])
     expect entry.species == model.found(here[i..i + 1])

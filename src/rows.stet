@@ -36,7 +36,20 @@ pub data SentList {
   day: time.Date,
   names: Set<Text>,
   corrected_by: Text? = none,  // The last leader who changed it, if that wasn't its author.
+  party: Text? = none,         // This is none until the list joins or leaves an outing.
 } where 1 <= names.size <= max_names
+
+// An outing isn't a row. It's the lists that have this key, so each list is in just one, they all
+// have its habitat and day, and it ends with the last of them. `party` tells it from others on that
+// day, and is also its address.
+pub data OutingKey { habitat_id: Text, day: time.Date, party: Text }
+
+pub OutingKey is Ordered
+
+// A list starts a party under its own id. That stays with the rest if the list leaves.
+pub fn SentList.outing(self, id: Str) -> OutingKey {
+  OutingKey { habitat_id: @habitat_id, day: @day, party: @party else id }
+}
 
 pub type FieldNotes = Text where it.char_count() <= 2_000, "Keep the notes to 2,000 characters."
 

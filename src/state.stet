@@ -5,7 +5,7 @@ import server/private_rows { Private }
 import server/saved_state
 import server/store
 import ./roles { Role }
-import ./rows { FieldNotes, Habitat, Name, PlaceName, SentList, UserName }
+import ./rows { FieldNotes, Habitat, Name, OutingKey, PlaceName, SentList, UserName }
 import ../share/wording
 
 pub type State {
@@ -25,12 +25,17 @@ pub type State {
 
 pub State is store.Tables { lists as "outings" }
 
-pub data ListIndexes { habitat: store.Index<Text>, author: store.Index<Text> }
+pub data ListIndexes {
+  habitat: store.Index<Text>,
+  author: store.Index<Text>,
+  outing: store.Index<OutingKey>,
+}
 
 pub ListIndexes is store.Indexes<Text, SentList> {
-  fn add_keys(edit self, _id: Text, list: SentList) {
+  fn add_keys(edit self, id: Text, list: SentList) {
     @habitat.add(list.habitat_id)
     @author.add(list.author_id)
+    @outing.add(list.outing(id))
   }
 }
 
@@ -41,6 +46,20 @@ pub NameIndexes is store.Indexes<Text, Name> {
     if name.merged_into() is some(species) { @merged_into.add(species) }
     @spelled.add(wording.key_of(name.spelling))
   }
+}
+
+pub spec fn State.outing_of(self, list_id: Text) -> OutingKey? {
+  (try @lists.row(list_id)).outing(list_id)
+}
+
+// The ids of an outing's lists, in the order that they were sent.
+pub fn State.lists_in(self, outing: OutingKey) -> List<Text> {
+  claim every id: Text { result.has(id) == (@outing_of(id) == outing) }
+  claim every j in 0..result.size {
+    every i in 0..j { result[i] < result[j] }
+  }
+
+  @lists.all_with_key(it => it.outing, outing).keys()
 }
 
 // Whether this is the name that a species goes by, and not one that's been merged away.

@@ -34,4 +34,4 @@ with leader_of_new_server() as leader:
 
 with leader_of_new_server() as leader:
     assert lists_by_address(leader) == {"stranger@example.com": 0, "leader@example.com": 1}
-    assert [entry["id"] for entry in leader.call("logbook/entries")] == [kept]
+    assert [entry["party"] for entry in leader.call("logbook/entries")] == [kept]

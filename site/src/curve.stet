@@ -75,7 +75,7 @@ pub view Chart(progress: Progress, entries: [Entry]) {
   <figure>
     <Curve progress={progress} top={@top}>
       <Axes outings={entries.size} top={@top}/>
-      for i, entry in entries key entry.id {
+      for i, entry in entries key entry.party {
         height = progress.curve.get(i) else continue
 
         // This is a shortcut for a pointer. The logbook has the same links for a keyboard.
@@ -84,8 +84,8 @@ pub view Chart(progress: Progress, entries: [Entry]) {
           cx="{percent(i + 1, entries.size)}%"
           cy="{percent(@top - height, @top)}%"
           r={if entries.size > 40 { 2 } else { 5 }}
-          data-tip="{locale.date(entry.day)}, {entry.author}: {entry.new_here} new, making {height}"
-          on.click={router.push("/outings/{entry.id}")}
+          data-tip="{locale.date(entry.day)}, {locale.list(entry.senders)}: {entry.new_here} new, making {height}"
+          on.click={router.push("/outings/{entry.party}")}
         />
       }
     </Curve>

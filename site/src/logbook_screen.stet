@@ -9,11 +9,11 @@ view LogbookScreen() at "/outings" in Shell {
   live columns = [
     column("day", "Day"),
     column("habitat", "Habitat", filter: true),
-    column("author", "Sent by", filter: true),
+    column("senders", "Sent by", filter: true),
     column("species", "Species"),
     column("new_here", "New to the habitat"),
   ]
-  live table = data_table.table(@entries, entry => entry.id, @columns, default_sort: "-day")
+  live table = data_table.table(@entries, entry => entry.party, @columns, default_sort: "-day")
 
   <title>"Outings"</title>
   <hgroup><h1>"Outings"</h1><p>"Every list counts, even one that finds nothing new."</p></hgroup>
@@ -24,9 +24,9 @@ view LogbookScreen() at "/outings" in Shell {
 
 view EntryCell(entry: Entry, field: Str) {
   match field {
-    "day" => <a class="row-link" href="/outings/{entry.id}">{locale.date(entry.day)}</a>
+    "day" => <a class="row-link" href="/outings/{entry.party}">{locale.date(entry.day)}</a>
     "habitat" => "{entry.habitat}"
-    "author" => "{entry.author}"
+    "senders" => "{locale.list(entry.senders)}"
     "species" => "{entry.species}"
     _ if entry.new_here > 0 => <span class="badge success">"+{entry.new_here}"</span>
     else => <span class="muted">"0"</span>

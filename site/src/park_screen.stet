@@ -70,7 +70,9 @@ view Latest(discoveries: [Discovery]) {
         seen = discovery.sighting
         <li>
           <SpeciesName species={discovery.species}/>
-          <small class="muted">"{seen.finder} · {seen.habitat} · {locale.date(seen.day)}"</small>
+          <small class="muted">
+            "{locale.list(seen.finders)} · {seen.habitat} · {locale.date(seen.day)}"
+          </small>
         </li>
       }
     </ul>

@@ -22,7 +22,7 @@ view SpeciesScreen(name: Text) at "/species/{name}" in Shell {
       <h1>{@species.name}</h1>
       first = @profile.first
       <p>
-        "{group_label(@species.group)} · first found by {first.finder} on {locale.date(first.day)}"
+        "{group_label(@species.group)} · first found by {locale.list(first.finders)} on {locale.date(first.day)}"
       </p>
     </hgroup>
     if @is_leader { <TidyButtons listed={@profile.listed}/> }
@@ -79,8 +79,8 @@ view PresenceRow(presence: Presence) {
 
 view SightingRow(sighting: Sighting) {
   <li>
-    <div><a href="/outings/{sighting.outing_id}">{locale.date(sighting.day)}</a></div>
-    <span class="muted">"{sighting.finder} · {sighting.habitat}"</span>
+    <div><a href="/outings/{sighting.party}">{locale.date(sighting.day)}</a></div>
+    <span class="muted">"{locale.list(sighting.finders)} · {sighting.habitat}"</span>
   </li>
 }
 
