@@ -43,7 +43,7 @@ pub fn species_on(db: State, list: SentList) -> List<Text> {
   list.names.map(key => naming.species_of(db, key))
 }
 
-fn of_outing(db: State, outing: OutingKey) -> Checklist {
+pub fn of_outing(db: State, outing: OutingKey) -> Checklist {
   var senders = Set<Text>(), species = Set<Text>()
   for row in db.lists.all_with_key(it => it.outing, outing) {
     senders.add(row.value().author_id)

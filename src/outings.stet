@@ -76,6 +76,8 @@ spec fn changes_one_list(before: State, after: State, id: Text) -> Bool {
     and naming.only_adds_names(before, after)
 }
 
+// Saves the list as a separate outing. The form goes through `sharing.send`, and a page from before
+// outings were shared still calls this.
 export mutation send(user: User, edit db: State, edit tx: Tx, sent: Details) -> Text {
   claim if succeeds {
     is_saved_as(old db, db, result, sent) and changes_one_list(old db, db, result)

@@ -12,6 +12,7 @@ import ./progress
 import ./records
 import ./reset
 import ./review
+import ./sharing
 import ./state { database }
 import ./tidying
 
@@ -33,6 +34,7 @@ pub fn add(edit router: backend.Router) {
   progress.add_routes(edit router)
   reset.add_routes(edit router)
   review.add_routes(edit router)
+  sharing.add_routes(edit router)
   tidying.add_routes(edit router)
   records.add_download(edit router)
   backend.add_sign_out(edit router, database)

@@ -1,4 +1,5 @@
 // The forms for sending an outing's list, and for correcting one.
+import calls
 import drafts
 import editing { Draft }
 import locale
@@ -8,10 +9,12 @@ import widgets/toasts
 import ../../src/account
 import ../../src/catalog { Listed }
 import ../../src/habitats { Habitat }
-import ../../src/outings { Details }
+import ../../src/outings
 import ../../src/rows { FieldNotes }
+import ../../src/sharing { Receipt, Submission }
 import ./correcting { Spellings, TheirChanges }
 import ./layout { Field, Shell }
+import ./outing_choice { OutingChoice }
 import ./park_screen { NoHabitats }
 import ./species_picker { SpeciesPicker }
 
@@ -28,31 +31,56 @@ view SendScreen(habitat: Text = "") at "/send" in Shell {
 
   <hgroup>
     <h1>"What did you find?"</h1>
-    <p>"Send one list for each habitat that your group visited. Include the common species too."</p>
+    <p>"Send a list for each habitat that you visited. Include the common species too."</p>
   </hgroup>
   <SendForm habitat_id={habitat} places={@places} known={@known}/>
 }
 
 view SendForm(habitat_id: Str, places: [Habitat], known: [Listed]) {
   var today = locale.local_date(Clock.now())
-  var draft = Draft<Details>.blank().preset((edit new) => {
+  var draft = Draft<Submission>.blank().preset((edit new) => {
     new.habitat_id.set(habitat_id)
     if @today is some(today) { new.day.set(today) }
   })
+
+  live that_day = Server.sharing.on_day(@draft.habitat_id.text(), @draft.day.value())
+
+  // The day's outings may still be on their way, and that mustn't let the question be skipped.
+  fn check_choice() {
+    if @draft.choice.value() is not some(:undecided) { return }
+    outings = @that_day
+      else await Server.sharing.on_day(@draft.habitat_id.text(), @draft.day.value())
+    if not outings.is_empty() {
+      fail calls.invalid("Choose an outing, or “A separate outing”.", field: "which_outing")
+    }
+  }
 
   <form
     class="list-form"
     edits={edit @draft}
     key={1}
     on.submit={
-      id = await Server.outings.send(form)
+      await check_choice()
+      receipt = await Server.sharing.send(form)
       form.reset()
-      toasts.show("Thank you! Your list has been counted.", kind: :success)
-      router.push("/outings/{id}")
+      acknowledge(receipt)
+      router.push("/outings/{receipt.id}")
     }
   >
     <drafts.Autosave name="new list"/>
-    <PlaceAndDay habitat_id={edit @draft.habitat_id} day={edit @draft.day} places={places}/>
+    <PlaceAndDay
+      habitat_id={edit @draft.habitat_id}
+      day={edit @draft.day}
+      places={places}
+      on.change={@draft.choice.set(:undecided)}
+    />
+    if @that_day is some(outings) {
+      <OutingChoice
+        outings={outings}
+        choice={@draft.choice.value() else :undecided}
+        on.choose={@draft.choice.set(value)}
+      />
+    }
     <SpeciesPicker
       names={@draft.names.value() else []}
       known={known}
@@ -62,6 +90,18 @@ view SendForm(habitat_id: Str, places: [Habitat], known: [Listed]) {
     <NotesField notes={edit @draft.notes}/>
     <footer><button class="primary">"Send this list"</button></footer>
   </form>
+}
+
+fn acknowledge(receipt: Receipt) {
+  if receipt.is_stranded {
+    toasts.show(
+      "The outing that you chose is no longer there, so your list was saved as a separate outing.",
+      kind: :warning,
+      duration: 0s,
+    )
+  } else {
+    toasts.show("Thank you! Your list has been counted.", kind: :success)
+  }
 }
 
 view CorrectScreen(id: Text) at "/outings/{id}/correct" in Shell {
@@ -113,8 +153,13 @@ view CorrectScreen(id: Text) at "/outings/{id}/correct" in Shell {
   </form>
 }
 
-view PlaceAndDay(edit habitat_id: Draft<Text>, edit day: Draft<time.Date>, places: [Habitat]) {
-  <div class="columns">
+view PlaceAndDay(
+  edit habitat_id: Draft<Text>,
+  edit day: Draft<time.Date>,
+  places: [Habitat],
+  ...div,
+) {
+  <div class="columns" ...>
     <div>
       <label>
         "Habitat"

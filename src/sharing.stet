@@ -1,0 +1,71 @@
+// How lists come to share an outing.
+import time
+import server/backend { Tx, User }
+import ./account
+import ./checklists { Checklist }
+import ./outings { Details }
+import ./rows { FieldNotes, OutingKey }
+import ./state { State }
+
+// An outing and the lists that it had when someone was shown it.
+pub data Roster { outing: OutingKey, list_ids: List<Text> }
+
+// What someone needs to tell one of a day's outings from the others.
+pub data Outline { roster: Roster, senders: List<Text>, species: Int }
+
+pub fn outline(db: State, checklist: Checklist) -> Outline {
+  Outline {
+    roster: Roster { outing: checklist.outing, list_ids: checklist.list_ids },
+    senders: account.names_of(db, checklist.sender_ids),
+    species: checklist.species.size,
+  }
+}
+
+// The earliest comes first. `day` is none while a form's is blank.
+export query on_day(_user: User, db: State, habitat_id: Text, day: time.Date?) -> List<Outline> {
+  var found = Set<OutingKey>()
+  for row in db.lists.all_with_key(it => it.habitat, habitat_id) {
+    if row.value().day == day { found.put(row.value().outing(row.key())) }
+  }
+
+  found.map(outing => outline(db, checklists.of_outing(db, outing)))
+}
+
+// An outing may change while a list is being made, so it's chosen by the lists that it has.
+pub type Choice = undecided | separate | alongside(list_ids: List<Text>)
+
+pub data Submission {
+  habitat_id: Text,
+  day: time.Date,
+  names: List<Text>,
+  notes: FieldNotes = "",
+  choice: Choice = :undecided,
+}
+
+pub fn Submission.details(self) -> Details {
+  Details { habitat_id: @habitat_id, day: @day, names: @names, notes: @notes }
+}
+
+// `is_stranded` says that the list is separate because nothing is left of the chosen outing.
+pub data Receipt { id: Text, is_stranded: Bool }
+
+export mutation send(user: User, edit db: State, edit tx: Tx, sent: Submission) -> Receipt {
+  chosen = chosen_outing(db, sent)
+  id = outings.send(user, edit db, edit tx, sent.details())
+  if chosen is some(outing) {
+    _ = db.lists.update(id, list => { list.party = outing.party })
+  }
+
+  Receipt { id, is_stranded: chosen is none and sent.choice is :alongside(_) }
+}
+
+// The outing of the earliest chosen list that's still on the new one's habitat and day.
+fn chosen_outing(db: State, sent: Submission) -> OutingKey? {
+  :alongside(list_ids) = sent.choice else return none
+  for id in list_ids.sorted() {
+    list = db.lists.get(id) else continue
+    if list.habitat_id == sent.habitat_id and list.day == sent.day { return list.outing(id) }
+  }
+
+  none
+}

@@ -1,0 +1,295 @@
+import calls { Edit, Seen }
+import test_tabs { BrowserTab, css }
+import server/scenarios { TestClient, kill, start, wait }
+import ../share/chao2 { Counts, decimal }
+import ./account { joined }
+import ./habitats { add_habitat }
+import ./main { play }
+import ./outings { add_name, date, list_of, park_with_pond, send_list }
+import ./catalog
+import ./logbook
+import ./people
+import ./progress
+import ./tidying
+
+with scenarios
+
+pub const may_1 = "2026-05-01"
+pub const may_2 = "2026-05-02"
+
+pub fn submission(list: Details, choice: Choice) -> Submission {
+  Details { habitat_id, day, names, notes } = list
+  Submission { habitat_id, day, names, notes, choice }
+}
+
+// `anns` and `bos` are the ids of their lists.
+pub data Walk {
+  leader: TestClient,
+  ann: TestClient,
+  bo: TestClient,
+  cy: TestClient,
+  pond: Text,
+  anns: Text,
+  bos: Text,
+}
+
+// Ann and Bo share an outing on May 1, and Cy has one on May 2.
+pub fn shared_walk(anns_notes: FieldNotes = "") -> Walk {
+  ((leader, ann, pond), bo, cy) = (park_with_pond(), joined("bo"), joined("cy"))
+  noted = Details { ..list_of(pond, "Coot, Teal, Wren", may_1), notes: anns_notes }
+  anns = ann.send(Server.outings.send(noted))
+  bos = join(bo, pond, "Coot, Teal, Jay", anns)
+  _ = send_list(cy, pond, "Coot, Newt", may_2)
+  Walk { leader, ann, bo, cy, pond, anns, bos }
+}
+
+// Adds a list for May 1 to the outing that has `other`, and returns its id.
+pub fn join(sender: TestClient, habitat_id: Str, names: Str, other: Str) -> Text {
+  sent = submission(list_of(habitat_id, names, may_1), :alongside([Text(other)]))
+  sender.send(Server.sharing.send(sent)).id
+}
+
+pub fn Walk.figures(self) -> Text {
+  now = @leader.send(Server.progress.report(@pond)).progress
+  Counts { outings, found, once, twice } = now.counts
+  (unseen, curve) = (decimal(now.counts.unseen()), now.curve.map(it => "{it}").join(" "))
+  "{outings} outings, {found} found, {once} once, {twice} twice, {unseen} unseen, curve {curve}"
+}
+
+pub const figures_at_start = "2 outings, 5 found, 4 once, 1 twice, 1.5 unseen, curve 4 5"
+
+// Who was on each of the pond's outings, from the earliest.
+pub fn Walk.parties(self) -> List<Text> {
+  @leader.send(Server.progress.report(@pond)).entries.map(entry => entry.senders.join(" "))
+}
+
+fn Walk.first_finders(self, species: Str) -> Text {
+  @leader.send(Server.catalog.profile(species)).first.finders.join(" ")
+}
+
+// The rows below the heading, without the quotes that a semicolon brings.
+fn Walk.records(self) -> List<Text> {
+  @cy.get("/records.csv").body.lines()[1..].map(row => row.replace("\"", ""))
+}
+
+fn delete_list(sender: TestClient, id: Str) {
+  sender.send(Server.outings.delete(id, Seen.of(sender.send(Server.outings.details(id)))))
+}
+
+fn redate(sender: TestClient, id: Str, day: Str) {
+  was = sender.send(Server.outings.details(id))
+  now = outings.Written { ..was, day: date(day) }
+  _ = sender.send(Server.outings.correct(id, Edit.of(was, now)))
+}
+
+// ## Counting
+
+fn expect_as_at_start(walk: Walk) {
+  expect walk.figures() == figures_at_start
+  expect walk.cy.send(Server.logbook.entries()).map(it => (it.senders.join(" "), it.species))
+    == [("cy", 2), ("ann bo", 4)]
+  expect walk.cy.send(Server.logbook.report(walk.bos)).finds.map(find => find.novelty)
+    == [:new_to_park, :new_to_park, :new_to_park]
+  expect walk.first_finders("teal") == "ann bo" and walk.first_finders("jay") == "bo"
+  expect walk.records() == [
+    "1,2026-05-01,Pond,ann; bo,Coot,",
+    "1,2026-05-01,Pond,bo,Jay,",
+    "1,2026-05-01,Pond,ann; bo,Teal,",
+    "1,2026-05-01,Pond,ann,Wren,",
+    "2,2026-05-02,Pond,cy,Coot,",
+    "2,2026-05-02,Pond,cy,Newt,",
+  ]
+}
+
+test "a shared outing counts once, even with a second list from Ann, and after a restart" {
+  play(() => {
+    walk = shared_walk()
+    expect_as_at_start(walk)
+    _ = join(walk.ann, walk.pond, "Teal", walk.anns)
+    expect_as_at_start(walk)
+    kill()
+    start([])
+    expect_as_at_start(walk)
+    expect walk.leader.send(Server.people.list()).first_where(it => it.name == "ann")?.lists == 2
+  })
+}
+
+test "two companions' names count once when they're merged, and credit both" {
+  play(() => {
+    walk = shared_walk()
+    walk.leader.send(Server.tidying.merge("jay", "wren"))
+    expect walk.figures() == "2 outings, 4 found, 3 once, 1 twice, 0.8 unseen, curve 3 4"
+    expect walk.records().filter(row => row.contains("Wren")) == ["1,2026-05-01,Pond,ann; bo,Wren,"]
+    alias = Seen.of(walk.cy.send(Server.catalog.profile("wren")).listed.aliases[0])
+    _ = walk.leader.send(Server.tidying.undo_merge(alias))
+    expect_as_at_start(walk)
+  })
+}
+
+test "the rest stay together when the first sender's account is cleared" {
+  play(() => {
+    walk = shared_walk()
+    _ = join(joined("dee"), walk.pond, "Frog", walk.anns)
+    ann_id = people.id_of(walk.leader, "ann")
+    walk.leader.send(Server.people.set_disabled(ann_id, true))
+    walk.leader.send(Server.outings.delete_all_by(ann_id, 1))
+    expect walk.parties() == ["bo dee", "cy"] and walk.figures() == figures_at_start
+    expect walk.first_finders("teal") == "bo"
+  })
+}
+
+test "two accounts that show the same name are both named" {
+  play(() => {
+    walk = shared_walk()
+    _ = walk.bo.send(Server.account.rename(Edit.of("bo", "ann")))
+    expect walk.parties() == ["ann ann", "cy"] and walk.first_finders("teal") == "ann ann"
+  })
+}
+
+test "the limit of 500 names is for each list" {
+  play(() => {
+    ((leader, ann, pond), bo) = (park_with_pond(), joined("bo"))
+    first = send_list(ann, pond, List.filled_by(500, i => "Moth {i}").join(","), may_1)
+    _ = join(bo, pond, List.filled_by(500, i => "Fly {i}").join(","), first)
+    counts = leader.send(Server.progress.report(pond)).progress.counts
+    expect (counts.outings, counts.found, counts.has_estimate()) == (1, 1_000, false)
+  })
+}
+
+test "the screens name everyone who listed a species, and count people and outings" with test_tabs {
+  play(() => {
+    walk = shared_walk()
+    tab = walk.cy.open_tab("/")
+    expect tab.is_visible("5 species found on 2 outings by 3 people")
+    expect tab.texts(css(".latest small")).map(it => Text(it.cut_text(" · ").0))
+      == ["cy", "ann and bo", "ann and bo", "ann", "bo"]
+    tab.click("Coot")
+    expect tab.is_visible("Not checked yet · first found by ann and bo on May 1, 2026")
+    expect tab.texts(css(".presences small")) == ["On 2 of 2 outings"]
+    expect tab.texts(css(".sightings span")) == ["cy · Pond", "ann and bo · Pond"]
+  })
+}
+
+// ## Choosing on the send form
+
+const must_choose = "Choose an outing, or “A separate outing”."
+
+// Returns Dee's tab, in which she has ticked Coot for May 1.
+fn Walk.dees_form(self) -> BrowserTab {
+  tab = joined("dee").open_tab("/send?habitat={@pond}")
+  tab.type("Day", may_1)
+  tab.click(css(".regulars label", text: "Coot"))
+  tab
+}
+
+fn choose(tab: BrowserTab, option: Str) { tab.click(css(".outing-choice label", showing: option)) }
+
+fn chosen(tab: BrowserTab) -> List<Text> { tab.texts(css(".outing-choice label:has(:checked)")) }
+
+test "a sender has to choose, if the day already has an outing" with test_tabs {
+  set_time_limit(2m)
+  play(() => {
+    walk = shared_walk()
+    tab = walk.dees_form()
+    expect tab.texts(css(".outing-choice label"))
+      == ["With ann and bo · 4 species", "A separate outing"]
+    tab.click("Send this list")
+    expect tab.is_visible(must_choose) and walk.parties() == ["ann bo", "cy"]
+
+    is_joining = each(true, false)
+    choose(tab, if is_joining { "With ann and bo" } else { "A separate outing" })
+    tab.click("Send this list")
+    expect walk.parties().join(", ")
+      == if is_joining { "ann bo dee, cy" } else { "ann bo, dee, cy" }
+    expect tab.is_visible("Thank you! Your list has been counted.")
+  })
+}
+
+test "changing the habitat or the day asks afresh, even if it's changed back" with test_tabs {
+  set_time_limit(2m)
+  play(() => {
+    walk = shared_walk()
+    _ = add_habitat(walk.leader, "Wood")
+    tab = walk.dees_form()
+    choose(tab, each("With ann and bo", "A separate outing"))
+    tab.type("Habitat", "Wood")
+    expect tab.count(css(".outing-choice")) == 0
+    tab.type("Habitat", "Pond")
+    expect chosen(tab).is_empty()
+
+    choose(tab, "With ann and bo")
+    tab.type("Day", may_2)
+    expect tab.texts(css(".outing-choice label")) == ["With cy · 2 species", "A separate outing"]
+    tab.click("Send this list")
+    expect tab.is_visible(must_choose)
+    choose(tab, "With cy")
+    tab.click("Send this list")
+    expect walk.parties() == ["ann bo", "cy dee"]
+  })
+}
+
+test "a slow or broken network doesn't let a sender skip the choice" with test_tabs {
+  set_time_limit(2m)
+  play(() => {
+    walk = shared_walk()
+    tab = walk.dees_form()
+    if each(true, false) {
+      tab.set_network(:late_request(3s), only: "on_day")
+    } else {
+      tab.set_network(:offline)
+    }
+
+    tab.type("Day", may_2)
+    tab.click("Send this list")
+    wait(each(1s, 10s, 1m))
+    tab.set_network(:ok)
+    wait(1m)
+    tab.click("Send this list")
+    expect tab.is_visible(must_choose) and walk.parties() == ["ann bo", "cy"]
+  })
+}
+
+test "a half-made list keeps its choice" with test_tabs {
+  set_time_limit(2m)
+  play(() => {
+    walk = shared_walk()
+    (tab, is_joining) = (walk.dees_form(), each(true, false))
+    option: Text = if is_joining { "With ann and bo · 4 species" } else { "A separate outing" }
+    choose(tab, option)
+    wait(5s)
+    tab.reload()
+    expect chosen(tab) == [option]
+    tab.click("Send this list")
+    expect walk.parties().join(", ")
+      == if is_joining { "ann bo dee, cy" } else { "ann bo, dee, cy" }
+  })
+}
+
+// What becomes of the outing that Dee has chosen.
+table Meanwhile | parties: Str {
+  ann_deletes   | "bo dee, cy"
+  ann_redates   | "bo dee, ann, cy"
+  both_delete   | "dee, cy"
+}
+
+test "a list joins what's left of the outing that was chosen, or its sender is told"
+    with test_tabs {
+  set_time_limit(5m)
+  (meanwhile, pause) = (each(Meanwhile.all), each(0s, 15s))  // With a pause, the page hears of it.
+  play(() => {
+    walk = shared_walk()
+    tab = walk.dees_form()
+    choose(tab, "With ann and bo")
+    match meanwhile {
+      :ann_deletes => delete_list(walk.ann, walk.anns)
+      :ann_redates => redate(walk.ann, walk.anns, may_2)
+      :both_delete => for id in [walk.anns, walk.bos] { delete_list(walk.leader, id) }
+    }
+
+    wait(pause)
+    tab.click("Send this list")
+    expect walk.parties().join(", ") == meanwhile.parties
+    expect tab.has_text(css("body"), "your list was saved as a separate outing")
+      == (meanwhile == :both_delete)
+  })
+}
