@@ -1,4 +1,5 @@
 // Everyone's outings, and what each one added to the survey.
+import calls
 import fields
 import time
 import server/backend { User }
@@ -9,6 +10,7 @@ import ./habitats
 import ./naming { Species }
 import ./outings
 import ./rows { SentList }
+import ./sharing { Outline }
 import ./state { State }
 import ./tally
 
@@ -19,6 +21,7 @@ pub data Entry {
   senders: List<Text>,
   species: Int,
   new_here: Int,
+  shares_day: Bool,  // Whether the habitat has another outing on that day.
 }
 
 pub Entry is fields.Fields
@@ -39,6 +42,8 @@ pub fn entries_in(db: State, in_habitat: [Checklist]) -> List<Entry> {
   firsts = tally.discoveries(in_habitat)
   List.filled_by(in_habitat.size, i => {
     checklist = in_habitat[i]
+    shares_day =
+      [i - 1, i + 1].any(next => in_habitat.get(next)?.outing.day == checklist.outing.day)
     Entry {
       party: checklist.outing.party,
       day: checklist.outing.day,
@@ -46,6 +51,7 @@ pub fn entries_in(db: State, in_habitat: [Checklist]) -> List<Entry> {
       senders: account.names_of(db, checklist.sender_ids),
       species: checklist.species.size,
       new_here: firsts[i].size,
+      shares_day,
     }
   })
 }
@@ -85,17 +91,60 @@ export query report(user: User, db: State, id: Text) -> Report {
 fn finds(db: State, id: Str, list: SentList) -> List<Find> {
   (in_park, outing) = (checklists.in_park(db), list.outing(id))
   position = in_park.find_where(it => it.outing == outing) else panic("every outing is listed")
-  Set.of(checklists.species_on(db, list)).keys().sorted().map(key => {
+  news = novelties(in_park[..position], list.habitat_id, checklists.species_on(db, list).sorted())
+  news.map((key, novelty) => {
     merged = list.names.filter(written => written != key and naming.species_of(db, written) == key)
     Find {
       species: naming.species(db, key),
-      novelty: novelty(in_park[..position], list.habitat_id, key),
+      novelty,
       written_as: merged.map(written => Text(naming.name(db, written).spelling)),
     }
   })
 }
 
-fn novelty(earlier: [Checklist], habitat_id: Str, key: Str) -> Novelty {
-  if earlier.any(it => it.outing.habitat_id == habitat_id and it.species.has(key)) { return :known }
-  if earlier.any(it => it.species.has(key)) { :new_to_habitat } else { :new_to_park }
+// How new each of these species is, after the earlier outings. They stay in this order.
+fn novelties(earlier: [Checklist], habitat_id: Str, species: [Text]) -> Map<Text, Novelty> {
+  var found = Map.of(species, key => (key, Novelty.new_to_park))
+  for checklist in earlier {
+    is_here = checklist.outing.habitat_id == habitat_id
+    for key in checklist.species {
+      if edit found.get(key) is some(novelty) and novelty != :known {
+        novelty = if is_here { :known } else { :new_to_habitat }
+      }
+    }
+  }
+
+  found
+}
+
+pub data Contribution { key id: Text, sender: Text, species: Int }
+
+pub data OutingReport {
+  outline: Outline,
+  habitat: Text,
+  lists: List<Contribution>,
+  finds: List<Find>,
+}
+
+export query outing(user: User, db: State, party: Text) -> OutingReport {
+  in_park = checklists.in_park(db)
+  position = in_park.find_where(it => it.outing.party == party)
+    else fail calls.not_found("That outing's lists have all been moved or deleted.")
+  checklist = in_park[position]
+  habitat_id = checklist.outing.habitat_id
+  news = novelties(in_park[..position], habitat_id, checklist.species.keys().sorted())
+  OutingReport {
+    outline: sharing.outline(db, checklist),
+    habitat: habitats.name_of(db, habitat_id),
+    lists: checklist.list_ids.map(id => {
+      list = access.list(db, user, id)
+      species = Set.of(checklists.species_on(db, list)).size
+      Contribution { id, sender: account.name_of(db, list.author_id), species }
+    }),
+    finds: news.map((key, novelty) => Find {
+      species: naming.species(db, key),
+      novelty,
+      written_as: [],
+    }),
+  }
 }

@@ -1,9 +1,11 @@
 import test_tabs { css }
 import server/scenarios
 import ./account { joined }
+import ./habitats { add_habitat }
 import ./main { play }
-import ./outings { list_of, park_with_pond }
+import ./outings { list_of, park_with_pond, send_list }
 import ./progress { surveyed_park }
+import ./sharing { join, may_1, shared_walk }
 
 with scenarios
 
@@ -42,5 +44,52 @@ test "only its author and a leader see an outing's notes, or can delete it" with
     tab.click("Delete")
     tab.click("Delete it")
     expect tab.is_visible("Nobody has sent a list yet.")
+  })
+}
+
+test "a shared outing has one row, which leads to all its species and each list" with test_tabs {
+  play(() => {
+    walk = shared_walk()
+    _ = join(walk.ann, walk.pond, "Teal", walk.bos)
+    tab = walk.cy.open_tab("/outings")
+    expect tab.texts(css("tbody td"))
+      == ["May 2, 2026", "Pond", "cy", "2", "+1", "May 1, 2026", "Pond", "ann and bo", "4", "+4"]
+    tab.click("May 1, 2026")
+    expect tab.is_visible("Friday, May 1, 2026 · an outing by ann and bo")
+    expect tab.texts(css(".new_to_park li")) == ["Coot", "Jay", "Teal", "Wren"]
+    expect tab.texts(css(".lists a")) == ["ann's list", "bo's list", "ann's list"]
+    expect tab.texts(css(".lists span")) == ["3 species", "3 species", "1 species"]
+    tab.click("bo's list")
+    expect tab.texts(css(".new_to_park li")) == ["Coot", "Jay", "Teal"]
+  })
+}
+
+test "Outings can be narrowed to those that share a habitat and day with another" with test_tabs {
+  play(() => {
+    walk = shared_walk()
+    _ = send_list(walk.cy, add_habitat(walk.leader, "Wood"), "Oak", may_1)
+    tab = walk.cy.open_tab("/outings")
+    tab.click("Same habitat and day as another")
+    expect tab.is_visible("No two outings share a habitat and day.")
+    _ = send_list(joined("dee"), walk.pond, "Frog", may_1)
+    tab.reload()
+    expect tab.texts(css("tbody td:nth-child(3)")) == ["dee", "ann and bo"]
+  })
+}
+
+test "filtering or searching by a sender finds the outings that they shared" with test_tabs {
+  set_time_limit(2m)
+  play(() => {
+    walk = shared_walk()
+    _ = send_list(walk.bo, walk.pond, "Frog", "2026-05-03")
+    tab = walk.cy.open_tab("/outings")
+    if each(true, false) {
+      tab.type(css("input[type=search]"), "bo")
+    } else {
+      tab.click(css("button[popovertarget]", showing: "Sent by"))
+      tab.click(css("[popover] label", showing: "bo"))
+    }
+
+    expect tab.texts(css("tbody td:nth-child(3)")) == ["bo", "ann and bo"]
   })
 }

@@ -9,6 +9,7 @@ import ./habitat_screen
 import ./list_forms
 import ./list_screen
 import ./logbook_screen
+import ./outing_screen
 import ./park_screen
 import ./people_screen
 import ./reset_screens

@@ -85,7 +85,7 @@ pub view Chart(progress: Progress, entries: [Entry]) {
           cy="{percent(@top - height, @top)}%"
           r={if entries.size > 40 { 2 } else { 5 }}
           data-tip="{locale.date(entry.day)}, {locale.list(entry.senders)}: {entry.new_here} new, making {height}"
-          on.click={router.push("/outings/{entry.party}")}
+          on.click={router.push("/outings/{entry.party}/all")}
         />
       }
     </Curve>

@@ -1,18 +1,15 @@
-// One list, sorted by how much of a discovery each species was.
+// One list, and what its sender or a leader can do with it.
 import calls
 import icons { Icon }
 import locale
 import router
 import widgets/dialog
 import ../../src/account
-import ../../src/logbook { Find, Novelty }
+import ../../src/logbook
 import ../../src/outings { Written }
 import ../../src/people
-import ../../src/progress
-import ./curve
-import ./habitat_card { HabitatCard }
+import ./finds { FindsAndHabitat }
 import ./layout { Shell }
-import ./species_parts { SpeciesName }
 
 view ListScreen(id: Text) at "/outings/{id}" in Shell {
   live report = await Server.logbook.report(id)
@@ -41,52 +38,13 @@ view ListScreen(id: Text) at "/outings/{id}" in Shell {
       </small>
     </aside>
   }
-  <div class="columns">
-    <section class="wide" style.gap="2rem"><Finds all={@report.finds}/></section>
-    <section><h2>"The habitat now"</h2><HabitatNow id={@report.habitat_id}/></section>
-  </div>
+  <FindsAndHabitat finds={@report.finds} habitat_id={@report.habitat_id}/>
 }
 
 view SenderEmail(list_id: Str) {
   live email = Server.people.sender_email(list_id)
 
   if @email is some(some(address)) { " ({address})" }
-}
-
-view HabitatNow(id: Str) {
-  live report = Server.progress.report(id)
-
-  if @report?.progress is some(now) {
-    <HabitatCard progress={now} top={curve.top_for([now.counts])}/>
-  }
-}
-
-view Finds(all: [Find]) {
-  for novelty in Novelty.all {
-    finds = all.filter(find => find.novelty == novelty)
-    if finds.is_empty() { continue }
-    <section class={novelty.name}>
-      <h2>"{heading(novelty)} ({finds.size})"</h2>
-      <ul class="species-list">
-        for find in finds key find.species.key { <FindItem find={find}/> }
-      </ul>
-    </section>
-  }
-}
-
-table heading(novelty: Novelty) -> Str {
-  :new_to_park    => "New to the park"
-  :new_to_habitat => "New to this habitat"
-  :known          => "Seen here before"
-}
-
-view FindItem(find: Find) {
-  <li class.discovery={find.novelty is not :known}>
-    <SpeciesName species={find.species}/>
-    if not find.written_as.is_empty() {
-      <small class="muted">"written as {find.written_as.join(", ")}"</small>
-    }
-  </li>
 }
 
 view ListButtons(id: Str, details: Written) {

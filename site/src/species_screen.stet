@@ -79,7 +79,7 @@ view PresenceRow(presence: Presence) {
 
 view SightingRow(sighting: Sighting) {
   <li>
-    <div><a href="/outings/{sighting.party}">{locale.date(sighting.day)}</a></div>
+    <div><a href="/outings/{sighting.party}/all">{locale.date(sighting.day)}</a></div>
     <span class="muted">"{locale.list(sighting.finders)} · {sighting.habitat}"</span>
   </li>
 }
