@@ -144,6 +144,9 @@ export mutation correct(
   kept = wanted.names.filter_map(line => if line is :kept(key) { some(key) } else { none })
   added = wanted.names.filter_map(line => if line is :added(name) { some(name) } else { none })
   list.names = learn_names(edit db, kept, added)
+
+  // With a new party, it doesn't rejoin its companions if this is corrected back.
+  if (wanted.habitat_id, wanted.day) != (list.habitat_id, list.day) { list.party = tx.new_id() }
   list.habitat_id = wanted.habitat_id
   list.day = wanted.day
   if user.id != list.author_id { list.corrected_by = user.id }

@@ -1,6 +1,7 @@
 // How lists come to share an outing.
 import time
 import server/backend { Tx, User }
+import ./access
 import ./account
 import ./checklists { Checklist }
 import ./outings { Details }
@@ -21,14 +22,38 @@ pub fn outline(db: State, checklist: Checklist) -> Outline {
   }
 }
 
-// The earliest comes first. `day` is none while a form's is blank.
+// `day` is none while a form's is blank.
 export query on_day(_user: User, db: State, habitat_id: Text, day: time.Date?) -> List<Outline> {
+  if day is some(chosen) { outlines(db, habitat_id, chosen) } else { [] }
+}
+
+// The earliest comes first.
+fn outlines(db: State, habitat_id: Str, day: time.Date) -> List<Outline> {
   var found = Set<OutingKey>()
   for row in db.lists.all_with_key(it => it.habitat, habitat_id) {
     if row.value().day == day { found.put(row.value().outing(row.key())) }
   }
 
   found.map(outing => outline(db, checklists.of_outing(db, outing)))
+}
+
+// A list's outing, and the others with its habitat and day. `companions` sent its outing's other
+// lists.
+pub data Placement { own: Roster, companions: List<Text>, others: List<Outline> }
+
+export query placement(user: User, db: State, id: Text) -> Placement {
+  outing = access.list(db, user, id).outing(id)
+  list_ids = db.lists_in(outing)
+  authors = list_ids.filter(it => it != id).map(it => access.list(db, user, it).author_id)
+  Placement {
+    own: Roster { outing, list_ids },
+    companions: account.names_of(db, Set.of(authors).keys()),
+    others: others_beside(db, outing),
+  }
+}
+
+pub fn others_beside(db: State, outing: OutingKey) -> List<Outline> {
+  outlines(db, outing.habitat_id, outing.day).filter(it => it.roster.outing != outing)
 }
 
 // An outing may change while a list is being made, so it's chosen by the lists that it has.

@@ -293,3 +293,40 @@ test "a list joins what's left of the outing that was chosen, or its sender is t
       == (meanwhile == :both_delete)
   })
 }
+
+// ## Correcting a list
+
+test "a list that's given another habitat or day leaves its outing, after a warning"
+    with test_tabs {
+  set_time_limit(2m)
+  play(() => {
+    walk = shared_walk()
+    _ = add_habitat(walk.leader, "Wood")
+    tab = walk.ann.open_tab("/outings/{walk.anns}/correct")
+    add_name(tab, "Frog")
+    expect tab.count(css(".leaving")) == 0
+    tab.type("Habitat", "Wood")
+    expect tab.has_text(css(".leaving"), "will leave the outing that it shares with bo,")
+    tab.type("Habitat", "Pond")
+    expect tab.count(css(".leaving")) == 0
+    tab.type("Day", may_2)
+    expect tab.has_text(css(".leaving"), "will leave the outing that it shares with bo,")
+    tab.click("Save")
+    expect walk.parties() == ["bo", "ann", "cy"]
+  })
+}
+
+test "a list doesn't rejoin its outing when it's corrected back, or follow a companion's" {
+  play(() => {
+    walk = shared_walk()
+    redate(walk.ann, walk.anns, may_2)
+    expect walk.parties() == ["bo", "ann", "cy"] and walk.figures().ends_with("curve 3 4 5")
+    if each(true, false) {
+      redate(walk.ann, walk.anns, may_1)
+    } else {
+      redate(walk.bo, walk.bos, may_2)
+    }
+
+    expect walk.parties() == ["ann", "bo", "cy"]
+  })
+}

@@ -108,7 +108,9 @@ view CorrectScreen(id: Text) at "/outings/{id}/correct" in Shell {
   live details = await Server.outings.details(id)
   live places = await Server.habitats.list()
   live known = await Server.catalog.list()
+  live placement = await Server.sharing.placement(id)
   var draft = Draft.of(@details)
+  live is_leaving = @draft.habitat_id.text() != @details.habitat_id or @draft.day.value() != @details.day
   live lines = @draft.names.value() else []
 
   // If someone else takes a name off the only list that has it, it's no longer among the known.
@@ -130,6 +132,11 @@ view CorrectScreen(id: Text) at "/outings/{id}/correct" in Shell {
   >
     <drafts.Autosave name="correction"/>
     <PlaceAndDay habitat_id={edit @draft.habitat_id} day={edit @draft.day} places={@places}/>
+    if @is_leaving and not @placement.companions.is_empty() {
+      <p class="alert warning leaving" role="alert">
+        "With another habitat or day, this list will leave the outing that it shares with {locale.list(@placement.companions)}, and become a separate outing."
+      </p>
+    }
     <SpeciesPicker
       names={correcting.names_on(@lines, @spellings)}
       known={@known}
