@@ -1,4 +1,5 @@
-// How lists come to share an outing.
+// How lists join an outing, and leave it.
+import calls
 import time
 import server/backend { Tx, User }
 import ./access
@@ -93,4 +94,35 @@ fn chosen_outing(db: State, sent: Submission) -> OutingKey? {
   }
 
   none
+}
+
+// Moves one list to another outing, or with none, makes it separate.
+export mutation move(user: User, edit db: State, edit tx: Tx, id: Text, from: Roster, to: Roster?) {
+  var list = access.list_to_change(db, user, id)
+  check_unchanged(db, from, "This list's outing")
+  if list.outing(id) != from.outing { fail calls.invalid("This list is in another outing.") }
+  if to is some(other) {
+    check_other(db, from, other)
+    list.party = other.outing.party
+  } else {
+    list.party = tx.new_id()
+  }
+
+  db.lists.put(id, list)
+}
+
+fn check_other(db: State, own: Roster, other: Roster) {
+  check_unchanged(db, other, "The other outing")
+  if own.outing == other.outing { fail calls.invalid("Choose two different outings.") }
+  if (own.outing.habitat_id, own.outing.day) != (other.outing.habitat_id, other.outing.day) {
+    fail calls.invalid("Those outings don't have the same habitat and day.")
+  }
+}
+
+// `subject` begins the refusal's sentence.
+fn check_unchanged(db: State, shown: Roster, subject: Str) {
+  now = db.lists_in(shown.outing)
+  if now == shown.list_ids and not now.is_empty() { return }
+  change = if Set.of(shown.list_ids).has_all(Set.of(now)) { "lost" } else { "gained" }
+  fail calls.invalid("{subject} has {change} a list since it was shown, so nothing was changed.")
 }

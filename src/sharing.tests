@@ -82,6 +82,14 @@ fn redate(sender: TestClient, id: Str, day: Str) {
   _ = sender.send(Server.outings.correct(id, Edit.of(was, now)))
 }
 
+// The outing that this list is in now.
+pub fn Walk.roster(self, id: Str) -> Roster { @leader.send(Server.sharing.placement(id)).own }
+
+// Moves a list to the outing that has `other`, or with none, makes it separate.
+pub fn Walk.move(self, sender: TestClient, id: Str, other: Str?) {
+  sender.send(Server.sharing.move(id, @roster(id), other.map(it => @roster(it))))
+}
+
 // ## Counting
 
 fn expect_as_at_start(walk: Walk) {
@@ -269,6 +277,7 @@ test "a half-made list keeps its choice" with test_tabs {
 table Meanwhile | parties: Str {
   ann_deletes   | "bo dee, cy"
   ann_redates   | "bo dee, ann, cy"
+  bo_leaves     | "ann dee, bo, cy"
   both_delete   | "dee, cy"
 }
 
@@ -283,6 +292,7 @@ test "a list joins what's left of the outing that was chosen, or its sender is t
     match meanwhile {
       :ann_deletes => delete_list(walk.ann, walk.anns)
       :ann_redates => redate(walk.ann, walk.anns, may_2)
+      :bo_leaves => walk.move(walk.bo, walk.bos, none)
       :both_delete => for id in [walk.anns, walk.bos] { delete_list(walk.leader, id) }
     }
 
@@ -328,5 +338,122 @@ test "a list doesn't rejoin its outing when it's corrected back, or follow a com
     }
 
     expect walk.parties() == ["ann", "bo", "cy"]
+  })
+}
+
+// ## Moving a list
+
+test "its author or a leader makes a list separate, and moves it back" with test_tabs {
+  play(() => {
+    walk = shared_walk()
+    tab = each(walk.bo, walk.leader).open_tab("/outings/{walk.bos}")
+    expect tab.has_text(css(".placement"), "Shared with ann")
+    for button in ["Make it separate", "Move it"] { tab.click(button) }
+    expect walk.figures() == "3 outings, 5 found, 3 once, 1 twice, 1.0 unseen, curve 3 4 5"
+    expect tab.texts(css(".known li")) == ["Coot", "Teal"]
+      and not tab.is_visible("Make it separate")
+    for button in ["Move to this outing: ann", "Move it"] { tab.click(button) }
+    expect_as_at_start(walk)
+  })
+}
+
+test "a list that has left can be moved back, and other corrections leave it there" {
+  play(() => {
+    walk = shared_walk()
+    for day in [may_2, may_1] { redate(walk.ann, walk.anns, day) }
+    walk.move(walk.ann, walk.anns, walk.bos)
+    expect_as_at_start(walk)
+    was = walk.ann.send(Server.outings.details(walk.anns))
+    now = outings.Written { ..was, names: was.names + [outings.Line.added("Frog")], notes: "Wet" }
+    _ = walk.ann.send(Server.outings.correct(walk.anns, Edit.of(was, now)))
+    expect walk.figures() == "2 outings, 6 found, 5 once, 1 twice, 2.5 unseen, curve 5 6"
+  })
+}
+
+test "when the first list leaves, the rest stay together, and go by their own earliest" {
+  play(() => {
+    walk = shared_walk()
+    dee = joined("dee")
+    apart = send_list(dee, walk.pond, "Frog", may_1)
+    _ = join(walk.cy, walk.pond, "Toad", walk.anns)
+    walk.move(walk.ann, walk.anns, none)
+    expect walk.parties() == ["ann", "bo cy", "dee", "cy"]
+    walk.move(walk.ann, walk.anns, apart)
+    expect walk.parties() == ["ann dee", "bo cy", "cy"]
+    expect dee.send(Server.logbook.entries()).map(it => it.senders[0]) == ["cy", "bo", "ann"]
+  })
+}
+
+test "a move is refused if either outing gains or loses a list as it's asked about" with test_tabs {
+  set_time_limit(2m)
+  (is_own, is_gain, pause) = (each(true, false), each(true, false), each(0s, 15s))
+  play(() => {
+    walk = shared_walk()
+    dees = send_list(joined("dee"), walk.pond, "Frog", may_1)
+    tab = walk.bo.open_tab("/outings/{walk.bos}")
+    tab.click("Move to this outing: dee")
+    changed = if is_own { walk.anns } else { dees }
+    if is_gain {
+      _ = join(walk.cy, walk.pond, "Toad", changed)
+    } else {
+      delete_list(walk.leader, changed)
+    }
+
+    before = walk.parties()
+    wait(pause)
+    tab.click("Move it")
+    subject = if is_own { "This list's outing" } else { "The other outing" }
+    expect tab.has_text(
+      css("body"),
+      "{subject} has {if is_gain { "gained" } else { "lost" }} a list",
+    )
+    expect walk.parties() == before
+  })
+}
+
+test "a move to another day's outing, or by a made-up roster, is refused" {
+  play(() => {
+    walk = shared_walk()
+    own = walk.roster(walk.bos)
+    cys = walk.cy.send(Server.sharing.on_day(walk.pond, date(may_2)))[0].roster
+    unused = Roster {
+      outing: OutingKey { ..own.outing, party: "x".repeat(each(1, 40_000)) },
+      list_ids: [],
+    }
+
+    mistakes: List<(Roster, Roster?, Text)> = [
+      (own, cys, "don't have the same habitat and day"),
+      (own, own, "Choose two different outings."),
+      (own, unused, "The other outing has lost a list"),
+      (cys, none, "This list is in another outing."),
+    ]
+    for (from, to, reason) in mistakes {
+      expect walk.bo.send(Server.sharing.move(walk.bos, from, to)) fails e
+        and e.message.contains(reason)
+    }
+
+    expect_as_at_start(walk)
+  })
+}
+
+test "sharing an outing gives no right to a companion's list, notes or address" with test_tabs {
+  play(() => {
+    walk = shared_walk(anns_notes: "Nest by the sluice")
+    (bo, id, was) = (walk.bo, walk.anns, walk.ann.send(Server.outings.details(walk.anns)))
+    change = Edit.of(was, outings.Written { ..was, notes: "" })
+    expect walk.move(bo, id, none) fails e and e.kind is :forbidden
+    expect bo.send(Server.outings.details(id)) fails e and e.kind is :forbidden
+    expect bo.send(Server.outings.correct(id, change)) fails e and e.kind is :forbidden
+    expect bo.send(Server.outings.delete(id, Seen.of(was))) fails e and e.kind is :forbidden
+    expect bo.send(Server.people.sender_email(id)) fails e and e.kind is :forbidden
+
+    tab = bo.open_tab("/outings/{walk.bos}/correct")
+    for link in ["Cancel", "See the whole outing", "ann's list"] { tab.click(link) }
+    expect tab.count(css("main button")) == 0 and not tab.is_visible("Correct")
+    expect not tab.received_text().contains("sluice") and not tab.received_text().contains("ann@")
+
+    leaders = walk.leader.open_tab(tab.address())
+    expect leaders.is_visible("Nest by the sluice")
+      and leaders.has_text(css("main"), "ann@example.com")
   })
 }

@@ -8,11 +8,14 @@ import ../../src/account
 import ../../src/logbook
 import ../../src/outings { Written }
 import ../../src/people
+import ../../src/sharing
 import ./finds { FindsAndHabitat }
 import ./layout { Shell }
+import ./regrouping { ListsOuting }
 
 view ListScreen(id: Text) at "/outings/{id}" in Shell {
   live report = await Server.logbook.report(id)
+  live placement = await Server.sharing.placement(id)
   live is_leader = await Server.account.is_leader()
 
   <title>"{@report.habitat}, {locale.date(@report.day)}"</title>
@@ -38,6 +41,7 @@ view ListScreen(id: Text) at "/outings/{id}" in Shell {
       </small>
     </aside>
   }
+  <ListsOuting id={id} placement={@placement} may_move={@report.editable is not none}/>
   <FindsAndHabitat finds={@report.finds} habitat_id={@report.habitat_id}/>
 }
 
