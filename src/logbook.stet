@@ -124,6 +124,7 @@ pub data OutingReport {
   habitat: Text,
   lists: List<Contribution>,
   finds: List<Find>,
+  others: List<Outline>,  // These have the same habitat and day.
 }
 
 export query outing(user: User, db: State, party: Text) -> OutingReport {
@@ -146,5 +147,6 @@ export query outing(user: User, db: State, party: Text) -> OutingReport {
       novelty,
       written_as: [],
     }),
+    others: sharing.others_beside(db, checklist.outing),
   }
 }

@@ -111,6 +111,16 @@ export mutation move(user: User, edit db: State, edit tx: Tx, id: Text, from: Ro
   db.lists.put(id, list)
 }
 
+// Moves all of the other outing's lists to `kept`.
+export mutation combine(user: User, edit db: State, kept: Roster, other: Roster) {
+  access.check_leader(user, "combine two outings")
+  check_unchanged(db, kept, "This outing")
+  check_other(db, kept, other)
+  for id in other.list_ids {
+    _ = db.lists.update(id, list => { list.party = kept.outing.party })
+  }
+}
+
 fn check_other(db: State, own: Roster, other: Roster) {
   check_unchanged(db, other, "The other outing")
   if own.outing == other.outing { fail calls.invalid("Choose two different outings.") }

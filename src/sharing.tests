@@ -1,4 +1,5 @@
 import calls { Edit, Seen }
+import tasks
 import test_tabs { BrowserTab, css }
 import server/scenarios { TestClient, kill, start, wait }
 import ../share/chao2 { Counts, decimal }
@@ -455,5 +456,97 @@ test "sharing an outing gives no right to a companion's list, notes or address" 
     leaders = walk.leader.open_tab(tab.address())
     expect leaders.is_visible("Nest by the sluice")
       and leaders.has_text(css("main"), "ann@example.com")
+  })
+}
+
+// ## Combining two outings
+
+test "only a leader combines two outings, and only if they share a habitat and day" with test_tabs {
+  play(() => {
+    walk = shared_walk()
+    walk.move(walk.bo, walk.bos, none)
+    (anns, bos) = (walk.roster(walk.anns), walk.roster(walk.bos))
+    cys = walk.cy.send(Server.sharing.on_day(walk.pond, date(may_2)))[0].roster
+    woods = walk.roster(send_list(walk.bo, add_habitat(walk.leader, "Wood"), "Oak", may_1))
+    expect walk.move(walk.ann, walk.bos, walk.anns) fails e and e.kind is :forbidden
+    expect walk.ann.send(Server.sharing.combine(anns, bos)) fails e
+      and e.message == "Only a survey leader can combine two outings."
+    expect walk.ann.open_tab("/outings/{anns.outing.party}/all").count(css(".combining")) == 0
+    for other in [cys, woods] {
+      expect walk.leader.send(Server.sharing.combine(bos, other)) fails e
+        and e.message == "Those outings don't have the same habitat and day."
+    }
+
+    tab = walk.leader.open_tab("/outings")
+    tab.click("Same habitat and day as another")
+    expect tab.texts(css("tbody td:nth-child(3)")) == ["bo", "ann"]
+    tab.click(css("tbody tr:first-child a"))
+    for button in ["Combine with this outing: ann", "Combine them"] { tab.click(button) }
+    expect tab.texts(css(".lists a")) == ["ann's list", "bo's list"]
+    expect walk.figures() == figures_at_start
+  })
+}
+
+test "a combining is refused if either outing gains a list as it's asked about" with test_tabs {
+  set_time_limit(2m)
+  (is_own, pause) = (each(true, false), each(0s, 15s))
+  play(() => {
+    walk = shared_walk()
+    dees = send_list(joined("dee"), walk.pond, "Frog", may_1)
+    tab = walk.leader.open_tab("/outings/{walk.roster(walk.anns).outing.party}/all")
+    tab.click("Combine with this outing: dee")
+    _ = join(walk.cy, walk.pond, "Toad", if is_own { walk.anns } else { dees })
+    wait(pause)
+    tab.click("Combine them")
+    subject = if is_own { "This outing" } else { "The other outing" }
+    expect tab.has_text(css("body"), "{subject} has gained a list since it was shown")
+    expect walk.parties().size == 3
+
+    tab.click(css(".combining button"))
+    tab.click("Combine them")
+    expect walk.parties() == ["ann bo dee cy", "cy"]
+  })
+}
+
+test "a combining is refused if both outings have gone to another day since they were shown" {
+  play(() => {
+    walk = shared_walk()
+    walk.move(walk.bo, walk.bos, none)
+    combining = Server.sharing.combine(walk.roster(walk.anns), walk.roster(walk.bos))
+    for id in [walk.anns, walk.bos] { redate(walk.leader, id, may_2) }
+    expect walk.leader.send(combining) fails e and e.message.contains("has lost a list")
+  })
+}
+
+test "a combining, a move and a new list cross, and each happens wholly or not at all" {
+  set_time_limit(2m)
+  play(() => {
+    walk = shared_walk()
+    dees = send_list(joined("dee"), walk.pond, "Frog", may_1)
+    (first, second) = (walk.roster(walk.anns), walk.roster(dees))
+    sent = submission(list_of(walk.pond, "Toad", may_1), :alongside([dees]))
+    statuses = simulate(only: [], () => tasks.map_index(3, i => match i {
+      0 => walk.leader.post_call(Server.sharing.combine(first, second)).status()
+      1 => walk.bo.post_call(Server.sharing.move(walk.bos, first, none)).status()
+      else => walk.cy.post_call(Server.sharing.send(sent)).status()
+    }))
+
+    expect match statuses {
+      [200, 400, 200] => walk.parties() == ["ann bo dee cy", "cy"]
+      [400, 200, 200] => walk.parties() == ["ann", "bo", "dee cy", "cy"]
+      else => false
+    }
+  })
+}
+
+test "two outings are combined wholly or not at all, even if the server crashes or its disk fails" {
+  set_time_limit(2m)
+  play(() => {
+    walk = shared_walk()
+    kept = walk.roster(send_list(walk.cy, walk.pond, "Frog", may_1))
+    combining = Server.sharing.combine(kept, walk.roster(walk.anns))
+    reply = simulate(() => walk.leader.post_call(combining))
+    expect walk.parties() == ["ann bo cy", "cy"]
+      or (walk.parties() == ["ann bo", "cy", "cy"] and reply.end != :status(200))
   })
 }

@@ -1,11 +1,14 @@
 // One outing, with the species on any of its lists.
 import locale
+import ../../src/account
 import ../../src/logbook
 import ./finds { FindsAndHabitat }
 import ./layout { Shell }
+import ./regrouping { Combining }
 
 view OutingScreen(party: Text) at "/outings/{party}/all" in Shell {
   live report = await Server.logbook.outing(party)
+  live is_leader = await Server.account.is_leader()
   live outing = @report.outline.roster.outing
 
   <title>"{@report.habitat}, {locale.date(@outing.day)}"</title>
@@ -29,5 +32,6 @@ view OutingScreen(party: Text) at "/outings/{party}/all" in Shell {
       }
     </ul>
   </section>
+  if @is_leader { <Combining own={@report.outline} others={@report.others}/> }
   <FindsAndHabitat finds={@report.finds} habitat_id={@outing.habitat_id}/>
 }

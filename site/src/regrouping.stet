@@ -1,5 +1,5 @@
-// Moving a list between a day's outings. Each question is about the outings as they were when it
-// was asked, so if either changes before the answer, the server says so.
+// Moving a list between a day's outings, and combining two of them. Each question is about the
+// outings as they were when it was asked, so if either changes before the answer, the server says so.
 import locale
 import widgets/dialog
 import widgets/toasts
@@ -47,6 +47,36 @@ pub view ListsOuting(id: Str, placement: Placement, may_move: Bool) {
       </li>
       for other in @shown.others if may_move key other.roster.outing.party {
         <OtherOuting outing={other} verb="Move to" on.choose={move(other)}/>
+      }
+    </ul>
+  </section>
+}
+
+pub view Combining(own: Outline, others: List<Outline>) {
+  var asked_about = others
+  live shown = if combine.running { @asked_about } else { others }
+
+  action combine(other: Outline) {
+    skip if running
+
+    @asked_about = others
+    kept = copy own.roster
+    if await dialog.confirm(
+      "Combine the outing by {locale.list(own.senders)} with the one by {locale.list(other.senders)}?",
+      detail: "They'll count as one outing. Any of its lists can be moved out again.",
+      accept: "Combine them",
+    ) {
+      await Server.sharing.combine(kept, other.roster)
+      toasts.show("They now count as one outing.", kind: :success)
+    }
+  }
+
+  if @shown.is_empty() { return }
+  <section class="combining">
+    <h2>"Was another outing the same walk?"</h2>
+    <ul class="list">
+      for other in @shown key other.roster.outing.party {
+        <OtherOuting outing={other} verb="Combine with" on.choose={combine(other)}/>
       }
     </ul>
   </section>
