@@ -9,6 +9,7 @@ import ./habitats { add_habitat }
 import ./main { play }
 import ./outings { Details, Line, Written, as_saved, list_of, park_with_pond, retyped }
 import ./people { id_of, invitation_code, invited }
+import ./sharing { submission }
 import ./tidying { Label }
 import ./reset
 import ./logbook
@@ -25,8 +26,11 @@ test "each route keeps users apart" with scenarios {
     :shared("/_calls/habitats/park_name"),
     :shared("/_calls/logbook/*"),
     :shared("/_calls/progress/*"),
+    :shared("/_calls/sharing/on_day"),
+    :shared("/_calls/sharing/placement"),
     :shared("/records.csv"),
     :shared_input("/_calls/outings/*", "habitat_id"),
+    :shared_input("/_calls/sharing/*", "habitat_id"),
   ])
 }
 
@@ -94,8 +98,11 @@ test "another volunteer can't tell what someone's field notes say" with scenario
       () => ann.post_call(Server.outings.send(sent)),
     )
 
-    // Nor can they test a guess, by passing it off as what their screen showed.
+    // Nor can they test a guess, by joining the outing and passing it off as what their screen
+    // showed.
     id = bo.send(Server.logbook.entries())[0].party
+    _ = bo.send(Server.sharing.send(submission(sent, :alongside([id]))))
+    _ = bo.post_call(Server.sharing.separate(id, roster(bo, id)))
     _ = bo.post_call(Server.outings.correct(id, retyped(noted, noted)))
     _ = bo.post_call(Server.outings.delete(id, Seen.of(as_saved(noted))))
     try_other_writes([bo, anonymous()])
@@ -105,7 +112,8 @@ test "another volunteer can't tell what someone's field notes say" with scenario
 // The tests above can't make up these requests by themselves.
 fn try_other_writes(outsiders: [TestClient]) {
   leader = signed_in("leader")
-  _ = outings.send_list(leader, add_habitat(leader, "Marsh"), "Hern, Heron")
+  marsh = add_habitat(leader, "Marsh")
+  rosters = List.filled_by(2, _ => roster(leader, outings.send_list(leader, marsh, "Hern, Heron")))
   leader.send(Server.tidying.merge("hern", "heron"))
   alias = Seen.of(leader.send(Server.catalog.profile("heron")).listed.aliases[0])
   for i, outsider in outsiders {
@@ -114,13 +122,21 @@ fn try_other_writes(outsiders: [TestClient]) {
       and e.kind is :forbidden | :signed_out
     expect outsider.send(Server.tidying.undo_merge(alias)) fails e
       and e.kind is :forbidden | :signed_out
+    expect outsider.send(Server.sharing.combine(rosters[0], rosters[1])) fails e
+      and e.kind is :forbidden | :signed_out
     outsider.send(Server.reset.set_password(invitation_code(leader, "guest-{i}"), "a-password"))
   }
 }
 
+// The search can't follow the ids in a roster's list, so it never gets these three to save.
+// routes.tests generates runs in which they do.
 test "no request panics or breaks a rule" (seed: request_search.Seed) with scenarios {
   set_time_limit(10m)
-  request_search.run(play, seed, set_up_users)
+  request_search.run(play, seed, set_up_users, except: [
+    "POST /_calls/sharing/move",
+    "POST /_calls/sharing/separate",
+    "POST /_calls/sharing/combine",
+  ])
 }
 
 const members_only = """
@@ -137,7 +153,7 @@ fn set_up_users(name: Str) -> Customer {
   (leaver, leaver_id) = invited("left-{name}", :leader)
   leader.send(Server.people.set_disabled(leaver_id, true))
   sent = list_of(add_habitat(leader, "Pond {name.size}"), "Coot, Heron, Hern {name.size}")
-  clear_out(leader, sent, name)
+  junk_ids = disabled_senders(leader, sent, name)
   id = user.send(Server.outings.send(sent))
   was = user.send(Server.outings.details(id))
   lines: List<Line> = [
@@ -151,13 +167,15 @@ fn set_up_users(name: Str) -> Customer {
   _ = leader.send(Server.people.sender_email(id))
   invite_guests(leader, user, name)
   tidy_up(leader, "hern {name.size}")
+  share_outings(leader, user, sent)
+  leader.send(Server.outings.delete_all_by(junk_ids[0], 1))
   Customer {
     people: [user],
     staff: [leader],  // They may see every user's data.
     staff_only: [
       "/_calls/people/*", "/_calls/habitats/add", "/_calls/habitats/update",
       "/_calls/habitats/remove", "/_calls/habitats/name_park", "/_calls/review/*",
-      "/_calls/tidying/*", "/_calls/outings/delete_all_by",
+      "/_calls/tidying/*", "/_calls/outings/delete_all_by", "/_calls/sharing/combine",
     ],
     refused: [(signed_out, members_only), (leaver, members_only)],
   }
@@ -185,14 +203,32 @@ fn tidy_up(leader: TestClient, key: Str) {
   leader.send(Server.tidying.merge(key, "heron"))
 }
 
-// Clearing an account only works once, so this clears one and leaves another for the search.
-fn clear_out(leader: TestClient, sent: Details, name: Str) {
-  for is_cleared in [true, false] {
-    (stranger, id) = invited("junk-{is_cleared}-{name}")
+// Each of these only works once, so the tests above can't find one by themselves.
+fn share_outings(leader: TestClient, user: TestClient, sent: Details) {
+  first = user.send(Server.sharing.send(submission(sent, :undecided))).id
+  second = user.send(Server.sharing.send(submission(sent, :alongside([first])))).id
+  third = user.send(Server.sharing.send(submission(sent, :separate))).id
+  leader.send(Server.sharing.combine(roster(user, first), roster(user, third)))
+  user.send(Server.sharing.separate(third, roster(user, third)))
+  for other in [third, first] {
+    user.send(Server.sharing.move(second, roster(user, second), roster(user, other)))
+  }
+
+  user.send(Server.outings.delete(third, Seen.of(as_saved(sent))))
+}
+
+fn roster(viewer: TestClient, id: Str) -> Seen<sharing.Roster> {
+  Seen.of(viewer.send(Server.sharing.placement(id)).own)
+}
+
+// Clearing an account only works once, so there's one to clear and another for the search.
+fn disabled_senders(leader: TestClient, sent: Details, name: Str) -> List<Text> {
+  List.filled_by(2, i => {
+    (stranger, id) = invited("junk-{i}-{name}")
     _ = stranger.send(Server.outings.send(sent))
     leader.send(Server.people.set_disabled(id, true))
-    if is_cleared { leader.send(Server.outings.delete_all_by(id, 1)) }
-  }
+    id
+  })
 }
 
 // Withdrawing or accepting an invitation only works once, so this leaves one open for the search.

@@ -8,6 +8,7 @@ import ./habitats { add_habitat }
 import ./main { play }
 import ./outings { Details, list_of, park_with_pond, retyped, saved_list }
 import ./people { id_of }
+import ./sharing { Roster, submission }
 import ./tidying { Label }
 
 // With so few of each, the steps often meet.
@@ -22,6 +23,9 @@ data Sheet { place: Place, day: Day, words: Words }
 
 type Step =
   | send(Sender, Sheet)
+  | join(Sender, Words, outing: u8, looks_again: Bool)
+  | move(Sender, which: u8, to: u8?, looks_again: Bool)
+  | combine(kept: u8, other: u8, looks_again: Bool)
   | correct(which: u8, sheet: Sheet)
   | delete(which: u8)
   | clear_bo
@@ -30,10 +34,47 @@ type Step =
   | rename(from: Word, to: Word)
   | restart
 
-data Sent { id: Text, sender: Sender, sheet: Sheet }
+// Lists that have the same number for `outing` share one.
+data Sent { id: Text, sender: Sender, sheet: Sheet, outing: Int }
+
+// An outing on a screen that may be behind.
+data Shown { lists: List<Sent>, roster: Seen<Roster> }
 
 // `parents` has every name that's been used, with the one that it's merged into, if any.
-data Model { lists: List<Sent> = [], parents: Map<Word, Word?> = Map() }
+data Model {
+  lists: List<Sent> = [],
+  parents: Map<Word, Word?> = Map(),
+  outings_begun: Int = 0,
+  shown: List<Shown> = [],
+}
+
+fn Model.new_outing(edit self) -> Int {
+  @outings_begun += 1
+  @outings_begun
+}
+
+// Each outing's lists, in the order that outings go.
+fn Model.outings(self) -> List<List<Sent>> {
+  numbers = Set.of(@lists.sorted_by(sent => sent.sheet.day).map(sent => sent.outing))
+  numbers.map(number => @lists.filter(sent => sent.outing == number))
+}
+
+fn Model.is_unchanged(self, shown: Shown) -> Bool {
+  now = @lists.filter(sent => sent.outing == shown.lists[0].outing)
+  now.map(sent => sent.id) == shown.lists.map(sent => sent.id)
+}
+
+fn Model.can_meet(self, one: Shown, other: Shown) -> Bool {
+  (a, b) = (one.lists[0], other.lists[0])
+  @is_unchanged(one)
+    and @is_unchanged(other)
+    and a.outing != b.outing
+    and is_same_walk(a.sheet, b.sheet)
+}
+
+fn is_same_walk(one: Sheet, other: Sheet) -> Bool {
+  (one.place, one.day) == (other.place, other.day)
+}
 
 fn Model.species(self, word: Word) -> Word {
   if @parents.get(word) is some(some(parent)) { @species(parent) } else { word }
@@ -41,11 +82,19 @@ fn Model.species(self, word: Word) -> Word {
 
 fn Model.is_in_use(self, word: Word) -> Bool { @parents.get(word) is some(none) }
 
-fn Model.times_seen(self, lists: [Sent], species: Word) -> Int {
-  lists.count(sent => sent.sheet.words.any(word => @species(word) == species))
+fn Model.finders(self, outing: [Sent], species: Word) -> List<Text> {
+  senders(outing.filter(sent => sent.sheet.words.any(word => @species(word) == species)))
 }
 
-fn Model.found(self, lists: [Sent]) -> Int { Word.all.count(word => @times_seen(lists, word) > 0) }
+fn senders(lists: [Sent]) -> List<Text> { Set.of(lists.map(sent => Text(sent.sender.name))).keys() }
+
+fn Model.times_seen(self, outings: [List<Sent>], species: Word) -> Int {
+  outings.count(outing => not @finders(outing, species).is_empty())
+}
+
+fn Model.found(self, outings: [List<Sent>]) -> Int {
+  Word.all.count(word => @times_seen(outings, word) > 0)
+}
 
 fn Model.learn(edit self, words: [Word]) {
   for word in words {
@@ -60,20 +109,78 @@ fn Park.details(self, sheet: Sheet) -> Details {
   list_of(@habitat_ids[Int(sheet.place)], names, "2027-02-0{sheet.day}")
 }
 
+// Returns false if there are no outings to show.
+fn look(park: Park, edit model: Model, looks_again: Bool) -> Bool {
+  if looks_again or model.shown.is_empty() {
+    model.shown = model.outings().map(lists => Shown {
+      lists,
+      roster: Seen.of(park.ann.send(Server.sharing.placement(lists[0].id)).own),
+    })
+  }
+
+  not model.shown.is_empty()
+}
+
+fn pick<T: Copy>(all: [T], which: u8) -> T { all[Int(which) % all.size] }
+
 // Takes a step on both. The server has to accept just the ones that the model does.
 fn take_step(park: Park, edit model: Model, step: Step) {
   leader = park.leader
   match step {
     :send(sender, sheet) => {
       id = signed_in(sender.name).send(Server.outings.send(park.details(sheet)))
-      model.lists.push(Sent { id, sender, sheet })
+      outing = model.new_outing()
+      model.lists.push(Sent { id, sender, sheet, outing })
       model.learn(sheet.words)
     }
+    :join(sender, words, which, looks_again) => if look(park, edit model, looks_again) {
+      chosen = pick(model.shown, which)
+      sheet = Sheet { ..chosen.lists[0].sheet, words }
+      left = model.lists.filter(sent => {
+        chosen.lists.any(it => it.id == sent.id) and is_same_walk(sent.sheet, sheet)
+      })
+
+      // The order of the ids mustn't matter.
+      sent = submission(park.details(sheet), :alongside(chosen.lists.map(it => it.id).reversed()))
+      receipt = signed_in(sender.name).send(Server.sharing.send(sent))
+      expect receipt.is_stranded == left.is_empty()
+      outing = left.first()?.outing else model.new_outing()
+      model.lists.push(Sent { id: receipt.id, sender, sheet, outing })
+      model.learn(words)
+    }
+    :move(actor, which, target, looks_again) => if look(park, edit model, looks_again) {
+      list = pick(model.shown.flat_map(shown => shown.lists), which)
+      from = model.shown.first_where(shown => shown.lists.has(list)) else never
+      to = target.map(it => pick(model.shown, it))
+      is_fair = actor == list.sender
+        and if to is some(other) { model.can_meet(from, other) } else { model.is_unchanged(from) }
+      reply = signed_in(actor.name).post_call(match to {
+        some(other) => Server.sharing.move(list.id, from.roster, other.roster)
+        none => Server.sharing.separate(list.id, from.roster)
+      })
+
+      expect (actor != list.sender and reply.status() is 403 | 404) or is_accepted(reply) == is_fair
+      outing = to.map(other => other.lists[0].outing) else model.new_outing()
+      for edit sent in model.lists {
+        if is_fair and sent.id == list.id { sent.outing = outing }
+      }
+    }
+    :combine(first, second, looks_again) => if look(park, edit model, looks_again) {
+      (kept, other) = (pick(model.shown, first), pick(model.shown, second))
+      is_fair = model.can_meet(kept, other)
+      expect is_accepted(leader.post_call(Server.sharing.combine(kept.roster, other.roster)))
+        == is_fair
+      for edit sent in model.lists {
+        if is_fair and sent.outing == other.lists[0].outing { sent.outing = kept.lists[0].outing }
+      }
+    }
     :correct(which, sheet) => if not model.lists.is_empty() {
+      apart = model.new_outing()
       edit sent = model.lists[Int(which) % model.lists.size]
       author = signed_in(sent.sender.name)
       change = retyped(saved_list(author, sent.id), park.details(sheet))
       _ = author.send(Server.outings.correct(sent.id, change))
+      if not is_same_walk(sent.sheet, sheet) { sent.outing = apart }
       sent.sheet = sheet
       model.learn(sheet.words)
     }
@@ -114,7 +221,7 @@ fn take_step(park: Park, edit model: Model, step: Step) {
     :rename(from, to) => {
       holder = model.species(to)
       is_fair =
-        model.is_in_use(from) and (holder == from or model.times_seen(model.lists, holder) == 0)
+        model.is_in_use(from) and (holder == from or model.times_seen(model.outings(), holder) == 0)
       change = Edit.of(Label { name: from.name, group: none }, Label { name: to.name, group: none })
       expect is_accepted(leader.post_call(Server.tidying.relabel(from.name, change))) == is_fair
       if is_fair and from != to {
@@ -136,7 +243,7 @@ fn is_accepted(reply: scenarios.Reply) -> Bool {
 
 fn expect_same_screens(park: Park, model: Model, place: Place) {
   id = park.habitat_ids[Int(place)]
-  here = model.lists.filter(sent => sent.sheet.place == place).sorted_by(sent => sent.sheet.day)
+  here = model.outings().filter(lists => lists[0].sheet.place == place)
   seen =
     Word.all.map(word => (Text(word.name), model.times_seen(here, word))).filter(it => it.1 > 0)
   once = seen.filter(it => it.1 == 1).map(it => it.0)
@@ -146,8 +253,11 @@ fn expect_same_screens(park: Park, model: Model, place: Place) {
   expect report.progress.counts
     == Counts { outings: here.size, found: seen.size, once: once.size, twice: twice.size }
   expect report.once.map(it => it.key) == once and report.twice.map(it => it.key) == twice
-  expect report.entries.map(entry => entry.party) == here.map(sent => sent.id)
+  expect report.entries.map(entry => entry.senders) == here.map(lists => senders(lists))
   for i, entry in report.entries {
+    whole = park.ann.send(Server.logbook.outing(entry.party))
+    expect whole.lists.map(list => list.id) == here[i].map(sent => sent.id)
+    expect entry.shares_day == (here.count(it => is_same_walk(it[0].sheet, here[i][0].sheet)) > 1)
     expect report.progress.curve[i] == model.found(here[..i + 1])
     expect entry.species == model.found(here[i..i + 1])
     expect entry.new_here == model.found(here[..i + 1]) - model.found(here[..i])
@@ -161,10 +271,28 @@ fn expect_same_screens(park: Park, model: Model, place: Place) {
   expect cataloged == seen
 }
 
-// Each run starts with names to merge, and with one to spare for a rename.
+fn expect_same_records(park: Park, model: Model) {
+  var wanted = List<Text>()
+  for i, lists in model.outings() {
+    for word in Word.all {
+      finders = model.finders(lists, word)
+      if not finders.is_empty() { wanted.push("{i + 1},{finders.join("; ")},{word.name}") }
+    }
+  }
+
+  rows = park.ann.get("/records.csv").body.replace("\"", "").lines()[1..].map(row => {
+    cells = row.split(',').list()
+    "{cells[0]},{cells[3]},{cells[4]}"
+  })
+
+  expect rows == wanted
+}
+
+// Each run starts with outings to combine, names to merge, and one to spare for a rename.
 const opening: List<Step> = [
   :send(:ann, Sheet { place: :pond, day: 2, words: [:a, :b, :c] }),
   :send(:bo, Sheet { place: :pond, day: 2, words: [:b, :d] }),
+  :join(:bo, [:a], 0, true),
 ]
 
 type Steps = List<Step> where it.size <= 20
@@ -179,6 +307,7 @@ test "the server agrees with a plain model of the survey" (steps: Steps) with sc
     for step in opening + steps {
       take_step(park, edit model, step)
       for place in Place.all { expect_same_screens(park, model, place) }
+      expect_same_records(park, model)
     }
   })
 }

@@ -1,12 +1,12 @@
 // How lists join an outing, and leave it.
-import calls
+import calls { Seen }
 import time
 import server/backend { Tx, User }
 import ./access
 import ./account
 import ./checklists { Checklist }
 import ./outings { Details }
-import ./rows { FieldNotes, OutingKey }
+import ./rows { FieldNotes, OutingKey, SentList }
 import ./state { State }
 
 // An outing and the lists that it had when someone was shown it.
@@ -96,43 +96,55 @@ fn chosen_outing(db: State, sent: Submission) -> OutingKey? {
   none
 }
 
-// Moves one list to another outing, or with none, makes it separate.
-export mutation move(user: User, edit db: State, edit tx: Tx, id: Text, from: Roster, to: Roster?) {
-  var list = access.list_to_change(db, user, id)
-  check_unchanged(db, from, "This list's outing")
-  if list.outing(id) != from.outing { fail calls.invalid("This list is in another outing.") }
-  if to is some(other) {
-    check_other(db, from, other)
-    list.party = other.outing.party
-  } else {
-    list.party = tx.new_id()
-  }
+// Moves one list to another outing.
+export mutation move(user: User, edit db: State, id: Text, from: Seen<Roster>, to: Seen<Roster>) {
+  var list = list_to_move(db, user, id, from)
+  list.party = other_beside(db, list.outing(id), to).party
+  db.lists.put(id, list)
+}
 
+export mutation separate(user: User, edit db: State, edit tx: Tx, id: Text, from: Seen<Roster>) {
+  var list = list_to_move(db, user, id, from)
+  list.party = tx.new_id()
   db.lists.put(id, list)
 }
 
 // Moves all of the other outing's lists to `kept`.
-export mutation combine(user: User, edit db: State, kept: Roster, other: Roster) {
+export mutation combine(user: User, edit db: State, kept: Seen<Roster>, other: Seen<Roster>) {
   access.check_leader(user, "combine two outings")
-  check_unchanged(db, kept, "This outing")
-  check_other(db, kept, other)
-  for id in other.list_ids {
-    _ = db.lists.update(id, list => { list.party = kept.outing.party })
+  own = unchanged(db, kept, "This outing")
+  for id in db.lists_in(other_beside(db, own, other)) {
+    _ = db.lists.update(id, list => { list.party = own.party })
   }
 }
 
-fn check_other(db: State, own: Roster, other: Roster) {
-  check_unchanged(db, other, "The other outing")
-  if own.outing == other.outing { fail calls.invalid("Choose two different outings.") }
-  if (own.outing.habitat_id, own.outing.day) != (other.outing.habitat_id, other.outing.day) {
+fn list_to_move(db: State, user: User, id: Str, from: Seen<Roster>) -> SentList {
+  list = access.list_to_change(db, user, id)
+  if list.outing(id) != unchanged(db, from, "This list's outing") {
+    fail calls.invalid("This list is in another outing.")
+  }
+
+  list
+}
+
+// Returns the outing that was shown, if it can share lists with `own`.
+fn other_beside(db: State, own: OutingKey, seen: Seen<Roster>) -> OutingKey {
+  other = unchanged(db, seen, "The other outing")
+  if own == other { fail calls.invalid("Choose two different outings.") }
+  if (own.habitat_id, own.day) != (other.habitat_id, other.day) {
     fail calls.invalid("Those outings don't have the same habitat and day.")
   }
+
+  other
 }
 
-// `subject` begins the refusal's sentence.
-fn check_unchanged(db: State, shown: Roster, subject: Str) {
-  now = db.lists_in(shown.outing)
-  if now == shown.list_ids and not now.is_empty() { return }
-  change = if Set.of(shown.list_ids).has_all(Set.of(now)) { "lost" } else { "gained" }
-  fail calls.invalid("{subject} has {change} a list since it was shown, so nothing was changed.")
+// Returns the outing that was shown, if it has the same lists. `subject` begins a refusal.
+fn unchanged(db: State, seen: Seen<Roster>, subject: Str) -> OutingKey {
+  outing = seen.value.outing
+  list_ids = db.lists_in(outing)
+  change = if Set.of(seen.value.list_ids).has_all(Set.of(list_ids)) { "lost" } else { "gained" }
+  message = "{subject} has {change} a list since it was shown, so nothing was changed."
+  if list_ids.is_empty() { fail calls.invalid(message) }
+  seen.check_unchanged(Roster { outing, list_ids }, message: message)
+  outing
 }

@@ -1,4 +1,4 @@
-import calls { Edit, Seen }
+import calls { Edit }
 import tasks
 import test_tabs { BrowserTab, css }
 import server/scenarios { TestClient, kill, start, wait }
@@ -84,11 +84,16 @@ fn redate(sender: TestClient, id: Str, day: Str) {
 }
 
 // The outing that this list is in now.
-pub fn Walk.roster(self, id: Str) -> Roster { @leader.send(Server.sharing.placement(id)).own }
+pub fn Walk.roster(self, id: Str) -> Seen<Roster> {
+  Seen.of(@leader.send(Server.sharing.placement(id)).own)
+}
 
 // Moves a list to the outing that has `other`, or with none, makes it separate.
 pub fn Walk.move(self, sender: TestClient, id: Str, other: Str?) {
-  sender.send(Server.sharing.move(id, @roster(id), other.map(it => @roster(it))))
+  match other {
+    some(it) => sender.send(Server.sharing.move(id, @roster(id), @roster(it)))
+    none => sender.send(Server.sharing.separate(id, @roster(id)))
+  }
 }
 
 // ## Counting
@@ -416,17 +421,17 @@ test "a move to another day's outing, or by a made-up roster, is refused" {
   play(() => {
     walk = shared_walk()
     own = walk.roster(walk.bos)
-    cys = walk.cy.send(Server.sharing.on_day(walk.pond, date(may_2)))[0].roster
-    unused = Roster {
-      outing: OutingKey { ..own.outing, party: "x".repeat(each(1, 40_000)) },
+    cys = Seen.of(walk.cy.send(Server.sharing.on_day(walk.pond, date(may_2)))[0].roster)
+    unused = Seen.of(Roster {
+      outing: OutingKey { ..own.value.outing, party: "x".repeat(each(1, 40_000)) },
       list_ids: [],
-    }
+    })
 
-    mistakes: List<(Roster, Roster?, Text)> = [
+    mistakes: List<(Seen<Roster>, Seen<Roster>, Text)> = [
       (own, cys, "don't have the same habitat and day"),
       (own, own, "Choose two different outings."),
       (own, unused, "The other outing has lost a list"),
-      (cys, none, "This list is in another outing."),
+      (cys, own, "This list is in another outing."),
     ]
     for (from, to, reason) in mistakes {
       expect walk.bo.send(Server.sharing.move(walk.bos, from, to)) fails e
@@ -466,12 +471,12 @@ test "only a leader combines two outings, and only if they share a habitat and d
     walk = shared_walk()
     walk.move(walk.bo, walk.bos, none)
     (anns, bos) = (walk.roster(walk.anns), walk.roster(walk.bos))
-    cys = walk.cy.send(Server.sharing.on_day(walk.pond, date(may_2)))[0].roster
+    cys = Seen.of(walk.cy.send(Server.sharing.on_day(walk.pond, date(may_2)))[0].roster)
     woods = walk.roster(send_list(walk.bo, add_habitat(walk.leader, "Wood"), "Oak", may_1))
     expect walk.move(walk.ann, walk.bos, walk.anns) fails e and e.kind is :forbidden
     expect walk.ann.send(Server.sharing.combine(anns, bos)) fails e
       and e.message == "Only a survey leader can combine two outings."
-    expect walk.ann.open_tab("/outings/{anns.outing.party}/all").count(css(".combining")) == 0
+    expect walk.ann.open_tab("/outings/{anns.value.outing.party}/all").count(css(".combining")) == 0
     for other in [cys, woods] {
       expect walk.leader.send(Server.sharing.combine(bos, other)) fails e
         and e.message == "Those outings don't have the same habitat and day."
@@ -493,7 +498,7 @@ test "a combining is refused if either outing gains a list as it's asked about" 
   play(() => {
     walk = shared_walk()
     dees = send_list(joined("dee"), walk.pond, "Frog", may_1)
-    tab = walk.leader.open_tab("/outings/{walk.roster(walk.anns).outing.party}/all")
+    tab = walk.leader.open_tab("/outings/{walk.roster(walk.anns).value.outing.party}/all")
     tab.click("Combine with this outing: dee")
     _ = join(walk.cy, walk.pond, "Toad", if is_own { walk.anns } else { dees })
     wait(pause)
@@ -527,7 +532,7 @@ test "a combining, a move and a new list cross, and each happens wholly or not a
     sent = submission(list_of(walk.pond, "Toad", may_1), :alongside([dees]))
     statuses = simulate(only: [], () => tasks.map_index(3, i => match i {
       0 => walk.leader.post_call(Server.sharing.combine(first, second)).status()
-      1 => walk.bo.post_call(Server.sharing.move(walk.bos, first, none)).status()
+      1 => walk.bo.post_call(Server.sharing.separate(walk.bos, first)).status()
       else => walk.cy.post_call(Server.sharing.send(sent)).status()
     }))
 

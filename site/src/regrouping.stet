@@ -1,5 +1,6 @@
 // Moving a list between a day's outings, and combining two of them. Each question is about the
 // outings as they were when it was asked, so if either changes before the answer, the server says so.
+import calls { Seen }
 import locale
 import widgets/dialog
 import widgets/toasts
@@ -27,7 +28,12 @@ pub view ListsOuting(id: Str, placement: Placement, may_move: Bool) {
       detail: "No other list will move, and the estimates will change.",
       accept: "Move it",
     ) {
-      await Server.sharing.move(id, @asked_about.own, to?.roster)
+      from = Seen.of(@asked_about.own)
+      match to {
+        some(other) => await Server.sharing.move(id, from, Seen.of(other.roster))
+        none => await Server.sharing.separate(id, from)
+      }
+
       toasts.show("Moved to {place}.", kind: :success)
     }
   }
@@ -60,13 +66,13 @@ pub view Combining(own: Outline, others: List<Outline>) {
     skip if running
 
     @asked_about = others
-    kept = copy own.roster
+    kept = Seen.of(own.roster)
     if await dialog.confirm(
       "Combine the outing by {locale.list(own.senders)} with the one by {locale.list(other.senders)}?",
       detail: "They'll count as one outing. Any of its lists can be moved out again.",
       accept: "Combine them",
     ) {
-      await Server.sharing.combine(kept, other.roster)
+      await Server.sharing.combine(kept, Seen.of(other.roster))
       toasts.show("They now count as one outing.", kind: :success)
     }
   }
