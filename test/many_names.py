@@ -67,7 +67,7 @@ def check_queue(client, habitat):
 
     queue = client.call("review/queue")
     assert queue["total"] == 100_002
-    assert queue["first"][0]["lookalike"]["species"]["name"] == "Zebra spidre"
+    assert queue["first"][0]["lookalike"]["species"]["name"] == "Zebra spider"
 
 
 random.seed(1)
