@@ -35,6 +35,8 @@ main section { border-top-color: color-mix(in srgb, var(--found) 35%, transparen
 .species { display: inline-flex; align-items: center; gap: 0.5rem; color: inherit; font-weight: 500; text-decoration: none }
 .species:hover { text-decoration: underline }
 .species svg { flex: none; color: var(--found) }
+.unchecked-key { display: flex; align-items: center; gap: 0.5rem; font-size: 0.85rem }
+.unchecked-key svg { flex: none; color: var(--found) }
 .list-form { max-width: none }
 .also { display: block; padding-inline-start: 1.5rem }
 .presences meter { align-self: center; width: 9rem }

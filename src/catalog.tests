@@ -41,3 +41,31 @@ test "a name with odd characters still has a screen" with test_tabs {
     expect tab.texts(css("h1")) == [name]
   })
 }
+
+test "an unchecked name's circle is left off the forms, and has a key elsewhere" with test_tabs {
+  set_time_limit(2m)
+  play(() => {
+    (leader, ann, pond) = park_with_pond()
+    id = send_list(ann, pond, "Coot")
+    (tab, is_checked) = (leader.open_tab("/tidy"), each(false, true))
+    if is_checked { tab.click("File Coot under Birds") }
+    for address in [
+      "/",
+      "/habitats/{pond}",
+      "/outings/{id}",
+      "/outings/{id}/all",
+      "/species",
+      "/tidy",
+    ] {
+      tab.visit(address)
+      expect (address, tab.has_text(css("main"), "A dashed circle marks"))
+        == (address, not is_checked)
+    }
+
+    for address in ["/send?habitat={pond}", "/outings/{id}/correct"] {
+      tab.visit(address)
+      expect tab.texts(css(".regulars label")) == ["Coot"]
+      expect tab.count(css(".regulars svg")) == if is_checked { 1 } else { 0 }
+    }
+  })
+}

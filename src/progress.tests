@@ -93,6 +93,7 @@ test "a habitat's screen shows its working, and the species behind each count" w
     expect tab.is_visible("So about 67% of what's here has been found.")
     expect tab.texts(css(".once li")) == ["Frog", "Grey heron", "Newt", "Teal", "Wren"]
     expect tab.texts(css(".twice li")) == ["Heron"] and tab.texts(css(".often li")) == ["Coot"]
+    expect tab.texts(css(".elsewhere h2")) == ["Common elsewhere, and not yet found here (8)"]
     expect tab.texts(css(".elsewhere li"))
       == ["Oak", "Ash", "Ivy", "Yew", "Elm", "Owl", "Jay", "Fox"]
   })

@@ -5,7 +5,7 @@ import extra/data_table { column }
 import ../../src/catalog { Listed }
 import ../../src/naming { Species }
 import ./layout { Shell }
-import ./species_parts { group_label, outing_count, SpeciesName }
+import ./species_parts { group_label, outing_count, SpeciesName, UncheckedKey }
 
 data Row { species: Species, aliases: Text, group: Text, habitats: Text, outings: Int }
 
@@ -54,4 +54,5 @@ view CatalogScreen() at "/species" in Shell {
       }
     }
   </data_table.DataTable>
+  <UncheckedKey among={@all.map(listed => listed.species)}/>
 }

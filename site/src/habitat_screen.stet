@@ -6,7 +6,7 @@ import ../../src/progress
 import ./curve { Chart, Legend }
 import ./habitat_card { Cautions, estimate }
 import ./layout { Shell }
-import ./species_parts { SpeciesName }
+import ./species_parts { SpeciesName, UncheckedKey }
 
 view HabitatScreen(id: Text) at "/habitats/{id}" in Shell {
   live report = await Server.progress.report(id)
@@ -40,9 +40,10 @@ view HabitatScreen(id: Text) at "/habitats/{id}" in Shell {
   <SpeciesSection class="often" heading="Seen on three or more" all={@report.often}/>
   <SpeciesSection
     class="elsewhere"
-    heading="Some to look out for, from elsewhere in the park"
+    heading="Common elsewhere, and not yet found here"
     all={@report.elsewhere}
   />
+  <UncheckedKey among={@report.once + @report.twice + @report.often + @report.elsewhere}/>
 }
 
 view Figures(counts: Counts) {

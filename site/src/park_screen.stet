@@ -6,7 +6,7 @@ import ../../src/progress { Discovery }
 import ./curve { Legend }
 import ./habitat_card { HabitatCard }
 import ./layout { Shell }
-import ./species_parts { SpeciesName }
+import ./species_parts { SpeciesName, UncheckedKey }
 import ./suggestion_card { SuggestionCard }
 import ../../src/account
 
@@ -76,5 +76,6 @@ view Latest(discoveries: [Discovery]) {
         </li>
       }
     </ul>
+    <UncheckedKey among={discoveries.map(discovery => discovery.species)}/>
   </section>
 }

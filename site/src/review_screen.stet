@@ -9,7 +9,7 @@ import ../../src/review { Unchecked }
 import ../../src/tidying { Label }
 import ./layout { Shell }
 import ./merge_dialog { MergeDialog }
-import ./species_parts { GroupIcon, outing_count, SpeciesName }
+import ./species_parts { GroupIcon, outing_count, SpeciesName, UncheckedKey }
 
 view ReviewScreen() at "/tidy" in Shell {
   live waiting = await Server.review.queue()
@@ -27,6 +27,7 @@ view ReviewScreen() at "/tidy" in Shell {
   } else {
     <section>
       <h2>"{@waiting.total.with_noun("name", "names")} to check"</h2>
+      <UncheckedKey among={@waiting.first.map(it => it.listed.species)}/>
       <GroupKey/>
       <ul class="list queue" tabindex="-1">
         for unchecked in @waiting.first key unchecked.listed.species.key {

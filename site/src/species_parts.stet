@@ -24,6 +24,14 @@ pub view SpeciesName(species: Species) {
   </a>
 }
 
+// Says what the dashed circle means, if any of these has one.
+pub view UncheckedKey(among: [Species]) {
+  if among.all(species => species.group is not none) { return }
+  <p class="muted unchecked-key">
+    <GroupIcon group={none}/>"A dashed circle marks a name that a leader hasn't checked yet."
+  </p>
+}
+
 pub fn group_label(group: Group?) -> Text { group?.label else "Not checked yet" }
 
 pub fn outing_count(listed: Listed) -> Int { listed.presences.sum(presence => presence.seen_on) }

@@ -111,7 +111,9 @@ view Regulars(found: Set<Text>, known: [Listed], habitat_id: Str, on.tick: (Spec
             on.change={on.tick((listed.species, checked))}
           />
           <span>{listed.species.name}</span>
-          <GroupIcon group={listed.species.group}/>
+
+          // An unchecked name's dashed circle would look like a second box.
+          if listed.species.group is some(group) { <GroupIcon group={group}/> }
         </label>
       }
     </div>
