@@ -77,18 +77,20 @@ export query profile(_user: User, db: State, key: Text) -> Profile {
   seen_on = in_park.filter_map(it => if it.species.has(species) { some(it.outing) } else { none })
   Profile {
     listed,
-    first: sighting_of(db, species, seen_on[0]),
+    first: sighting(db, seen_on[0], species),
     latest: seen_on.last_items(latest_shown)
-      .map(outing => sighting_of(db, species, outing))
+      .map(outing => sighting(db, outing, species))
       .reversed(),
   }
 }
 
-fn sighting_of(db: State, species: Str, outing: OutingKey) -> Sighting {
-  sighting(db, outing, checklists.finders(db, outing)[species])
-}
+pub fn sighting(db: State, outing: OutingKey, species: Str) -> Sighting {
+  names = naming.aliases_of(db, species) + [Text(species)]
+  var finder_ids = Set<Text>()
+  for row in db.lists.all_with_key(it => it.outing, outing) {
+    if names.any(key => row.value().names.has(key)) { finder_ids.add(row.value().author_id) }
+  }
 
-pub fn sighting(db: State, outing: OutingKey, finder_ids: Set<Text>) -> Sighting {
   Sighting {
     party: outing.party,
     day: outing.day,

@@ -47,6 +47,7 @@ pub fn of_outing(db: State, outing: OutingKey) -> Checklist {
   var senders = Set<Text>(), species = Set<Text>()
   for row in db.lists.all_with_key(it => it.outing, outing) {
     senders.add(row.value().author_id)
+    species.reserve(row.value().names.size)
     for key in row.value().names { species.put(naming.species_of(db, key)) }
   }
 
@@ -71,18 +72,6 @@ pub fn in_park(db: State) -> List<Checklist> {
   // A list's id sorts after those of the ones that were sent before it.
   all.sort_by(it => (it.outing.day, it.list_ids[0][..]))
   all
-}
-
-// The ids of those who listed each of an outing's species, in the order of sending.
-pub fn finders(db: State, outing: OutingKey) -> Map<Text, Set<Text>> {
-  var by_species = Map<Text, Set<Text>>()
-  for row in db.lists.all_with_key(it => it.outing, outing) {
-    for species in species_on(db, row.value()) {
-      by_species.get_or_insert(species, Set()).add(row.value().author_id)
-    }
-  }
-
-  by_species
 }
 
 pub fn in_habitat(checklists: [Checklist], habitat_id: Str) -> List<Checklist> {

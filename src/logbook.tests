@@ -93,3 +93,13 @@ test "filtering or searching by a sender finds the outings that they shared" wit
     expect tab.texts(css("tbody td:nth-child(3)")) == ["bo", "ann and bo"]
   })
 }
+
+test "the logbook sorts by its senders' names" with test_tabs {
+  play(() => {
+    walk = shared_walk()
+    _ = send_list(walk.bo, walk.pond, "Frog", "2026-05-03")
+    tab = walk.cy.open_tab("/outings")
+    tab.click(css("th button", showing: "Sent by"))
+    expect tab.texts(css("tbody td:nth-child(3)")) == ["ann and bo", "bo", "cy"]
+  })
+}

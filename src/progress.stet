@@ -137,11 +137,9 @@ fn progress(habitat: Habitat, in_habitat: [Checklist]) -> Progress {
 fn latest_discoveries(db: State, in_park: [Checklist]) -> List<Discovery> {
   var latest = List<Discovery>()
   for i, firsts in reverse tally.discoveries(in_park) {
-    if firsts.is_empty() { continue }
-    finders = checklists.finders(db, in_park[i].outing)
     for key in firsts {
       if latest.size == latest_shown { return latest }
-      sighting = catalog.sighting(db, in_park[i].outing, finders[key])
+      sighting = catalog.sighting(db, in_park[i].outing, key)
       latest.push(Discovery { species: naming.species(db, key), sighting })
     }
   }

@@ -4,8 +4,9 @@ import server/backend
 import server/http { Request, SignedIn }
 import server/sheets
 import server/verbs { Verbs }
-import ./catalog
-import ./checklists
+import ./account
+import ./checklists { Checklist }
+import ./habitats
 import ./naming
 import ./state { database, State }
 
@@ -20,14 +21,33 @@ fn sheet(db: State) -> csv.Writer {
   var writer = csv.Writer.for_people(',')
   writer.write_row(["Outing", "Day", "Habitat", "Sent by", "Species", "Group"])
   for i, checklist in checklists.in_park(db) {
-    finders = checklists.finders(db, checklist.outing)
-    for key in checklist.species.keys().sorted() {
-      seen = catalog.sighting(db, checklist.outing, finders[key])
+    (day, habitat) = ("{checklist.outing.day}", habitats.name_of(db, checklist.outing.habitat_id))
+    for (key, senders) in credits(db, checklist) {
       species = naming.species(db, key)
-      (senders, group) = (seen.finders.join("; "), species.group?.label else "")
-      writer.write_row(["{i + 1}", "{seen.day}", seen.habitat, senders, species.name, group])
+      group = species.group?.label else ""
+      writer.write_row(["{i + 1}", day, habitat, senders, species.name, group])
     }
   }
 
   writer
+}
+
+// Each of an outing's species in order, with the names of those who listed it.
+fn credits(db: State, checklist: Checklist) -> List<(Text, Text)> {
+  keys = checklist.species.keys().sorted()
+
+  // Most outings have one sender, and looking through their lists again would slow the download.
+  if checklist.sender_ids is [only] {
+    name = account.name_of(db, only)
+    return keys.map(key => (key, name))
+  }
+
+  var finder_ids = Map<Text, Set<Text>>()
+  for row in db.lists.all_with_key(it => it.outing, checklist.outing) {
+    for key in checklists.species_on(db, row.value()) {
+      finder_ids.get_or_insert(key, Set()).add(row.value().author_id)
+    }
+  }
+
+  keys.map(key => (key, account.names_of(db, finder_ids[key].keys()).join("; ")))
 }

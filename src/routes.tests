@@ -288,6 +288,15 @@ fn expect_same_records(park: Park, model: Model) {
   expect rows == wanted
 }
 
+fn expect_same_credits(park: Park, model: Model, species: Word) {
+  wanted =
+    model.outings().map(lists => model.finders(lists, species)).filter(it => not it.is_empty())
+  first = wanted.first() else return
+  profile = park.ann.send(Server.catalog.profile(species.name))
+  expect profile.first.finders == first
+  expect profile.latest.map(sighting => sighting.finders) == wanted.last_items(8).reversed()
+}
+
 // Each run starts with outings to combine, names to merge, and one to spare for a rename.
 const opening: List<Step> = [
   :send(:ann, Sheet { place: :pond, day: 2, words: [:a, :b, :c] }),
@@ -307,6 +316,7 @@ test "the server agrees with a plain model of the survey" (steps: Steps) with sc
     for step in opening + steps {
       take_step(park, edit model, step)
       for place in Place.all { expect_same_screens(park, model, place) }
+      for word in Word.all { expect_same_credits(park, model, word) }
       expect_same_records(park, model)
     }
   })

@@ -30,6 +30,10 @@ class Client:
             self.headers["cookie"] = cookie.split(";")[0]
         return json.loads(body)
 
+    def join(self, other, sent):
+        """Adds a list to the outing that has the list `other`, and returns its id."""
+        return self.call("sharing/send", sent={**sent, "choice": {"alongside": [other]}})["id"]
+
 
 @contextlib.contextmanager
 def leader_of_new_server(email="leader@example.com"):

@@ -16,7 +16,10 @@ HABITATS, OUTINGS, NAMES, MERGES = 8, 2_000, 2_000, 150
 
 
 def send_lists(client, names):
-    """Returns each habitat's lists, in the order of their days. The first is as large as can be."""
+    """Returns the species on each habitat's outings, in the order of their days.
+
+    The first list is as large as can be, and every fourth outing has two.
+    """
     details = {"directions": "", "is_closed": False}
     lists = {
         client.call("habitats/add", details={**details, "name": f"Plot {n}"}): []
@@ -29,8 +32,12 @@ def send_lists(client, names):
         found = random.choices(names, weights, k=50) if n else largest
         day = datetime.date(2010, 1, 1) + datetime.timedelta(days=n // 2 * 4)
         sent = {"habitat_id": habitat, "day": str(day), "names": found, "notes": ""}
-        client.call("outings/send", sent=sent)
+        first = client.call("outings/send", sent=sent)
         lists[habitat].append(set(found))
+        if n % 4 == 0:
+            also = random.choices(names, weights, k=50)
+            client.join(first, {**sent, "names": also})
+            lists[habitat][-1].update(also)
     return lists
 
 

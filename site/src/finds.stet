@@ -7,7 +7,9 @@ import ./species_parts { SpeciesName, UncheckedKey }
 
 pub view FindsAndHabitat(finds: [Find], habitat_id: Str) {
   <div class="columns">
-    <section class="wide" style.gap="2rem"><Finds all={finds}/><UncheckedKey among={finds.map(find => find.species)}/></section>
+    <section class="wide" style.gap="2rem">
+      <Finds all={finds}/><UncheckedKey among={finds.map(find => find.species)}/>
+    </section>
     <section><h2>"The habitat now"</h2><HabitatNow id={habitat_id}/></section>
   </div>
 }

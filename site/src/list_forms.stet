@@ -48,8 +48,8 @@ view SendForm(habitat_id: Str, places: [Habitat], known: [Listed]) {
   // The day's outings may still be on their way, and that mustn't let the question be skipped.
   fn check_choice() {
     if @draft.choice.value() is not some(:undecided) { return }
-    outings = @that_day
-      else await Server.sharing.on_day(@draft.habitat_id.text(), @draft.day.value())
+    outings =
+      @that_day else await Server.sharing.on_day(@draft.habitat_id.text(), @draft.day.value())
     if not outings.is_empty() {
       fail calls.invalid("Choose an outing, or “A separate outing”.", field: "which_outing")
     }
@@ -110,7 +110,8 @@ view CorrectScreen(id: Text) at "/outings/{id}/correct" in Shell {
   live known = await Server.catalog.list()
   live placement = await Server.sharing.placement(id)
   var draft = Draft.of(@details)
-  live is_leaving = @draft.habitat_id.text() != @details.habitat_id or @draft.day.value() != @details.day
+  live is_leaving =
+    @draft.habitat_id.text() != @details.habitat_id or @draft.day.value() != @details.day
   live lines = @draft.names.value() else []
 
   // If someone else takes a name off the only list that has it, it's no longer among the known.

@@ -18,7 +18,17 @@ view LogbookScreen(edit same_day: Bool = false) at "/outings" in Shell {
 
   <title>"Outings"</title>
   <hgroup><h1>"Outings"</h1><p>"Every list counts, even one that finds nothing new."</p></hgroup>
-  <data_table.DataTable table={@table} label="Outings" empty={if @same_day { "No two outings share a habitat and day." } else { "Nobody has sent a list yet." }}>
+  <data_table.DataTable
+    table={@table}
+    label="Outings"
+    empty={
+      if @same_day {
+        "No two outings share a habitat and day."
+      } else {
+        "Nobody has sent a list yet."
+      }
+    }
+  >
     view filters() {
       <label>
         <input type="checkbox" checked={edit @same_day}/>"Same habitat and day as another"

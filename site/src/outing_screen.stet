@@ -32,6 +32,8 @@ view OutingScreen(party: Text) at "/outings/{party}/all" in Shell {
       }
     </ul>
   </section>
-  if @is_leader { <Combining own={@report.outline} others={@report.others}/> }
+  if @is_leader {
+    <Combining own={@report.outline} others={@report.others}/>
+  }
   <FindsAndHabitat finds={@report.finds} habitat_id={@outing.habitat_id}/>
 }

@@ -1,5 +1,6 @@
 // Moving a list between a day's outings, and combining two of them. Each question is about the
-// outings as they were when it was asked, so if either changes before the answer, the server says so.
+// outings as they were when it was asked, so if either changes before the answer, the server says
+// so.
 import calls { Seen }
 import locale
 import widgets/dialog
@@ -28,9 +29,10 @@ pub view ListsOuting(id: Str, placement: Placement, may_move: Bool) {
       detail: "No other list will move, and the estimates will change.",
       accept: "Move it",
     ) {
-      from = Seen.of(@asked_about.own)
-      match to {
-        some(other) => await Server.sharing.move(id, from, Seen.of(other.roster))
+      // allow(unchecked-edit): The outings were held as they were shown, from before the question.
+      (from, other) = (Seen.of(@asked_about.own), to.map(it => Seen.of(it.roster)))
+      match other {
+        some(seen) => await Server.sharing.move(id, from, seen)
         none => await Server.sharing.separate(id, from)
       }
 
@@ -44,7 +46,11 @@ pub view ListsOuting(id: Str, placement: Placement, may_move: Bool) {
     <ul class="list">
       <li>
         <div>
-          if @is_shared { "Shared with {locale.list(@shown.companions)}" } else { "A separate outing" }
+          if @is_shared {
+            "Shared with {locale.list(@shown.companions)}"
+          } else {
+            "A separate outing"
+          }
           <small>
             <a href="/outings/{@shown.own.outing.party}/all">"See the whole outing"</a>
           </small>
@@ -66,13 +72,16 @@ pub view Combining(own: Outline, others: List<Outline>) {
     skip if running
 
     @asked_about = others
-    kept = Seen.of(own.roster)
+    lists = own.roster.list_ids.size + other.roster.list_ids.size
+
+    // allow(unchecked-edit): These are the outings as the question describes them.
+    (kept, added) = (Seen.of(own.roster), Seen.of(other.roster))
     if await dialog.confirm(
       "Combine the outing by {locale.list(own.senders)} with the one by {locale.list(other.senders)}?",
-      detail: "They'll count as one outing. Any of its lists can be moved out again.",
+      detail: "Their {lists} lists will count as one outing. Any of them can be moved out again.",
       accept: "Combine them",
     ) {
-      await Server.sharing.combine(kept, Seen.of(other.roster))
+      await Server.sharing.combine(kept, added)
       toasts.show("They now count as one outing.", kind: :success)
     }
   }
