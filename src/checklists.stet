@@ -40,18 +40,59 @@ spec fn are_in_order(all: [Checklist]) -> Bool {
 }
 
 pub fn species_on(db: State, list: SentList) -> List<Text> {
+  claim every species: Text {
+    result.has(species) == any key in list.names { naming.counts_as(db, key) == species }
+  }
+
   list.names.map(key => naming.species_of(db, key))
 }
 
 pub fn of_outing(db: State, outing: OutingKey) -> Checklist {
+  claim result.outing == outing
+  claim if any id: Text { db.outing_of(id) == outing } { is_saved(db, result) }
+
+  list_ids = db.lists_in(outing)
   var senders = Set<Text>(), species = Set<Text>()
-  for row in db.lists.all_with_key(it => it.outing, outing) {
-    senders.add(row.value().author_id)
-    species.reserve(row.value().names.size)
-    for key in row.value().names { species.put(naming.species_of(db, key)) }
+  for done, id in list_ids {
+    invariant every key: Text {
+      species.has(key) == any earlier in list_ids[..done] { has_species(db, earlier, key) }
+    }
+
+    (sender, found) = db.lists.read(id, list => (copy list.author_id, species_on(db, list)))
+      else panic("an outing's lists exist")
+    senders.put(sender)
+    species.reserve(found.size)
+    species.extend(found)
   }
 
-  Checklist { outing, list_ids: db.lists_in(outing), sender_ids: senders.into_list(), species }
+  Checklist { outing, list_ids, sender_ids: senders.into_list(), species }
+}
+
+// The keys of all the saved outings.
+fn outing_keys(db: State) -> List<OutingKey> {
+  claim every id: Text {
+    if db.outing_of(id) is some(outing) { result.has(outing) }
+  }
+
+  claim every outing in result {
+    any id: Text { db.outing_of(id) == outing }
+  }
+
+  claim result.all_distinct(outing => outing)
+
+  Set.of(key_of_each_list(db)).keys()
+}
+
+fn key_of_each_list(db: State) -> List<OutingKey> {
+  claim every id: Text {
+    if db.outing_of(id) is some(outing) { result.has(outing) }
+  }
+
+  claim every outing in result {
+    any id: Text { db.outing_of(id) == outing }
+  }
+
+  db.lists.all().map(row => row.value().outing(row.key()))
 }
 
 pub fn in_park(db: State) -> List<Checklist> {
@@ -66,11 +107,21 @@ pub fn in_park(db: State) -> List<Checklist> {
   claim every it in result { is_saved(db, it) }
   claim are_in_order(result)
 
-  outings = Set.of(db.lists.all().map(row => row.value().outing(row.key())))
-  var all = outings.map(outing => of_outing(db, outing))
+  all = outing_keys(db).map(outing => of_outing(db, outing))
 
-  // A list's id sorts after those of the ones that were sent before it.
-  all.sort_by(it => (it.outing.day, it.list_ids[0][..]))
+  // There are no ties, since no two outings have the same first list.
+  prove every it in all { db.outing_of(it.list_ids[0]) == it.outing }
+  prove all.all_distinct(it => it.list_ids[0])
+  in_order(all)
+}
+
+// A list's id sorts after those of the ones that were sent before it.
+fn in_order(take all: List<Checklist>) -> List<Checklist> {
+  proved require every it in all { it.list_ids.size > 0 }
+  proved require all.all_distinct(it => it.list_ids[0])
+  claim is_permutation(result, old all) and are_in_order(result)
+
+  all.sort_by(it => (it.outing.day, copy it.list_ids[0]))
   all
 }
 
@@ -80,12 +131,24 @@ pub fn in_habitat(checklists: [Checklist], habitat_id: Str) -> List<Checklist> {
 
 // A habitat's figures come from all of its outings, each once, and no others.
 pub proof fn habitat_has_its_own_outings(db: State, habitat_id: Text) {
-  spec here = in_habitat(in_park(db), habitat_id)
-  claim every id: Text {
-    (db.lists.row(id)?.habitat_id == habitat_id) == any it in here { it.list_ids.has(id) }
+  claim if in_habitat(in_park(db), habitat_id) returns here {
+    (every id: Text {
+      (db.lists.row(id)?.habitat_id == habitat_id) == any it in here { it.list_ids.has(id) }
+    })
+      and here.all_distinct(it => it.outing)
+      and (every it in here { is_saved(db, it) })
+      and are_in_order(here)
   }
+}
 
-  claim here.all_distinct(it => it.outing)
-  claim every it in here { is_saved(db, it) }
-  claim are_in_order(here)
+// However its lists came together, none is counted twice, left out or counted for the wrong day.
+pub proof fn list_is_in_one_outing(db: State, id: Text) {
+  claim if db.lists.row(id) is some(list) and in_park(db) returns all {
+    (any it in all { it.list_ids.has(id) }) and every i, it in all {
+      if it.list_ids.has(id) {
+        (it.outing.habitat_id, it.outing.day) == (list.habitat_id, list.day)
+          and every j, other in all { j == i or not other.list_ids.has(id) }
+      }
+    }
+  }
 }

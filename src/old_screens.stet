@@ -6,11 +6,13 @@ import ./catalog { Alias }
 import ./checklists { Checklist }
 import ./naming
 import ./outings { Details }
+import ./sharing { Submission }
 import ./state { State }
 import ./tidying
 
-// A list that was written before a merge, and arrives after it, counts in its habitat as just the
-// species that it meant, with `kept` in place of `dropped`.
+// A list that was written before a merge, and arrives after it, brings its outing just the species
+// that it meant, with `kept` in place of `dropped`. Returns its id, and that outing as it's
+// counted.
 pub fn late_list_follows_the_merge(
   edit db: State,
   edit tx: Tx,
@@ -18,30 +20,35 @@ pub fn late_list_follows_the_merge(
   dropped: Text,
   kept: Text,
   volunteer: User,
-  sent: Details,
-) -> Checklist? {
+  submission: Submission,
+) -> (Text, Checklist)? {
+  spec sent = submission.details()
   claim if succeeds {
-    result is some(counted) and every species: Text {
+    result is some((id, counted)) and every species: Text {
       is_meant = means(old db, sent, species) or (species == kept and means(old db, sent, dropped))
-      counted.species.has(species) == (is_meant and species != dropped)
+      is_from_others = any other in counted.list_ids {
+        other != id and checklists.has_species(db, other, species)
+      }
+
+      counted.species.has(species) == ((is_meant and species != dropped) or is_from_others)
     }
   }
 
   tidying.merge(leader, edit db, dropped, kept)
   proof naming.keys_stay_the_same(old db, db)
-  id = outings.send(volunteer, edit db, edit tx, sent)
-  in_habitat = checklists.in_habitat(checklists.in_park(db), sent.habitat_id)
+  id = sharing.send(volunteer, edit db, edit tx, submission).id
+  in_habitat = checklists.in_habitat(checklists.in_park(db), submission.habitat_id)
   counted = try in_habitat.first_where(it => it.list_ids.has(id))
   prove db.lists.row(id) is some(saved)
     and every key: Text { saved.names.has(key) == has_name(old db, sent, key) }
   prove checklists.is_saved(db, counted)
   prove every species: Text {
-    counted.species.has(species) == any key: Text {
+    checklists.has_species(db, id, species) == any key: Text {
       has_name(old db, sent, key) and naming.counts_as(db, key) == species
     }
   }
 
-  counted
+  (id, counted)
 }
 
 spec fn means(db: State, sent: Details, species: Text) -> Bool {
@@ -62,7 +69,7 @@ pub fn undo_restores_every_name(
   dropped: Seen<Alias>,
   kept: Text,
   volunteer: User,
-  sent: Details,
+  sent: Submission,
 ) {
   proved require db.has_sound_merges()
   claim if succeeds {
@@ -70,7 +77,7 @@ pub fn undo_restores_every_name(
   }
 
   tidying.merge(leader, edit db, dropped.value.key, kept)
-  _ = outings.send(volunteer, edit db, edit tx, sent)
+  _ = sharing.send(volunteer, edit db, edit tx, sent)
   prove db.has_sound_merges()
   prove naming.can_be_undone(old db, db, dropped.value.key)
   prove naming.is_merge(old db, db, dropped.value.key, kept)

@@ -22,7 +22,7 @@ pub data Written { habitat_id: Text, day: time.Date, names: List<Line>, notes: F
 pub type Line = kept(key: Text) | taken_off(key: Text) | added(name: Text)
 
 // Whether this list has the habitat, the day, the notes and just the names that were sent.
-spec fn is_saved_as(before: State, after: State, id: Text, sent: Details) -> Bool {
+pub spec fn is_saved_as(before: State, after: State, id: Text, sent: Details) -> Bool {
   after.lists.row(id) is some(list)
     and (list.habitat_id, list.day) == (sent.habitat_id, sent.day)
     and are_keys_of(before, list.names, [], sent.names)
@@ -67,8 +67,15 @@ spec fn are_good_names(typed: [Text]) -> Bool {
   1 <= typed.size <= 500 and every name in typed { naming.spelling_of(name) succeeds }
 }
 
+pub spec fn is_good_list(db: State, sent: Details, now: Moment) -> Bool {
+  db.habitats.row(sent.habitat_id) is not none
+    and sent.day.year >= 1900
+    and sent.day <= rows.latest_day(now)
+    and are_good_names(sent.names)
+}
+
 // Whether all else is as it was, apart from any new names.
-spec fn changes_one_list(before: State, after: State, id: Text) -> Bool {
+pub spec fn changes_one_list(before: State, after: State, id: Text) -> Bool {
   State { lists, field_notes, species_names, .. } = after
   identical(after, State { ..before, lists, field_notes, species_names })
     and lists.differs_only_at(before.lists, id)
@@ -87,13 +94,10 @@ export mutation send(user: User, edit db: State, edit tx: Tx, sent: Details) -> 
     (old db).lists.row(result) is none and db.lists.row(result)?.author_id == user.id
   }
 
+  claim if succeeds { db.outing_of(result)?.party == result }
+
   // A good list is accepted, whatever has been merged or closed since its screen was opened.
-  claim if (old db).habitats.row(sent.habitat_id) is not none
-      and sent.day.year >= 1900
-      and sent.day <= rows.latest_day(old tx.now)
-      and are_good_names(sent.names) {
-    succeeds
-  }
+  claim if is_good_list(old db, sent, old tx.now) { succeeds }
 
   check_place_and_day(db, sent.habitat_id, sent.day, tx.now)
   names = learn_names(edit db, [], sent.names)
@@ -131,6 +135,11 @@ export mutation correct(
       } else {
         is_corrected_to(old db, db, id, asked)
       }
+  }
+
+  // It stays in its outing, unless it's given another habitat or day.
+  claim if succeeds and (old db).outing_of(id) is some(was) and db.outing_of(id) is some(now) {
+    now == was or (now.habitat_id, now.day) != (was.habitat_id, was.day)
   }
 
   claim before access.field_notes(_, _, list_id) { list_id == id }

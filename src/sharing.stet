@@ -6,6 +6,7 @@ import ./access
 import ./account
 import ./checklists { Checklist }
 import ./outings { Details }
+import ./roles { Role }
 import ./rows { FieldNotes, OutingKey, SentList }
 import ./state { State }
 
@@ -75,11 +76,56 @@ pub fn Submission.details(self) -> Details {
 // `is_stranded` says that the list is separate because nothing is left of the chosen outing.
 pub data Receipt { id: Text, is_stranded: Bool }
 
+// Whether this list was in the outing that was chosen, and is still on that habitat and day.
+spec fn is_still_there(db: State, sent: Submission, id: Text) -> Bool {
+  sent.choice is :alongside(list_ids)
+    and list_ids.has(id)
+    and db.lists.row(id) is some(list)
+    and (list.habitat_id, list.day) == (sent.habitat_id, sent.day)
+}
+
+spec fn is_earliest_there(db: State, sent: Submission, id: Text) -> Bool {
+  is_still_there(db, sent, id) and every other: Text {
+    if is_still_there(db, sent, other) { id <= other }
+  }
+}
+
 export mutation send(user: User, edit db: State, edit tx: Tx, sent: Submission) -> Receipt {
+  spec list = Details {
+    habitat_id: sent.habitat_id,
+    day: sent.day,
+    names: sent.names,
+    notes: sent.notes,
+  }
+
+  claim if succeeds {
+    outings.is_saved_as(old db, db, result.id, list)
+      and outings.changes_one_list(old db, db, result.id)
+      and (old db).lists.row(result.id) is none
+      and db.lists.row(result.id)?.author_id == user.id
+  }
+
+  // A good list is accepted, whatever has become of the outing that was chosen.
+  claim if outings.is_good_list(old db, list, old tx.now) { succeeds }
+
+  // It joins the earliest of the chosen lists that's still there.
+  claim if succeeds {
+    every id: Text {
+      if is_earliest_there(old db, sent, id) { db.outing_of(result.id) == (old db).outing_of(id) }
+    }
+  }
+
+  // If there's none, it starts a party of its own, and a sender who chose an outing is told.
+  claim if succeeds {
+    is_alone = every id: Text { not is_still_there(old db, sent, id) }
+    result.is_stranded == (is_alone and sent.choice is :alongside(_))
+      and (not is_alone or db.outing_of(result.id)?.party == result.id)
+  }
+
   chosen = chosen_outing(db, sent)
   id = outings.send(user, edit db, edit tx, sent.details())
   if chosen is some(outing) {
-    _ = db.lists.update(id, list => { list.party = outing.party })
+    _ = db.lists.update(id, saved => { saved.party = outing.party })
   }
 
   Receipt { id, is_stranded: chosen is none and sent.choice is :alongside(_) }
@@ -87,6 +133,13 @@ export mutation send(user: User, edit db: State, edit tx: Tx, sent: Submission) 
 
 // The outing of the earliest chosen list that's still on the new one's habitat and day.
 fn chosen_outing(db: State, sent: Submission) -> OutingKey? {
+  claim (result is none) == every id: Text { not is_still_there(db, sent, id) }
+  claim if result is some(outing) {
+    any id: Text {
+      is_earliest_there(db, sent, id) and db.outing_of(id) == outing
+    }
+  }
+
   :alongside(list_ids) = sent.choice else return none
   for id in list_ids.sorted() {
     list = db.lists.get(id) else continue
@@ -96,14 +149,54 @@ fn chosen_outing(db: State, sent: Submission) -> OutingKey? {
   none
 }
 
+// Whether the outing is still there, with just the lists that were shown.
+spec fn is_current(db: State, shown: Roster) -> Bool {
+  shown.list_ids.size > 0 and shown.list_ids == db.lists_in(shown.outing)
+}
+
+spec fn may_leave(db: State, user: User, id: Text, from: Roster) -> Bool {
+  (db.lists.row(id)?.author_id == user.id or user.role >= Role.leader.rank())
+    and db.outing_of(id) == from.outing
+    and is_current(db, from)
+}
+
+spec fn are_on_one_day(one: OutingKey, other: OutingKey) -> Bool {
+  one != other and (one.habitat_id, one.day) == (other.habitat_id, other.day)
+}
+
+// Whether nothing has changed but which outings these lists are in.
+spec fn only_regroups(before: State, after: State, list_ids: [Text]) -> Bool {
+  identical(after, State { ..before, lists: after.lists }) and every id: Text {
+    (was, now) = (before.lists.row(id), after.lists.row(id))
+    identical(now, was)
+      or (list_ids.has(id)
+        and was is some(old_list)
+        and now is some(new_list)
+        and identical(new_list, SentList { ..old_list, party: new_list.party }))
+  }
+}
+
 // Moves one list to another outing.
 export mutation move(user: User, edit db: State, id: Text, from: Seen<Roster>, to: Seen<Roster>) {
+  claim succeeds
+    == (may_leave(old db, user, id, from.value)
+      and is_current(old db, to.value)
+      and are_on_one_day(from.value.outing, to.value.outing))
+  claim if succeeds {
+    db.outing_of(id) == to.value.outing and only_regroups(old db, db, [id])
+  } else {
+    identical(db, old db)
+  }
+
   var list = list_to_move(db, user, id, from)
   list.party = other_beside(db, list.outing(id), to).party
   db.lists.put(id, list)
 }
 
 export mutation separate(user: User, edit db: State, edit tx: Tx, id: Text, from: Seen<Roster>) {
+  claim succeeds == may_leave(old db, user, id, from.value)
+  claim if succeeds { only_regroups(old db, db, [id]) } else { identical(db, old db) }
+
   var list = list_to_move(db, user, id, from)
   list.party = tx.new_id()
   db.lists.put(id, list)
@@ -111,6 +204,18 @@ export mutation separate(user: User, edit db: State, edit tx: Tx, id: Text, from
 
 // Moves all of the other outing's lists to `kept`.
 export mutation combine(user: User, edit db: State, kept: Seen<Roster>, other: Seen<Roster>) {
+  claim succeeds
+    == (user.role >= Role.leader.rank()
+      and is_current(old db, kept.value)
+      and is_current(old db, other.value)
+      and are_on_one_day(kept.value.outing, other.value.outing))
+  claim if succeeds {
+    only_regroups(old db, db, other.value.list_ids)
+      and every id in other.value.list_ids { db.outing_of(id) == kept.value.outing }
+  } else {
+    identical(db, old db)
+  }
+
   access.check_leader(user, "combine two outings")
   own = unchanged(db, kept, "This outing")
   for id in db.lists_in(other_beside(db, own, other)) {
