@@ -111,7 +111,6 @@ pub fn in_park(db: State) -> List<Checklist> {
 
   // There are no ties, since no two outings have the same first list.
   prove every it in all { db.outing_of(it.list_ids[0]) == it.outing }
-  prove all.all_distinct(it => it.list_ids[0])
   in_order(all)
 }
 

@@ -126,7 +126,19 @@ fn rename(edit db: State, old_key: Str, new_key: Str) {
 }
 
 fn is_found(db: State, species: Str) -> Bool {
-  checklists.in_park(db).any(checklist => checklist.species.has(species))
+  claim result or every key: Text {
+    if is_on_a_list(db, key) { naming.counts_as(db, key) != species }
+  }
+
+  in_park = checklists.in_park(db)
+
+  prove every id: Text {
+    if checklists.has_species(db, id, species) {
+      any it in in_park { it.species.has(species) }
+    }
+  }
+
+  in_park.any(checklist => checklist.species.has(species))
 }
 
 // A leader who is looking at an old screen is told what has happened since, and decides again.
