@@ -152,6 +152,20 @@ test "the rest stay together when the first sender's account is cleared" {
   })
 }
 
+test "the same three lists are three outings if they come with no choice, as older ones did" {
+  play(() => {
+    (leader, ann, pond) = park_with_pond()
+    _ = send_list(ann, pond, "Coot, Teal, Wren", may_1)
+    _ = leader.send(
+      Server.sharing.send(submission(list_of(pond, "Coot, Teal, Jay", may_1), :undecided))
+    )
+    _ = send_list(ann, pond, "Coot, Newt", may_2)
+    now = ann.send(Server.progress.report(pond)).progress
+    expect now.counts == Counts { outings: 3, found: 5, once: 3, twice: 1 }
+      and now.curve == [3, 4, 5]
+  })
+}
+
 test "two accounts that show the same name are both named" {
   play(() => {
     walk = shared_walk()
@@ -280,11 +294,11 @@ test "a half-made list keeps its choice" with test_tabs {
 }
 
 // What becomes of the outing that Dee has chosen.
-table Meanwhile | parties: Str {
-  ann_deletes   | "bo dee, cy"
-  ann_redates   | "bo dee, ann, cy"
-  bo_leaves     | "ann dee, bo, cy"
-  both_delete   | "dee, cy"
+table Meanwhile | shown: Str             | parties: Str {
+  ann_deletes   | "With bo · 3 species"  | "bo dee, cy"
+  ann_redates   | "With bo · 3 species"  | "bo dee, ann, cy"
+  bo_leaves     | "With ann · 3 species" | "ann dee, bo, cy"
+  both_delete   | "A separate outing"    | "dee, cy"
 }
 
 test "a list joins what's left of the outing that was chosen, or its sender is told"
@@ -303,10 +317,21 @@ test "a list joins what's left of the outing that was chosen, or its sender is t
     }
 
     wait(pause)
+    if pause > 0s { expect chosen(tab) == [Text(meanwhile.shown)] }
     tab.click("Send this list")
     expect walk.parties().join(", ") == meanwhile.parties
     expect tab.has_text(css("body"), "your list was saved as a separate outing")
       == (meanwhile == :both_delete)
+  })
+}
+
+test "a choice goes by the order of sending, whatever order its lists are given in" {
+  play(() => {
+    walk = shared_walk()
+    walk.move(walk.bo, walk.bos, none)
+    choice = Choice.alongside([walk.bos, "", walk.anns])
+    _ = walk.cy.send(Server.sharing.send(submission(list_of(walk.pond, "Frog", may_1), choice)))
+    expect walk.parties() == ["ann cy", "bo", "cy"]
   })
 }
 
