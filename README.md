@@ -2,9 +2,9 @@
 
 Volunteers pool the species that they find in a park, and the app estimates which habitat has the most left to discover.
 
-- **Volunteers** tick, type or paste each outing's list, and see at once what was new. A half-made list or correction is kept on the device.
+- **Volunteers** tick, type or paste each outing's list, and see at once what was new. People who walked together put their lists in one outing, so that nothing counts twice. A half-made list or correction is kept on the device.
 - **Everyone** sees each habitat's curve of discoveries, the species seen just once or twice, the bias-corrected Chao2 estimate with its working, and where to go next. The records download as a spreadsheet.
-- **Survey leaders** list the habitats and work through the new names, with likely duplicates first. Any merge can be undone. If someone sends junk, a leader finds their address on one of the lists, disables them on People, and deletes all their lists there.
+- **Survey leaders** list the habitats and work through the new names, with likely duplicates first. Any merge can be undone. They combine outings that were really one walk, which Outings helps them find. If someone sends junk, a leader finds their address on one of the lists, disables them on People, and deletes all their lists there.
 
 As a name is typed or pasted, it loses one opening marker that has a space after it (`-`, `*`, `•`, or digits and then `.`, `)` or `]`), and one closing count that has a space before it (`x` or `×`, and then digits). So "1. Coot x3" is Coot. Nothing else is guessed at: "1.Coot", "a) Coot", "Coot 3" and "Coot (x3)" are new names until a leader merges them. Names that are already on a list stay as they are.
 
@@ -22,7 +22,7 @@ Open http://127.0.0.1:8081, sign in with those details as the first leader, and 
 **Proved for every change to the saved data** (src/state.stet):
 - Only a leader merges names, undoes a merge, changes a name or sets up the park.
 - No species name is ever forgotten, and a merged name leads to one that's in use.
-- Nobody sends a list from someone else's account, and only its author or a leader changes it. The name shown on it is whatever that person calls themselves.
+- Nobody sends a list from someone else's account, and only its author or a leader changes or moves it. The name shown on it is whatever that person calls themselves.
 - Every outing is in a habitat that exists, and none is dated after today in the time zone that's furthest ahead, which may be tomorrow in the park. Working out that day is only tested.
 
 **Proved of lists and names** (src/outings.stet, src/tidying.stet, src/old_screens.stet):
@@ -30,18 +30,26 @@ Open http://127.0.0.1:8081, sign in with those details as the first leader, and 
 - Clearing an account is accepted just when a leader asks, the account is disabled, and it has the number of lists that they gave. All of its lists then go with their notes, and nothing else changes. A refusal changes nothing. That the page gives the number which it showed is only tested.
 - A new list of up to 500 good names, for a listed habitat and a day from 1900 to today, is accepted whatever has been merged. What makes a good name, and which spellings are the same name, are only tested.
 - A leader's merge of two different names in use is accepted. Every name that counted as the one then counts as the other, and no other name changes.
-- A list sent from an old screen follows the merge, from the leader's request to the species that are counted for that outing.
+- A list sent from an old screen follows the merge, from the leader's request to the species that it brings to its outing.
 - An undo frees just that name and those merged by way of it. After a merge, a list and an undo of that merge, every name counts as it did before.
 - A renamed species keeps all its names, and no other species on a list is joined to it or split.
 
+**Proved of shared outings** (src/sharing.stet, src/checklists.stet):
+- Every list is counted in exactly one outing, which has its habitat and day.
+- A good list is accepted whatever has become of the outing that was chosen. It joins the outing of the earliest chosen list that's still on its habitat and day, and the reply says if there was none.
+- A move is accepted just when the list's author or a leader asks, and each outing has the lists that the request gives. So is making a list separate, and for a leader alone, combining. Two outings have to be different ones with the same habitat and day.
+- A move puts that list in the chosen outing, and a combining puts all of one's lists in the other. No other list moves, nothing else changes, and a refusal changes nothing.
+- A correction that keeps the habitat and day leaves the list in its outing.
+- That a separate list really is alone rests on its party's id being new, and is only tested.
+
 **Proved of the replies for the first screen and a habitat's screen** (src/progress.stet):
-- A habitat's figures come from all of its outings, each once, and no others. They go by day, and within a day by id (src/checklists.stet).
-- A species counts once for each outing that has any of its names. The numbers found, seen once and seen twice count just those species, and the habitat's screen lists the same ones (src/tally.stet).
+- A habitat's figures come from all of its outings, each once, and no others. They go by day, and within a day by the id of their earliest list (src/checklists.stet).
+- A species counts once for each outing that has any of its names on any of its lists. The numbers found, seen once and seen twice count just those species, and the habitat's screen lists the same ones (src/tally.stet).
 - Each point of a curve is the number found by then, so it never falls, and ends at the number found.
 - Every habitat is shown once. An open one is suggested whenever there is one: one with fewer than two outings if there's any, and otherwise one with the most unseen. Ties go to the fewest outings, and then by id (src/suggestion.stet).
 - The estimate that the page works out from those counts is Chao2 to the nearest tenth, and the total is never below the number found (share/chao2.stet).
 
-**Proved of field notes** (src/access.stet, src/privacy.stet): saved notes are only read for their author or a leader, and only to show, open, correct or delete an outing. What they say makes no difference to another volunteer's reply or refusal there. For correcting some other list, it's only proved that they aren't asked for. That no other route gives them away is only tested, and timing isn't checked.
+**Proved of field notes** (src/access.stet, src/privacy.stet): saved notes are only read for their author or a leader, and only to show, open, correct or delete a list. What they say makes no difference to another volunteer's reply or refusal there. For correcting some other list, it's only proved that they aren't asked for. That no other route gives them away is only tested, and timing isn't checked.
 
 **Where the proofs stop.** They're about calls that return, so that no request panics is only tested. They trust Stet's store, that its ids sort in the order they were made, and that sign-in finds the right person. Apart from the formula, they don't cover the page.
 
@@ -49,17 +57,19 @@ Open http://127.0.0.1:8081, sign in with those details as the first leader, and 
 
 **Only tested:**
 - That a fair correction, deletion or rename is accepted, and that one from a screen that's behind is refused.
+- That the form makes a sender choose an outing, asks afresh and keeps the choice, that a correction warns before a list leaves, and that a move or a combining gives the lists which were shown.
+- Who is named on an outing or credited with a species, in what order, and which species are new.
 - That removing a leader ends their open invitations and no others, and that those links then fail.
 - That a pasted name loses just its marker and count, that a clash names what the other person changed, that a respelling is no clash, and which page an undo leads to.
 - That only a leader can tell a member's email address, and that a visitor sees nothing.
 - The catalog, the logbook, the newest finds, the order of the habitats, the lookalikes, the spreadsheet, accounts, and everything on the page.
 
-The tests include old screens, leaders merging at once, lost replies and crashes. src/routes.tests compares the server with a plain model over generated runs of lists, merges, undos, renames and clearings, and src/people.tests does so for invitations. src/access.tests tries every route for leaks, panics and broken rules. test/large_survey.py checks the built server against a separate calculation on 2,000 outings. Each screen counts afresh from all the lists, which at that size takes about a tenth of a second. test/many_names.py checks that no screen slows down much faster than the names grow, and opens the queue with 100,000 of them. test/many_lists.py clears an account of 5,000 lists.
+The tests include old screens, leaders merging at once, lost replies and crashes. src/routes.tests compares the server with a plain model over generated runs of lists, joins, moves, combinings, merges, undos, renames and clearings, and src/people.tests does so for invitations. src/access.tests tries every route for leaks, panics and broken rules, though its search never gets a move or a combining to save. test/large_survey.py checks the built server against a separate calculation on 2,000 outings, of which 500 have two lists. Each screen counts afresh from all the lists, which at that size takes about a tenth of a second. test/many_names.py checks that no screen slows down much faster than the names grow, and opens the queue with 100,000 of them. test/many_lists.py clears an account of 5,000 lists, and test/large_outing.py combines two outings of 2,000 lists each.
 
 ## Reading the code
-Begin with src/rows.stet and src/state.stet, for what's saved and its rules. An outing keeps the names that were written, and a merge changes only the table of names (src/naming.stet). src/checklists.stet applies the merges as lists are read, and every figure starts from there. The screens are in site/src/, and share/ has what both sides use. src/old_screens.stet, src/privacy.stet and src/proofs/ only hold proofs, and never run.
+Begin with src/rows.stet and src/state.stet, for what's saved and its rules. An outing isn't a row, but the lists that have one habitat, day and party (src/sharing.stet). A list keeps the names that were written, and a merge changes only the table of names (src/naming.stet). src/checklists.stet groups the lists and applies the merges as they're read, and every figure starts from there. The screens are in site/src/, and share/ has what both sides use. src/old_screens.stet, src/privacy.stet and src/proofs/ only hold proofs, and never run.
 
-The page uses Stet's look, data table, combobox, dialogs, menus, toasts, tooltips, avatars and icons. The curves are drawn by hand, since there's no part for charts. Tabs are left out, so that a habitat's lists of species can be read together. The queue of names, the habitats and the people are lists of things to act on, with no columns to sort, so they aren't data tables.
+The page uses Stet's look, data table, combobox, dialogs, menus, toasts, tooltips, avatars and icons. The curves are drawn by hand, since there's no part for charts. Tabs are left out, so that a habitat's lists of species can be read together. The queue of names, the habitats, the people, an outing's lists and a day's other outings are lists of things to act on, with no columns to sort, so they aren't data tables.
 
 ## Putting it online
 For a hosting service, run `stet release --verify --target x86_64-linux-gnu` and then `stet deploy docker`, which adds a Dockerfile and out/backup. Ship everything in out/, and give it these settings. `stet doc DEPLOY BACKUPS` has the rest.
