@@ -27,6 +27,10 @@ pub spec fn is_saved(db: State, it: Checklist) -> Bool {
     }
 }
 
+spec fn has_sent(db: State, sender_id: Text, list_ids: [Text]) -> Bool {
+  any id in list_ids { db.lists.row(id)?.author_id == sender_id }
+}
+
 // The earliest day comes first, and within a day, the outing that has the list that was sent first.
 spec fn comes_before(one: Checklist, other: Checklist) -> Bool {
   one.outing.day < other.outing.day
@@ -49,11 +53,17 @@ pub fn species_on(db: State, list: SentList) -> List<Text> {
 
 pub fn of_outing(db: State, outing: OutingKey) -> Checklist {
   claim result.outing == outing
+  claim result.sender_ids.all_distinct(sender => sender)
+  claim every sender: Text {
+    result.sender_ids.has(sender) == has_sent(db, sender, result.list_ids)
+  }
+
   claim if any id: Text { db.outing_of(id) == outing } { is_saved(db, result) }
 
   list_ids = db.lists_in(outing)
   var senders = Set<Text>(), species = Set<Text>()
   for done, id in list_ids {
+    invariant every other: Text { senders.has(other) == has_sent(db, other, list_ids[..done]) }
     invariant every key: Text {
       species.has(key) == any earlier in list_ids[..done] { has_species(db, earlier, key) }
     }
