@@ -1,7 +1,7 @@
 # Notes
 
 ## Open questions
-There are none.
+- Should a volunteer's spreadsheet have other people's field notes? The ticket that added the column gives every list's notes, and doesn't say to whom. But anyone may join and download it, and the form promises that only the sender and the leaders read them. So for now a leader's download has all the notes, and a volunteer's has just their own.
 
 ## Rules that always hold
 Who may do what:
@@ -11,7 +11,7 @@ Who may do what:
 - Only a leader combines two outings.
 - Only a leader merges two names, undoes a merge, renames a species or gives it a group.
 - Nobody sends a list from someone else's account. Only its author or a leader moves, corrects or deletes it.
-- Field notes may say where a nest or a rare plant is, so only their list's author and the leaders read them.
+- Field notes may say where a nest or a rare plant is, so only their list's author and the leaders read them, on a screen or in the spreadsheet.
 - Sharing an outing gives nobody a right to move, correct or delete another's list, or to see their notes or address.
 - Only a leader sees another person's email address, invites people, gives roles and disables accounts.
 - No invitation works once its sender has been demoted or disabled, unless it's from before senders were recorded.
@@ -25,6 +25,10 @@ The survey:
 - A habitat's curve never falls, and it ends at the number found.
 - A closed habitat is never suggested.
 - Every outing is in a habitat that exists, and none is dated in the future.
+
+The spreadsheet:
+- A note only appears on a row for its own list's outing, and for a species on that list, under its sender's name.
+- Whatever the notes say, and whoever downloads it, it has the same rows in the same order, with the same values in its first six columns.
 
 ## Other rules
 - A server holds one park, with any number of leaders. Anyone may join, and then sees every list and may send any number.
@@ -47,6 +51,9 @@ The survey:
 - Whatever counts outings counts a shared one once. People counts lists.
 - A list's species is new if no earlier outing had it. A sighting or a first find credits everyone on the outing who listed that species, and so does the spreadsheet's "Sent by", joined by "; ".
 - Senders are named in the order of sending, each account once. For a species, that goes by the lists that have it.
+- The spreadsheet's seventh and last column is "Field notes". A row's cell has an entry for each list in that outing that has the species, under any of its names, if the person downloading may read its notes. Blank notes give no entry.
+- An entry is the sender's name, a colon, a space and the notes as they are now, even if a leader corrected them. Entries go in the order of sending, with a line break between them.
+- Notes are given whole. As in any cell, a ' goes before what could be read as a formula, at the start or after a comma, a semicolon, a tab or a line break. So a line "- two chicks" comes as "'- two chicks".
 - The park has no time zone, so a day is in the future if it hasn't begun anywhere on Earth. Days before 1900 are refused as slips.
 - Curves and "first finds" go by the outings' days, and within a day by the earliest sent of the lists that each now has.
 - The estimate has the small-sample factor: unseen = (m − 1)/m × Q1(Q1 − 1) / (2(Q2 + 1)), for m outings, Q1 species seen on just one, and Q2 on just two.
