@@ -20,6 +20,7 @@ import ./routes
 import ./state { database }
 import ./logbook
 import ./outings
+import ./records
 
 // Nothing else can look inside saved field notes.
 claim never uses private_rows.read_as except [access.field_notes]
@@ -30,6 +31,7 @@ claim never uses access.field_notes except [
   outings.details,
   outings.correct,
   outings.delete,
+  records.entry,
 ]
 
 fn main() {

@@ -1,10 +1,11 @@
 // Proves that what someone's field notes say makes no difference to another volunteer's replies, or
-// to their refusals. It covers each export that main.stet lets read them. Nothing runs this code.
+// to their refusals. It covers each function that main.stet lets read them. Nothing runs this code.
 import calls { Edit, Seen }
 import server/backend { Tx, User }
 import server/private_rows { Private }
 import ./logbook
 import ./outings { Written }
+import ./records
 import ./roles { Role }
 import ./rows { FieldNotes }
 import ./state { State }
@@ -46,6 +47,15 @@ pub fn report_hides_notes(db: State, user: User, secret: Rewording, id: Text) ->
   first = outcome(() => logbook.report(user, db, id))
   second = outcome(() => logbook.report(user, other, id))
   proof_only(identical(first, second))
+}
+
+// The spreadsheet learns nothing of the notes but these entries.
+pub fn entry_hides_notes(db: State, user: User, secret: Rewording, id: Text) -> ProofOnly<Bool>
+    fails nothing {
+  claim result
+
+  other = reworded(db, user, secret) else return proof_only(true)
+  proof_only(identical(records.entry(db, user, id), records.entry(other, user, id)))
 }
 
 pub fn deleting_hides_notes(

@@ -1,19 +1,191 @@
-import server/scenarios { anonymous }
+import calls { Edit, Seen }
+import server/scenarios { TestClient, anonymous }
+import ./catalog
 import ./main { play }
-import ./outings { park_with_pond, send_list }
+import ./outings { Details, Written, list_of, park_with_pond, send_list }
+import ./people { id_of }
+import ./rows { FieldNotes }
+import ./sharing { Walk, join, may_1, shared_walk, submission }
 import ./tidying
 
-test "the spreadsheet has each species once for each outing, and no formulas" with scenarios {
+with scenarios
+
+test "the spreadsheet has each species once for each outing, and no formulas" {
   play(() => {
     (leader, ann, pond) = park_with_pond()
     _ = send_list(ann, pond, "Hern, Heron, Coot", "2027-02-02")
     _ = send_list(leader, pond, "=Teal()", "2027-02-01")
     leader.send(Server.tidying.merge("hern", "heron"))
     expect ann.get("/records.csv").body.lines()[1..] == [
-      `"1","2027-02-01","Pond","Survey leader","'=Teal()",""`,
-      "2,2027-02-02,Pond,ann,Coot,",
-      "2,2027-02-02,Pond,ann,Heron,",
+      `"1","2027-02-01","Pond","Survey leader","'=Teal()","",""`,
+      "2,2027-02-02,Pond,ann,Coot,,",
+      "2,2027-02-02,Pond,ann,Heron,,",
     ]
     expect anonymous().get("/records.csv").status() == 401
+  })
+}
+
+// ## Field notes
+
+// The rows below the heading, as a spreadsheet reads them.
+pub fn downloaded(viewer: TestClient) -> List<List<Text>> {
+  reply = viewer.get("/records.csv")
+  expect reply.status() == 200
+  all = csv.rows(reply.body, ',')
+  expect all[0] == ["Outing", "Day", "Habitat", "Sent by", "Species", "Group", "Field notes"]
+  expect all.all(row => row.size == 7)
+  all[1..]
+}
+
+// Each row's outing and species, with its notes.
+fn notes_for(viewer: TestClient) -> List<(Text, Text)> {
+  downloaded(viewer).map(row => ("{row[0]} {row[4]}", row[6]))
+}
+
+fn reword(corrector: TestClient, id: Str, notes: FieldNotes) {
+  was = corrector.send(Server.outings.details(id))
+  _ = corrector.send(Server.outings.correct(id, Edit.of(was, Written { ..was, notes })))
+}
+
+fn rename(member: TestClient, name: account.UserName) {
+  _ = member.send(Server.account.rename(Edit.of(member.send(Server.account.my_name()), name)))
+}
+
+const anns = "Ann: Three chicks by the sluice"
+const bos = "Bo: Water very low"
+const both = "{anns}\n{bos}"
+
+const at_start: List<(Text, Text)> = [
+  ("1 Coot", both),
+  ("1 Jay", bos),
+  ("1 Teal", both),
+  ("1 Wren", anns),
+  ("2 Coot", ""),
+  ("2 Newt", ""),
+]
+
+fn noted_walk() -> Walk {
+  walk = shared_walk("Three chicks by the sluice")
+  reword(walk.bo, walk.bos, "Water very low")
+  rename(walk.ann, "Ann")
+  rename(walk.bo, "Bo")
+  walk
+}
+
+test "a row has the notes of the outing's lists that have its species" {
+  play(() => { expect notes_for(noted_walk().leader) == at_start })
+}
+
+test "a volunteer gets the same rows, with only their own notes" {
+  play(() => {
+    walk = noted_walk()
+    expect notes_for(walk.ann).map(it => it.1) == [anns, "", anns, anns, "", ""]
+    expect notes_for(walk.bo).map(it => it.1) == [bos, bos, bos, "", "", ""]
+    expect notes_for(walk.cy).map(it => it.1) == ["", "", "", "", "", ""]
+    for volunteer in [walk.ann, walk.bo, walk.cy] {
+      expect downloaded(volunteer).map(row => row[..6].join("|"))
+        == downloaded(walk.leader).map(row => row[..6].join("|"))
+    }
+  })
+}
+
+test "someone gets everyone's notes only while they're a leader" {
+  play(() => {
+    walk = noted_walk()
+    cys_id = id_of(walk.leader, "cy")
+    walk.leader.send(Server.people.set_role(cys_id, :leader))
+    expect notes_for(walk.cy) == at_start
+    walk.leader.send(Server.people.set_role(cys_id, :volunteer))
+    expect notes_for(walk.cy).map(it => it.1) == ["", "", "", "", "", ""]
+  })
+}
+
+test "a list gives one entry for names that are merged, until that's undone" {
+  play(() => {
+    walk = noted_walk()
+    walk.leader.send(Server.tidying.merge("teal", "coot"))
+    walk.leader.send(Server.tidying.merge("jay", "wren"))
+    expect notes_for(walk.leader)
+      == [("1 Coot", both), ("1 Wren", both), ("2 Coot", ""), ("2 Newt", "")]
+    for key in ["coot", "wren"] {
+      alias = Seen.of(walk.leader.send(Server.catalog.profile(key)).listed.aliases[0])
+      _ = walk.leader.send(Server.tidying.undo_merge(alias))
+    }
+
+    expect notes_for(walk.leader) == at_start
+  })
+}
+
+test "two lists from one person give two entries, in the order of sending" {
+  play(() => {
+    walk = noted_walk()
+    second = Details { ..list_of(walk.pond, "Teal", may_1), notes: "Two drakes" }
+    _ = walk.ann.send(Server.sharing.send(submission(second, :alongside([walk.anns]))))
+    var wanted = at_start
+    wanted[2] = ("1 Teal", "{both}\nAnn: Two drakes")
+    expect notes_for(walk.leader) == wanted
+    expect downloaded(walk.leader)[2][3] == "Ann; Bo"
+  })
+}
+
+test "notes go with a list that's made separate, and come back when the outings are combined" {
+  play(() => {
+    walk = noted_walk()
+    walk.move(walk.bo, walk.bos, none)
+    expect notes_for(walk.leader) == [
+      ("1 Coot", anns),
+      ("1 Teal", anns),
+      ("1 Wren", anns),
+      ("2 Coot", bos),
+      ("2 Jay", bos),
+      ("2 Teal", bos),
+      ("3 Coot", ""),
+      ("3 Newt", ""),
+    ]
+    walk.leader.send(Server.sharing.combine(walk.roster(walk.bos), walk.roster(walk.anns)))
+    expect notes_for(walk.leader) == at_start
+  })
+}
+
+test "corrected notes come whole under their sender's name, and blank ones give no entry" {
+  play(() => {
+    walk = noted_walk()
+    reword(walk.leader, walk.anns, "By the \"old\" sluice, north side\n3 chicks")
+    cell = "Ann: By the \"old\" sluice, north side\n3 chicks"
+    for blank in ["   ", " \r\n\n "] {
+      reword(walk.bo, walk.bos, FieldNotes(blank))
+      expect notes_for(walk.leader).map(it => it.1) == [cell, "", cell, cell, "", ""]
+    }
+  })
+}
+
+test "a deleted list's notes are nowhere in the file" {
+  play(() => {
+    walk = noted_walk()
+    shown = Seen.of(walk.ann.send(Server.outings.details(walk.anns)))
+    walk.ann.send(Server.outings.delete(walk.anns, shown))
+    expect notes_for(walk.leader)
+      == [("1 Coot", bos), ("1 Jay", bos), ("1 Teal", bos), ("2 Coot", ""), ("2 Newt", "")]
+    expect not walk.leader.get("/records.csv").body.contains("sluice")
+  })
+}
+
+test "neither a sender's name nor a line of notes is read as a formula" {
+  play(() => {
+    walk = noted_walk()
+    rename(walk.bo, "=Bo")
+    expect downloaded(walk.leader)[1][3..] == ["'=Bo", "Jay", "", "'=Bo: Water very low"]
+    reword(walk.ann, walk.anns, "Seen:\n- two chicks")
+    expect downloaded(walk.leader)[0][6] == "Ann: Seen:\n'- two chicks\n'=Bo: Water very low"
+  })
+}
+
+test "the longest notes come whole on each row of the longest list" {
+  play(() => {
+    (_, ann, pond) = park_with_pond()
+    rename(ann, "Ann")
+    (names, notes) = (List.filled_by(500, i => "Moth {i}"), "0123456789".repeat(200))
+    _ = ann.send(Server.outings.send(Details { ..list_of(pond, "Coot"), names, notes }))
+    expect downloaded(ann).map(row => row[6]) == List.filled(500, "Ann: {notes}")
   })
 }

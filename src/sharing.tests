@@ -106,12 +106,12 @@ fn expect_as_at_start(walk: Walk) {
     == [:new_to_park, :new_to_park, :new_to_park]
   expect walk.first_finders("teal") == "ann bo" and walk.first_finders("jay") == "bo"
   expect walk.records() == [
-    "1,2026-05-01,Pond,ann; bo,Coot,",
-    "1,2026-05-01,Pond,bo,Jay,",
-    "1,2026-05-01,Pond,ann; bo,Teal,",
-    "1,2026-05-01,Pond,ann,Wren,",
-    "2,2026-05-02,Pond,cy,Coot,",
-    "2,2026-05-02,Pond,cy,Newt,",
+    "1,2026-05-01,Pond,ann; bo,Coot,,",
+    "1,2026-05-01,Pond,bo,Jay,,",
+    "1,2026-05-01,Pond,ann; bo,Teal,,",
+    "1,2026-05-01,Pond,ann,Wren,,",
+    "2,2026-05-02,Pond,cy,Coot,,",
+    "2,2026-05-02,Pond,cy,Newt,,",
   ]
 }
 
@@ -133,7 +133,8 @@ test "two companions' names count once when they're merged, and credit both" {
     walk = shared_walk()
     walk.leader.send(Server.tidying.merge("jay", "wren"))
     expect walk.figures() == "2 outings, 4 found, 3 once, 1 twice, 0.8 unseen, curve 3 4"
-    expect walk.records().filter(row => row.contains("Wren")) == ["1,2026-05-01,Pond,ann; bo,Wren,"]
+    expect walk.records().filter(row => row.contains("Wren"))
+      == ["1,2026-05-01,Pond,ann; bo,Wren,,"]
     alias = Seen.of(walk.cy.send(Server.catalog.profile("wren")).listed.aliases[0])
     _ = walk.leader.send(Server.tidying.undo_merge(alias))
     expect_as_at_start(walk)
