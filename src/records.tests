@@ -180,6 +180,50 @@ test "neither a sender's name nor a line of notes is read as a formula" {
   })
 }
 
+// What a spreadsheet's reader or writer might take for more than words.
+const pieces: List<Text> = [
+  "a",
+  "5",
+  " ",
+  ",",
+  ";",
+  "\t",
+  "\n",
+  "\r",
+  "\"",
+  "'",
+  "=",
+  "@",
+  "+",
+  "-",
+  "\u{0}",
+  "\u{feff}",
+  "蛾",
+]
+
+type Scribble = List<u8> where it.size <= 12
+
+fn spelled(scribble: Scribble) -> Text { scribble.map(n => pieces[Int(n) % pieces.size]).join("") }
+
+test "whatever notes say, they come whole and change no other cell" (
+  one: Scribble,
+  other: Scribble,
+  name: Scribble,
+) {
+  play(() => {
+    walk = shared_walk()
+    bos_name = "{spelled(name)}5"
+    rename(walk.bo, account.UserName(bos_name))
+    before = downloaded(walk.leader)
+    reword(walk.ann, walk.anns, FieldNotes(spelled(one)))
+    reword(walk.bo, walk.bos, FieldNotes(spelled(other)))
+    after = downloaded(walk.leader)
+    expect after.map(row => row[..6].list()) == before.map(row => row[..6].list())
+    written = [("ann", spelled(one)), (bos_name, spelled(other))].filter(it => not it.1.is_blank())
+    expect csv.unescape_formula(after[0][6]) == written.map(it => "{it.0}: {it.1}").join("\n")
+  })
+}
+
 test "the longest notes come whole on each row of the longest list" {
   play(() => {
     (_, ann, pond) = park_with_pond()

@@ -8,6 +8,8 @@ import ./habitats { add_habitat }
 import ./main { play }
 import ./outings { Details, list_of, park_with_pond, retyped, saved_list }
 import ./people { id_of }
+import ./records { downloaded }
+import ./rows { FieldNotes }
 import ./sharing { Roster, submission }
 import ./tidying { Label }
 
@@ -19,11 +21,18 @@ type Day = Int where 1 <= it <= 3
 type Words = List<Word> where 1 <= it.size <= 4
 type Sender = ann | bo
 
-data Sheet { place: Place, day: Day, words: Words }
+table Remark | notes: Str                          | is_written: Bool {
+  empty      | ""                                  | false
+  spaces     | " \n "                              | false
+  plain      | "Water low"                         | true
+  awkward    | " A \"nest\", or two;\r\n\n1,2,3\n" | true
+}
+
+data Sheet { place: Place, day: Day, words: Words, remark: Remark }
 
 type Step =
   | send(Sender, Sheet)
-  | join(Sender, Words, outing: u8, looks_again: Bool)
+  | join(Sender, Words, Remark, outing: u8, looks_again: Bool)
   | move(Sender, which: u8, to: u8?, looks_again: Bool)
   | combine(kept: u8, other: u8, looks_again: Bool)
   | correct(which: u8, sheet: Sheet)
@@ -82,8 +91,12 @@ fn Model.species(self, word: Word) -> Word {
 
 fn Model.is_in_use(self, word: Word) -> Bool { @parents.get(word) is some(none) }
 
+fn Model.having(self, outing: [Sent], species: Word) -> List<Sent> {
+  outing.filter(sent => sent.sheet.words.any(word => @species(word) == species))
+}
+
 fn Model.finders(self, outing: [Sent], species: Word) -> List<Text> {
-  senders(outing.filter(sent => sent.sheet.words.any(word => @species(word) == species)))
+  senders(@having(outing, species))
 }
 
 fn senders(lists: [Sent]) -> List<Text> { Set.of(lists.map(sent => Text(sent.sender.name))).keys() }
@@ -106,7 +119,8 @@ data Park { leader: TestClient, ann: TestClient, habitat_ids: List<Text> }
 
 fn Park.details(self, sheet: Sheet) -> Details {
   names = sheet.words.map(word => word.name).join(",")
-  list_of(@habitat_ids[Int(sheet.place)], names, "2027-02-0{sheet.day}")
+  list = list_of(@habitat_ids[Int(sheet.place)], names, "2027-02-0{sheet.day}")
+  Details { ..list, notes: FieldNotes(sheet.remark.notes) }
 }
 
 // Returns false if there are no outings to show.
@@ -133,9 +147,9 @@ fn take_step(park: Park, edit model: Model, step: Step) {
       model.lists.push(Sent { id, sender, sheet, outing })
       model.learn(sheet.words)
     }
-    :join(sender, words, which, looks_again) => if look(park, edit model, looks_again) {
+    :join(sender, words, remark, which, looks_again) => if look(park, edit model, looks_again) {
       chosen = pick(model.shown, which)
-      sheet = Sheet { ..chosen.lists[0].sheet, words }
+      sheet = Sheet { ..chosen.lists[0].sheet, words, remark }
       left = model.lists.filter(sent => {
         chosen.lists.any(it => it.id == sent.id) and is_same_walk(sent.sheet, sheet)
       })
@@ -271,21 +285,21 @@ fn expect_same_screens(park: Park, model: Model, place: Place) {
   expect cataloged == seen
 }
 
-fn expect_same_records(park: Park, model: Model) {
-  var wanted = List<Text>()
+// `readable` has those whose notes the viewer may read.
+fn expect_same_records(viewer: TestClient, readable: [Sender], model: Model) {
+  var wanted = List<(Text, Text)>()
   for i, lists in model.outings() {
     for word in Word.all {
       finders = model.finders(lists, word)
-      if not finders.is_empty() { wanted.push("{i + 1},{finders.join("; ")},{word.name}") }
+      if finders.is_empty() { continue }
+      noted = model.having(lists, word)
+        .filter(sent => sent.sheet.remark.is_written and readable.has(sent.sender))
+      entries = noted.map(sent => "{sent.sender.name}: {sent.sheet.remark.notes}")
+      wanted.push(("{i + 1},{finders.join("; ")},{word.name}", entries.join("\n")))
     }
   }
 
-  rows = park.ann.get("/records.csv").body.replace("\"", "").lines()[1..].map(row => {
-    cells = row.split(',').list()
-    "{cells[0]},{cells[3]},{cells[4]}"
-  })
-
-  expect rows == wanted
+  expect downloaded(viewer).map(row => ("{row[0]},{row[3]},{row[4]}", row[6])) == wanted
 }
 
 fn expect_same_credits(park: Park, model: Model, species: Word) {
@@ -299,9 +313,9 @@ fn expect_same_credits(park: Park, model: Model, species: Word) {
 
 // Each run starts with outings to combine, names to merge, and one to spare for a rename.
 const opening: List<Step> = [
-  :send(:ann, Sheet { place: :pond, day: 2, words: [:a, :b, :c] }),
-  :send(:bo, Sheet { place: :pond, day: 2, words: [:b, :d] }),
-  :join(:bo, [:a], 0, true),
+  :send(:ann, Sheet { place: :pond, day: 2, words: [:a, :b, :c], remark: :plain }),
+  :send(:bo, Sheet { place: :pond, day: 2, words: [:b, :d], remark: :empty }),
+  :join(:bo, [:a], :awkward, 0, true),
 ]
 
 type Steps = List<Step> where it.size <= 20
@@ -317,7 +331,8 @@ test "the server agrees with a plain model of the survey" (steps: Steps) with sc
       take_step(park, edit model, step)
       for place in Place.all { expect_same_screens(park, model, place) }
       for word in Word.all { expect_same_credits(park, model, word) }
-      expect_same_records(park, model)
+      expect_same_records(leader, Sender.all, model)
+      expect_same_records(ann, [:ann], model)
     }
   })
 }
