@@ -1,6 +1,7 @@
 // The whole survey as a spreadsheet, for a records center or for someone's own analysis.
 import csv
 import server/backend { User }
+import server/compression
 import server/http { Request }
 import server/sheets
 import server/verbs { Verbs }
@@ -11,14 +12,34 @@ import ./habitats
 import ./naming
 import ./state { database, State }
 
+const file_name = "records.csv"
+
 pub fn add_download(edit router: backend.Router) {
-  router.read("GET /records.csv", (user: User, request: Request) => {
-    database.read(request, db => sheets.download("records.csv", sheet(db, user)))
+  router.stream("GET /records.csv", (user: User, edit out: http.Stream, request: Request) => {
+    // This is held until the last row is sent, so that they all show the park at one moment.
+    db = database.state()
+    if db.lists.all().keys().any(id => entry(db, user, id) is not none) {
+      send_by_rows(db, user, edit out)
+    } else {
+      var whole = request.compute(() => sheets.download(file_name, sheet(db, user, _ => {})))
+      compression.gzip(request, edit whole)
+      out.send(whole)
+    }
+  })
+}
+
+// Notes are repeated on each of a list's rows, so a sheet that has any may not fit in memory. It
+// isn't compressed, since its size would then give clues to what they say.
+fn send_by_rows(db: State, user: User, edit out: http.Stream) {
+  out.send_with(http.bytes(200, sheets.content_type, []).as_attachment(file_name), to => {
+    to.add("\u{feff}")  // Without this mark, Excel misreads letters outside ASCII.
+    _ = sheet(db, user, writer => to.add(writer.take_text()))
   })
 }
 
 // There's a row for each species on each outing. The outings are numbered from the earliest.
-fn sheet(db: State, user: User) -> csv.Writer {
+// `after_row` may take the text so far, which is then left out of the result.
+fn sheet<E>(db: State, user: User, after_row: fn(edit csv.Writer) fails E) -> csv.Writer fails E {
   var writer = csv.Writer.for_people(',')
   writer.write_row(["Outing", "Day", "Habitat", "Sent by", "Species", "Group", "Field notes"])
   for i, checklist in checklists.in_park(db) {
@@ -29,6 +50,7 @@ fn sheet(db: State, user: User) -> csv.Writer {
       group = species.group?.label else ""
       notes = if noted.get(key) is some(list_ids) { notes_cell(db, user, list_ids) } else { "" }
       writer.write_row(["{i + 1}", day, habitat, senders, species.name, group, notes])
+      after_row(edit writer)
     }
   }
 

@@ -89,6 +89,20 @@ test "a volunteer gets the same rows, with only their own notes" {
   })
 }
 
+test "it's the same kind of file with notes and without, and no cache may keep it" {
+  play(() => {
+    walk = noted_walk()
+    (noted, plain) = (walk.leader.get("/records.csv"), walk.cy.get("/records.csv"))
+    expect noted.body.starts_with("\u{feff}Outing,") and plain.body.starts_with("\u{feff}Outing,")
+    for name in ["content-type", "content-disposition"] {
+      expect noted.header(name) == plain.header(name)
+    }
+
+    expect noted.header("cache-control") == "no-store"
+    expect plain.header("cache-control") == "private, no-store"
+  })
+}
+
 test "someone gets everyone's notes only while they're a leader" {
   play(() => {
     walk = noted_walk()
@@ -181,25 +195,8 @@ test "neither a sender's name nor a line of notes is read as a formula" {
 }
 
 // What a spreadsheet's reader or writer might take for more than words.
-const pieces: List<Text> = [
-  "a",
-  "5",
-  " ",
-  ",",
-  ";",
-  "\t",
-  "\n",
-  "\r",
-  "\"",
-  "'",
-  "=",
-  "@",
-  "+",
-  "-",
-  "\u{0}",
-  "\u{feff}",
-  "蛾",
-]
+const pieces: List<Text> =
+  "a|5| |,|;|\t|\n|\r|\"|'|=|@|+|-|\u{0}|\u{feff}|蛾".split('|').list().map(it => Text(it))
 
 type Scribble = List<u8> where it.size <= 12
 

@@ -30,6 +30,14 @@ class Client:
             self.headers["cookie"] = cookie.split(";")[0]
         return json.loads(body)
 
+    def download(self):
+        """Returns the reply that has the spreadsheet, with its body still to be read."""
+        headers = {**self.headers, "accept-encoding": "gzip"}
+        self.connection.request("GET", "/records.csv", headers=headers)
+        reply = self.connection.getresponse()
+        assert reply.status == 200, (reply.status, reply.read())
+        return reply
+
     def join(self, other, sent):
         """Adds a list to the outing that has the list `other`, and returns its id."""
         return self.call("sharing/send", sent={**sent, "choice": {"alongside": [other]}})["id"]
