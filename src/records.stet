@@ -3,6 +3,7 @@ import csv
 import server/backend { User }
 import server/compression
 import server/http { Request }
+import server/private_rows { Private }
 import server/sheets
 import server/verbs { Verbs }
 import ./access
@@ -10,6 +11,8 @@ import ./account
 import ./checklists { Checklist }
 import ./habitats
 import ./naming
+import ./roles { Role }
+import ./rows { FieldNotes }
 import ./state { database, State }
 
 const file_name = "records.csv"
@@ -77,13 +80,46 @@ fn credits(db: State, checklist: Checklist) -> List<(Text, Text)> {
   keys.map(key => (key, account.names_of(db, finder_ids[key].keys()).join("; ")))
 }
 
+// Whether these are just the lists among `all` that have the species and give an entry, in order.
+spec fn are_noted(db: State, user: User, species: Text, ids: [Text], all: [Text]) -> Bool {
+  ids
+    == all.filter(id => checklists.has_species(db, id, species) and entry(db, user, id) is not none)
+}
+
 // For each species, the outing's lists that have it and give an entry, in the order of sending.
 fn noted_lists(db: State, user: User, checklist: Checklist) -> Map<Text, List<Text>> {
+  claim every key: Text {
+    are_noted(db, user, key, result.get(key) else [], checklist.list_ids)
+  }
+
+  // No note is on a row for another outing, or for a species that its list doesn't have.
+  claim if checklists.is_saved(db, checklist) {
+    every key, ids in result {
+      every id in ids {
+        db.outing_of(id) == checklist.outing and checklists.has_species(db, id, key)
+      }
+    }
+  }
+
   var noted = Map<Text, List<Text>>()
-  for id in checklist.list_ids {
+  for done, id in checklist.list_ids {
+    invariant every key: Text {
+      are_noted(db, user, key, noted.get(key) else [], checklist.list_ids[..done])
+    }
+
     if entry(db, user, id) is none { continue }
     list = db.lists.get(id) else panic("an outing's lists exist")
-    for key in Set.of(checklists.species_on(db, list)) { noted.get_or_insert(key, []).push(id) }
+    species = Set.of(checklists.species_on(db, list))
+    spec earlier = noted
+    for key in species {
+      invariant every other: Text {
+        (noted.get(other) else [])
+          == (earlier.get(other) else [])
+            + if species.has(other) and not _rest.has(other) { [id] } else { [] }
+      }
+
+      noted.get_or_insert(key, []).push(id)
+    }
   }
 
   noted
@@ -95,6 +131,17 @@ fn notes_cell(db: State, user: User, list_ids: [Text]) -> Text {
 
 // A list's notes under its sender's name, or none if they're blank or the user may not read them.
 pub fn entry(db: State, user: User, list_id: Str) -> Text? {
+  claim every notes: FieldNotes {
+    if db.lists.row(list_id) is some(list)
+        and db.field_notes.row(list_id) == Private(list.author_id, notes) {
+      if (user.id == list.author_id or user.role >= Role.leader.rank()) and not notes.is_blank() {
+        result == "{account.name_of(db, list.author_id)}: {notes}"
+      } else {
+        result is none
+      }
+    }
+  }
+
   notes = try access.field_notes(db, user, list_id)
   if notes.is_blank() { return none }
   sender = try db.lists.read(list_id, list => account.name_of(db, list.author_id))
