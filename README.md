@@ -3,7 +3,7 @@
 Volunteers pool the species that they find in a park, and the app estimates which habitat has the most left to discover.
 
 - **Volunteers** tick, type or paste each outing's list, and see at once what was new. People who walked together put their lists in one outing, so that nothing counts twice. A half-made list or correction is kept on the device.
-- **Everyone** sees each habitat's curve of discoveries, the species seen just once or twice, the bias-corrected Chao2 estimate with its working, and where to go next. The records download as a spreadsheet.
+- **Everyone** sees each habitat's curve of discoveries, the species seen just once or twice, the bias-corrected Chao2 estimate with its working, and where to go next. The records download as a spreadsheet. A volunteer's has their own field notes, and a leader's has everyone's, so look through that column before passing it on.
 - **Survey leaders** list the habitats and work through the new names, with likely duplicates first. Any merge can be undone. They combine outings that were really one walk, which Outings helps them find. If someone sends junk, a leader finds their address on one of the lists, disables them on People, and deletes all their lists there.
 
 As a name is typed or pasted, it loses one opening marker that has a space after it (`-`, `*`, `•`, or digits and then `.`, `)` or `]`), and one closing count that has a space before it (`x` or `×`, and then digits). So "1. Coot x3" is Coot. Nothing else is guessed at: "1.Coot", "a) Coot", "Coot 3" and "Coot (x3)" are new names until a leader merges them. Names that are already on a list stay as they are.
@@ -49,7 +49,9 @@ Open http://127.0.0.1:8081, sign in with those details as the first leader, and 
 - Every habitat is shown once. An open one is suggested whenever there is one: one with fewer than two outings if there's any, and otherwise one with the most unseen. Ties go to the fewest outings, and then by id (src/suggestion.stet).
 - The estimate that the page works out from those counts is Chao2 to the nearest tenth, and the total is never below the number found (share/chao2.stet).
 
-**Proved of field notes** (src/access.stet, src/privacy.stet): saved notes are only read for their author or a leader, and only to show, open, correct or delete a list. What they say makes no difference to another volunteer's reply or refusal there. For correcting some other list, it's only proved that they aren't asked for. That no other route gives them away is only tested, and timing isn't checked.
+**Proved of field notes** (src/access.stet, src/privacy.stet, src/records.stet):
+- Saved notes are only read for their author or a leader, and only to show, open, correct or delete a list, or for its entry in the spreadsheet. What they say makes no difference to another volunteer's reply, refusal or entry there. For correcting some other list, it's only proved that they aren't asked for. That no other route gives them away is only tested, and timing isn't checked.
+- For its author or a leader, a list's entry is its sender's name and its whole notes, and blank notes give none. The lists that are picked for a row are just those in its outing that have its species and give an entry. Putting their entries in that row's cell in the order of sending, and writing the file, are only tested.
 
 **Where the proofs stop.** They're about calls that return, so that no request panics is only tested. They trust Stet's store, that its ids sort in the order they were made, and that sign-in finds the right person. Apart from the formula, they don't cover the page.
 
@@ -62,9 +64,10 @@ Open http://127.0.0.1:8081, sign in with those details as the first leader, and 
 - That removing a leader ends their open invitations and no others, and that those links then fail.
 - That a pasted name loses just its marker and count, that a clash names what the other person changed, that a respelling is no clash, and which page an undo leads to.
 - That only a leader can tell a member's email address, and that a visitor sees nothing.
-- The catalog, the logbook, the newest finds, the order of the habitats, the lookalikes, the spreadsheet, accounts, and everything on the page.
+- That notes change none of the spreadsheet's rows or other cells, and aren't read as formulas.
+- The catalog, the logbook, the newest finds, the order of the habitats, the lookalikes, the rest of the spreadsheet, accounts, and everything on the page.
 
-The tests include old screens, leaders merging at once, lost replies and crashes. src/routes.tests compares the server with a plain model over generated runs of lists, joins, moves, combinings, merges, undos, renames and clearings, and src/people.tests does so for invitations. src/access.tests tries every route for leaks, panics and broken rules, though its search never gets a move or a combining to save. test/large_survey.py checks the built server against a separate calculation on 2,000 outings, of which 500 have two lists. Each screen counts afresh from all the lists, which at that size takes about a tenth of a second. test/many_names.py checks that no screen slows down much faster than the names grow, and opens the queue with 100,000 of them. test/many_lists.py clears an account of 5,000 lists, and test/large_outing.py combines two outings of 2,000 lists each.
+The tests include old screens, leaders merging at once, lost replies and crashes. src/routes.tests compares the server with a plain model over generated runs of lists, joins, moves, combinings, merges, undos, renames and clearings, and src/people.tests does so for invitations. src/access.tests tries every route for leaks, panics and broken rules, though its search never gets a move or a combining to save. test/large_survey.py checks the built server against a separate calculation on 2,000 outings, of which 500 have two lists. Each screen counts afresh from all the lists, which at that size takes about a tenth of a second. test/many_names.py checks that no screen slows down much faster than the names grow, and opens the queue with 100,000 of them. test/many_lists.py clears an account of 5,000 lists, test/large_outing.py combines two outings of 2,000 lists each, and test/many_notes.py downloads a spreadsheet with 400 MB of notes. A spreadsheet that has notes is sent a row at a time, and isn't compressed.
 
 ## Reading the code
 Begin with src/rows.stet and src/state.stet, for what's saved and its rules. An outing isn't a row, but the lists that have one habitat, day and party (src/sharing.stet). A list keeps the names that were written, and a merge changes only the table of names (src/naming.stet). src/checklists.stet groups the lists and applies the merges as they're read, and every figure starts from there. The screens are in site/src/, and share/ has what both sides use. src/old_screens.stet, src/privacy.stet and src/proofs/ only hold proofs, and never run.
