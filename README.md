@@ -20,52 +20,59 @@ Open http://127.0.0.1:8081, sign in with those details as the first leader, and 
 `stet prove --thorough` and `stet test --thorough --scripts` check all of this. The tests need Chromium and Python.
 
 **Proved for every change to the saved data** (src/state.stet):
-- Only a leader merges names, undoes a merge, changes a name or sets up the park.
+- Only a leader merges names, undoes a merge, renames a species, gives it a group or sets up the park.
 - No species name is ever forgotten, and a merged name leads to one that's in use.
-- Nobody sends a list from someone else's account, and only its author or a leader changes or moves it. The name shown on it is whatever that person calls themselves.
-- Every outing is in a habitat that exists, and none is dated after today in the time zone that's furthest ahead, which may be tomorrow in the park. Working out that day is only tested.
+- Nobody sends a list from someone else's account, and only its author or a leader changes, moves or deletes it. This is about accounts: anyone may call themselves by another person's name.
+- Every outing is in a habitat that exists, and none is dated after today. Today is the date in the time zone that's furthest ahead, so it may be tomorrow in the park. Working out that date is only tested.
 
 **Proved of lists and names** (src/outings.stet, src/tidying.stet, src/old_screens.stet):
-- Sending or correcting a list saves just the names, habitat, day and notes that were sent, which for a correction are the names that it keeps or adds. Deleting one removes its notes too. None of these changes another list or a known name. A correction that matches the list as it's shown saves nothing, and showing it is only tested.
-- Clearing an account is accepted just when a leader asks, the account is disabled, and it has the number of lists that they gave. All of its lists then go with their notes, and nothing else changes. A refusal changes nothing. That the page gives the number which it showed is only tested.
-- A new list of up to 500 good names, for a listed habitat and a day from 1900 to today, is accepted whatever has been merged. What makes a good name, and which spellings are the same name, are only tested.
+- A new list is accepted if it has from 1 to 500 valid names, a listed habitat and a day from 1900 to today. No merge, and no change to the outing that was chosen, can stop it.
+- Sending or correcting a list saves just the names, habitat, day and notes that reach the server. Deleting one removes its notes too. None of these changes another list or a known name.
+- A correction that changes nothing saves nothing. That the server describes the saved list rightly, for the correction to start from, is only tested.
+- Deleting all of an account's lists is accepted just when a leader asks, the account is disabled, and the request has the right number of lists. They all go, with their notes, and nothing else changes. A refusal changes nothing.
 - A leader's merge of two different names in use is accepted. Every name that counted as the one then counts as the other, and no other name changes.
-- A list sent from an old screen follows the merge, from the leader's request to the species that it brings to its outing.
-- An undo frees just that name and those merged by way of it. After a merge, a list and an undo of that merge, every name counts as it did before.
+- If a list is written before a merge and arrives after it, its names follow the merge.
+- Undoing a merge frees that name, along with any that had been merged into it, and no others. If only a new list comes between a merge and its undo, every name then counts as it did before.
 - A renamed species keeps all its names, and no other species on a list is joined to it or split.
 
 **Proved of shared outings** (src/sharing.stet, src/checklists.stet):
 - Every list is counted in exactly one outing, which has its habitat and day.
-- A good list is accepted whatever has become of the outing that was chosen. It joins the outing of the earliest chosen list that's still on its habitat and day, and the reply says if there was none.
-- A move is accepted just when the list's author or a leader asks, and each outing has the lists that the request gives. So is making a list separate, and for a leader alone, combining. Two outings have to be different ones with the same habitat and day.
-- A move puts that list in the chosen outing, and a combining puts all of one's lists in the other. No other list moves, nothing else changes, and a refusal changes nothing.
+- A new list joins the outing that its sender chose. If that has since split, it goes with the earliest sent of those lists that's still on that habitat and day. If none is left, the reply says so.
+- Only a list's author or a leader can move it or make it separate, and only a leader can combine two outings. Their request is accepted just when each outing still has the lists that it names. To move or combine, the two outings also have to be different ones with the same habitat and day.
+- A move puts that list in the chosen outing, and a combining puts all of one outing's lists in the other. Nothing else changes, and a refusal changes nothing.
 - A correction that keeps the habitat and day leaves the list in its outing.
-- That a separate list really is alone rests on its party's id being new, and is only tested.
 
-**Proved of the replies for the first screen and a habitat's screen** (src/progress.stet):
-- A habitat's figures come from all of its outings, each once, and no others. They go by day, and within a day by the id of their earliest list (src/checklists.stet).
-- A species counts once for each outing that has any of its names on any of its lists. The numbers found, seen once and seen twice count just those species, and the habitat's screen lists the same ones (src/tally.stet).
+**Proved of the figures that the server gives the Park screen and a habitat's screen** (src/progress.stet, src/checklists.stet, src/tally.stet, src/suggestion.stet):
+- A habitat's figures come from all of its outings, each once, and no others. They go by day, and within a day by their earliest sent list.
+- A species counts once for each outing that has any of its names on any of its lists. The numbers found, seen once and seen twice count just those species, and the habitat's screen lists the same ones.
 - Each point of a curve is the number found by then, so it never falls, and ends at the number found.
-- Every habitat is shown once. An open one is suggested whenever there is one: one with fewer than two outings if there's any, and otherwise one with the most unseen. Ties go to the fewest outings, and then by id (src/suggestion.stet).
+- Every habitat is shown once, and an open one is suggested whenever there is one. Those with fewer than two outings come first, and otherwise the one with the most unseen. Ties go to the fewest outings, and then to the habitat that was listed first.
 - The estimate that the page works out from those counts is Chao2 to the nearest tenth, and the total is never below the number found (share/chao2.stet).
 
 **Proved of field notes** (src/access.stet, src/privacy.stet, src/records.stet):
-- Saved notes are only read for their author or a leader, and only to show, open, correct or delete a list, or for its entry in the spreadsheet. What they say makes no difference to another volunteer's reply, refusal or entry there. For correcting some other list, it's only proved that they aren't asked for. That no other route gives them away is only tested, and timing isn't checked.
-- For its author or a leader, a list's entry is its sender's name and its whole notes, and blank notes give none. The lists that are picked for a row are just those in its outing that have its species and give an entry. Putting their entries in that row's cell in the order of sending, and writing the file, are only tested.
+- The server reads saved notes only for their author or a leader, and only to show, correct or delete their list, or for the spreadsheet.
+- What a list's notes say makes no difference to the answer that another volunteer gets if they try to see, correct or delete that list. Nor does it change the entries for that volunteer's spreadsheet. That nothing else gives notes away is only tested, and whether timing does isn't checked.
+- For its author or a leader, a list's entry for the spreadsheet is a name, a colon and all of its notes. Blank notes give no entry. That the name is the sender's rests on looking up their account's name, which is only tested.
+- The lists that are picked for a row are just those in its outing that have its species and give an entry, in the order of sending. Putting their entries in the right cell, and writing the file, are only tested. The file adds a ' before anything in the notes that could be read as a formula.
 
-**Where the proofs stop.** They're about calls that return, so that no request panics is only tested. They trust Stet's store, that its ids sort in the order they were made, and that sign-in finds the right person. Apart from the formula, they don't cover the page.
+**Where the proofs stop.**
+- Apart from the formula, they don't cover the page. So turning typed or pasted text into names is only tested, as is sending what the screen showed.
+- Which names are valid, and which spellings are the same name, are only tested.
+- They're about requests that finish. That none crashes is only tested, and one can still run out of memory or time, as several screens do if someone sends a few hundred thousand made-up names.
+- They trust Stet's store, that its ids sort in the order they were made, and that sign-in finds the right person.
 
-**Checked as it runs:** each rule in src/state.stet is also checked on every change, and two are only checked: that only a leader sets someone else's name, and that no open invitation's recorded sender has been demoted or disabled. Rows that another release saved are checked against `State.invariants` when the server starts.
+**Checked as it runs:** each rule in src/state.stet is also checked on every change. Two of them aren't proved: that only a leader sets another person's name, and that no open invitation's recorded sender has been demoted or disabled. When the server starts, it checks that any rows which another release saved agree with each other (`State.invariants`).
 
 **Only tested:**
-- That a fair correction, deletion or rename is accepted, and that one from a screen that's behind is refused.
-- That the form makes a sender choose an outing, asks afresh and keeps the choice, that a correction warns before a list leaves, and that a move or a combining gives the lists which were shown.
+- That a fair correction, deletion or rename is accepted, and that one from an out-of-date screen is refused.
+- That a list ends up in an outing of its own when it's sent as separate, made separate, or given another habitat or day.
+- That the form makes a sender choose an outing, asks afresh and keeps the choice, and that a correction warns before a list leaves its outing.
 - Who is named on an outing or credited with a species, in what order, and which species are new.
 - That removing a leader ends their open invitations and no others, and that those links then fail.
 - That a pasted name loses just its marker and count, that a clash names what the other person changed, that a respelling is no clash, and which page an undo leads to.
 - That only a leader can tell a member's email address, and that a visitor sees nothing.
 - That notes change none of the spreadsheet's rows or other cells, and aren't read as formulas.
-- The catalog, the logbook, the newest finds, the order of the habitats, the lookalikes, the rest of the spreadsheet, accounts, and everything on the page.
+- The Species, Outings and Tidy names screens, the newest finds, the order of the habitats, the rest of the spreadsheet, and accounts.
 
 The tests include old screens, leaders merging at once, lost replies and crashes. src/routes.tests compares the server with a plain model over generated runs of lists, joins, moves, combinings, merges, undos, renames and clearings, and src/people.tests does so for invitations. src/access.tests tries every route for leaks, panics and broken rules, though its search never gets a move or a combining to save. test/large_survey.py checks the built server against a separate calculation on 2,000 outings, of which 500 have two lists. Each screen counts afresh from all the lists, which at that size takes about a tenth of a second. test/many_names.py checks that no screen slows down much faster than the names grow, and opens the queue with 100,000 of them. test/many_lists.py clears an account of 5,000 lists, test/large_outing.py combines two outings of 2,000 lists each, and test/many_notes.py downloads a spreadsheet with 400 MB of notes. A spreadsheet that has notes is sent a row at a time, and isn't compressed.
 
