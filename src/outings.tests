@@ -535,6 +535,59 @@ test "a kept correction goes at Cancel, and asks before it replaces a newer one"
   })
 }
 
+// ## Enter in the empty field
+
+// Returns Ann, the pond's id and that of the heath's list.
+fn pond_and_heath() -> (TestClient, Text, Text) {
+  (leader, ann, pond) = park_with_pond()
+  _ = send_list(ann, pond, "Coot, Teal, Wren")
+  (ann, pond, send_list(ann, add_habitat(leader, "Heath"), "Adder"))
+}
+
+test "Enter after a comma adds nothing and sends nothing" with test_tabs {
+  set_time_limit(2m)
+  play(() => {
+    (ann, pond, _) = pond_and_heath()
+    tab = ann.open_tab("/send?habitat={pond}")
+    tab.type("Species found", "Coot, Teal,")
+    for _ in 0..3 { tab.press("enter") }
+    expect tab.address() == "/send?habitat={pond}" and tab.is_visible("2 names on your list")
+    tab.click("Send this list")
+    tab.click("Park")
+    expect tab.texts(css(".habitat:first-child dd")) == ["3", "1", "2", "0.0"]
+  })
+}
+
+test "Enter after a paste does nothing, and in an erased chip takes that name off" with test_tabs {
+  set_time_limit(2m)
+  play(() => {
+    (ann, pond, _) = pond_and_heath()
+    tab = ann.open_tab("/send?habitat={pond}")
+    tab.paste("Species found", "Coot\nTael")
+    tab.press("enter")
+    expect tab.address() == "/send?habitat={pond}" and tab.is_visible("2 names on your list")
+    tab.click("Tael (new name)")
+    tab.type("Species found", "")
+    tab.press("enter")
+    expect tab.is_visible("1 name on your list")
+    tab.click("Send this list")
+    expect tab.texts(css(".species-list li")) == ["Coot"]
+  })
+}
+
+test "Enter doesn't put back a name that a correction took off" with test_tabs {
+  set_time_limit(2m)
+  play(() => {
+    (ann, _, id) = pond_and_heath()
+    tab = ann.open_tab("/outings/{id}/correct")
+    tab.click("Remove: Adder")
+    tab.type("Species found", "Jay,")
+    tab.press("enter")
+    tab.click("Save")
+    expect saved_list(ann, id).names == ["Jay"]
+  })
+}
+
 // ## Two people change one list
 
 fn respell(leader: TestClient, was: Spelling, name: Spelling) {
