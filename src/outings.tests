@@ -206,6 +206,10 @@ pub fn add_name(tab: BrowserTab, name: Str) {
   tab.press("enter")
 }
 
+fn chips(tab: BrowserTab) -> List<Text> {
+  tab.texts(css(".multi-select [role=button]:not(.chip-remove)"))
+}
+
 test "a volunteer ticks, picks, types and pastes a list" with test_tabs {
   set_time_limit(2m)
   play(() => {
@@ -585,6 +589,93 @@ test "Enter doesn't put back a name that a correction took off" with test_tabs {
     tab.press("enter")
     tab.click("Save")
     expect saved_list(ann, id).names == ["Jay"]
+  })
+}
+
+// Adder is left out, so that there's always a suggestion that nobody has typed.
+type Bird = coot | teal | wren
+
+fn Bird.spelling(self) -> Text { ["Coot", "Teal", "Wren"][Int(self)] }
+
+// Each of these leaves the field with no more than spaces in it.
+type Gesture =
+  | enter(Bird)
+  | end_with_comma(Bird)
+  | paste(Bird)
+  | type_and_erase(Bird)
+  | type_spaces
+  | click_field
+  | come_back
+  | hover_suggestion
+  | click_suggestion
+  | arrow_and_enter(is_up: Bool)
+  | arrow_and_escape
+  | erase_last_chip(leaves_space: Bool)
+
+// `chosen` is what the person means to have on their list.
+fn Gesture.make(self, tab: BrowserTab, edit chosen: Set<Text>) {
+  (field, adder) = ("Species found", css("[role=option]", text: "Adder"))
+  match self {
+    :enter(bird) => add_name(tab, bird.spelling())
+    :end_with_comma(bird) => tab.type(field, "{bird.spelling()},")
+    :paste(bird) => tab.paste(field, "{bird.spelling()}\n")
+    :type_and_erase(bird) => for text in [bird.spelling(), ""] { tab.type(field, text) }
+    :type_spaces => tab.type(field, "  ")
+    :click_field => tab.click(field)
+    :come_back => for target in ["Field notes", field] { tab.focus(target) }
+    :hover_suggestion | :click_suggestion => if not chosen.has("Adder") {
+      tab.click(field)
+      tab.hover(adder)
+      if self == :click_suggestion {
+        tab.click(adder)
+        chosen.add("Adder")
+      }
+    }
+    :arrow_and_enter(is_up) => if chosen.size < 4 {
+      tab.click(field)
+      tab.press(if is_up { "up" } else { "down" })
+      active = tab.attribute(field, "aria-activedescendant") else panic("an option is active")
+      chosen.add(tab.texts(css("[id=\"{active}\"]"))[0])
+      tab.press("enter")
+    }
+    :arrow_and_escape => for key in ["down", "down", "escape"] { tab.press(key) }
+    :erase_last_chip(leaves_space) => if chosen.keys().last() is some(last) {
+      tab.click(css(".multi-select [role=button]", text: last))
+      tab.type(field, if leaves_space { " " } else { "" })
+      tab.press("enter")
+      chosen.swap_remove(last)
+    }
+  }
+
+  if self is :enter(bird) | :end_with_comma(bird) | :paste(bird) { chosen.add(bird.spelling()) }
+}
+
+// Each gesture may be followed by an Enter in the empty field.
+type Ending = none_yet | enter | shift_enter
+type Gestures = List<(Gesture, Ending)> where it.size <= 8
+
+test "whatever came before, Enter in the empty field leaves just the chosen names, unsent" (
+  gestures: Gestures,
+  is_new: Bool,
+) with test_tabs {
+  set_time_limit(5m)
+  play(() => {
+    (ann, pond, _) = pond_and_heath()
+    id = send_list(ann, pond, "Coot")
+    address: Text = if is_new { "/send?habitat={pond}" } else { "/outings/{id}/correct" }
+    tab = ann.open_tab(address)
+    if is_new { tab.click(css(".regulars label", text: "Coot")) }
+    tab.focus("Species found")
+    var chosen = Set.of([Text("Coot")])
+    for (gesture, ending) in gestures {
+      gesture.make(tab, edit chosen)
+      if ending != :none_yet {
+        tab.press(if ending == :enter { "enter" } else { "shift+enter" })
+      }
+
+      expect tab.address() == address
+      expect chips(tab).sorted() == chosen.keys().sorted()
+    }
   })
 }
 
