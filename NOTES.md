@@ -25,6 +25,7 @@ The survey:
 - A habitat's curve never falls, and it ends at the number found.
 - A closed habitat is never suggested.
 - Every outing is in a habitat that exists, and none is dated in the future.
+- Enter in an empty species field never adds a name that the person didn't choose, and never sends their list.
 
 The spreadsheet:
 - A note only appears on a row for its own list's outing, and for a species on that list, under its sender's name.
@@ -39,6 +40,7 @@ The spreadsheet:
 - Names that differ only in capitals, extra spaces, invisible marks or the kind of apostrophe or hyphen are the same name. The okina, and an accent typed by itself, count as apostrophes, and U+2010 to U+2014 and U+2212 as hyphens. A name has a letter in it, and at most 80 characters.
 - Two such spellings that an earlier release saved as two species stay so until a leader merges them. New lists count toward one of them, which is the plainly spelled one if there is one.
 - In the form, a comma, a semicolon, a tab or a new line ends a name, unless it's in double quotes. So "Gull, Herring" pasted without them is two names.
+- While "Species found" is empty or has only spaces, its suggestions begin with a prompt that adds nothing, so Enter only adds one that the arrow keys have moved to. Enter in a chip whose text has been erased takes that name off.
 - Any kind of hyphen will do as a pasted line's marker. A line that's only a marker and a count adds nothing. A known name that's ticked or picked keeps any marker or count that it has.
 - A list has from 1 to 500 names. An outing has every species on any of its lists, with no limit. Someone may have two lists in one outing.
 - If the send form's habitat and day already have outings, the sender must choose one, or "A separate outing". Changing either asks afresh, and a half-made list keeps its choice. A list that arrives without one is separate, and so is each list from before outings were shared.

@@ -43,7 +43,15 @@ pub view SpeciesPicker(names: [Text], known: [Listed], habitat_id: Str, on.chang
       options={options_for(@typed, known, names, @found)}
       on.search={@typed = value}
       on.change={on.change(names_in(value))}
+      on.keydown={keep_enter_from_form(event)}
     >
+      view row(offered) {
+        if offered == nothing {
+          <span class="muted">"Choose a name below, or type one"</span>
+        } else {
+          {offered.label}
+        }
+      }
       view chip(chosen) {
         <Chip name={chosen.label} species={@directory.species_called(chosen.label)}/>
       }
@@ -54,8 +62,14 @@ pub view SpeciesPicker(names: [Text], known: [Listed], habitat_id: Str, on.chang
   </div>
 }
 
+// If the field has no use for an Enter, even with Shift, the browser would send the form.
+fn keep_enter_from_form(event: KeyEvent) {
+  if event.key == "Enter" { event.prevent_default() }
+}
+
 // Enter takes the first option. That has to be what was typed, or "Rat" would turn into "Yellow
-// rattle". A name that's already on the list can't be an option, so then there are none.
+// rattle", and an empty field into "Adder". A name that's already on the list can't be an option,
+// so then there are none.
 fn options_for(line: Str, known: [Listed], names: [Text], found: Set<Text>) -> List<Option> {
   typed = list_marks.strip(line)
   is_only_marks = typed.is_empty() and not line.is_blank()
@@ -64,10 +78,17 @@ fn options_for(line: Str, known: [Listed], names: [Text], found: Set<Text>) -> L
     .filter(listed => not found.has(key_of(listed.species.name)))
     .map(listed => offer(listed.species.name))
   is_offered = options.first() is some(first) and key_of(first.value) == key_of(typed)
-  if not typed.is_empty() and not is_offered { options.insert(0, addition(typed)) }
+  if typed.is_empty() {
+    if not options.is_empty() { options.insert(0, nothing) }
+  } else if not is_offered {
+    options.insert(0, addition(typed))
+  }
 
   options
 }
+
+// `names_in` drops this if it's picked. A screen reader then says "Added: nothing".
+const nothing = Option { value: "", label: "nothing" }
 
 fn option(name: Str) -> Option { Option { value: name, label: name } }
 
