@@ -539,6 +539,45 @@ test "a kept correction goes at Cancel, and asks before it replaces a newer one"
   })
 }
 
+// ## Names in quotes
+
+// Unlike `send_list`, this can send a name that has a comma.
+fn send_names(sender: TestClient, habitat_id: Str, names: [Text]) -> Text {
+  sender.send(Server.outings.send(Details { ..list_of(habitat_id, ""), names: names.list() }))
+}
+
+test "a known name that's pasted in quotes is that species" with test_tabs {
+  set_time_limit(2m)
+  play(() => {
+    (_, ann, pond) = park_with_pond()
+    _ = send_names(ann, pond, ["Gull, Herring"])
+    tab = ann.open_tab("/send?habitat={pond}")
+    tab.paste("Species found", each(`"Gull, Herring"`, `1. "Gull, Herring" x3`))
+    if each(true, false) { tab.press("enter") } else { tab.focus("Field notes") }
+    expect chips(tab) == ["Gull, Herring"]
+    tab.click("Send this list")
+    tab.click("Park")
+    expect tab.texts(css(".habitat dd")) == ["1", "0", "1", "0.0"]
+  })
+}
+
+test "a pasted name loses only the quotes around it, and a saved one keeps them" with test_tabs {
+  set_time_limit(2m)
+  play(() => {
+    ((_, ann, pond), bo) = (park_with_pond(), joined("bo"))
+    id = send_names(bo, pond, [`"Wren"`])
+    tab = ann.open_tab("/send?habitat={pond}")
+    tab.paste("Species found", [`"Coot", " Teal "`, `Rosa "Peace"`, `""`, `"2. Jay"`].join("\n"))
+    tab.click("Send this list")
+    expect tab.texts(css(".species-list li")).sorted() == ["2. Jay", "Coot", `Rosa "Peace"`, "Teal"]
+
+    other = bo.open_tab("/outings/{id}/correct")
+    add_name(other, "Robin")
+    other.click("Save")
+    expect saved_list(bo, id).names == [`"Wren"`, "Robin"]
+  })
+}
+
 // ## Enter in the empty field
 
 // Returns Ann, the pond's id and that of the heath's list.
