@@ -578,6 +578,76 @@ test "a pasted name loses only the quotes around it, and a saved one keeps them"
   })
 }
 
+// What may be put around a name, which stands at the _, and what's left of that.
+const quotings: List<(Text, Text)> = [
+  (`"_"`, `_`), (`" _ "`, `_`), (`"_, a; b"`, `_, a; b`), (`"- _ x3"`, `- _ x3`),
+  (`"“_”"`, `“_”`), (`""_""`, `""_""`), (`"_" "a"`, `"_" "a"`), (`"_ 5" a"`, `"_ 5" a"`),
+  (`"_`, `"_`), (`_"`, `_"`), (`"_" a`, `"_" a`), (`“_”`, `“_”`), (`“_"`, `“_"`), (`'_'`, `'_'`),
+]
+
+test "quotes go just if they're around all that a marker and a count leave" with test_tabs {
+  set_time_limit(5m)
+  (quoted, unquoted) = each(quotings)
+  play(() => {
+    (_, ann, pond) = park_with_pond()
+    var lines = List<Text>(), meant = List<Text>()
+    for (opening, is_marker) in openings {
+      for (closing, is_count) in closings {
+        name = "Moth {lines.size}b"
+        lines.push(opening + quoted.replace("_", name) + closing)
+        middle = (if is_marker and is_count { unquoted } else { quoted }).replace("_", name)
+        start = if is_marker { middle } else { opening + middle }
+        meant.push(if is_count { start } else { start + closing })
+      }
+    }
+
+    tab = ann.open_tab("/send?habitat={pond}")
+    tab.paste("Species found", lines.join("\n"))
+    tab.click("Send this list")
+    expect tab.texts(css(".species-list li")).sorted() == meant.sorted()
+  })
+}
+
+test "quotes go once however a name is entered, and known names keep theirs" with test_tabs {
+  set_time_limit(5m)
+  play(() => {
+    (_, ann, pond) = park_with_pond()
+    _ = send_list(ann, pond, `"Coot", "Jay", "Teal"`)
+    id = send_list(ann, pond, `"Wren"`)
+    is_new = each(true, false)
+    tab = ann.open_tab(if is_new { "/send?habitat={pond}" } else { "/outings/{id}/correct" })
+    tab.click(css(".regulars label", text: `"Coot"`))
+    if is_new { tab.click(css(".regulars label", text: `"Wren"`)) }
+    tab.type("Species found", "ja")
+    tab.click(css("[role=option]", showing: `"Jay"`))
+    way = each(WayIn.all)
+    for line in [`"Teal"`, `- "2. Gull, Herring x3" x4`, `" "`, `1. ""`] { way.put(tab, line) }
+
+    // Opening a chip doesn't count as typing its name.
+    for name in [`"Wren"`, "2. Gull, Herring x3"] {
+      tab.click(css(".multi-select [role=button]:not(.chip-remove)", showing: name))
+      tab.press("enter")
+    }
+
+    tab.click(if is_new { "Send this list" } else { "Save" })
+    expect tab.texts(css(".species-list li")).sorted()
+      == [`"Coot"`, `"Jay"`, `"Wren"`, "2. Gull, Herring x3", "Teal"]
+  })
+}
+
+fn WayIn.put(self, tab: BrowserTab, line: Str) {
+  if self != :paste { tab.type("Species found", line) }
+  match self {
+    :enter => tab.press("enter")
+    :comma => tab.press(",")
+    :paste => tab.paste("Species found", "{line}\n")
+    :clicked_option => if tab.count(css("[role=option]")) > 0 {
+      tab.click(css("[role=option]:first-child"))
+    }
+    :left_in_field => tab.focus("Field notes")
+  }
+}
+
 // ## Enter in the empty field
 
 // Returns Ann, the pond's id and that of the heath's list.
