@@ -41,7 +41,7 @@ The spreadsheet:
 - Two such spellings that an earlier release saved as two species stay so until a leader merges them. New lists count toward one of them, which is the plainly spelled one if there is one.
 - In the form, a comma, a semicolon, a tab or a new line ends a name, unless it's in double quotes. So "Gull, Herring" pasted without them is two names.
 - While "Species found" is empty or has only spaces, its suggestions begin with a prompt that adds nothing, so Enter only adds one that the arrow keys have moved to. Enter in a chip whose text has been erased takes that name off.
-- Any kind of hyphen will do as a pasted line's marker. A line that's only a marker and a count adds nothing. A known name that's ticked or picked keeps any marker or count that it has.
+- Any kind of hyphen will do as a pasted line's marker. A line that's only a marker and a count adds nothing.
 - A list has from 1 to 500 names. An outing has every species on any of its lists, with no limit. Someone may have two lists in one outing.
 - If the send form's habitat and day already have outings, the sender must choose one, or "A separate outing". Changing either asks afresh, and a half-made list keeps its choice. A list that arrives without one is separate, and so is each list from before outings were shared.
 - A choice stands for the lists that the outing had when it was chosen. The new list joins the outing of the earliest sent of those that's still on that habitat and day. If there's none, it's saved as separate, and its sender is told.

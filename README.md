@@ -6,7 +6,11 @@ Volunteers pool the species that they find in a park, and the app estimates whic
 - **Everyone** sees each habitat's curve of discoveries, the species seen just once or twice, the bias-corrected Chao2 estimate with its working, and where to go next. The records download as a spreadsheet. A volunteer's has their own field notes, and a leader's has everyone's, so look through that column before passing it on.
 - **Survey leaders** list the habitats and work through the new names, with likely duplicates first. Any merge can be undone. They combine outings that were really one walk, which Outings helps them find. If someone sends junk, a leader finds their address on one of the lists, disables them on People, and deletes all their lists there.
 
-As a name is typed or pasted, it loses one opening marker that has a space after it (`-`, `*`, `•`, or digits and then `.`, `)` or `]`), and one closing count that has a space before it (`x` or `×`, and then digits). So "1. Coot x3" is Coot. Nothing else is guessed at: "1.Coot", "a) Coot", "Coot 3" and "Coot (x3)" are new names until a leader merges them. Names that are already on a list stay as they are.
+As a name is typed or pasted, it loses one opening marker that has a space after it (`-`, `*`, `•`, or digits and then `.`, `)` or `]`), and one closing count that has a space before it (`x` or `×`, and then digits). So "1. Coot x3" is Coot. Nothing else is guessed at: "1.Coot", "a) Coot", "Coot 3" and "Coot (x3)" are new names until a leader merges them.
+
+If the name then begins and ends with a straight double quote, and has no other, it loses those two as well. That's how to enter a name that has a comma: `"Gull, Herring"` and `1. "Gull, Herring" x3` are both `Gull, Herring`. Nothing more is taken off, so `"2. Jay"` is `2. Jay`, and if only spaces are left, nothing is added. Curly quotes are ordinary characters, and `Rosa "Peace"` and `""Coot""` keep theirs. A chip doesn't have the quotes, so to change one that has a comma, type the name again in quotes.
+
+Names that are already on a list stay as they are, and a known name that's ticked or picked keeps any marker, count or quotes that it has.
 
 NOTES.md has the other rules.
 
@@ -69,7 +73,7 @@ Open http://127.0.0.1:8081, sign in with those details as the first leader, and 
 - That the form makes a sender choose an outing, asks afresh and keeps the choice, and that a correction warns before a list leaves its outing.
 - Who is named on an outing or credited with a species, in what order, and which species are new.
 - That removing a leader ends their open invitations and no others, and that those links then fail.
-- That a pasted name loses just its marker and count, that a clash names what the other person changed, that a respelling is no clash, and which page an undo leads to.
+- That Enter in the empty field adds nothing and sends nothing, that a typed or pasted name loses just its marker, count and quotes, that a clash names what the other person changed, that a respelling is no clash, and which page an undo leads to.
 - That only a leader can tell a member's email address, and that a visitor sees nothing.
 - That notes change none of the spreadsheet's rows or other cells, and aren't read as formulas.
 - The Species, Outings and Tidy names screens, the newest finds, the order of the habitats, the rest of the spreadsheet, and accounts.

@@ -1,9 +1,15 @@
-// Takes the bullet or the number, and the count, off a line from someone's own list. The server
-// doesn't do this, so that a name which is already on a list stays as it is.
+// Takes the bullet or the number, the count and then the quotes off a line from someone's own list.
+// The server doesn't do this, so that a name which is already on a list stays as it is.
 import ../../share/wording
 
 // This gives "" for a line that has nothing else.
-pub fn strip(line: Str) -> Text {
+pub fn strip(line: Str) -> Text { without_quotes(without_marker_and_count(line)) }
+
+fn without_quotes(name: Str) -> Text {
+  if name.split('"').list() is ["", inside, ""] { wording.tidy(inside) } else { name }
+}
+
+fn without_marker_and_count(line: Str) -> Text {
   tidied = wording.tidy(line)
   words = tidied.split(' ').list()
   if words.size < 2 { return tidied }
@@ -28,3 +34,4 @@ fn is_number(text: Str) -> Bool {
 expect strip(" 12)  Grey heron x3") == "Grey heron"
 expect strip("1. 2. Coot x3 x4") == "2. Coot x3"
 expect strip("- x3") == "" and strip("x3") == "x3" and strip("") == ""
+expect strip(`"`) == `"` and strip(`""`) == "" and strip(`"""`) == `"""`
