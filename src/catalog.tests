@@ -1,4 +1,4 @@
-import test_tabs { css }
+import test_tabs { BoundingBox, css }
 import server/scenarios
 import ./main { play }
 import ./outings { park_with_pond, send_list }
@@ -66,6 +66,38 @@ test "an unchecked name's circle is left off the forms, and has a key elsewhere"
       tab.visit(address)
       expect tab.texts(css(".regulars label")) == ["Coot"]
       expect tab.count(css(".regulars svg")) == if is_checked { 1 } else { 0 }
+    }
+  })
+}
+
+// ## The download
+
+const leaders_warning = "Includes everyone's field notes, which may say where nests are. Check them before you pass it on."
+
+const volunteers_hint = "Includes only your own field notes."
+
+fn around(box: BoundingBox) -> BoundingBox {
+  BoundingBox {
+    x: box.x - 20.0,
+    y: box.y - 20.0,
+    width: box.width + 40.0,
+    height: box.height + 40.0,
+  }
+}
+
+test "the download says whose notes it has, beside its button at any width" with test_tabs {
+  set_time_limit(2m)
+  play(() => {
+    (leader, ann, _) = park_with_pond()
+    (viewer, told, not_told) =
+      each((leader, leaders_warning, volunteers_hint), (ann, volunteers_hint, leaders_warning))
+    tab = viewer.open_tab("/species")
+    for width in [320, 390, 768, 1280] {
+      tab.resize(width, 800)
+      expect tab.is_visible(told) and not tab.screen().contains(not_told)
+      words = tab.bounding_box(css("p", text: told))
+      expect around(tab.bounding_box("Download the records")).overlaps(words)
+      expect not tab.overflows_horizontally(css("html"))
     }
   })
 }
