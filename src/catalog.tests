@@ -1,8 +1,10 @@
 import test_tabs { BoundingBox, css }
-import server/scenarios
+import server/scenarios { wait }
 import ./main { play }
-import ./outings { park_with_pond, send_list }
+import ./outings { Details, list_of, park_with_pond, send_list }
+import ./people { invited }
 import ./progress { surveyed_park }
+import ./roles { Role }
 
 with scenarios
 
@@ -98,6 +100,25 @@ test "the download says whose notes it has, beside its button at any width" with
       words = tab.bounding_box(css("p", text: told))
       expect around(tab.bounding_box("Download the records")).overlaps(words)
       expect not tab.overflows_horizontally(css("html"))
+    }
+  })
+}
+
+test "what the download says is true of the file, for any role and after any change of it"
+    with test_tabs {
+  set_time_limit(2m)
+  (first, next) = (each(Role.all), each(Role.all))
+  play(() => {
+    (leader, ann, pond) = park_with_pond()
+    _ = ann.send(Server.outings.send(Details { ..list_of(pond, "Coot"), notes: "A nest" }))
+    (bo, id) = invited("bo", first)
+    tab = bo.open_tab("/species")
+    for role in [first, next] {
+      leader.send(Server.people.set_role(id, role))
+      wait(15s)
+      has_anns = bo.get("/records.csv").body.contains("A nest")
+      expect (tab.is_visible(leaders_warning), tab.is_visible(volunteers_hint))
+        == (has_anns, not has_anns)
     }
   })
 }
