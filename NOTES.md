@@ -1,7 +1,7 @@
 # Notes
 
 ## Open questions
-- Should a volunteer's spreadsheet have other people's field notes? The ticket that added the column gives every list's notes, and doesn't say to whom. But anyone may join and download it, and the form promises that only the sender and the leaders read them. So for now a leader's download has all the notes, and a volunteer's has just their own.
+None.
 
 ## Rules that always hold
 Who may do what:
@@ -28,6 +28,7 @@ The survey:
 - Enter in an empty species field never adds a name that the person didn't choose, and never sends their list.
 
 The spreadsheet:
+- A volunteer's never has other people's notes.
 - A note only appears on a row for its own list's outing, and for a species on that list, under its sender's name.
 - Whatever the notes say, and whoever downloads it, it has the same rows in the same order, with the same values in its first six columns.
 
@@ -53,6 +54,7 @@ The spreadsheet:
 - Whatever counts outings counts a shared one once. People counts lists.
 - A list's species is new if no earlier outing had it. A sighting or a first find credits everyone on the outing who listed that species, and so does the spreadsheet's "Sent by", joined by "; ".
 - Senders are named in the order of sending, each account once. For a species, that goes by the lists that have it.
+- Beside "Download the records", at any width, a leader is told that it has everyone's field notes and to check them before passing it on, and a volunteer that it has only their own.
 - The spreadsheet's seventh and last column is "Field notes". A row's cell has an entry for each list in that outing that has the species, under any of its names, if the person downloading may read its notes. Blank notes give no entry.
 - An entry is the sender's name, a colon, a space and the notes as they are now, even if a leader corrected them. Entries go in the order of sending, with a line break between them.
 - Notes are given whole. As in any cell, a ' goes before what could be read as a formula, at the start or after a comma, a semicolon, a tab or a line break. So a line "- two chicks" comes as "'- two chicks".

@@ -75,7 +75,7 @@ Open http://127.0.0.1:8081, sign in with those details as the first leader, and 
 - That removing a leader ends their open invitations and no others, and that those links then fail.
 - That Enter in the empty field adds nothing and sends nothing, that a typed or pasted name loses just its marker, count and quotes, that a clash names what the other person changed, that a respelling is no clash, and which page an undo leads to.
 - That only a leader can tell a member's email address, and that a visitor sees nothing.
-- That notes change none of the spreadsheet's rows or other cells, and aren't read as formulas.
+- That notes change none of the spreadsheet's rows or other cells, and aren't read as formulas, and that the words beside its button say whose notes it has.
 - The Species, Outings and Tidy names screens, the newest finds, the order of the habitats, the rest of the spreadsheet, and accounts.
 
 The tests include old screens, leaders merging at once, lost replies and crashes. src/routes.tests compares the server with a plain model over generated runs of lists, joins, moves, combinings, merges, undos, renames and clearings, and src/people.tests does so for invitations. src/access.tests tries every route for leaks, panics and broken rules, though its search never gets a move or a combining to save. test/large_survey.py checks the built server against a separate calculation on 2,000 outings, of which 500 have two lists. Each screen counts afresh from all the lists, which at that size takes about a tenth of a second. test/many_names.py checks that no screen slows down much faster than the names grow, and opens the queue with 100,000 of them. test/many_lists.py clears an account of 5,000 lists, test/large_outing.py combines two outings of 2,000 lists each, and test/many_notes.py downloads a spreadsheet with 400 MB of notes. A spreadsheet that has notes is sent a row at a time, and isn't compressed.

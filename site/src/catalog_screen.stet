@@ -2,6 +2,7 @@
 import fields
 import icons { Icon }
 import extra/data_table { column }
+import ../../src/account
 import ../../src/catalog { Listed }
 import ../../src/naming { Species }
 import ./layout { Shell }
@@ -23,6 +24,7 @@ fn Row.new(listed: Listed) -> Row {
 
 view CatalogScreen() at "/species" in Shell {
   live all = await Server.catalog.list()
+  live is_leader = await Server.account.is_leader()
   live rows = @all.map(listed => Row(listed))
   live columns = [
     column("species.name", "Species", cell_class: "wrap", also_shows: ["aliases"]),
@@ -36,9 +38,7 @@ view CatalogScreen() at "/species" in Shell {
   <title>"Species"</title>
   <header>
     <hgroup><h1>"Species"</h1><p>"{@all.size.with_commas()} found in the park so far"</p></hgroup>
-    <a class="button" href="/records.csv" download="records.csv">
-      <Icon name={icons.download}/>"Download the records"
-    </a>
+    <Download is_leader={@is_leader}/>
   </header>
   <data_table.DataTable
     table={@table}
@@ -55,4 +55,19 @@ view CatalogScreen() at "/species" in Shell {
     }
   </data_table.DataTable>
   <UncheckedKey among={@all.map(listed => listed.species)}/>
+}
+
+view Download(is_leader: Bool) {
+  <div class="download">
+    <a class="button" href="/records.csv" download="records.csv" aria-describedby="whose-notes">
+      <Icon name={icons.download}/>"Download the records"
+    </a>
+    <p id="whose-notes" class="muted">
+      if is_leader {
+        "Includes everyone's field notes, which may say where nests are. Check them before you pass it on."
+      } else {
+        "Includes only your own field notes."
+      }
+    </p>
+  </div>
 }
