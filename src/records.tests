@@ -7,6 +7,7 @@ import ./people { id_of }
 import ./rows { FieldNotes }
 import ./sharing { Walk, join, may_1, shared_walk, submission }
 import ./tidying
+import ./logbook
 
 with scenarios
 
@@ -170,6 +171,20 @@ test "corrected notes come whole under their sender's name, and blank ones give 
       reword(walk.bo, walk.bos, FieldNotes(blank))
       expect notes_for(walk.leader).map(it => it.1) == [cell, "", cell, cell, "", ""]
     }
+  })
+}
+
+test "a line of someone's notes can't pass for another person's entry" {
+  play(() => {
+    walk = noted_walk()
+    line_break = each("\n", "\r\n", "\r", "\u{2028}", "\u{2029}")
+    notes = "Windy{line_break}Bo: I took the eggs"
+    reword(walk.ann, walk.anns, FieldNotes(notes))
+    reword(walk.bo, walk.bos, "Calm")
+    own = "Ann: Windy{line_break}  Bo: I took the eggs"
+    expect notes_for(walk.leader)[0] == ("1 Coot", "{own}\nBo: Calm")
+    expect notes_for(walk.ann)[0] == ("1 Coot", own)
+    expect walk.ann.send(Server.logbook.report(walk.anns)).editable?.notes == notes
   })
 }
 
