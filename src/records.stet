@@ -129,8 +129,20 @@ fn notes_cell(db: State, user: User, list_ids: [Text]) -> Text {
   list_ids.filter_map(id => entry(db, user, id)).join("\n")
 }
 
+// Whether each line but the first begins with two spaces, so that none can pass for another entry.
+spec fn is_one_entry(text: [u8]) -> Bool {
+  every at in 0..text.size {
+    rest = text[at..]
+    (if rest.starts_with("\n") { rest.starts_with("\n  ") })
+      and (if rest.starts_with("\r") { rest.starts_with("\r  ") or rest.starts_with("\r\n") })
+      and (if rest.starts_with("\u{2028}") { rest.starts_with("\u{2028}  ") })
+      and (if rest.starts_with("\u{2029}") { rest.starts_with("\u{2029}  ") })
+  }
+}
+
 // A list's notes under its sender's name, or none if they're blank or the user may not read them.
 pub fn entry(db: State, user: User, list_id: Str) -> Text? {
+  claim if result is some(text) { is_one_entry(text) }
   claim every notes: FieldNotes {
     if db.lists.row(list_id) is some(list)
         and db.field_notes.row(list_id) == Private(list.author_id, notes) {

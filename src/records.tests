@@ -211,13 +211,24 @@ test "neither a sender's name nor a line of notes is read as a formula" {
 
 // What a spreadsheet's reader or writer might take for more than words.
 const pieces: List<Text> =
-  "a|5| |,|;|\t|\n|\r|\"|'|=|@|+|-|\u{0}|\u{feff}|蛾".split('|').list().map(it => Text(it))
+  "a|5| |,|;|\t|\n|\r|\r\n|\u{2028}|\u{2029}|\u{b}|\u{85}|\"|'|=|@|+|-|\u{0}|\u{feff}|蛾".split('|')
+    .list()
+    .map(it => Text(it))
 
 type Scribble = List<u8> where it.size <= 12
 
 fn spelled(scribble: Scribble) -> Text { scribble.map(n => pieces[Int(n) % pieces.size]).join("") }
 
-test "whatever notes say, they come whole and change no other cell" (
+fn as_entry(sender: Str, notes: Str) -> Text {
+  var parts = "{sender}: {notes}".split_text("\r\n").list().map(part => Text(part))
+  for line_break in ["\n", "\r", "\u{2028}", "\u{2029}"] {
+    parts = parts.map(part => part.replace(line_break, "{line_break}  "))
+  }
+
+  parts.join("\r\n  ")
+}
+
+test "whatever notes say, they come whole, begin no other entry and change no other cell" (
   one: Scribble,
   other: Scribble,
   name: Scribble,
@@ -232,7 +243,7 @@ test "whatever notes say, they come whole and change no other cell" (
     after = downloaded(walk.leader)
     expect after.map(row => row[..6].list()) == before.map(row => row[..6].list())
     written = [("ann", spelled(one)), (bos_name, spelled(other))].filter(it => not it.1.is_blank())
-    expect csv.unescape_formula(after[0][6]) == written.map(it => "{it.0}: {it.1}").join("\n")
+    expect csv.unescape_formula(after[0][6]) == written.map(it => as_entry(it.0, it.1)).join("\n")
   })
 }
 

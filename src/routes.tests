@@ -21,11 +21,11 @@ type Day = Int where 1 <= it <= 3
 type Words = List<Word> where 1 <= it.size <= 4
 type Sender = ann | bo
 
-table Remark | notes: Str                          | is_written: Bool {
-  empty      | ""                                  | false
-  spaces     | " \n "                              | false
-  plain      | "Water low"                         | true
-  awkward    | " A \"nest\", or two;\r\n\n1,2,3\n" | true
+table Remark | notes: Str                          | in_cell: Str? {
+  empty      | ""                                  | none
+  spaces     | " \n "                              | none
+  plain      | "Water low"                         | "Water low"
+  awkward    | " A \"nest\", or two;\r\n\n1,2,3\n" | " A \"nest\", or two;\r\n  \n  1,2,3\n  "
 }
 
 data Sheet { place: Place, day: Day, words: Words, remark: Remark }
@@ -292,9 +292,9 @@ fn expect_same_records(viewer: TestClient, readable: [Sender], model: Model) {
     for word in Word.all {
       finders = model.finders(lists, word)
       if finders.is_empty() { continue }
-      noted = model.having(lists, word)
-        .filter(sent => sent.sheet.remark.is_written and readable.has(sent.sender))
-      entries = noted.map(sent => "{sent.sender.name}: {sent.sheet.remark.notes}")
+      entries = model.having(lists, word)
+        .filter(sent => readable.has(sent.sender))
+        .filter_map(sent => "{sent.sender.name}: {try sent.sheet.remark.in_cell}")
       wanted.push(("{i + 1},{finders.join("; ")},{word.name}", entries.join("\n")))
     }
   }
