@@ -30,6 +30,7 @@ The survey:
 The spreadsheet:
 - A volunteer's never has other people's notes.
 - A note only appears on a row for its own list's outing, and for a species on that list, under its sender's name.
+- Nothing in one person's notes can begin another entry.
 - Whatever the notes say, and whoever downloads it, it has the same rows in the same order, with the same values in its first six columns.
 
 ## Other rules
@@ -57,7 +58,8 @@ The spreadsheet:
 - Beside "Download the records", at any width, a leader is told that it has everyone's field notes and to check them before passing it on, and a volunteer that it has only their own.
 - The spreadsheet's seventh and last column is "Field notes". A row's cell has an entry for each list in that outing that has the species, under any of its names, if the person downloading may read its notes. Blank notes give no entry.
 - An entry is the sender's name, a colon, a space and the notes as they are now, even if a leader corrected them. Entries go in the order of sending, with a line break between them.
-- Notes are given whole. As in any cell, a ' goes before what could be read as a formula, at the start or after a comma, a semicolon, a tab or a line break. So a line "- two chicks" comes as "'- two chicks".
+- Two spaces go after each line break inside an entry, even one at its end or in the sender's name, so that only entries begin at the left edge. A line break is a line feed, a carriage return, the two as a pair, U+2028 or U+2029.
+- Notes are given whole. As in any cell, a ' then goes before what could be read as a formula, at the start or straight after a comma, a semicolon, a tab or a line break. So "Frost,-2C" comes as "Frost,'-2C", while a later line "- two chicks" has its two spaces and no '.
 - The park has no time zone, so a day is in the future if it hasn't begun anywhere on Earth. Days before 1900 are refused as slips.
 - Curves and "first finds" go by the outings' days, and within a day by the earliest sent of the lists that each now has.
 - The estimate has the small-sample factor: unseen = (m − 1)/m × Q1(Q1 − 1) / (2(Q2 + 1)), for m outings, Q1 species seen on just one, and Q2 on just two.

@@ -56,7 +56,7 @@ Open http://127.0.0.1:8081, sign in with those details as the first leader, and 
 **Proved of field notes** (src/access.stet, src/privacy.stet, src/records.stet):
 - The server reads saved notes only for their author or a leader, and only to show, correct or delete their list, or for the spreadsheet.
 - What a list's notes say makes no difference to the answer that another volunteer gets if they try to see, correct or delete that list. Nor does it change the entries for that volunteer's spreadsheet. That nothing else gives notes away is only tested, and whether timing does isn't checked.
-- For its author or a leader, a list's entry for the spreadsheet is a name, a colon and all of its notes. Blank notes give no entry. That the name is the sender's rests on looking up their account's name, which is only tested.
+- For its author or a leader, a list's entry for the spreadsheet is a name, a colon and all of its notes, with nothing added to them but indents. Each line break in it is followed by two spaces, so no later line can pass for another entry. That the spaces go nowhere else is only tested. Blank notes give no entry. That the name is the sender's rests on looking up their account's name, which is only tested.
 - The lists that are picked for a row are just those in its outing that have its species and give an entry, in the order of sending. Putting their entries in the right cell, and writing the file, are only tested. The file adds a ' before anything in the notes that could be read as a formula.
 
 **Where the proofs stop.**

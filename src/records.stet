@@ -147,7 +147,7 @@ pub fn entry(db: State, user: User, list_id: Str) -> Text? {
     if db.lists.row(list_id) is some(list)
         and db.field_notes.row(list_id) == Private(list.author_id, notes) {
       if (user.id == list.author_id or user.role >= Role.leader.rank()) and not notes.is_blank() {
-        result == "{account.name_of(db, list.author_id)}: {notes}"
+        result == indented("{account.name_of(db, list.author_id)}: {notes}")
       } else {
         result is none
       }
@@ -157,5 +157,44 @@ pub fn entry(db: State, user: User, list_id: Str) -> Text? {
   notes = try access.field_notes(db, user, list_id)
   if notes.is_blank() { return none }
   sender = try db.lists.read(list_id, list => account.name_of(db, list.author_id))
-  "{sender}: {notes}"
+  indented("{sender}: {notes}")
+}
+
+// Puts two spaces after each line break.
+fn indented(text: Str) -> Text {
+  claim is_one_entry(result)
+  claim result.bytes == with_indents(text, text.size)
+
+  var lines = "", start = 0
+  for end in 1..=text.size {
+    invariant 0 <= start < end and every at in start + 1..end { not ends_line(text, at) }
+    invariant is_one_entry(lines) and (lines.is_empty() or lines.ends_with(" "))
+    invariant lines.bytes + text.bytes[start..end - 1] == with_indents(text, end - 1)
+
+    if ends_line(text, end) {
+      lines.add(text[start..end])
+      lines.add("  ")
+      start = end
+    }
+  }
+
+  lines.add(text[start..])
+  lines
+}
+
+// The first `size` bytes of the text, each as it is, with two spaces after any that ends a line.
+spec fn with_indents(text: [u8], size: Int) -> [u8] {
+  if not (0 < size <= text.size) { return [] }
+  so_far = with_indents(text, size - 1) + [text[size - 1]]
+  if ends_line(text, size) { so_far + "  ".bytes } else { so_far }
+}
+
+// Whether a line break ends just before `end`.
+fn ends_line(text: [u8], end: Int) -> Bool {
+  match text[end - 1] {
+    '\n' => true
+    '\r' => not text[end..].starts_with("\n")
+    0xa8 | 0xa9 => text[..end].ends_with("\u{2028}") or text[..end].ends_with("\u{2029}")
+    else => false
+  }
 }

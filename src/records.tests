@@ -166,7 +166,7 @@ test "corrected notes come whole under their sender's name, and blank ones give 
   play(() => {
     walk = noted_walk()
     reword(walk.leader, walk.anns, "By the \"old\" sluice, north side\n3 chicks")
-    cell = "Ann: By the \"old\" sluice, north side\n3 chicks"
+    cell = "Ann: By the \"old\" sluice, north side\n  3 chicks"
     for blank in ["   ", " \r\n\n "] {
       reword(walk.bo, walk.bos, FieldNotes(blank))
       expect notes_for(walk.leader).map(it => it.1) == [cell, "", cell, cell, "", ""]
@@ -204,8 +204,9 @@ test "neither a sender's name nor a line of notes is read as a formula" {
     walk = noted_walk()
     rename(walk.bo, "=Bo")
     expect downloaded(walk.leader)[1][3..] == ["'=Bo", "Jay", "", "'=Bo: Water very low"]
-    reword(walk.ann, walk.anns, "Seen:\n- two chicks")
-    expect downloaded(walk.leader)[0][6] == "Ann: Seen:\n'- two chicks\n'=Bo: Water very low"
+    reword(walk.ann, walk.anns, "Seen:\n- two chicks\n\t=1,=2")
+    expect downloaded(walk.leader)[0][6]
+      == "Ann: Seen:\n  - two chicks\n  \t'=1,'=2\n'=Bo: Water very low"
   })
 }
 

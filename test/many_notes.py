@@ -29,6 +29,10 @@ def longest_notes(list_id):
     return f'{list_id}, "here"\n'.ljust(2_000, "🦆")
 
 
+def entry(list_id):
+    return "Survey leader: " + longest_notes(list_id).replace("\n", "\n  ")
+
+
 def write_notes(client, list_id):
     was = client.call("outings/details", id=list_id)
     change = {"was": was, "now": {**was, "notes": longest_notes(list_id)}}
@@ -49,7 +53,7 @@ with leader_of_new_server() as leader:
 
     for list_id in sum(outings, []):
         write_notes(leader, list_id)
-    cells = ["\n".join(f"Survey leader: {longest_notes(it)}" for it in ids) for ids in outings]
+    cells = ["\n".join(entry(it) for it in ids) for ids in outings]
 
     start = time.monotonic()
     noted = rows_in(leader.download())
