@@ -138,6 +138,33 @@ test "a species can take a name that's left over from a deleted list" {
   })
 }
 
+test "a species can't take a name that's merged into another, even one that's on no list" {
+  play(() => {
+    (leader, ann, pond) = park_with_pond()
+    (id, _) = (send_list(ann, pond, "Hern, Heron"), send_list(ann, pond, "Coot"))
+    leader.send(Server.tidying.merge("hern", "heron"))
+    ann.send(Server.outings.delete(id, Seen.of(as_saved(list_of(pond, "Hern, Heron")))))
+    expect rename_as(leader, "Coot", each("Hern", " HERN")) fails e
+      and e.message == "Hern has already been merged into Heron."
+    _ = send_list(ann, pond, "Hern", "2027-02-02")
+    expect names(ann) == ["Coot", "Heron"] and pond_counts(ann).found == 2
+  })
+}
+
+test "a rename can be taken back, and can use an unmerged name from a deleted list" {
+  play(() => {
+    (leader, ann, pond) = park_with_pond()
+    (_, id) = (send_list(ann, pond, "Gray heron, Dodoo"), send_list(ann, pond, "Dodo"))
+    ann.send(Server.outings.delete(id, Seen.of(as_saved(list_of(pond, "Dodo")))))
+    rename_as(leader, "Gray heron", "Grey heron")
+    rename_as(leader, "Grey heron", "Gray heron")
+    rename_as(leader, "Dodoo", "Dodo")
+    _ = send_list(ann, pond, each("Gray heron", "Grey heron"))
+    expect names(ann) == ["Dodo", "Gray heron"]
+    expect pond_counts(ann) == Counts { outings: 2, found: 2, once: 1, twice: 1 }
+  })
+}
+
 test "the longest names can be merged, and that can be undone after a restart" {
   play(() => {
     (leader, ann, pond) = park_with_pond()
