@@ -233,9 +233,8 @@ fn take_step(park: Park, edit model: Model, step: Step) {
       if parent is not none { model.parents[word] = none }
     }
     :rename(from, to) => {
-      holder = model.species(to)
-      is_fair =
-        model.is_in_use(from) and (holder == from or model.times_seen(model.outings(), holder) == 0)
+      is_spare = model.species(to) == to and model.times_seen(model.outings(), to) == 0
+      is_fair = model.is_in_use(from) and (model.species(to) == from or is_spare)
       change = Edit.of(Label { name: from.name, group: none }, Label { name: to.name, group: none })
       expect is_accepted(leader.post_call(Server.tidying.relabel(from.name, change))) == is_fair
       if is_fair and from != to {

@@ -53,15 +53,17 @@ export mutation undo_merge(user: User, edit db: State, seen: Seen<Alias>) -> Tex
 
 pub data Label { name: Spelling, group: Group? }
 
-// Whether every name of this species now counts as `new_key`, while each other species that's on a
-// list is still itself. So a rename never joins two species, or splits one.
+// Whether every name of this species now counts as `new_key`, while every other name is merged just
+// as it was, and none of those on a list counts as `new_key`. So a rename never joins two species
+// that have been found, or undoes another's merge.
 spec fn is_renaming(before: State, after: State, old_key: Text, new_key: Text) -> Bool {
   every key: Text {
     (was, now) = (naming.counts_as(before, key), naming.counts_as(after, key))
     if was == old_key {
       now == new_key
-    } else if is_on_a_list(before, key) {
-      now == was and now != new_key
+    } else {
+      after.merges_of(key) == before.merges_of(key)
+        and if is_on_a_list(before, key) { now != new_key }
     }
   }
 }
