@@ -19,6 +19,7 @@ Who may do what:
 
 The survey:
 - A list sent from an old screen follows the merge. No name is ever forgotten, and a merged name always leads to one that's in use.
+- Renaming a species never undoes another species' merge.
 - Every list is in exactly one outing, and all of an outing's lists have the same habitat and day.
 - A species counts once per outing, however many of its lists have it, under whatever names.
 - The estimated total is never below the number already found.
@@ -68,7 +69,8 @@ The spreadsheet:
 - An estimate from fewer than five outings is marked as rough.
 - Lists keep the names that were written, so undoing a merge restores the counts, even for lists sent meanwhile.
 - After an undo the leader stays on that species' page, or goes to the freed name's if the species is now on no list.
-- Renaming a species merges its old name into the new one. It's refused if another species on someone's list has that name.
+- Renaming a species merges its old name into the new one. It's refused if another species on someone's list has that name, or if the name is merged into another species, even one that's on no list. The message names that species.
+- A species may take the name of one that's on no list. Any names that were merged into that one stay so, and then count as the renamed species.
 - A merge from an old screen is refused, with the reason, if either name has been merged since.
 - If two people change a list's names at once, the second Save is refused. That form says which names the other added and took off, and offers "Keep mine" or "Use theirs". Respelling, renaming or merging a name changes no list, so it stops no correction or deletion.
 - A list that a leader has corrected for someone else says so.

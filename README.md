@@ -37,7 +37,7 @@ Open http://127.0.0.1:8081, sign in with those details as the first leader, and 
 - A leader's merge of two different names in use is accepted. Every name that counted as the one then counts as the other, and no other name changes.
 - If a list is written before a merge and arrives after it, its names follow the merge.
 - Undoing a merge frees that name, along with any that had been merged into it, and no others. If only a new list comes between a merge and its undo, every name then counts as it did before.
-- A renamed species keeps all its names, and no other species on a list is joined to it or split.
+- A renamed species keeps all its names, no other species on a list is joined to it, and no other species' merge is undone, even if that species is on no list.
 
 **Proved of shared outings** (src/sharing.stet, src/checklists.stet):
 - Every list is counted in exactly one outing, which has its habitat and day.

@@ -108,7 +108,7 @@ export mutation relabel(user: User, edit db: State, key: Text, change: Edit<Labe
 }
 
 // The old name is merged into the new one, so that lists which use it still count. The new one may
-// be one of this species' own aliases, or be left over from a list that was deleted.
+// be one of this species' own aliases, or an unmerged name that's left over from a deleted list.
 fn rename(edit db: State, old_key: Str, new_key: Str) {
   claim if succeeds and (old db).has_sound_merges() {
     is_renaming(old db, db, old_key, new_key) and db.has_sound_merges()
@@ -123,7 +123,12 @@ fn rename(edit db: State, old_key: Str, new_key: Str) {
     fail calls.invalid("{other} already has that name. If they're the same species, merge them.")
   }
 
-  naming.separate(edit db, new_key)
+  if holder == old_key {
+    naming.separate(edit db, new_key)
+  } else {
+    _ = name_in_use(db, new_key)  // Taking a name that's merged would undo that merge.
+  }
+
   naming.merge(edit db, old_key, new_key)
 }
 

@@ -126,15 +126,16 @@ test "a renamed species keeps its old name's lists, and can take that name back"
   })
 }
 
-test "a species can take a name that's left over from a deleted list" {
+test "a species can take a name that's left over from a deleted list, which keeps its aliases" {
   play(() => {
     (leader, ann, pond) = park_with_pond()
     (_, id) = (send_list(ann, pond, "Hern"), send_list(ann, pond, "Grey heron, Heron"))
     leader.send(Server.tidying.merge("heron", "grey heron"))
     ann.send(Server.outings.delete(id, Seen.of(as_saved(list_of(pond, "Grey heron, Heron")))))
-    name = each("Heron", "Grey heron")
-    rename_as(leader, "Hern", name)
-    expect names(ann) == [name]
+    expect rename_as(leader, "Hern", "Heron") fails e and e.message.contains("Grey heron")
+    rename_as(leader, "Hern", "Grey heron")
+    _ = send_list(ann, pond, "Heron")
+    expect names(ann) == ["Grey heron"]
   })
 }
 
@@ -262,6 +263,23 @@ test "a leader renames a species, and a volunteer isn't offered that" with test_
     other = ann.open_tab("/species/hern")
     expect other.is_visible("Birds · first found by ann on Feb 1, 2027")
     expect other.is_visible("Merged into Grey heron") and other.count(css("main button")) == 0
+  })
+}
+
+test "a rename that would undo a merge says so in its dialog" with test_tabs {
+  play(() => {
+    (leader, ann, pond) = park_with_pond()
+    (id, _) = (send_list(ann, pond, "Hern, Heron"), send_list(ann, pond, "Coot"))
+    leader.send(Server.tidying.merge("hern", "heron"))
+    ann.send(Server.outings.delete(id, Seen.of(as_saved(list_of(pond, "Hern, Heron")))))
+    tab = leader.open_tab("/species/coot")
+    tab.click("Edit")
+    tab.type("Name", "Hern")
+    tab.type("Group", "Birds")
+    tab.click("Save")
+    expect tab.is_visible("Hern has already been merged into Heron.")
+    expect ann.send(Server.catalog.list()).map(it => (it.species.name, it.species.group))
+      == [("Coot", none)]
   })
 }
 
