@@ -55,7 +55,8 @@ pub fn entry_hides_notes(db: State, user: User, secret: Rewording, id: Text) -> 
   claim result
 
   other = reworded(db, user, secret) else return proof_only(true)
-  proof_only(identical(records.entry(db, user, id), records.entry(other, user, id)))
+  (first, second) = (records.entry(db, user, id), records.entry(other, user, id))
+  proof_only(identical(first, second))
 }
 
 pub fn deleting_hides_notes(
