@@ -1,7 +1,7 @@
 # Notes
 
 ## Open questions
-None.
+- Should a person's name lose any spaces at its start? If it begins with two, their entry in the spreadsheet's "Field notes" looks like a later line of the entry above. For now names are given as they were written, since anyone can already call themselves by another person's name.
 
 ## Rules that always hold
 Who may do what:

@@ -6,7 +6,7 @@ Volunteers pool the species that they find in a park, and the app estimates whic
 - **Everyone** sees each habitat's curve of discoveries, the species seen just once or twice, the bias-corrected Chao2 estimate with its working, and where to go next. The records download as a spreadsheet. A volunteer's has their own field notes, and a leader's has everyone's, so look through that column before passing it on.
 - **Survey leaders** list the habitats and work through the new names, with likely duplicates first. Any merge can be undone. They combine outings that were really one walk, which Outings helps them find. If someone sends junk, a leader finds their address on one of the lists, disables them on People, and deletes all their lists there.
 
-As a name is typed or pasted, it loses one opening marker that has a space after it (`-`, `*`, `•`, or digits and then `.`, `)` or `]`), and one closing count that has a space before it (`x` or `×`, and then digits). So "1. Coot x3" is Coot. Nothing else is guessed at: "1.Coot", "a) Coot", "Coot 3" and "Coot (x3)" are new names until a leader merges them.
+As a name is typed or pasted, it loses one opening marker that has a space after it (`-`, `*`, `•`, or digits and then `.`, `)` or `]`), and one closing count that has a space before it (`x` or `×`, and then digits). So "1. Coot x3" is Coot. No other marker or count is guessed at: "1.Coot", "a) Coot", "Coot 3" and "Coot (x3)" are new names until a leader merges them.
 
 If the name then begins and ends with a straight double quote, and has no other, it loses those two as well. That's how to enter a name that has a comma: `"Gull, Herring"` and `1. "Gull, Herring" x3` are both `Gull, Herring`. Nothing more is taken off, so `"2. Jay"` is `2. Jay`, and if only spaces are left, nothing is added. Curly quotes are ordinary characters, and `Rosa "Peace"` and `""Coot""` keep theirs. A chip doesn't have the quotes, so to change one that has a comma, type the name again in quotes.
 
@@ -56,7 +56,7 @@ Open http://127.0.0.1:8081, sign in with those details as the first leader, and 
 **Proved of field notes** (src/access.stet, src/privacy.stet, src/records.stet):
 - The server reads saved notes only for their author or a leader, and only to show, correct or delete their list, or for the spreadsheet.
 - What a list's notes say makes no difference to the answer that another volunteer gets if they try to see, correct or delete that list. Nor does it change the entries for that volunteer's spreadsheet. That nothing else gives notes away is only tested, and whether timing does isn't checked.
-- For its author or a leader, a list's entry for the spreadsheet is a name, a colon and all of its notes, with nothing added to them but indents. Each line break in it is followed by two spaces, so no later line can pass for another entry. That the spaces go nowhere else is only tested. Blank notes give no entry. That the name is the sender's rests on looking up their account's name, which is only tested.
+- For its author or a leader, a list's entry for the spreadsheet is a name, a colon and all of its notes, with only spaces added. Each line break in it is followed by two spaces, so none of its later lines begins at the left edge. That spaces are added nowhere else is only tested. Blank notes give no entry. That the name is the sender's rests on looking up their account's name, which is only tested.
 - The lists that are picked for a row are just those in its outing that have its species and give an entry, in the order of sending. Putting their entries in the right cell, and writing the file, are only tested. The file adds a ' before anything in the notes that could be read as a formula.
 
 **Where the proofs stop.**
