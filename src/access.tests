@@ -5,11 +5,16 @@ import server/scenarios { TestClient, anonymous }
 import server/two_worlds
 import ./account { joined, signed_in }
 import ./catalog
-import ./habitats { add_habitat }
+import ./habitats
+import ./helpers {
+  add_habitat, as_saved, delete_list, first_alias, list_of, rename_person, retyped, roster,
+  send_list, submission,
+}
 import ./main { play }
-import ./outings { Details, Line, Written, as_saved, list_of, park_with_pond, retyped }
+import ./outings { Details, Line, Written }
+import ./parks { park_with_pond }
 import ./people { id_of, invitation_code, invited }
-import ./sharing { submission }
+import ./sharing
 import ./tidying { Label }
 import ./reset
 import ./logbook
@@ -81,7 +86,7 @@ test "only a leader can tell which address a list came from" with scenarios {
 
 fn joined_as_ann(address: Str) -> TestClient {
   member = joined(address)
-  _ = member.send(Server.account.rename(Edit.of(address, "Ann")))
+  rename_person(member, "Ann")
   member
 }
 
@@ -113,9 +118,9 @@ test "another volunteer can't tell what someone's field notes say" with scenario
 fn try_other_writes(outsiders: [TestClient]) {
   leader = signed_in("leader")
   marsh = add_habitat(leader, "Marsh")
-  rosters = List.filled_by(2, _ => roster(leader, outings.send_list(leader, marsh, "Hern, Heron")))
+  rosters = List.filled_by(2, _ => roster(leader, send_list(leader, marsh, "Hern, Heron")))
   leader.send(Server.tidying.merge("hern", "heron"))
-  alias = Seen.of(leader.send(Server.catalog.profile("heron")).listed.aliases[0])
+  alias = first_alias(leader, "heron")
   for i, outsider in outsiders {
     _ = outsider.post_call(Server.habitats.name_park(Edit.of("Our park", "Mine")))
     expect outsider.send(Server.outings.delete_all_by(id_of(leader, "bo"), 0)) fails e
@@ -214,11 +219,7 @@ fn share_outings(leader: TestClient, user: TestClient, sent: Details) {
     user.send(Server.sharing.move(second, roster(user, second), roster(user, other)))
   }
 
-  user.send(Server.outings.delete(third, Seen.of(as_saved(sent))))
-}
-
-fn roster(viewer: TestClient, id: Str) -> Seen<sharing.Roster> {
-  Seen.of(viewer.send(Server.sharing.placement(id)).own)
+  delete_list(user, third)
 }
 
 // Clearing an account only works once, so there's one to clear and another for the search.

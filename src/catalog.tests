@@ -1,9 +1,10 @@
 import test_tabs { BoundingBox, css }
 import server/scenarios { wait }
+import ./helpers { list_of, send_list }
 import ./main { play }
-import ./outings { Details, list_of, park_with_pond, send_list }
+import ./outings { Details }
+import ./parks { park_with_pond, surveyed_park }
 import ./people { invited }
-import ./progress { surveyed_park }
 import ./roles { Role }
 
 with scenarios

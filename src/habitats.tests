@@ -1,16 +1,11 @@
 import test_tabs { css }
-import server/scenarios { TestClient }
+import server/scenarios
 import ./account { signed_in }
+import ./helpers { add_habitat, send_list }
 import ./main { play }
-import ./outings { park_with_pond, send_list }
-import ./progress { surveyed_park }
+import ./parks { park_with_pond, surveyed_park }
 
 with scenarios
-
-// Returns the new habitat's id.
-pub fn add_habitat(leader: TestClient, name: Str) -> Text {
-  leader.send(Server.habitats.add(Details { name }))
-}
 
 test "a leader lists the habitats, and can't list one twice" with test_tabs {
   play(() => {

@@ -1,11 +1,10 @@
 import test_tabs { css }
 import server/scenarios
 import ./account { joined }
-import ./habitats { add_habitat }
+import ./helpers { add_habitat, join, list_of, may_1, send_list }
 import ./main { play }
-import ./outings { list_of, park_with_pond, send_list }
-import ./progress { surveyed_park }
-import ./sharing { join, may_1, shared_walk }
+import ./outings
+import ./parks { park_with_pond, shared_walk, surveyed_park }
 
 with scenarios
 

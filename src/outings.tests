@@ -2,55 +2,18 @@ import test_tabs { BrowserTab, css }
 import server/scenarios { TestClient, anonymous, kill, start, wait }
 import ../share/chao2 { Counts }
 import ./account { joined, signed_in }
-import ./habitats { add_habitat }
+import ./helpers {
+  add_habitat, as_saved, correct_names, list_of, rename_species, retyped, saved_list, send_list,
+  send_names, species_on,
+}
 import ./main { play }
 import ./logbook
 import ./catalog
-import ./rows { Spelling }
-import ./tidying { Label }
+import ./parks { park_with_pond }
+import ./tidying
 import ./progress
 
 with scenarios
-
-pub fn date(text: Str) -> time.Date { time.Date.parse(text) else panic("that isn't a date") }
-
-// `names` has commas between them. A scene starts on 2027-03-01.
-pub fn list_of(habitat_id: Str, names: Str, day: Str = "2027-02-01") -> Details {
-  Details { habitat_id, day: date(day), names: names.split(',').list().map(it => Text(it.trim())) }
-}
-
-// Returns the new list's id.
-pub fn send_list(sender: TestClient, habitat_id: Str, names: Str, day: Str = "2027-02-01") -> Text {
-  sender.send(Server.outings.send(list_of(habitat_id, names, day)))
-}
-
-// The list as its correction's form begins, once it has been saved.
-pub fn as_saved(list: Details) -> Written {
-  Details { habitat_id, day, names, notes } = list
-  keys = names.map(name => wording.key_of(name)).sorted()
-  Written { habitat_id, day, names: keys.map(key => Line.kept(key)), notes }
-}
-
-// A correction that enters each of its names afresh.
-pub fn retyped(was: Details, now: Details) -> Edit<Written> {
-  Edit.of(as_saved(was), Written {
-    ..as_saved(now),
-    names: now.names.map(name => Line.added(name)),
-  })
-}
-
-pub fn saved_list(viewer: TestClient, id: Str) -> Details {
-  Written { habitat_id, day, names, notes } = viewer.send(Server.outings.details(id))
-  keys = names.map(line => if line is :kept(key) { key } else { panic("that name isn't saved") })
-  Details { habitat_id, day, names: viewer.send(Server.catalog.spellings(keys)).values(), notes }
-}
-
-// Returns the leader, a volunteer called Ann, and the id of the pond.
-pub fn park_with_pond() -> (TestClient, TestClient, Text) {
-  leader = signed_in("leader")
-  pond = add_habitat(leader, "Pond")
-  (leader, joined("ann"), pond)
-}
 
 test "a name that's written twice is saved once" {
   play(() => {
@@ -541,11 +504,6 @@ test "a kept correction goes at Cancel, and asks before it replaces a newer one"
 
 // ## Names in quotes
 
-// Unlike `send_list`, this can send a name that has a comma.
-fn send_names(sender: TestClient, habitat_id: Str, names: [Text]) -> Text {
-  sender.send(Server.outings.send(Details { ..list_of(habitat_id, ""), names: names.list() }))
-}
-
 test "a known name that's pasted in quotes is that species" with test_tabs {
   set_time_limit(2m)
   play(() => {
@@ -790,20 +748,6 @@ test "whatever came before, Enter in the empty field leaves just the chosen name
 
 // ## Two people change one list
 
-fn respell(leader: TestClient, was: Spelling, name: Spelling) {
-  change = Edit.of(Label { name: was, group: none }, Label { name, group: none })
-  _ = leader.send(Server.tidying.relabel(wording.key_of(was), change))
-}
-
-fn species_on(viewer: TestClient, id: Str) -> List<Text> {
-  viewer.send(Server.logbook.report(id)).finds.map(find => find.species.name)
-}
-
-fn correct_names(client: TestClient, id: Str, names: Str) {
-  was = saved_list(client, id)
-  _ = client.send(Server.outings.correct(id, retyped(was, list_of(was.habitat_id, names))))
-}
-
 test "a clash says which names the other person added and took off" with test_tabs {
   set_time_limit(2m)
   play(() => {
@@ -825,7 +769,7 @@ test "a leader's change to a name's capitals is no clash" with test_tabs {
     id = send_list(ann, pond, "grey heron, Coot")
     tab = ann.open_tab("/outings/{id}/correct")
     add_name(tab, "Teal")
-    respell(leader, "grey heron", "Grey heron")
+    rename_species(leader, "grey heron", "Grey heron")
     tab.click("Save")
     expect tab.address() == "/outings/{id}"
       and species_on(ann, id) == ["Coot", "Grey heron", "Teal"]
@@ -837,7 +781,7 @@ test "a respelling doesn't stop a list from being deleted" {
     (leader, ann, pond) = park_with_pond()
     id = send_list(ann, pond, "grey heron")
     seen = Seen.of(ann.send(Server.outings.details(id)))
-    respell(leader, "grey heron", "Grey heron")
+    rename_species(leader, "grey heron", "Grey heron")
     ann.send(Server.outings.delete(id, seen))
     expect ann.send(Server.logbook.entries()).is_empty()
   })
@@ -870,8 +814,8 @@ type Meanwhile = respell | rename | merge | add | take_off | all_sorts
 // Returns what Ann has to be told.
 fn Meanwhile.happen(self, leader: TestClient, id: Str) -> List<Text> {
   match self {
-    :respell => respell(leader, "grey heron", "Grey heron")
-    :rename => respell(leader, "Hern", "Bittern")
+    :respell => rename_species(leader, "grey heron", "Grey heron")
+    :rename => rename_species(leader, "Hern", "Bittern")
     :merge => leader.send(Server.tidying.merge("hern", "grey heron"))
     :add => {
       correct_names(leader, id, "Coot, grey heron, Hern, Moorhen")
@@ -884,7 +828,7 @@ fn Meanwhile.happen(self, leader: TestClient, id: Str) -> List<Text> {
     :all_sorts => {
       correct_names(leader, id, "Coot, grey heron, Wren")
       correct_names(leader, id, "grey heron, Wren, Jay")
-      respell(leader, "grey heron", "Grey heron")
+      rename_species(leader, "grey heron", "Grey heron")
       return ["Jay was added.", "Wren was added.", "Coot was taken off.", "Hern was taken off."]
     }
   }

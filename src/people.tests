@@ -1,11 +1,13 @@
-import calls { Edit }
+import calls
 import tasks
-import test_tabs { css, open_tab }
+import test_tabs { css }
 import server/scenarios { TestClient, anonymous, checkpoint, kill, start, wait }
 import ../share/chao2 { Counts }
 import ./account { joined, mailed_code, signed_in }
+import ./helpers { rename_person, send_list }
 import ./main { play }
-import ./outings { park_with_pond, send_list }
+import ./outings
+import ./parks { park_with_pond }
 import ./people
 import ./progress
 import ./reset
@@ -148,7 +150,7 @@ data SpoiledPark {
 // Bo calls himself ann, and sends junk, of which the leader has merged one name into Coot.
 fn spoiled_park() -> SpoiledPark {
   ((leader, ann, pond), bo) = (park_with_pond(), joined("bo"))
-  _ = bo.send(Server.account.rename(Edit.of("bo", "ann")))
+  rename_person(bo, "ann")
   anns = ["Coot, Teal", "Coot, Wren"].map(names => send_list(ann, pond, names))
   bos = ["Coot, Junk", "Trash", "Rubbish"].map(names => send_list(bo, pond, names))
   leader.send(Server.tidying.merge("trash", "coot"))

@@ -1,29 +1,11 @@
 import test_tabs { css }
-import server/scenarios { TestClient, becomes_true }
+import server/scenarios { becomes_true }
 import ./account { joined, signed_in }
-import ./habitats { add_habitat }
+import ./helpers { add_habitat, send_list }
 import ./main { play }
-import ./outings { send_list }
+import ./parks { Park, surveyed_park }
 
 with scenarios
-
-pub data Park { leader: TestClient, ann: TestClient, bo: TestClient, wood: Text, pond: Text }
-
-// The wood has more species and more outings, but the pond has more left to find.
-// - Wood: 9 found, 2 once (Jay, Fox) and 3 twice. 3/4 × (2 × 1) / (2 × 4) = 0.19.
-// - Pond: 7 found, 5 once and 1 twice (Heron). 2/3 × (5 × 4) / (2 × 2) = 3.33.
-pub fn surveyed_park() -> Park {
-  (leader, ann, bo) = (signed_in("leader"), joined("ann"), joined("bo"))
-  (wood, pond) = (add_habitat(leader, "Wood"), add_habitat(leader, "Pond"))
-  _ = send_list(bo, pond, "Coot, Teal, Wren", "2027-02-20")
-  _ = send_list(ann, pond, "Coot, Heron", "2027-02-01")
-  _ = send_list(ann, pond, "Coot, Heron, Grey heron, Newt, Frog", "2027-02-10")
-  _ = send_list(ann, wood, "Oak, Ash, Ivy, Wren, Yew", "2027-01-01")
-  _ = send_list(bo, wood, "Oak, Ash, Ivy, Wren, Yew, Elm", "2027-01-02")
-  _ = send_list(bo, wood, "Oak, Ash, Ivy, Wren, Elm, Owl, Jay", "2027-01-03")
-  _ = send_list(bo, wood, "Oak, Owl, Fox", "2027-02-15")
-  Park { leader, ann, bo, wood, pond }
-}
 
 test "the first screen has each habitat's counts, estimate and curve" with test_tabs {
   play(() => {

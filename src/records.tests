@@ -1,11 +1,15 @@
-import calls { Edit, Seen }
+import calls
 import server/scenarios { TestClient, anonymous }
-import ./catalog
+import ./helpers {
+  delete_list, downloaded, first_alias, list_of, may_1, rename_person, reword, roster, send_list,
+  submission,
+}
 import ./main { play }
-import ./outings { Details, Written, list_of, park_with_pond, send_list }
+import ./outings { Details }
+import ./parks { Walk, park_with_pond, shared_walk }
 import ./people { id_of }
 import ./rows { FieldNotes }
-import ./sharing { Walk, join, may_1, shared_walk, submission }
+import ./sharing
 import ./tidying
 import ./logbook
 
@@ -28,28 +32,9 @@ test "the spreadsheet has each species once for each outing, and no formulas" {
 
 // ## Field notes
 
-// The rows below the heading, as a spreadsheet reads them.
-pub fn downloaded(viewer: TestClient) -> List<List<Text>> {
-  reply = viewer.get("/records.csv")
-  expect reply.status() == 200
-  all = csv.rows(reply.body, ',')
-  expect all[0] == ["Outing", "Day", "Habitat", "Sent by", "Species", "Group", "Field notes"]
-  expect all.all(row => row.size == 7)
-  all[1..]
-}
-
 // Each row's outing and species, with its notes.
 fn notes_for(viewer: TestClient) -> List<(Text, Text)> {
   downloaded(viewer).map(row => ("{row[0]} {row[4]}", row[6]))
-}
-
-fn reword(corrector: TestClient, id: Str, notes: FieldNotes) {
-  was = corrector.send(Server.outings.details(id))
-  _ = corrector.send(Server.outings.correct(id, Edit.of(was, Written { ..was, notes })))
-}
-
-fn rename(member: TestClient, name: account.UserName) {
-  _ = member.send(Server.account.rename(Edit.of(member.send(Server.account.my_name()), name)))
 }
 
 const anns = "Ann: Three chicks by the sluice"
@@ -68,8 +53,8 @@ const at_start: List<(Text, Text)> = [
 fn noted_walk() -> Walk {
   walk = shared_walk("Three chicks by the sluice")
   reword(walk.bo, walk.bos, "Water very low")
-  rename(walk.ann, "Ann")
-  rename(walk.bo, "Bo")
+  rename_person(walk.ann, "Ann")
+  rename_person(walk.bo, "Bo")
   walk
 }
 
@@ -123,8 +108,7 @@ test "a list gives one entry for names that are merged, until that's undone" {
     expect notes_for(walk.leader)
       == [("1 Coot", both), ("1 Wren", both), ("2 Coot", ""), ("2 Newt", "")]
     for key in ["coot", "wren"] {
-      alias = Seen.of(walk.leader.send(Server.catalog.profile(key)).listed.aliases[0])
-      _ = walk.leader.send(Server.tidying.undo_merge(alias))
+      _ = walk.leader.send(Server.tidying.undo_merge(first_alias(walk.leader, key)))
     }
 
     expect notes_for(walk.leader) == at_start
@@ -157,7 +141,9 @@ test "notes go with a list that's made separate, and come back when the outings 
       ("3 Coot", ""),
       ("3 Newt", ""),
     ]
-    walk.leader.send(Server.sharing.combine(walk.roster(walk.bos), walk.roster(walk.anns)))
+    walk.leader.send(
+      Server.sharing.combine(roster(walk.leader, walk.bos), roster(walk.leader, walk.anns))
+    )
     expect notes_for(walk.leader) == at_start
   })
 }
@@ -191,8 +177,7 @@ test "a line of someone's notes can't pass for another person's entry" {
 test "a deleted list's notes are nowhere in the file" {
   play(() => {
     walk = noted_walk()
-    shown = Seen.of(walk.ann.send(Server.outings.details(walk.anns)))
-    walk.ann.send(Server.outings.delete(walk.anns, shown))
+    delete_list(walk.ann, walk.anns)
     expect notes_for(walk.leader)
       == [("1 Coot", bos), ("1 Jay", bos), ("1 Teal", bos), ("2 Coot", ""), ("2 Newt", "")]
     expect not walk.leader.get("/records.csv").body.contains("sluice")
@@ -202,7 +187,7 @@ test "a deleted list's notes are nowhere in the file" {
 test "neither a sender's name nor a line of notes is read as a formula" {
   play(() => {
     walk = noted_walk()
-    rename(walk.bo, "=Bo")
+    rename_person(walk.bo, "=Bo")
     expect downloaded(walk.leader)[1][3..] == ["'=Bo", "Jay", "", "'=Bo: Water very low"]
     reword(walk.ann, walk.anns, "Seen:\n- two chicks\n\t=1,=2")
     expect downloaded(walk.leader)[0][6]
@@ -237,7 +222,7 @@ test "whatever notes say, they come whole, begin no other entry and change no ot
   play(() => {
     walk = shared_walk()
     bos_name = "{spelled(name)}5"
-    rename(walk.bo, account.UserName(bos_name))
+    rename_person(walk.bo, account.UserName(bos_name))
     before = downloaded(walk.leader)
     reword(walk.ann, walk.anns, FieldNotes(spelled(one)))
     reword(walk.bo, walk.bos, FieldNotes(spelled(other)))
@@ -251,7 +236,7 @@ test "whatever notes say, they come whole, begin no other entry and change no ot
 test "the longest notes come whole on each row of the longest list" {
   play(() => {
     (_, ann, pond) = park_with_pond()
-    rename(ann, "Ann")
+    rename_person(ann, "Ann")
     (names, notes) = (List.filled_by(500, i => "Moth {i}"), "0123456789".repeat(200))
     _ = ann.send(Server.outings.send(Details { ..list_of(pond, "Coot"), names, notes }))
     expect downloaded(ann).map(row => row[6]) == List.filled(500, "Ann: {notes}")

@@ -1,9 +1,9 @@
 import calls { Edit }
 import test_tabs { css }
 import server/scenarios { TestClient }
+import ./helpers { join, may_1, send_list }
 import ./main { play }
-import ./outings { park_with_pond, send_list }
-import ./sharing { join, may_1 }
+import ./parks { park_with_pond }
 import ./tidying { Label }
 
 with scenarios

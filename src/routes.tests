@@ -4,13 +4,15 @@ import calls { Edit, Seen }
 import server/scenarios { TestClient, kill, start }
 import ../share/chao2 { Counts }
 import ./account { joined, signed_in }
-import ./habitats { add_habitat }
+import ./helpers {
+  add_habitat, delete_list, downloaded, join, list_of, retyped, roster, saved_list, submission,
+}
 import ./main { play }
-import ./outings { Details, list_of, park_with_pond, retyped, saved_list }
+import ./outings { Details }
+import ./parks { park_with_pond }
 import ./people { id_of }
-import ./records { downloaded }
 import ./rows { FieldNotes }
-import ./sharing { Roster, submission }
+import ./sharing { Roster }
 import ./tidying { Label }
 
 // With so few of each, the steps often meet.
@@ -126,10 +128,8 @@ fn Park.details(self, sheet: Sheet) -> Details {
 // Returns false if there are no outings to show.
 fn look(park: Park, edit model: Model, looks_again: Bool) -> Bool {
   if looks_again or model.shown.is_empty() {
-    model.shown = model.outings().map(lists => Shown {
-      lists,
-      roster: Seen.of(park.ann.send(Server.sharing.placement(lists[0].id)).own),
-    })
+    model.shown =
+      model.outings().map(lists => Shown { lists, roster: roster(park.ann, lists[0].id) })
   }
 
   not model.shown.is_empty()
@@ -200,8 +200,7 @@ fn take_step(park: Park, edit model: Model, step: Step) {
     }
     :delete(which) => if not model.lists.is_empty() {
       Sent { id, sender, .. } = model.lists.remove(Int(which) % model.lists.size)
-      author = signed_in(sender.name)
-      author.send(Server.outings.delete(id, Seen.of(author.send(Server.outings.details(id)))))
+      delete_list(signed_in(sender.name), id)
     }
     :clear_bo => {
       (id, count) = (id_of(leader, "bo"), model.lists.count(sent => sent.sender == :bo))

@@ -1,102 +1,26 @@
 import calls { Edit }
 import tasks
 import test_tabs { BrowserTab, css }
-import server/scenarios { TestClient, kill, start, wait }
-import ../share/chao2 { Counts, decimal }
+import server/scenarios { kill, start, wait }
+import ../share/chao2 { Counts }
 import ./account { joined }
-import ./habitats { add_habitat }
+import ./helpers {
+  add_habitat, date, delete_list, downloaded, first_alias, join, list_of, may_1, may_2, redate,
+  rename_person, roster, send_list, submission,
+}
 import ./main { play }
-import ./outings { add_name, date, list_of, park_with_pond, send_list }
-import ./catalog
+import ./outings { add_name }
 import ./logbook
+import ./parks { Walk, figures_at_start, park_with_pond, shared_walk }
 import ./people
 import ./progress
 import ./tidying
 
 with scenarios
 
-pub const may_1 = "2026-05-01"
-pub const may_2 = "2026-05-02"
-
-pub fn submission(list: Details, choice: Choice) -> Submission {
-  Details { habitat_id, day, names, notes } = list
-  Submission { habitat_id, day, names, notes, choice }
-}
-
-// `anns` and `bos` are the ids of their lists.
-pub data Walk {
-  leader: TestClient,
-  ann: TestClient,
-  bo: TestClient,
-  cy: TestClient,
-  pond: Text,
-  anns: Text,
-  bos: Text,
-}
-
-// Ann and Bo share an outing on May 1, and Cy has one on May 2.
-pub fn shared_walk(anns_notes: FieldNotes = "") -> Walk {
-  ((leader, ann, pond), bo, cy) = (park_with_pond(), joined("bo"), joined("cy"))
-  noted = Details { ..list_of(pond, "Coot, Teal, Wren", may_1), notes: anns_notes }
-  anns = ann.send(Server.outings.send(noted))
-  bos = join(bo, pond, "Coot, Teal, Jay", anns)
-  _ = send_list(cy, pond, "Coot, Newt", may_2)
-  Walk { leader, ann, bo, cy, pond, anns, bos }
-}
-
-// Adds a list for May 1 to the outing that has `other`, and returns its id.
-pub fn join(sender: TestClient, habitat_id: Str, names: Str, other: Str) -> Text {
-  sent = submission(list_of(habitat_id, names, may_1), :alongside([Text(other)]))
-  sender.send(Server.sharing.send(sent)).id
-}
-
-pub fn Walk.figures(self) -> Text {
-  now = @leader.send(Server.progress.report(@pond)).progress
-  Counts { outings, found, once, twice } = now.counts
-  (unseen, curve) = (decimal(now.counts.unseen()), now.curve.map(it => "{it}").join(" "))
-  "{outings} outings, {found} found, {once} once, {twice} twice, {unseen} unseen, curve {curve}"
-}
-
-pub const figures_at_start = "2 outings, 5 found, 4 once, 1 twice, 1.5 unseen, curve 4 5"
-
-// Who was on each of the pond's outings, from the earliest.
-pub fn Walk.parties(self) -> List<Text> {
-  @leader.send(Server.progress.report(@pond)).entries.map(entry => entry.senders.join(" "))
-}
-
-fn Walk.first_finders(self, species: Str) -> Text {
-  @leader.send(Server.catalog.profile(species)).first.finders.join(" ")
-}
-
-// The rows below the heading, without the quotes that a semicolon brings.
-fn Walk.records(self) -> List<Text> {
-  @cy.get("/records.csv").body.lines()[1..].map(row => row.replace("\"", ""))
-}
-
-fn delete_list(sender: TestClient, id: Str) {
-  sender.send(Server.outings.delete(id, Seen.of(sender.send(Server.outings.details(id)))))
-}
-
-fn redate(sender: TestClient, id: Str, day: Str) {
-  was = sender.send(Server.outings.details(id))
-  now = outings.Written { ..was, day: date(day) }
-  _ = sender.send(Server.outings.correct(id, Edit.of(was, now)))
-}
-
-// The outing that this list is in now.
-pub fn Walk.roster(self, id: Str) -> Seen<Roster> {
-  Seen.of(@leader.send(Server.sharing.placement(id)).own)
-}
-
-// Moves a list to the outing that has `other`, or with none, makes it separate.
-pub fn Walk.move(self, sender: TestClient, id: Str, other: Str?) {
-  match other {
-    some(it) => sender.send(Server.sharing.move(id, @roster(id), @roster(it)))
-    none => sender.send(Server.sharing.separate(id, @roster(id)))
-  }
-}
-
 // ## Counting
+
+fn records_of(walk: Walk) -> List<Text> { downloaded(walk.cy).map(row => row.join(",")) }
 
 fn expect_as_at_start(walk: Walk) {
   expect walk.figures() == figures_at_start
@@ -105,7 +29,7 @@ fn expect_as_at_start(walk: Walk) {
   expect walk.cy.send(Server.logbook.report(walk.bos)).finds.map(find => find.novelty)
     == [:new_to_park, :new_to_park, :new_to_park]
   expect walk.first_finders("teal") == "ann bo" and walk.first_finders("jay") == "bo"
-  expect walk.records() == [
+  expect records_of(walk) == [
     "1,2026-05-01,Pond,ann; bo,Coot,,",
     "1,2026-05-01,Pond,bo,Jay,,",
     "1,2026-05-01,Pond,ann; bo,Teal,,",
@@ -133,10 +57,9 @@ test "two companions' names count once when they're merged, and credit both" {
     walk = shared_walk()
     walk.leader.send(Server.tidying.merge("jay", "wren"))
     expect walk.figures() == "2 outings, 4 found, 3 once, 1 twice, 0.8 unseen, curve 3 4"
-    expect walk.records().filter(row => row.contains("Wren"))
+    expect records_of(walk).filter(row => row.contains("Wren"))
       == ["1,2026-05-01,Pond,ann; bo,Wren,,"]
-    alias = Seen.of(walk.cy.send(Server.catalog.profile("wren")).listed.aliases[0])
-    _ = walk.leader.send(Server.tidying.undo_merge(alias))
+    _ = walk.leader.send(Server.tidying.undo_merge(first_alias(walk.cy, "wren")))
     expect_as_at_start(walk)
   })
 }
@@ -170,7 +93,7 @@ test "the same three lists are three outings if they come with no choice, as old
 test "two accounts that show the same name are both named" {
   play(() => {
     walk = shared_walk()
-    _ = walk.bo.send(Server.account.rename(Edit.of("bo", "ann")))
+    rename_person(walk.bo, "ann")
     expect walk.parties() == ["ann ann", "cy"] and walk.first_finders("teal") == "ann ann"
   })
 }
@@ -204,8 +127,8 @@ test "the screens name everyone who listed a species, and count people and outin
 const must_choose = "Choose an outing, or “A separate outing”."
 
 // Returns Dee's tab, in which she has ticked Coot for May 1.
-fn Walk.dees_form(self) -> BrowserTab {
-  tab = joined("dee").open_tab("/send?habitat={@pond}")
+fn dees_form(walk: Walk) -> BrowserTab {
+  tab = joined("dee").open_tab("/send?habitat={walk.pond}")
   tab.type("Day", may_1)
   tab.click(css(".regulars label", text: "Coot"))
   tab
@@ -219,7 +142,7 @@ test "a sender has to choose, if the day already has an outing" with test_tabs {
   set_time_limit(2m)
   play(() => {
     walk = shared_walk()
-    tab = walk.dees_form()
+    tab = dees_form(walk)
     expect tab.texts(css(".outing-choice label"))
       == ["With ann and bo · 4 species", "A separate outing"]
     tab.click("Send this list")
@@ -239,7 +162,7 @@ test "changing the habitat or the day asks afresh, even if it's changed back" wi
   play(() => {
     walk = shared_walk()
     _ = add_habitat(walk.leader, "Wood")
-    tab = walk.dees_form()
+    tab = dees_form(walk)
     choose(tab, each("With ann and bo", "A separate outing"))
     tab.type("Habitat", "Wood")
     expect tab.count(css(".outing-choice")) == 0
@@ -261,7 +184,7 @@ test "a slow or broken network doesn't let a sender skip the choice" with test_t
   set_time_limit(2m)
   play(() => {
     walk = shared_walk()
-    tab = walk.dees_form()
+    tab = dees_form(walk)
     if each(true, false) {
       tab.set_network(:late_request(3s), only: "on_day")
     } else {
@@ -282,7 +205,7 @@ test "a half-made list keeps its choice" with test_tabs {
   set_time_limit(2m)
   play(() => {
     walk = shared_walk()
-    (tab, is_joining) = (walk.dees_form(), each(true, false))
+    (tab, is_joining) = (dees_form(walk), each(true, false))
     option: Text = if is_joining { "With ann and bo · 4 species" } else { "A separate outing" }
     choose(tab, option)
     wait(5s)
@@ -308,7 +231,7 @@ test "a list joins what's left of the outing that was chosen, or its sender is t
   (meanwhile, pause) = (each(Meanwhile.all), each(0s, 15s))  // With a pause, the page hears of it.
   play(() => {
     walk = shared_walk()
-    tab = walk.dees_form()
+    tab = dees_form(walk)
     choose(tab, "With ann and bo")
     match meanwhile {
       :ann_deletes => delete_list(walk.ann, walk.anns)
@@ -446,7 +369,7 @@ test "a move is refused if either outing gains or loses a list as it's asked abo
 test "a move to another day's outing, or by a made-up roster, is refused" {
   play(() => {
     walk = shared_walk()
-    own = walk.roster(walk.bos)
+    own = roster(walk.leader, walk.bos)
     cys = Seen.of(walk.cy.send(Server.sharing.on_day(walk.pond, date(may_2)))[0].roster)
     unused = Seen.of(Roster {
       outing: OutingKey { ..own.value.outing, party: "x".repeat(each(1, 40_000)) },
@@ -496,9 +419,9 @@ test "only a leader combines two outings, and only if they share a habitat and d
   play(() => {
     walk = shared_walk()
     walk.move(walk.bo, walk.bos, none)
-    (anns, bos) = (walk.roster(walk.anns), walk.roster(walk.bos))
+    (anns, bos) = (roster(walk.leader, walk.anns), roster(walk.leader, walk.bos))
     cys = Seen.of(walk.cy.send(Server.sharing.on_day(walk.pond, date(may_2)))[0].roster)
-    woods = walk.roster(send_list(walk.bo, add_habitat(walk.leader, "Wood"), "Oak", may_1))
+    woods = roster(walk.leader, send_list(walk.bo, add_habitat(walk.leader, "Wood"), "Oak", may_1))
     expect walk.move(walk.ann, walk.bos, walk.anns) fails e and e.kind is :forbidden
     expect walk.ann.send(Server.sharing.combine(anns, bos)) fails e
       and e.message == "Only a survey leader can combine two outings."
@@ -524,7 +447,7 @@ test "a combining is refused if either outing gains a list as it's asked about" 
   play(() => {
     walk = shared_walk()
     dees = send_list(joined("dee"), walk.pond, "Frog", may_1)
-    tab = walk.leader.open_tab("/outings/{walk.roster(walk.anns).value.outing.party}/all")
+    tab = walk.leader.open_tab("/outings/{roster(walk.leader, walk.anns).value.outing.party}/all")
     tab.click("Combine with this outing: dee")
     _ = join(walk.cy, walk.pond, "Toad", if is_own { walk.anns } else { dees })
     wait(pause)
@@ -543,7 +466,8 @@ test "a combining is refused if both outings have gone to another day since they
   play(() => {
     walk = shared_walk()
     walk.move(walk.bo, walk.bos, none)
-    combining = Server.sharing.combine(walk.roster(walk.anns), walk.roster(walk.bos))
+    combining =
+      Server.sharing.combine(roster(walk.leader, walk.anns), roster(walk.leader, walk.bos))
     for id in [walk.anns, walk.bos] { redate(walk.leader, id, may_2) }
     expect walk.leader.send(combining) fails e and e.message.contains("has lost a list")
   })
@@ -554,7 +478,7 @@ test "a combining, a move and a new list cross, and each happens wholly or not a
   play(() => {
     walk = shared_walk()
     dees = send_list(joined("dee"), walk.pond, "Frog", may_1)
-    (first, second) = (walk.roster(walk.anns), walk.roster(dees))
+    (first, second) = (roster(walk.leader, walk.anns), roster(walk.leader, dees))
     sent = submission(list_of(walk.pond, "Toad", may_1), :alongside([dees]))
     statuses = simulate(only: [], () => tasks.map_index(3, i => match i {
       0 => walk.leader.post_call(Server.sharing.combine(first, second)).status()
@@ -574,8 +498,8 @@ test "two outings are combined wholly or not at all, even if the server crashes 
   set_time_limit(2m)
   play(() => {
     walk = shared_walk()
-    kept = walk.roster(send_list(walk.cy, walk.pond, "Frog", may_1))
-    combining = Server.sharing.combine(kept, walk.roster(walk.anns))
+    kept = roster(walk.leader, send_list(walk.cy, walk.pond, "Frog", may_1))
+    combining = Server.sharing.combine(kept, roster(walk.leader, walk.anns))
     reply = simulate(() => walk.leader.post_call(combining))
     expect walk.parties() == ["ann bo cy", "cy"]
       or (walk.parties() == ["ann bo", "cy", "cy"] and reply.end != :status(200))

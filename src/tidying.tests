@@ -2,8 +2,10 @@ import tasks
 import test_tabs { css }
 import server/scenarios { TestClient, anonymous, kill, start, wait }
 import ../share/chao2 { Counts }
+import ./helpers { delete_list, first_alias, list_of, rename_species, retyped, send_list }
 import ./main { play, play_with_split_name }
-import ./outings { add_name, as_saved, list_of, park_with_pond, retyped, send_list }
+import ./outings { add_name }
+import ./parks { park_with_pond, surveyed_park }
 import ./people { invited }
 import ./progress
 
@@ -17,15 +19,6 @@ fn pond_counts(viewer: TestClient) -> Counts {
   viewer.send(Server.progress.overview()).habitats[0].counts
 }
 
-fn first_alias(viewer: TestClient, key: Str) -> Seen<Alias> {
-  Seen.of(viewer.send(Server.catalog.profile(key)).listed.aliases[0])
-}
-
-fn rename_as(leader: TestClient, was: Spelling, name: Spelling) {
-  change = Edit.of(Label { name: was, group: none }, Label { name, group: none })
-  _ = leader.send(Server.tidying.relabel(was.lower_ascii(), change))
-}
-
 test "only a leader can merge, undo a merge or rename" {
   play(() => {
     (leader, ann, pond) = park_with_pond()
@@ -37,7 +30,7 @@ test "only a leader can merge, undo a merge or rename" {
 
     undoing = Server.tidying.undo_merge(first_alias(ann, "heron"))
     expect ann.send(undoing) fails e and e.kind is :forbidden
-    expect rename_as(ann, "Heron", "Stork") fails e and e.kind is :forbidden
+    expect rename_species(ann, "Heron", "Stork") fails e and e.kind is :forbidden
     expect names(ann) == ["Heron"]
   })
 }
@@ -113,14 +106,14 @@ test "a renamed species keeps its old name's lists, and can take that name back"
   play(() => {
     (leader, ann, pond) = park_with_pond()
     _ = send_list(ann, pond, "COOT, Heron")
-    rename_as(leader, "COOT", "Coot")
-    rename_as(leader, "Heron", "Grey heron")
+    rename_species(leader, "COOT", "Coot")
+    rename_species(leader, "Heron", "Grey heron")
     _ = send_list(ann, pond, "Heron")
     expect names(ann) == ["Coot", "Grey heron"]
-    expect rename_as(leader, "Coot", each("heron", "Grey heron")) fails e
+    expect rename_species(leader, "Coot", each("heron", "Grey heron")) fails e
       and e.message.starts_with("Grey heron already has that name.")
 
-    rename_as(leader, "Grey heron", "Heron")
+    rename_species(leader, "Grey heron", "Heron")
     expect names(ann) == ["Coot", "Heron"]
     expect pond_counts(ann) == Counts { outings: 2, found: 2, once: 1, twice: 1 }
   })
@@ -131,9 +124,9 @@ test "a species can take a name that's left over from a deleted list, which keep
     (leader, ann, pond) = park_with_pond()
     (_, id) = (send_list(ann, pond, "Hern"), send_list(ann, pond, "Grey heron, Heron"))
     leader.send(Server.tidying.merge("heron", "grey heron"))
-    ann.send(Server.outings.delete(id, Seen.of(as_saved(list_of(pond, "Grey heron, Heron")))))
-    expect rename_as(leader, "Hern", "Heron") fails e and e.message.contains("Grey heron")
-    rename_as(leader, "Hern", "Grey heron")
+    delete_list(ann, id)
+    expect rename_species(leader, "Hern", "Heron") fails e and e.message.contains("Grey heron")
+    rename_species(leader, "Hern", "Grey heron")
     _ = send_list(ann, pond, "Heron")
     expect names(ann) == ["Grey heron"]
   })
@@ -144,8 +137,8 @@ test "a species can't take a name that's merged into another, even one that's on
     (leader, ann, pond) = park_with_pond()
     (id, _) = (send_list(ann, pond, "Hern, Heron"), send_list(ann, pond, "Coot"))
     leader.send(Server.tidying.merge("hern", "heron"))
-    ann.send(Server.outings.delete(id, Seen.of(as_saved(list_of(pond, "Hern, Heron")))))
-    expect rename_as(leader, "Coot", each("Hern", " HERN")) fails e
+    delete_list(ann, id)
+    expect rename_species(leader, "Coot", each("Hern", " HERN")) fails e
       and e.message == "Hern has already been merged into Heron."
     _ = send_list(ann, pond, "Hern", "2027-02-02")
     expect names(ann) == ["Coot", "Heron"] and pond_counts(ann).found == 2
@@ -156,10 +149,10 @@ test "a rename can be taken back, and can use an unmerged name from a deleted li
   play(() => {
     (leader, ann, pond) = park_with_pond()
     (_, id) = (send_list(ann, pond, "Gray heron, Dodoo"), send_list(ann, pond, "Dodo"))
-    ann.send(Server.outings.delete(id, Seen.of(as_saved(list_of(pond, "Dodo")))))
-    rename_as(leader, "Gray heron", "Grey heron")
-    rename_as(leader, "Grey heron", "Gray heron")
-    rename_as(leader, "Dodoo", "Dodo")
+    delete_list(ann, id)
+    rename_species(leader, "Gray heron", "Grey heron")
+    rename_species(leader, "Grey heron", "Gray heron")
+    rename_species(leader, "Dodoo", "Dodo")
     _ = send_list(ann, pond, each("Gray heron", "Grey heron"))
     expect names(ann) == ["Dodo", "Gray heron"]
     expect pond_counts(ann) == Counts { outings: 2, found: 2, once: 1, twice: 1 }
@@ -207,7 +200,7 @@ test "a list that's on its way while a name is merged follows the merge" with te
 test "a leader merges two names and undoes it, and a volunteer's estimate follows" with test_tabs {
   set_time_limit(2m)
   play(() => {
-    park = progress.surveyed_park()
+    park = surveyed_park()
     (tab, watching) = (park.leader.open_tab("/species/heron"), park.ann.open_tab("/"))
     tab.click("Merge")
     tab.type("The other name", "grey")
@@ -271,7 +264,7 @@ test "a rename that would undo a merge says so in its dialog" with test_tabs {
     (leader, ann, pond) = park_with_pond()
     (id, _) = (send_list(ann, pond, "Hern, Heron"), send_list(ann, pond, "Coot"))
     leader.send(Server.tidying.merge("hern", "heron"))
-    ann.send(Server.outings.delete(id, Seen.of(as_saved(list_of(pond, "Hern, Heron")))))
+    delete_list(ann, id)
     tab = leader.open_tab("/species/coot")
     tab.click("Edit")
     tab.type("Name", "Hern")
@@ -287,7 +280,7 @@ test "undoing a rename leads to the freed name, unless the new one is on a list"
   play(() => {
     (leader, ann, pond) = park_with_pond()
     _ = send_list(ann, pond, "Hern")
-    rename_as(leader, "Hern", "Grey heron")
+    rename_species(leader, "Hern", "Grey heron")
     is_listed = each(false, true)
     if is_listed { _ = send_list(ann, pond, "Grey heron") }
     tab = leader.open_tab("/species")
@@ -308,7 +301,7 @@ test "any undo ends on the page's species if that's on a list, or else on the fr
     (leader, ann, pond) = park_with_pond()
     _ = send_list(ann, pond, chain[listed])
     id = send_list(ann, pond, chain.join(","))
-    ann.send(Server.outings.delete(id, Seen.of(ann.send(Server.outings.details(id)))))
+    delete_list(ann, id)
     leader.send(Server.tidying.merge("hern", "heron"))
     leader.send(Server.tidying.merge("heron", "egret"))
 
