@@ -4,12 +4,13 @@ import test_tabs { BrowserTab, css }
 import server/scenarios { kill, start, wait }
 import ../share/chao2 { Counts }
 import ./account { joined }
+import ./form_helpers { add_name }
 import ./helpers {
   add_habitat, date, delete_list, downloaded, first_alias, join, list_of, may_1, may_2, redate,
   rename_person, roster, send_list, submission,
 }
 import ./main { play }
-import ./outings { add_name }
+import ./outings
 import ./logbook
 import ./parks { Walk, figures_at_start, park_with_pond, shared_walk }
 import ./people

@@ -2,9 +2,10 @@ import tasks
 import test_tabs { css }
 import server/scenarios { TestClient, anonymous, kill, start, wait }
 import ../share/chao2 { Counts }
+import ./form_helpers { add_name }
 import ./helpers { delete_list, first_alias, list_of, rename_species, retyped, send_list }
 import ./main { play, play_with_split_name }
-import ./outings { add_name }
+import ./outings
 import ./parks { park_with_pond, surveyed_park }
 import ./people { invited }
 import ./progress
