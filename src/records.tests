@@ -1,5 +1,5 @@
-import calls
-import server/scenarios { TestClient, anonymous }
+import test_tabs { BoundingBox, css }
+import server/scenarios { TestClient, anonymous, wait }
 import ./helpers {
   delete_list, downloaded, first_alias, list_of, may_1, rename_person, reword, roster, send_list,
   submission,
@@ -7,7 +7,8 @@ import ./helpers {
 import ./main { play }
 import ./outings { Details }
 import ./parks { Walk, park_with_pond, shared_walk }
-import ./people { id_of }
+import ./people { id_of, invited }
+import ./roles { Role }
 import ./rows { FieldNotes }
 import ./sharing
 import ./tidying
@@ -240,5 +241,56 @@ test "the longest notes come whole on each row of the longest list" {
     (names, notes) = (List.filled_by(500, i => "Moth {i}"), "0123456789".repeat(200))
     _ = ann.send(Server.outings.send(Details { ..list_of(pond, "Coot"), names, notes }))
     expect downloaded(ann).map(row => row[6]) == List.filled(500, "Ann: {notes}")
+  })
+}
+
+// ## The words beside the button
+
+const leaders_warning = "Includes everyone's field notes, which may say where nests are. Check them before you pass it on."
+
+const volunteers_hint = "Includes only your own field notes."
+
+fn around(box: BoundingBox) -> BoundingBox {
+  BoundingBox {
+    x: box.x - 20.0,
+    y: box.y - 20.0,
+    width: box.width + 40.0,
+    height: box.height + 40.0,
+  }
+}
+
+test "the download says whose notes it has, beside its button at any width" with test_tabs {
+  set_time_limit(2m)
+  play(() => {
+    (leader, ann, _) = park_with_pond()
+    (viewer, told, not_told) =
+      each((leader, leaders_warning, volunteers_hint), (ann, volunteers_hint, leaders_warning))
+    tab = viewer.open_tab("/species")
+    for width in [320, 390, 768, 1280] {
+      tab.resize(width, 800)
+      expect tab.is_visible(told) and not tab.screen().contains(not_told)
+      words = tab.bounding_box(css("p", text: told))
+      expect around(tab.bounding_box("Download the records")).overlaps(words)
+      expect not tab.overflows_horizontally(css("html"))
+    }
+  })
+}
+
+test "what the download says is true of the file, for any role and after any change of it"
+    with test_tabs {
+  set_time_limit(2m)
+  (first, next) = (each(Role.all), each(Role.all))
+  play(() => {
+    (leader, ann, pond) = park_with_pond()
+    _ = ann.send(Server.outings.send(Details { ..list_of(pond, "Coot"), notes: "A nest" }))
+    (bo, id) = invited("bo", first)
+    tab = bo.open_tab("/species")
+    for role in [first, next] {
+      leader.send(Server.people.set_role(id, role))
+      wait(15s)
+      has_anns = bo.get("/records.csv").body.contains("A nest")
+      expect (tab.is_visible(leaders_warning), tab.is_visible(volunteers_hint))
+        == (has_anns, not has_anns)
+    }
   })
 }
