@@ -1,4 +1,4 @@
-"""What the scripts share: starting the built server, and calling it as its leader."""
+"""What the scripts share: starting the built server, and filling and calling it as its leader."""
 import contextlib
 import http.client
 import json
@@ -8,6 +8,12 @@ import time
 import uuid
 
 PASSWORD = "a-long-password"
+DAY = "2020-01-01"
+
+
+def longest_names(prefix=""):
+    """As many names as a list can have, each as long as can be."""
+    return [f"{prefix}{n:03}".ljust(80, "蛾") for n in range(500)]
 
 
 class Client:
@@ -30,6 +36,13 @@ class Client:
             self.headers["cookie"] = cookie.split(";")[0]
         return json.loads(body)
 
+    def timed(self, export, **arguments):
+        """Makes a call, and prints how long it took."""
+        start = time.monotonic()
+        reply = self.call(export, **arguments)
+        print(f"{export}: {time.monotonic() - start:.3f} s")
+        return reply
+
     def download(self):
         """Returns the reply that has the spreadsheet, with its body still to be read."""
         headers = {**self.headers, "accept-encoding": "gzip"}
@@ -38,9 +51,20 @@ class Client:
         assert reply.status == 200, (reply.status, reply.read())
         return reply
 
-    def join(self, other, sent):
-        """Adds a list to the outing that has the list `other`, and returns its id."""
-        return self.call("sharing/send", sent={**sent, "choice": {"alongside": [other]}})["id"]
+    def add_habitat(self, name="Pond"):
+        """Returns its id."""
+        details = {"name": name, "directions": "", "is_closed": False}
+        return self.call("habitats/add", details=details)
+
+    def send_list(self, habitat, names, day=DAY, notes="", alongside=None):
+        """Returns its id. It joins the outing that has the list `alongside`, or else is separate."""
+        sent = {"habitat_id": habitat, "day": day, "names": names, "notes": notes}
+        if alongside is None:
+            return self.call("outings/send", sent=sent)
+        return self.call("sharing/send", sent={**sent, "choice": {"alongside": [alongside]}})["id"]
+
+    def delete_list(self, list_id):
+        self.call("outings/delete", id=list_id, seen=self.call("outings/details", id=list_id))
 
 
 @contextlib.contextmanager

@@ -3,46 +3,35 @@
 
 It prints how long each call takes.
 """
-import time
-
-from client import leader_of_new_server
+from client import DAY, leader_of_new_server, longest_names
 
 LISTS, LARGEST = 2_000, 100
 
 
-def timed(client, export, **arguments):
-    start = time.monotonic()
-    reply = client.call(export, **arguments)
-    print(f"{export}: {time.monotonic() - start:.3f} s")
-    return reply
-
-
 def send_outing(client, habitat, letter):
     """Returns its lists' ids. All that the two outings have in common is Coot."""
-    sent = {"habitat_id": habitat, "day": "2020-01-01", "names": ["Coot"], "notes": ""}
-    ids = [client.call("outings/send", sent=sent)]
+    ids = [client.send_list(habitat, ["Coot"])]
     for n in range(1, LISTS):
-        longest = [f"{letter}{n:03}{i:03}" + "蛾" * 73 for i in range(500 if n <= LARGEST else 0)]
-        ids.append(client.join(ids[-1], {**sent, "names": longest or ["Coot"]}))
+        names = longest_names(f"{letter}{n:03}") if n <= LARGEST else ["Coot"]
+        ids.append(client.send_list(habitat, names, alongside=ids[-1]))
     return ids
 
 
 with leader_of_new_server() as leader:
-    details = {"name": "Pond", "directions": "", "is_closed": False}
-    pond = leader.call("habitats/add", details=details)
+    pond = leader.add_habitat()
     ids = send_outing(leader, pond, "a") + send_outing(leader, pond, "b")
-    kept, other = timed(leader, "sharing/on_day", habitat_id=pond, day="2020-01-01")
-    timed(leader, "sharing/combine", kept=kept["roster"], other=other["roster"])
-    shown = timed(leader, "sharing/placement", id=ids[0])
-    timed(leader, "sharing/separate", id=ids[0], **{"from": shown["own"]})
+    kept, other = leader.timed("sharing/on_day", habitat_id=pond, day=DAY)
+    leader.timed("sharing/combine", kept=kept["roster"], other=other["roster"])
+    shown = leader.timed("sharing/placement", id=ids[0])
+    leader.timed("sharing/separate", id=ids[0], **{"from": shown["own"]})
     shown = leader.call("sharing/placement", id=ids[0])
     rosters = {"from": shown["own"], "to": shown["others"][0]["roster"]}
-    timed(leader, "sharing/move", id=ids[0], **rosters)
+    leader.timed("sharing/move", id=ids[0], **rosters)
 
 with leader_of_new_server() as leader:
     found = 2 * LARGEST * 500 + 1
-    counts = timed(leader, "progress/overview")["habitats"][0]["counts"]
+    counts = leader.timed("progress/overview")["habitats"][0]["counts"]
     assert counts == {"outings": 1, "found": found, "once": found, "twice": 0}
-    [entry] = timed(leader, "logbook/entries")
-    whole = timed(leader, "logbook/outing", party=entry["party"])
+    [entry] = leader.timed("logbook/entries")
+    whole = leader.timed("logbook/outing", party=entry["party"])
     assert [it["id"] for it in whole["lists"]] == ids and len(whole["finds"]) == found

@@ -6,60 +6,53 @@ server. It prints how long each screen's query takes.
 """
 import datetime
 import random
-import time
 from collections import Counter
 from fractions import Fraction
 
-from client import leader_of_new_server
+from client import leader_of_new_server, longest_names
 
 HABITATS, OUTINGS, NAMES, MERGES = 8, 2_000, 2_000, 150
 
 
-def send_lists(client, names):
+def send_outings(client, names):
     """Returns the species on each habitat's outings, in the order of their days.
 
     The first list is as large as can be, and every fourth outing has two.
     """
-    details = {"directions": "", "is_closed": False}
-    lists = {
-        client.call("habitats/add", details={**details, "name": f"Plot {n}"}): []
-        for n in range(HABITATS)
-    }
+    outings = {client.add_habitat(f"Plot {n}"): [] for n in range(HABITATS)}
     weights = [1 / rank for rank in range(1, len(names) + 1)]
-    largest = [f"{n:03}" + "蛾" * 77 for n in range(500)]
     for n in range(OUTINGS):
-        habitat = random.choice(list(lists))
-        found = random.choices(names, weights, k=50) if n else largest
+        habitat = random.choice(list(outings))
+        found = random.choices(names, weights, k=50) if n else longest_names()
         day = datetime.date(2010, 1, 1) + datetime.timedelta(days=n // 2 * 4)
-        sent = {"habitat_id": habitat, "day": str(day), "names": found, "notes": ""}
-        first = client.call("outings/send", sent=sent)
-        lists[habitat].append(set(found))
+        first = client.send_list(habitat, found, str(day))
+        outings[habitat].append(set(found))
         if n % 4 == 0:
             also = random.choices(names, weights, k=50)
-            client.join(first, {**sent, "names": also})
-            lists[habitat][-1].update(also)
-    return lists
+            client.send_list(habitat, also, str(day), alongside=first)
+            outings[habitat][-1].update(also)
+    return outings
 
 
-def merge_some(client, names, lists):
-    in_use = sorted(set(names) & set().union(*sum(lists.values(), [])))[: 2 * MERGES]
+def merge_some(client, names, outings):
+    in_use = sorted(set(names) & set().union(*sum(outings.values(), [])))[: 2 * MERGES]
     for _ in range(MERGES):
         dropped, kept = random.sample(in_use, 2)
         client.call("tidying/merge", dropped=dropped, kept=kept)
         in_use.remove(dropped)
-        for found in sum(lists.values(), []):
+        for found in sum(outings.values(), []):
             if dropped in found:
                 found.remove(dropped)
                 found.add(kept)
 
 
-def expected(lists):
+def expected(outings):
     seen_on, curve = Counter(), []
-    for found in lists:
+    for found in outings:
         seen_on.update(found)
         curve.append(len(seen_on))
     frequencies = Counter(seen_on.values())
-    m, once, twice = len(lists), frequencies[1], frequencies[2]
+    m, once, twice = len(outings), frequencies[1], frequencies[2]
     return {
         "counts": {"outings": m, "found": len(seen_on), "once": once, "twice": twice},
         "curve": curve,
@@ -69,10 +62,10 @@ def expected(lists):
 
 def check(client):
     names = ["".join(random.choices("abcdefghij", k=12)) for _ in range(NAMES)]
-    lists = send_lists(client, names)
-    merge_some(client, names, lists)
+    outings = send_outings(client, names)
+    merge_some(client, names, outings)
 
-    wanted = {habitat: expected(lists[habitat]) for habitat in lists}
+    wanted = {habitat: expected(outings[habitat]) for habitat in outings}
     ranking = sorted(wanted, key=lambda habitat: -wanted[habitat]["unseen"])
     overview = client.call("progress/overview")
     assert overview["suggested"]["habitat"]["id"] == ranking[0]
@@ -82,9 +75,7 @@ def check(client):
         assert progress["curve"] == wanted[habitat]["curve"]
 
     for query in ["progress/overview", "catalog/list", "logbook/entries", "review/queue"]:
-        start = time.monotonic()
-        client.call(query)
-        print(f"{query}: {time.monotonic() - start:.3f} s")
+        client.timed(query)
 
 
 random.seed(1)

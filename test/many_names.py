@@ -21,11 +21,6 @@ SHAPES = {
 }
 
 
-def send(client, habitat, names):
-    sent = {"habitat_id": habitat, "day": "2020-01-01", "names": names, "notes": ""}
-    return client.call("outings/send", sent=sent)
-
-
 def seconds(client, query, arguments):
     """The best of three, since other scripts share the machine."""
     times = []
@@ -38,32 +33,33 @@ def seconds(client, query, arguments):
 
 def check_growth(client, habitat, shape):
     def send_lists(count):
-        return [send(client, habitat, [SHAPES[shape]() for _ in range(500)]) for _ in range(count)]
+        lists = [[SHAPES[shape]() for _ in range(500)] for _ in range(count)]
+        return [client.send_list(habitat, names) for names in lists]
 
-    outings = send_lists(8)
+    list_ids = send_lists(8)
     queries = {
         "catalog/list": {},
         "catalog/profile": {"key": client.call("catalog/list")[0]["species"]["key"]},
         "logbook/entries": {},
-        "logbook/report": {"id": outings[-1]},
+        "logbook/report": {"id": list_ids[-1]},
         "progress/overview": {},
         "progress/report": {"id": habitat},
         "review/queue": {},
     }
     before = {query: seconds(client, query, arguments) for query, arguments in queries.items()}
-    outings += send_lists(32)
+    list_ids += send_lists(32)
     for query, arguments in queries.items():
         after = seconds(client, query, arguments)
         assert after < 12 * before[query] + 1, (shape, query, before[query], after)
 
-    for id in outings:
-        client.call("outings/delete", id=id, seen=client.call("outings/details", id=id))
+    for list_id in list_ids:
+        client.delete_list(list_id)
 
 
 def check_queue(client, habitat):
-    send(client, habitat, ["Zebra spider", "Zebra spidre"])
+    client.send_list(habitat, ["Zebra spider", "Zebra spidre"])
     for _ in range(200):
-        send(client, habitat, [f"{word()} {word()}" for _ in range(500)])
+        client.send_list(habitat, [f"{word()} {word()}" for _ in range(500)])
 
     queue = client.call("review/queue")
     assert queue["total"] == 100_002
@@ -72,8 +68,7 @@ def check_queue(client, habitat):
 
 random.seed(1)
 with leader_of_new_server() as leader:
-    details = {"name": "Pond", "directions": "", "is_closed": False}
-    pond = leader.call("habitats/add", details=details)
+    pond = leader.add_habitat()
     for shape in SHAPES:
         check_growth(leader, pond, shape)
     check_queue(leader, pond)

@@ -9,19 +9,18 @@ import gzip
 import io
 import time
 
-from client import Client, leader_of_new_server
+from client import Client, leader_of_new_server, longest_names
 
 OUTINGS, LISTS_IN_LAST = 50, 51
-NAMES = [f"{n:03}" + "蛾" * 77 for n in range(500)]
+NAMES = longest_names()
 
 
 def send_lists(client):
     """Returns the ids of each outing's lists, which have no notes yet."""
-    details = {"name": "Pond", "directions": "", "is_closed": False}
-    pond = client.call("habitats/add", details=details)
-    sent = {"habitat_id": pond, "day": "2020-01-01", "names": NAMES, "notes": ""}
-    outings = [[client.call("outings/send", sent=sent)] for _ in range(OUTINGS)]
-    outings[-1] += [client.join(outings[-1][0], sent) for _ in range(1, LISTS_IN_LAST)]
+    pond = client.add_habitat()
+    outings = [[client.send_list(pond, NAMES)] for _ in range(OUTINGS)]
+    last = outings[-1]
+    last += [client.send_list(pond, NAMES, alongside=last[0]) for _ in range(1, LISTS_IN_LAST)]
     return outings
 
 
@@ -59,9 +58,9 @@ with leader_of_new_server() as leader:
     noted = rows_in(leader.download())
     assert next(noted) == heading
 
-    other_tab, last = Client(), outings[-1][-1]
+    other_tab = Client()
     other_tab.headers = leader.headers
-    other_tab.call("outings/delete", id=last, seen=other_tab.call("outings/details", id=last))
+    other_tab.delete_list(outings[-1][-1])
 
     for row, was in zip(noted, plain, strict=True):
         assert row == was[:6] + [cells[int(was[0]) - 1]], row[:6]
