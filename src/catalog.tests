@@ -1,6 +1,7 @@
 import test_tabs { css }
 import server/scenarios
-import ./helpers { send_list }
+import ./account { joined }
+import ./helpers { may_1, send_list }
 import ./main { play }
 import ./parks { park_with_pond, surveyed_park }
 
@@ -27,6 +28,20 @@ test "a species' screen says where and when it was seen" with test_tabs {
     expect tab.attribute(bar, "max") == "4" and tab.attribute(bar, "value") == "3"
     tab.visit("/species/dodo")
     expect tab.is_visible("That species isn't on anyone's list.")
+  })
+}
+
+test "a species' screen has its first find, and just its eight latest sightings" with test_tabs {
+  play(() => {
+    (_, ann, pond) = park_with_pond()
+    _ = send_list(joined("bo"), pond, "Coot", may_1)
+    for day in 2..=10 {
+      _ = send_list(ann, pond, "Coot", "2026-05-{day.zero_pad(2)}")
+    }
+
+    tab = ann.open_tab("/species/coot")
+    expect tab.is_visible("Not checked yet · first found by bo on May 1, 2026")
+    expect tab.texts(css(".sightings a")) == List.filled_by(8, i => "May {10 - i}, 2026")
   })
 }
 

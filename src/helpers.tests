@@ -4,6 +4,7 @@ import calls { Edit, Seen }
 import csv
 import time
 import server/scenarios { TestClient }
+import ../share/groups { Group }
 import ../share/wording
 import ./account { UserName }
 import ./catalog { Alias }
@@ -41,8 +42,14 @@ pub fn submission(list: Details, choice: Choice) -> Submission {
 }
 
 // Returns the new list's id.
-pub fn send_list(sender: TestClient, habitat_id: Str, names: Str, day: Str = "2027-02-01") -> Text {
-  sender.send(Server.outings.send(list_of(habitat_id, names, day)))
+pub fn send_list(
+  sender: TestClient,
+  habitat_id: Str,
+  names: Str,
+  day: Str = "2027-02-01",
+  notes: FieldNotes = "",
+) -> Text {
+  sender.send(Server.outings.send(Details { ..list_of(habitat_id, names, day), notes }))
 }
 
 // Unlike `send_list`, this can send a name that has a comma.
@@ -51,9 +58,15 @@ pub fn send_names(sender: TestClient, habitat_id: Str, names: [Text]) -> Text {
 }
 
 // Adds a list for May 1 to the outing that has `other`, and returns its id.
-pub fn join(sender: TestClient, habitat_id: Str, names: Str, other: Str) -> Text {
-  sent = submission(list_of(habitat_id, names, may_1), :alongside([Text(other)]))
-  sender.send(Server.sharing.send(sent)).id
+pub fn join(
+  sender: TestClient,
+  habitat_id: Str,
+  names: Str,
+  other: Str,
+  notes: FieldNotes = "",
+) -> Text {
+  list = Details { ..list_of(habitat_id, names, may_1), notes }
+  sender.send(Server.sharing.send(submission(list, :alongside([Text(other)])))).id
 }
 
 // ## Reading a list back
@@ -111,6 +124,10 @@ pub fn delete_list(sender: TestClient, id: Str) {
 }
 
 // ## Species
+
+pub fn groups_of_species(viewer: TestClient) -> List<(Text, Group?)> {
+  viewer.send(Server.catalog.list()).map(it => (it.species.name, it.species.group))
+}
 
 pub fn rename_species(leader: TestClient, was: Spelling, name: Spelling) {
   change = Edit.of(Label { name: was, group: none }, Label { name, group: none })

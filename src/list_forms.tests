@@ -58,3 +58,16 @@ test "a leader corrects a volunteer's list, and it says so" with test_tabs {
     )
   })
 }
+
+test "a correction that retypes a name in other capitals doesn't respell it" with test_tabs {
+  set_time_limit(2m)
+  play(() => {
+    (_, ann, pond) = park_with_pond()
+    id = send_list(ann, pond, "Coot, grey heron")
+    tab = ann.open_tab("/outings/{id}/correct")
+    tab.click("Remove: grey heron")
+    tab.paste("Species found", "Grey Heron\n")
+    tab.click("Save")
+    expect tab.texts(css(".species-list li")) == ["Coot", "grey heron"]
+  })
+}

@@ -48,6 +48,17 @@ test "a pasted list loses its bullets, numbers and counts, on either form" with 
   })
 }
 
+test "a tab parts a name from its count" with test_tabs {
+  set_time_limit(2m)
+  play(() => {
+    (_, ann, pond) = park_with_pond()
+    _ = send_list(ann, pond, "Coot")
+    tab = ann.open_tab("/send?habitat={pond}")
+    tab.paste("Species found", "Teal\tx3\n")
+    expect chips(tab) == ["Teal (new name)", "x3 (new name)"]
+  })
+}
+
 // What may come before a name or after it, and whether that's dropped.
 const openings: List<(Text, Bool)> = [
   ("", true), ("- ", true), ("\u{2013} ", true), ("* ", true), ("•\u{a0} ", true), ("7. ", true),
@@ -131,6 +142,19 @@ test "a pasted name loses only the quotes around it, and a saved one keeps them"
     add_name(other, "Robin")
     other.click("Save")
     expect saved_list(bo, id).names == [`"Wren"`, "Robin"]
+  })
+}
+
+test "pasting a name that the list already has, with its quotes, adds nothing" with test_tabs {
+  set_time_limit(2m)
+  play(() => {
+    (_, ann, pond) = park_with_pond()
+    id = send_list(ann, pond, `"Wren"`)
+    tab = ann.open_tab("/outings/{id}/correct")
+    tab.paste("Species found", "\"Wren\"\n")
+    expect chips(tab) == [`"Wren"`]
+    tab.click("Save")
+    expect tab.address() == "/outings/{id}" and saved_list(ann, id).names == [`"Wren"`]
   })
 }
 

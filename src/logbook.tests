@@ -1,10 +1,10 @@
 import test_tabs { css }
 import server/scenarios
 import ./account { joined }
-import ./helpers { add_habitat, join, list_of, may_1, send_list }
+import ./helpers { add_habitat, downloaded, join, may_1, rename_person, send_list }
 import ./main { play }
-import ./outings
 import ./parks { park_with_pond, shared_walk, surveyed_park }
+import ./tidying
 
 with scenarios
 
@@ -32,8 +32,8 @@ test "an outing says what was new to the park, and what only to its habitat" wit
 test "only its author and a leader see an outing's notes, or can delete it" with test_tabs {
   play(() => {
     (leader, ann, pond) = park_with_pond()
-    sent = outings.Details { ..list_of(pond, "Bittern"), notes: "Nest by the sluice" }
-    address = "/outings/{ann.send(Server.outings.send(sent))}"
+    id = send_list(ann, pond, "Bittern", notes: "Nest by the sluice")
+    address = "/outings/{id}"
     other = joined("bo").open_tab(address)
     expect other.is_visible("Bittern") and not other.is_visible("Delete")
     expect not other.received_text().contains("sluice")
@@ -60,6 +60,29 @@ test "a shared outing has one row, which leads to all its species and each list"
     expect tab.texts(css(".lists span")) == ["3 species", "3 species", "1 species"]
     tab.click("bo's list")
     expect tab.texts(css(".new_to_park li")) == ["Coot", "Jay", "Teal"]
+  })
+}
+
+test "a species is credited in the order of the lists that have it, under any name" with test_tabs {
+  play(() => {
+    ((leader, ann, pond), bo) = (park_with_pond(), joined("bo"))
+    rename_person(ann, "Ann")
+    rename_person(bo, "Bo")
+    anns = send_list(ann, pond, "Coot", may_1, notes: "Early")
+    bos = join(bo, pond, "Coot, Hern", anns, notes: "Calm")
+    _ = join(ann, pond, "Heron", anns, notes: "Late")
+    leader.send(Server.tidying.merge("hern", "heron"))
+    expect downloaded(leader).map(row => (row[4], row[3], row[6]))
+      == [("Coot", "Ann; Bo", "Ann: Early\nBo: Calm"), ("Heron", "Bo; Ann", "Bo: Calm\nAnn: Late")]
+
+    tab = ann.open_tab("/outings")
+    expect tab.texts(css("tbody td:nth-child(3)")) == ["Ann and Bo"]
+    tab.visit("/species/heron")
+    expect tab.is_visible("Not checked yet · first found by Bo and Ann on May 1, 2026")
+    tab.visit("/outings/{bos}")
+    expect tab.is_visible("written as Hern")
+    tab.click("See the whole outing")
+    expect tab.texts(css(".new_to_park li")) == ["Coot", "Heron"]
   })
 }
 

@@ -3,8 +3,7 @@ import server/scenarios { TestClient }
 import ../share/chao2 { Counts, decimal }
 import ./account { joined, signed_in }
 import ./catalog
-import ./helpers { add_habitat, join, list_of, may_1, may_2, roster, send_list }
-import ./outings { Details }
+import ./helpers { add_habitat, join, may_1, may_2, roster, send_list }
 import ./progress
 import ./rows { FieldNotes }
 import ./sharing
@@ -14,6 +13,16 @@ pub fn park_with_pond() -> (TestClient, TestClient, Text) {
   leader = signed_in("leader")
   pond = add_habitat(leader, "Pond")
   (leader, joined("ann"), pond)
+}
+
+// One outing has Moth 10 to Moth 50, and a later one just Moth 50. Returns the leader and the
+// wood's id.
+pub fn wood_of_moths() -> (TestClient, Text) {
+  leader = signed_in("leader")
+  wood = add_habitat(leader, "Wood")
+  _ = send_list(leader, wood, List.filled_by(41, i => "Moth {10 + i}").join(","), may_1)
+  _ = send_list(leader, wood, "Moth 50", may_2)
+  (leader, wood)
 }
 
 // ## Two habitats with several outings each
@@ -52,8 +61,7 @@ pub data Walk {
 // Ann and Bo share an outing on May 1, and Cy has one on May 2.
 pub fn shared_walk(anns_notes: FieldNotes = "") -> Walk {
   ((leader, ann, pond), bo, cy) = (park_with_pond(), joined("bo"), joined("cy"))
-  noted = Details { ..list_of(pond, "Coot, Teal, Wren", may_1), notes: anns_notes }
-  anns = ann.send(Server.outings.send(noted))
+  anns = send_list(ann, pond, "Coot, Teal, Wren", may_1, notes: anns_notes)
   bos = join(bo, pond, "Coot, Teal, Jay", anns)
   _ = send_list(cy, pond, "Coot, Newt", may_2)
   Walk { leader, ann, bo, cy, pond, anns, bos }

@@ -1,8 +1,9 @@
 import test_tabs { BoundingBox, css }
 import server/scenarios { TestClient, anonymous, wait }
+import ./account { joined }
 import ./helpers {
-  delete_list, downloaded, first_alias, list_of, may_1, rename_person, reword, roster, send_list,
-  submission,
+  delete_list, downloaded, first_alias, join, list_of, may_1, rename_person, reword, roster,
+  send_list,
 }
 import ./main { play }
 import ./outings { Details }
@@ -29,6 +30,10 @@ test "the spreadsheet has each species once for each outing, and no formulas" {
     ]
     expect anonymous().get("/records.csv").status() == 401
   })
+}
+
+test "a park with no lists gives just the headings" {
+  play(() => { expect downloaded(park_with_pond().0).is_empty() })
 }
 
 // ## Field notes
@@ -119,8 +124,7 @@ test "a list gives one entry for names that are merged, until that's undone" {
 test "two lists from one person give two entries, in the order of sending" {
   play(() => {
     walk = noted_walk()
-    second = Details { ..list_of(walk.pond, "Teal", may_1), notes: "Two drakes" }
-    _ = walk.ann.send(Server.sharing.send(submission(second, :alongside([walk.anns]))))
+    _ = join(walk.ann, walk.pond, "Teal", walk.anns, notes: "Two drakes")
     var wanted = at_start
     wanted[2] = ("1 Teal", "{both}\nAnn: Two drakes")
     expect notes_for(walk.leader) == wanted
@@ -172,6 +176,16 @@ test "a line of someone's notes can't pass for another person's entry" {
     expect notes_for(walk.leader)[0] == ("1 Coot", "{own}\nBo: Calm")
     expect notes_for(walk.ann)[0] == ("1 Coot", own)
     expect walk.ann.send(Server.logbook.report(walk.anns)).editable?.notes == notes
+  })
+}
+
+test "a sender's name keeps the spaces at its start" {
+  play(() => {
+    ((leader, ann, pond), bo) = (park_with_pond(), joined("bo"))
+    rename_person(ann, "Ann")
+    _ = join(bo, pond, "Coot", send_list(ann, pond, "Coot", may_1, notes: "Windy"), notes: "Calm")
+    rename_person(bo, "  Bo")
+    expect notes_for(leader) == [("1 Coot", "Ann: Windy\n  Bo: Calm")]
   })
 }
 
@@ -282,7 +296,7 @@ test "what the download says is true of the file, for any role and after any cha
   (first, next) = (each(Role.all), each(Role.all))
   play(() => {
     (leader, ann, pond) = park_with_pond()
-    _ = ann.send(Server.outings.send(Details { ..list_of(pond, "Coot"), notes: "A nest" }))
+    _ = send_list(ann, pond, "Coot", notes: "A nest")
     (bo, id) = invited("bo", first)
     tab = bo.open_tab("/species")
     for role in [first, next] {

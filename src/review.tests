@@ -1,9 +1,10 @@
 import calls { Edit }
 import test_tabs { css }
 import server/scenarios { TestClient }
-import ./helpers { join, may_1, send_list }
+import ../share/groups { Group }
+import ./helpers { first_alias, groups_of_species, join, may_1, send_list }
 import ./main { play }
-import ./parks { park_with_pond }
+import ./parks { park_with_pond, wood_of_moths }
 import ./tidying { Label }
 
 with scenarios
@@ -70,6 +71,29 @@ test "a name still offers a rarer one that has been checked, or that offers a th
     was = Label { name: "Kestrel", group: none }
     _ = leader.send(Server.tidying.relabel("kestrel", Edit.of(was, Label { ..was, group: :bird })))
     expect offers(leader) == ["Bush robyn → Bush robin", "Kestral → Kestrel", "Robin → Bush robin"]
+  })
+}
+
+test "a merged name keeps its group to itself, and has it again after an undo" with test_tabs {
+  play(() => {
+    (leader, ann, pond) = park_with_pond()
+    _ = send_list(ann, pond, "Hern, Heron")
+    tab = leader.open_tab("/tidy")
+    tab.click("File Hern under Birds")
+    leader.send(Server.tidying.merge("hern", "heron"))
+    tab.reload()
+    expect groups_of_species(ann) == [("Heron", none)]
+      and tab.texts(css(".queue .species")) == ["Heron"]
+    _ = leader.send(Server.tidying.undo_merge(first_alias(leader, "heron")))
+    expect groups_of_species(ann) == [("Hern", some(Group.bird)), ("Heron", none)]
+  })
+}
+
+test "the queue counts every name that's waiting, and shows 30" with test_tabs {
+  play(() => {
+    tab = wood_of_moths().0.open_tab("/tidy")
+    expect tab.is_visible("41 names to check") and tab.count(css(".queue .species")) == 30
+    expect tab.is_visible("The rest will appear as you go.")
   })
 }
 

@@ -6,10 +6,12 @@ import ./form_helpers { add_name, chips }
 import ./helpers { add_habitat, saved_list, send_list }
 import ./logbook
 import ./main { play }
-import ./parks { park_with_pond }
+import ./parks { park_with_pond, wood_of_moths }
 import ./tidying
 
 with scenarios
+
+const prompt = "Choose a name below, or type one"
 
 test "a volunteer ticks, picks, types and pastes a list" with test_tabs {
   set_time_limit(2m)
@@ -33,6 +35,63 @@ test "a volunteer ticks, picks, types and pastes a list" with test_tabs {
     expect tab.texts(css("h1")) == ["5 species in Pond"]
     expect tab.texts(css(".new_to_park li")) == ["Frog", "Smooth newt", "Toad"]
     expect tab.texts(css(".new_to_habitat li")) == ["Tawny owl"]
+  })
+}
+
+test "the boxes are the habitat's 40 commonest species, in the order of their names"
+    with test_tabs {
+  set_time_limit(2m)
+  play(() => {
+    (leader, wood) = wood_of_moths()
+    expect leader.open_tab("/send?habitat={wood}").texts(css(".regulars label"))
+      == List.filled_by(39, i => "Moth {10 + i}") + [Text("Moth 50")]
+  })
+}
+
+test "half a name that's left in the field is added, even if its box is then ticked"
+    with test_tabs {
+  set_time_limit(2m)
+  play(() => {
+    (_, ann, pond) = park_with_pond()
+    _ = send_list(ann, pond, "Coot")
+    tab = ann.open_tab("/send?habitat={pond}")
+    tab.type("Species found", "Co")
+    tab.click(css(".regulars label", text: "Coot"))
+    expect chips(tab) == ["Co (new name)", "Coot"]
+  })
+}
+
+test "the suggestions begin with what was typed, or with a prompt if nothing was" with test_tabs {
+  set_time_limit(2m)
+  play(() => {
+    (_, ann, pond) = park_with_pond()
+    _ = send_list(ann, pond, "Coot, Coot x2, Teal")
+    tab = ann.open_tab("/send?habitat={pond}")
+    add_name(tab, "Teal")
+    cases: List<(Text, List<Text>)> = [
+      ("1. co x3", ["Add “co”", "Coot", "Add “Coot x2”"]),
+      ("COOT", ["Coot", "Add “Coot x2”"]),
+      ("TEAL", ["Add “TEAL”"]),
+      ("Teal", []),
+      ("- x3", []),
+      (" ", [prompt, "Coot", "Add “Coot x2”"]),
+    ]
+    for (typed, suggested) in cases {
+      tab.type("Species found", typed)
+      expect (typed, tab.texts(css("[role=option]"))) == (typed, suggested)
+    }
+  })
+}
+
+test "a click on the prompt adds nothing and sends nothing" with test_tabs {
+  set_time_limit(2m)
+  play(() => {
+    (_, ann, pond) = park_with_pond()
+    _ = send_list(ann, pond, `"Wren"`)
+    tab = ann.open_tab("/send?habitat={pond}")
+    tab.click("Species found")
+    tab.click(css("[role=option]", text: prompt))
+    expect tab.address() == "/send?habitat={pond}" and tab.is_visible("0 names on your list")
   })
 }
 

@@ -3,7 +3,9 @@ import test_tabs { css }
 import server/scenarios { TestClient, anonymous, kill, start, wait }
 import ../share/chao2 { Counts }
 import ./form_helpers { add_name }
-import ./helpers { delete_list, first_alias, list_of, rename_species, retyped, send_list }
+import ./helpers {
+  delete_list, first_alias, groups_of_species, list_of, rename_species, retyped, send_list,
+}
 import ./main { play, play_with_split_name }
 import ./outings
 import ./parks { park_with_pond, surveyed_park }
@@ -272,8 +274,7 @@ test "a rename that would undo a merge says so in its dialog" with test_tabs {
     tab.type("Group", "Birds")
     tab.click("Save")
     expect tab.is_visible("Hern has already been merged into Heron.")
-    expect ann.send(Server.catalog.list()).map(it => (it.species.name, it.species.group))
-      == [("Coot", none)]
+    expect groups_of_species(ann) == [("Coot", none)]
   })
 }
 
