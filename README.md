@@ -39,14 +39,14 @@ Open http://127.0.0.1:8081, sign in with those details as the first leader, and 
 - Undoing a merge frees that name, along with any that had been merged into it, and no others. If only a new list comes between a merge and its undo, every name then counts as it did before.
 - A renamed species keeps all its names, no other species on a list is joined to it, and no other species' merge is undone, even if that species is on no list.
 
-**Proved of shared outings** (src/sharing.stet, src/checklists.stet):
+**Proved of shared outings** (src/sharing.stet, src/survey.stet):
 - Every list is counted in exactly one outing, which has its habitat and day.
 - A new list joins the outing that its sender chose. If that has since split, it goes with the earliest sent of those lists that's still on that habitat and day. If none is left, the reply says so.
 - Only a list's author or a leader can move it or make it separate, and only a leader can combine two outings. Their request is accepted just when each outing still has the lists that it names. To move or combine, the two outings also have to be different ones with the same habitat and day.
 - A move puts that list in the chosen outing, and a combining puts all of one outing's lists in the other. Nothing else changes, and a refusal changes nothing.
 - A correction that keeps the habitat and day leaves the list in its outing.
 
-**Proved of the figures that the server gives the Park screen and a habitat's screen** (src/progress.stet, src/checklists.stet, src/tally.stet, src/suggestion.stet):
+**Proved of the figures that the server gives the Park screen and a habitat's screen** (src/progress.stet, src/survey.stet, src/tally.stet, src/suggestion.stet):
 - A habitat's figures come from all of its outings, each once, and no others. They go by day, and within a day by their earliest sent list.
 - A species counts once for each outing that has any of its names on any of its lists. The numbers found, seen once and seen twice count just those species, and the habitat's screen lists the same ones.
 - Each point of a curve is the number found by then, so it never falls, and ends at the number found.
@@ -81,7 +81,7 @@ Open http://127.0.0.1:8081, sign in with those details as the first leader, and 
 The tests include old screens, leaders merging at once, lost replies and crashes. src/routes.tests compares the server with a plain model over generated runs of lists, joins, moves, combinings, merges, undos, renames and clearings, and src/people.tests does so for invitations. src/access.tests tries every route for leaks, panics and broken rules, though its search never gets a move or a combining to save. test/large_survey.py checks the built server against a separate calculation on 2,000 outings, of which 500 have two lists. Each screen counts afresh from all the lists, which at that size takes about a tenth of a second. test/many_names.py checks that no screen slows down much faster than the names grow, and opens the queue with 100,000 of them. test/many_lists.py clears an account of 5,000 lists, test/large_outing.py combines two outings of 2,000 lists each, and test/many_notes.py downloads a spreadsheet with 400 MB of notes. A spreadsheet that has notes is sent a row at a time, and isn't compressed.
 
 ## Reading the code
-Begin with src/rows.stet and src/state.stet, for what's saved and its rules. An outing isn't a row, but the lists that have one habitat, day and party (src/sharing.stet). A list keeps the names that were written, and a merge changes only the table of names (src/naming.stet). src/checklists.stet groups the lists and applies the merges as they're read, and every figure starts from there. The screens are in site/src/, and share/ has what both sides use. src/old_screens.stet, src/privacy.stet and src/proofs/ only hold proofs, and never run.
+Begin with src/rows.stet and src/state.stet, for what's saved and its rules. An outing isn't a row, but the lists that have one habitat, day and party (src/sharing.stet). A list keeps the names that were written, and a merge changes only the table of names (src/naming.stet). src/survey.stet groups the lists and applies the merges as they're read, and every figure starts from there. The screens are in site/src/, and share/ has what both sides use. src/old_screens.stet, src/privacy.stet and src/proofs/ only hold proofs, and never run.
 
 The page uses Stet's look, data table, combobox, dialogs, menus, toasts, tooltips, avatars and icons. The curves are drawn by hand, since there's no part for charts. Tabs are left out, so that a habitat's lists of species can be read together. The queue of names, the habitats, the people, an outing's lists and a day's other outings are lists of things to act on, with no columns to sort, so they aren't data tables.
 

@@ -3,7 +3,7 @@ import calls
 import time
 import server/backend { User }
 import ./account
-import ./checklists { Checklist }
+import ./survey { Outing }
 import ./habitats
 import ./naming { Species }
 import ./rows { OutingKey }
@@ -18,13 +18,13 @@ pub data Alias { key: Text, name: Text, merged_into: Text }
 
 pub data Listed { species: Species, aliases: List<Alias>, presences: List<Presence> }
 
-export query list(_user: User, db: State) -> List<Listed> { all(db, checklists.in_park(db)) }
+export query list(_user: User, db: State) -> List<Listed> { all(db, survey.in_park(db)) }
 
 // They come in the order of their keys.
-pub fn all(db: State, in_park: [Checklist]) -> List<Listed> {
+pub fn all(db: State, in_park: [Outing]) -> List<Listed> {
   var presences = Map<Text, List<Presence>>()
   for habitat in habitats.all(db) {
-    in_habitat = checklists.in_habitat(in_park, habitat.id)
+    in_habitat = survey.in_habitat(in_park, habitat.id)
     for key, seen_on in tally.of(in_habitat).outings_with {
       presence = Presence {
         habitat_id: habitat.id,
@@ -71,10 +71,10 @@ const latest_shown = 8
 
 // An old link to a merged name leads to the species that it counts as.
 export query profile(_user: User, db: State, key: Text) -> Profile {
-  (species, in_park) = (naming.species_of(db, key), checklists.in_park(db))
+  (species, in_park) = (naming.species_of(db, key), survey.in_park(db))
   listed = all(db, in_park).first_where(it => it.species.key == species)
     else fail calls.not_found("That species isn't on anyone's list.")
-  seen_on = in_park.filter_map(it => if it.species.has(species) { some(it.outing) } else { none })
+  seen_on = in_park.filter_map(it => if it.species.has(species) { some(it.key) } else { none })
   Profile {
     listed,
     first: sighting(db, seen_on[0], species),

@@ -1,11 +1,11 @@
-// Everyone's outings, and what each one added to the survey.
+// Everyone's outings and their lists, and what each one added to the survey.
 import calls
 import fields
 import time
 import server/backend { User }
 import ./access
 import ./account
-import ./checklists { Checklist }
+import ./survey { Outing }
 import ./habitats
 import ./naming { Species }
 import ./outings
@@ -14,6 +14,7 @@ import ./sharing { Outline }
 import ./state { State }
 import ./tally
 
+// The logbook's line about one outing.
 pub data Entry {
   party: Text,
   day: time.Date,
@@ -28,28 +29,27 @@ pub Entry is fields.Fields
 
 // The newest comes first.
 export query entries(_user: User, db: State) -> List<Entry> {
-  in_park = checklists.in_park(db)
+  in_park = survey.in_park(db)
   var all = List<Entry>()
   for habitat in habitats.all(db) {
-    all.append(entries_in(db, checklists.in_habitat(in_park, habitat.id)))
+    all.append(entries_in(db, survey.in_habitat(in_park, habitat.id)))
   }
 
-  order = Set.of(in_park.map(checklist => checklist.outing.party))
+  order = Set.of(in_park.map(outing => outing.key.party))
   all.sorted_by(entry => order.position(entry.party) else never).reversed()
 }
 
-pub fn entries_in(db: State, in_habitat: [Checklist]) -> List<Entry> {
+pub fn entries_in(db: State, in_habitat: [Outing]) -> List<Entry> {
   firsts = tally.discoveries(in_habitat)
   List.filled_by(in_habitat.size, i => {
-    checklist = in_habitat[i]
-    shares_day =
-      [i - 1, i + 1].any(next => in_habitat.get(next)?.outing.day == checklist.outing.day)
+    outing = in_habitat[i]
+    shares_day = [i - 1, i + 1].any(next => in_habitat.get(next)?.key.day == outing.key.day)
     Entry {
-      party: checklist.outing.party,
-      day: checklist.outing.day,
-      habitat: habitats.name_of(db, checklist.outing.habitat_id),
-      senders: account.names_of(db, checklist.sender_ids),
-      species: checklist.species.size,
+      party: outing.key.party,
+      day: outing.key.day,
+      habitat: habitats.name_of(db, outing.key.habitat_id),
+      senders: account.names_of(db, outing.sender_ids),
+      species: outing.species.size,
       new_here: firsts[i].size,
       shares_day,
     }
@@ -61,7 +61,7 @@ pub type Novelty = new_to_park | new_to_habitat | known
 // `written_as` has the merged names that the list has for this species.
 pub data Find { species: Species, novelty: Novelty, written_as: List<Text> }
 
-pub data Report {
+pub data ListReport {
   day: time.Date,
   habitat_id: Text,
   habitat: Text,
@@ -71,9 +71,10 @@ pub data Report {
   editable: outings.Written?,  // This is none unless the user may change the list.
 }
 
-export query report(user: User, db: State, id: Text) -> Report {
+// One list's screen. Old pages call this by its name, which is from when a list was a whole outing.
+export query report(user: User, db: State, id: Text) -> ListReport {
   list = access.list(db, user, id)
-  Report {
+  ListReport {
     day: list.day,
     habitat_id: list.habitat_id,
     habitat: habitats.name_of(db, list.habitat_id),
@@ -89,9 +90,9 @@ export query report(user: User, db: State, id: Text) -> Report {
 }
 
 fn finds(db: State, id: Str, list: SentList) -> List<Find> {
-  (in_park, outing) = (checklists.in_park(db), list.outing(id))
-  position = in_park.find_where(it => it.outing == outing) else panic("every outing is listed")
-  news = novelties(in_park[..position], list.habitat_id, checklists.species_on(db, list).sorted())
+  (in_park, outing) = (survey.in_park(db), list.outing(id))
+  position = in_park.find_where(it => it.key == outing) else panic("every outing is listed")
+  news = novelties(in_park[..position], list.habitat_id, survey.species_on(db, list).sorted())
   news.map((key, novelty) => {
     merged = list.names.filter(written => written != key and naming.species_of(db, written) == key)
     Find {
@@ -103,11 +104,11 @@ fn finds(db: State, id: Str, list: SentList) -> List<Find> {
 }
 
 // How new each of these species is, after the earlier outings. They stay in this order.
-fn novelties(earlier: [Checklist], habitat_id: Str, species: [Text]) -> Map<Text, Novelty> {
+fn novelties(earlier: [Outing], habitat_id: Str, species: [Text]) -> Map<Text, Novelty> {
   var found = Map.of(species, key => (key, Novelty.new_to_park))
-  for checklist in earlier {
-    is_here = checklist.outing.habitat_id == habitat_id
-    for key in checklist.species {
+  for outing in earlier {
+    is_here = outing.key.habitat_id == habitat_id
+    for key in outing.species {
       if edit found.get(key) is some(novelty) and novelty != :known {
         novelty = if is_here { :known } else { :new_to_habitat }
       }
@@ -127,19 +128,20 @@ pub data OutingReport {
   others: List<Outline>,  // These have the same habitat and day.
 }
 
+// One outing's screen.
 export query outing(user: User, db: State, party: Text) -> OutingReport {
-  in_park = checklists.in_park(db)
-  position = in_park.find_where(it => it.outing.party == party)
+  in_park = survey.in_park(db)
+  position = in_park.find_where(it => it.key.party == party)
     else fail calls.not_found("That outing's lists have all been moved or deleted.")
-  checklist = in_park[position]
-  habitat_id = checklist.outing.habitat_id
-  news = novelties(in_park[..position], habitat_id, checklist.species.keys().sorted())
+  outing = in_park[position]
+  habitat_id = outing.key.habitat_id
+  news = novelties(in_park[..position], habitat_id, outing.species.keys().sorted())
   OutingReport {
-    outline: sharing.outline(db, checklist),
+    outline: sharing.outline(db, outing),
     habitat: habitats.name_of(db, habitat_id),
-    lists: checklist.list_ids.map(id => {
+    lists: outing.list_ids.map(id => {
       list = access.list(db, user, id)
-      species = Set.of(checklists.species_on(db, list)).size
+      species = Set.of(survey.species_on(db, list)).size
       Contribution { id, sender: account.name_of(db, list.author_id), species }
     }),
     finds: news.map((key, novelty) => Find {
@@ -147,6 +149,6 @@ export query outing(user: User, db: State, party: Text) -> OutingReport {
       novelty,
       written_as: [],
     }),
-    others: sharing.others_beside(db, checklist.outing),
+    others: sharing.others_beside(db, outing.key),
   }
 }

@@ -29,7 +29,7 @@ test "an outing says what was new to the park, and what only to its habitat" wit
   })
 }
 
-test "only its author and a leader see an outing's notes, or can delete it" with test_tabs {
+test "only its author and a leader see a list's notes, or can delete it" with test_tabs {
   play(() => {
     (leader, ann, pond) = park_with_pond()
     id = send_list(ann, pond, "Bittern", notes: "Nest by the sluice")

@@ -31,7 +31,7 @@ claim never uses access.field_notes except [
   outings.details,
   outings.correct,
   outings.delete,
-  records.entry,
+  records.signed_note,
 ]
 
 fn main() {

@@ -3,7 +3,7 @@
 import calls { Seen }
 import server/backend { Tx, User }
 import ./catalog { Alias }
-import ./checklists { Checklist }
+import ./survey { Outing }
 import ./naming
 import ./outings { Details }
 import ./sharing { Submission }
@@ -21,13 +21,13 @@ pub fn late_list_follows_the_merge(
   kept: Text,
   volunteer: User,
   submission: Submission,
-) -> (Text, Checklist)? {
+) -> (Text, Outing)? {
   spec sent = submission.details()
   claim if succeeds {
     result is some((id, counted)) and every species: Text {
       is_meant = means(old db, sent, species) or (species == kept and means(old db, sent, dropped))
       is_from_others = any other in counted.list_ids {
-        other != id and checklists.has_species(db, other, species)
+        other != id and survey.has_species(db, other, species)
       }
 
       counted.species.has(species) == ((is_meant and species != dropped) or is_from_others)
@@ -37,13 +37,13 @@ pub fn late_list_follows_the_merge(
   tidying.merge(leader, edit db, dropped, kept)
   proof naming.keys_stay_the_same(old db, db)
   id = sharing.send(volunteer, edit db, edit tx, submission).id
-  in_habitat = checklists.in_habitat(checklists.in_park(db), submission.habitat_id)
+  in_habitat = survey.in_habitat(survey.in_park(db), submission.habitat_id)
   counted = try in_habitat.first_where(it => it.list_ids.has(id))
   prove db.lists.row(id) is some(saved)
     and every key: Text { saved.names.has(key) == has_name(old db, sent, key) }
-  prove checklists.is_saved(db, counted)
+  prove survey.is_saved(db, counted)
   prove every species: Text {
-    checklists.has_species(db, id, species) == any key: Text {
+    survey.has_species(db, id, species) == any key: Text {
       has_name(old db, sent, key) and naming.counts_as(db, key) == species
     }
   }

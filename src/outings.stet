@@ -1,4 +1,8 @@
-// Sending an outing's list, and correcting or deleting it afterward.
+// Sending a list, and correcting or deleting it afterward.
+//
+// All of this is about lists, and sharing.stet groups them into outings. The file is named from
+// when each list was a whole outing. It keeps that name because a call's address is made from it,
+// as in /_calls/outings/delete, and pages that are already open call those addresses.
 import calls { Edit, Seen }
 import time
 import server/backend { Tx, User }

@@ -49,13 +49,13 @@ pub fn report_hides_notes(db: State, user: User, secret: Rewording, id: Text) ->
   proof_only(identical(first, second))
 }
 
-// The spreadsheet learns nothing of the notes but these entries.
-pub fn entry_hides_notes(db: State, user: User, secret: Rewording, id: Text) -> ProofOnly<Bool>
+// The spreadsheet learns nothing of the notes but what this gives.
+pub fn signing_hides_notes(db: State, user: User, secret: Rewording, id: Text) -> ProofOnly<Bool>
     fails nothing {
   claim result
 
   other = reworded(db, user, secret) else return proof_only(true)
-  (first, second) = (records.entry(db, user, id), records.entry(other, user, id))
+  (first, second) = (records.signed_note(db, user, id), records.signed_note(other, user, id))
   proof_only(identical(first, second))
 }
 

@@ -3,7 +3,7 @@ import time
 import server/backend { User }
 import ../share/chao2 { Counts }
 import ./catalog { Sighting }
-import ./checklists { Checklist }
+import ./survey { Outing }
 import ./habitats { Habitat }
 import ./logbook { Entry }
 import ./naming { Species }
@@ -13,9 +13,9 @@ import ./tally
 
 pub data Progress { habitat: Habitat, counts: Counts, curve: List<Int>, last_day: time.Date? }
 
-// checklists.stet proves that these are all of the habitat's outings, each once, and no others.
-spec fn outings_in(db: State, habitat_id: Text) -> [Checklist] {
-  checklists.in_habitat(checklists.in_park(db), habitat_id)
+// survey.stet proves that these are all of the habitat's outings, each once, and no others.
+spec fn outings_in(db: State, habitat_id: Text) -> [Outing] {
+  survey.in_habitat(survey.in_park(db), habitat_id)
 }
 
 // Whether this is a saved habitat, with the counts and the curve of its own outings.
@@ -82,28 +82,28 @@ export query overview(_user: User, db: State) -> Overview {
     db.habitats.row(chosen.habitat.id)?.is_closed == false
   }
 
-  claim succeeds and result.outings == checklists.in_park(db).size
-  claim succeeds and result.found == tally.found_on(checklists.in_park(db)).size()
+  claim succeeds and result.outings == survey.in_park(db).size
+  claim succeeds and result.found == tally.found_on(survey.in_park(db)).size()
 
-  in_park = checklists.in_park(db)
+  in_park = survey.in_park(db)
   all = each_habitat(db, in_park)
   Overview {
     found: tally.of(in_park).counts().found,
     outings: in_park.size,
-    volunteers: Set.of(in_park.flat_map(checklist => checklist.sender_ids)).size,
+    volunteers: Set.of(in_park.flat_map(outing => outing.sender_ids)).size,
     habitats: all.sorted_by(it => -it.counts.unseen()),
     suggested: suggested(all),
     latest: latest_discoveries(db, in_park),
   }
 }
 
-fn each_habitat(db: State, in_park: [Checklist]) -> List<Progress> {
-  proved require identical(in_park, checklists.in_park(db))
+fn each_habitat(db: State, in_park: [Outing]) -> List<Progress> {
+  proved require identical(in_park, survey.in_park(db))
   claim has_every_habitat(db, result)
   claim are_as_listed(result)
   claim every shown in result { is_accurate(db, shown) }
 
-  habitats.all(db).map(habitat => progress(habitat, checklists.in_habitat(in_park, habitat.id)))
+  habitats.all(db).map(habitat => progress(habitat, survey.in_habitat(in_park, habitat.id)))
 }
 
 fn suggested(all: [Progress]) -> Progress? {
@@ -119,7 +119,7 @@ fn suggested(all: [Progress]) -> Progress? {
   suggestion.choose(candidates).map(at => all[at])
 }
 
-fn progress(habitat: Habitat, in_habitat: [Checklist]) -> Progress {
+fn progress(habitat: Habitat, in_habitat: [Outing]) -> Progress {
   claim result.habitat == habitat
   claim tally.are_counts_of(result.counts, in_habitat)
     and tally.is_curve_of(result.curve, in_habitat)
@@ -129,17 +129,17 @@ fn progress(habitat: Habitat, in_habitat: [Checklist]) -> Progress {
     habitat,
     counts: counted.counts(),
     curve: counted.curve,
-    last_day: in_habitat.last()?.outing.day,
+    last_day: in_habitat.last()?.key.day,
   }
 }
 
 // The species that were most recently new to the park.
-fn latest_discoveries(db: State, in_park: [Checklist]) -> List<Discovery> {
+fn latest_discoveries(db: State, in_park: [Outing]) -> List<Discovery> {
   var latest = List<Discovery>()
   for i, firsts in reverse tally.discoveries(in_park) {
     for key in firsts {
       if latest.size == latest_shown { return latest }
-      sighting = catalog.sighting(db, in_park[i].outing, key)
+      sighting = catalog.sighting(db, in_park[i].key, key)
       latest.push(Discovery { species: naming.species(db, key), sighting })
     }
   }
@@ -147,7 +147,7 @@ fn latest_discoveries(db: State, in_park: [Checklist]) -> List<Discovery> {
   latest
 }
 
-pub data Report {
+pub data HabitatReport {
   progress: Progress,
   entries: List<Entry>,  // There's one for each point of the curve.
   once: List<Species>,
@@ -162,7 +162,7 @@ spec fn has_species(listed: [Species], key: Text) -> Bool {
   any species in listed { species.key == key }
 }
 
-export query report(_user: User, db: State, id: Text) -> Report {
+export query report(_user: User, db: State, id: Text) -> HabitatReport {
   claim succeeds == (db.habitats.row(id) is not none)
   claim if succeeds {
     result.progress.habitat.id == id and is_accurate(db, result.progress)
@@ -185,10 +185,10 @@ export query report(_user: User, db: State, id: Text) -> Report {
   }
 
   habitat = habitats.find(db, id)
-  in_park = checklists.in_park(db)
-  in_habitat = checklists.in_habitat(in_park, id)
+  in_park = survey.in_park(db)
+  in_habitat = survey.in_habitat(in_park, id)
   here = tally.of(in_habitat).outings_with
-  Report {
+  HabitatReport {
     progress: progress(habitat, in_habitat),
     entries: logbook.entries_in(db, in_habitat),
     once: species_seen(db, here, outings => outings == 1),

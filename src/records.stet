@@ -8,7 +8,7 @@ import server/sheets
 import server/verbs { Verbs }
 import ./access
 import ./account
-import ./checklists { Checklist }
+import ./survey { Outing }
 import ./habitats
 import ./naming
 import ./roles { Role }
@@ -21,7 +21,7 @@ pub fn add_download(edit router: backend.Router) {
   router.stream("GET /records.csv", (user: User, edit out: http.Stream, request: Request) => {
     // This is held until the last row is sent, so that they all show the park at one moment.
     db = database.state()
-    if db.lists.all().keys().any(id => entry(db, user, id) is not none) {
+    if db.lists.all().keys().any(id => signed_note(db, user, id) is not none) {
       send_by_rows(db, user, edit out)
     } else {
       var whole = request.compute(() => sheets.download(file_name, sheet(db, user, _ => {})))
@@ -45,10 +45,10 @@ fn send_by_rows(db: State, user: User, edit out: http.Stream) {
 fn sheet<E>(db: State, user: User, after_row: fn(edit csv.Writer) fails E) -> csv.Writer fails E {
   var writer = csv.Writer.for_people(',')
   writer.write_row(["Outing", "Day", "Habitat", "Sent by", "Species", "Group", "Field notes"])
-  for i, checklist in checklists.in_park(db) {
-    (day, habitat) = ("{checklist.outing.day}", habitats.name_of(db, checklist.outing.habitat_id))
-    noted = noted_lists(db, user, checklist)
-    for (key, senders) in credits(db, checklist) {
+  for i, outing in survey.in_park(db) {
+    (day, habitat) = ("{outing.key.day}", habitats.name_of(db, outing.key.habitat_id))
+    noted = noted_lists(db, user, outing)
+    for (key, senders) in credits(db, outing) {
       species = naming.species(db, key)
       group = species.group?.label else ""
       notes = if noted.get(key) is some(list_ids) { notes_cell(db, user, list_ids) } else { "" }
@@ -61,18 +61,18 @@ fn sheet<E>(db: State, user: User, after_row: fn(edit csv.Writer) fails E) -> cs
 }
 
 // Each of an outing's species in order, with the names of those who listed it.
-fn credits(db: State, checklist: Checklist) -> List<(Text, Text)> {
-  keys = checklist.species.keys().sorted()
+fn credits(db: State, outing: Outing) -> List<(Text, Text)> {
+  keys = outing.species.keys().sorted()
 
   // Most outings have one sender, and looking through their lists again would slow the download.
-  if checklist.sender_ids is [only] {
+  if outing.sender_ids is [only] {
     name = account.name_of(db, only)
     return keys.map(key => (key, name))
   }
 
   var finder_ids = Map<Text, Set<Text>>()
-  for row in db.lists.all_with_key(it => it.outing, checklist.outing) {
-    for key in checklists.species_on(db, row.value()) {
+  for row in db.lists.all_with_key(it => it.outing, outing.key) {
+    for key in survey.species_on(db, row.value()) {
       finder_ids.get_or_insert(key, Set()).add(row.value().author_id)
     }
   }
@@ -80,36 +80,39 @@ fn credits(db: State, checklist: Checklist) -> List<(Text, Text)> {
   keys.map(key => (key, account.names_of(db, finder_ids[key].keys()).join("; ")))
 }
 
-// Whether these are just the lists among `all` that have the species and give an entry, in order.
+// Whether these are just the lists among `all` that have the species and give a signed note, in
+// order.
 spec fn are_noted(db: State, user: User, species: Text, ids: [Text], all: [Text]) -> Bool {
-  ids
-    == all.filter(id => checklists.has_species(db, id, species) and entry(db, user, id) is not none)
+  ids == all.filter(
+    id => survey.has_species(db, id, species) and signed_note(db, user, id) is not none
+  )
 }
 
-// For each species, the outing's lists that have it and give an entry, in the order of sending.
-fn noted_lists(db: State, user: User, checklist: Checklist) -> Map<Text, List<Text>> {
+// For each species, the outing's lists that have it and give a signed note, in the order of
+// sending.
+fn noted_lists(db: State, user: User, outing: Outing) -> Map<Text, List<Text>> {
   claim every key: Text {
-    are_noted(db, user, key, result.get(key) else [], checklist.list_ids)
+    are_noted(db, user, key, result.get(key) else [], outing.list_ids)
   }
 
   // No note is on a row for another outing, or for a species that its list doesn't have.
-  claim if checklists.is_saved(db, checklist) {
+  claim if survey.is_saved(db, outing) {
     every key, ids in result {
       every id in ids {
-        db.outing_of(id) == checklist.outing and checklists.has_species(db, id, key)
+        db.outing_of(id) == outing.key and survey.has_species(db, id, key)
       }
     }
   }
 
   var noted = Map<Text, List<Text>>()
-  for done, id in checklist.list_ids {
+  for done, id in outing.list_ids {
     invariant every key: Text {
-      are_noted(db, user, key, noted.get(key) else [], checklist.list_ids[..done])
+      are_noted(db, user, key, noted.get(key) else [], outing.list_ids[..done])
     }
 
-    if entry(db, user, id) is none { continue }
+    if signed_note(db, user, id) is none { continue }
     list = db.lists.get(id) else panic("an outing's lists exist")
-    species = Set.of(checklists.species_on(db, list))
+    species = Set.of(survey.species_on(db, list))
     spec earlier = noted
     for key in species {
       invariant every other: Text {
@@ -126,11 +129,11 @@ fn noted_lists(db: State, user: User, checklist: Checklist) -> Map<Text, List<Te
 }
 
 fn notes_cell(db: State, user: User, list_ids: [Text]) -> Text {
-  list_ids.filter_map(id => entry(db, user, id)).join("\n")
+  list_ids.filter_map(id => signed_note(db, user, id)).join("\n")
 }
 
-// Whether each line but the first begins with two spaces, so that none can pass for another entry.
-spec fn is_one_entry(text: [u8]) -> Bool {
+// Whether each line but the first begins with two spaces, so that none can pass for another note.
+spec fn is_indented(text: [u8]) -> Bool {
   every at in 0..text.size {
     rest = text[at..]
     (if rest.starts_with("\n") { rest.starts_with("\n  ") })
@@ -141,8 +144,8 @@ spec fn is_one_entry(text: [u8]) -> Bool {
 }
 
 // A list's notes under its sender's name, or none if they're blank or the user may not read them.
-pub fn entry(db: State, user: User, list_id: Str) -> Text? {
-  claim if result is some(text) { is_one_entry(text) }
+pub fn signed_note(db: State, user: User, list_id: Str) -> Text? {
+  claim if result is some(text) { is_indented(text) }
   claim every notes: FieldNotes {
     if db.lists.row(list_id) is some(list)
         and db.field_notes.row(list_id) == Private(list.author_id, notes) {
@@ -162,13 +165,13 @@ pub fn entry(db: State, user: User, list_id: Str) -> Text? {
 
 // Puts two spaces after each line break.
 fn indented(text: Str) -> Text {
-  claim is_one_entry(result)
+  claim is_indented(result)
   claim result.bytes == with_indents(text, text.size)
 
   var lines = "", start = 0
   for end in 1..=text.size {
     invariant 0 <= start < end and every at in start + 1..end { not ends_line(text, at) }
-    invariant is_one_entry(lines) and (lines.is_empty() or lines.ends_with(" "))
+    invariant is_indented(lines) and (lines.is_empty() or lines.ends_with(" "))
     invariant lines.bytes + text.bytes[start..end - 1] == with_indents(text, end - 1)
 
     if ends_line(text, end) {

@@ -106,7 +106,7 @@ test "someone gets everyone's notes only while they're a leader" {
   })
 }
 
-test "a list gives one entry for names that are merged, until that's undone" {
+test "a list gives one signed note for names that are merged, until that's undone" {
   play(() => {
     walk = noted_walk()
     walk.leader.send(Server.tidying.merge("teal", "coot"))
@@ -121,7 +121,7 @@ test "a list gives one entry for names that are merged, until that's undone" {
   })
 }
 
-test "two lists from one person give two entries, in the order of sending" {
+test "two lists from one person give two signed notes, in the order of sending" {
   play(() => {
     walk = noted_walk()
     _ = join(walk.ann, walk.pond, "Teal", walk.anns, notes: "Two drakes")
@@ -153,7 +153,7 @@ test "notes go with a list that's made separate, and come back when the outings 
   })
 }
 
-test "corrected notes come whole under their sender's name, and blank ones give no entry" {
+test "corrected notes come whole under their sender's name, and blank ones give nothing" {
   play(() => {
     walk = noted_walk()
     reword(walk.leader, walk.anns, "By the \"old\" sluice, north side\n3 chicks")
@@ -165,7 +165,7 @@ test "corrected notes come whole under their sender's name, and blank ones give 
   })
 }
 
-test "a line of someone's notes can't pass for another person's entry" {
+test "a line of someone's notes can't pass for another person's" {
   play(() => {
     walk = noted_walk()
     line_break = each("\n", "\r\n", "\r", "\u{2028}", "\u{2029}")
@@ -220,7 +220,7 @@ type Scribble = List<u8> where it.size <= 12
 
 fn spelled(scribble: Scribble) -> Text { scribble.map(n => pieces[Int(n) % pieces.size]).join("") }
 
-fn as_entry(sender: Str, notes: Str) -> Text {
+fn as_signed(sender: Str, notes: Str) -> Text {
   var parts = "{sender}: {notes}".split_text("\r\n").list().map(part => Text(part))
   for line_break in ["\n", "\r", "\u{2028}", "\u{2029}"] {
     parts = parts.map(part => part.replace(line_break, "{line_break}  "))
@@ -229,7 +229,7 @@ fn as_entry(sender: Str, notes: Str) -> Text {
   parts.join("\r\n  ")
 }
 
-test "whatever notes say, they come whole, begin no other entry and change no other cell" (
+test "whatever notes say, they come whole, pass for nobody else's and change no other cell" (
   one: Scribble,
   other: Scribble,
   name: Scribble,
@@ -244,7 +244,7 @@ test "whatever notes say, they come whole, begin no other entry and change no ot
     after = downloaded(walk.leader)
     expect after.map(row => row[..6].list()) == before.map(row => row[..6].list())
     written = [("ann", spelled(one)), (bos_name, spelled(other))].filter(it => not it.1.is_blank())
-    expect csv.unescape_formula(after[0][6]) == written.map(it => as_entry(it.0, it.1)).join("\n")
+    expect csv.unescape_formula(after[0][6]) == written.map(it => as_signed(it.0, it.1)).join("\n")
   })
 }
 

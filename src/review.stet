@@ -3,7 +3,7 @@ import text_search
 import server/backend { User }
 import ./access
 import ./catalog { Listed }
-import ./checklists
+import ./survey
 import ./lookalikes
 import ./state { State }
 
@@ -16,7 +16,7 @@ const most_shown = 30
 
 export query queue(user: User, db: State) -> Queue {
   access.check_leader(user, "tidy the names")
-  all = catalog.all(db, checklists.in_park(db))
+  all = catalog.all(db, survey.in_park(db))
   offers = offers_for(all)
   var waiting = List<Unchecked>()
   for at, listed in all {

@@ -290,10 +290,10 @@ fn expect_same_records(viewer: TestClient, readable: [Sender], model: Model) {
     for word in Word.all {
       finders = model.finders(lists, word)
       if finders.is_empty() { continue }
-      entries = model.having(lists, word)
+      notes = model.having(lists, word)
         .filter(sent => readable.has(sent.sender))
         .filter_map(sent => "{sent.sender.name}: {try sent.sheet.remark.in_cell}")
-      wanted.push(("{i + 1},{finders.join("; ")},{word.name}", entries.join("\n")))
+      wanted.push(("{i + 1},{finders.join("; ")},{word.name}", notes.join("\n")))
     }
   }
 

@@ -29,7 +29,9 @@ pub fn Name.merged_into(self) -> Text? { @merged_through.last() }
 
 pub const max_names = 500
 
-// `names` has the keys of the names as they were written, whatever they've been merged into since.
+// What one person sent. Its author is its sender: both words are in saved rows or in replies, so
+// both stay. `names` has the keys of the names as they were written, whatever they've been merged
+// into since.
 pub data SentList {
   author_id: Text,
   habitat_id: Text,

@@ -4,7 +4,7 @@ import time
 import server/backend { Tx, User }
 import ./access
 import ./account
-import ./checklists { Checklist }
+import ./survey { Outing }
 import ./outings { Details }
 import ./roles { Role }
 import ./rows { FieldNotes, OutingKey, SentList }
@@ -16,11 +16,11 @@ pub data Roster { outing: OutingKey, list_ids: List<Text> }
 // What someone needs to tell one of a day's outings from the others.
 pub data Outline { roster: Roster, senders: List<Text>, species: Int }
 
-pub fn outline(db: State, checklist: Checklist) -> Outline {
+pub fn outline(db: State, outing: Outing) -> Outline {
   Outline {
-    roster: Roster { outing: checklist.outing, list_ids: checklist.list_ids },
-    senders: account.names_of(db, checklist.sender_ids),
-    species: checklist.species.size,
+    roster: Roster { outing: outing.key, list_ids: outing.list_ids },
+    senders: account.names_of(db, outing.sender_ids),
+    species: outing.species.size,
   }
 }
 
@@ -36,7 +36,7 @@ fn outlines(db: State, habitat_id: Str, day: time.Date) -> List<Outline> {
     if row.value().day == day { found.put(row.value().outing(row.key())) }
   }
 
-  found.map(outing => outline(db, checklists.of_outing(db, outing)))
+  found.map(key => outline(db, survey.outing_at(db, key)))
 }
 
 // A list's outing, and the others with its habitat and day. `companions` sent its outing's other

@@ -23,6 +23,8 @@ pub type State {
   pub species_names: store.Table<Text, Name, store.InMemory, NameIndexes> = store.Table(),
 }
 
+// The lists were first saved when each was a whole outing. The table keeps that name on disk, so
+// that old data still opens.
 pub State is store.Tables { lists as "outings" }
 
 pub data ListIndexes {

@@ -1,5 +1,5 @@
 import time
-import ./checklists
+import ./survey
 import ./naming
 import ./rows { SentList }
 import ./state { State }
@@ -18,7 +18,7 @@ fn add(
   db.lists.insert(id, SentList { author_id: "ann", habitat_id, day, names, party })
 }
 
-fn at_pond(db: State) -> List<Checklist> { checklists.in_habitat(checklists.in_park(db), "pond") }
+fn at_pond(db: State) -> List<Outing> { survey.in_habitat(survey.in_park(db), "pond") }
 
 test "a habitat's curve goes by day, and then by the order of sending" {
   var db = State {}
@@ -60,7 +60,7 @@ test "lists for different habitats or days are never one outing, whatever their 
   add(edit db, 1, "a")
   add(edit db, 2, "a", party: "000")
   add(edit db, 1, "a", habitat_id: "wood", party: "000")
-  expect checklists.in_park(db).map(it => it.list_ids.join(" ")) == ["000", "002", "001"]
+  expect survey.in_park(db).map(it => it.list_ids.join(" ")) == ["000", "002", "001"]
 }
 
 expect of([]).curve.is_empty()

@@ -4,7 +4,7 @@ import server/backend { User }
 import ../share/groups { Group }
 import ./access
 import ./catalog { Alias }
-import ./checklists
+import ./survey
 import ./naming
 import ./roles { Role }
 import ./rows { Name, Spelling }
@@ -137,15 +137,15 @@ fn is_found(db: State, species: Str) -> Bool {
     if is_on_a_list(db, key) { naming.counts_as(db, key) != species }
   }
 
-  in_park = checklists.in_park(db)
+  in_park = survey.in_park(db)
 
   prove every id: Text {
-    if checklists.has_species(db, id, species) {
+    if survey.has_species(db, id, species) {
       any it in in_park { it.species.has(species) }
     }
   }
 
-  in_park.any(checklist => checklist.species.has(species))
+  in_park.any(outing => outing.species.has(species))
 }
 
 // A leader who is looking at an old screen is told what has happened since, and decides again.

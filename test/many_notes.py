@@ -28,7 +28,7 @@ def longest_notes(list_id):
     return f'{list_id}, "here"\n'.ljust(2_000, "🦆")
 
 
-def entry(list_id):
+def signed_note(list_id):
     return "Survey leader: " + longest_notes(list_id).replace("\n", "\n  ")
 
 
@@ -52,7 +52,7 @@ with leader_of_new_server() as leader:
 
     for list_id in sum(outings, []):
         write_notes(leader, list_id)
-    cells = ["\n".join(entry(it) for it in ids) for ids in outings]
+    cells = ["\n".join(signed_note(it) for it in ids) for ids in outings]
 
     start = time.monotonic()
     noted = rows_in(leader.download())

@@ -1,4 +1,4 @@
-// The forms for sending an outing's list, and for correcting one.
+// The forms for sending a list, and for correcting one.
 import calls
 import drafts
 import editing { Draft }

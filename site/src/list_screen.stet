@@ -13,6 +13,7 @@ import ./finds { FindsAndHabitat }
 import ./layout { Shell }
 import ./regrouping { ListsOuting }
 
+// The address is from when each list was a whole outing, and stays so that old links still work.
 view ListScreen(id: Text) at "/outings/{id}" in Shell {
   live report = await Server.logbook.report(id)
   live placement = await Server.sharing.placement(id)

@@ -6,6 +6,7 @@ import ./finds { FindsAndHabitat }
 import ./layout { Shell }
 import ./regrouping { Combining }
 
+// This ends in /all because /outings/{id} is a list's address.
 view OutingScreen(party: Text) at "/outings/{party}/all" in Shell {
   live report = await Server.logbook.outing(party)
   live is_leader = await Server.account.is_leader()

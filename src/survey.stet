@@ -3,13 +3,9 @@ import ./naming
 import ./rows { OutingKey, SentList }
 import ./state { State }
 
-// `list_ids` and `sender_ids` are in the order of sending, and have nothing twice.
-pub data Checklist {
-  outing: OutingKey,
-  list_ids: List<Text>,
-  sender_ids: List<Text>,
-  species: Set<Text>,
-}
+// The lists that have one key, taken together. `list_ids` and `sender_ids` are in the order of
+// sending, and have nothing twice.
+pub data Outing { key: OutingKey, list_ids: List<Text>, sender_ids: List<Text>, species: Set<Text> }
 
 // Whether this list has a name that counts as the species.
 pub spec fn has_species(db: State, list_id: Text, species: Text) -> Bool {
@@ -18,9 +14,9 @@ pub spec fn has_species(db: State, list_id: Text, species: Text) -> Bool {
 }
 
 // Whether this is a saved outing, with just its own lists, and just the species that they have.
-pub spec fn is_saved(db: State, it: Checklist) -> Bool {
+pub spec fn is_saved(db: State, it: Outing) -> Bool {
   it.list_ids.size > 0
-    and (every id: Text { it.list_ids.has(id) == (db.outing_of(id) == it.outing) })
+    and (every id: Text { it.list_ids.has(id) == (db.outing_of(id) == it.key) })
     and (every id in it.list_ids { it.list_ids[0] <= id })
     and every species: Text {
       it.species.has(species) == any id in it.list_ids { has_species(db, id, species) }
@@ -32,12 +28,12 @@ spec fn has_sent(db: State, sender_id: Text, list_ids: [Text]) -> Bool {
 }
 
 // The earliest day comes first, and within a day, the outing that has the list that was sent first.
-spec fn comes_before(one: Checklist, other: Checklist) -> Bool {
-  one.outing.day < other.outing.day
-    or (one.outing.day == other.outing.day and one.list_ids[0] < other.list_ids[0])
+spec fn comes_before(one: Outing, other: Outing) -> Bool {
+  one.key.day < other.key.day
+    or (one.key.day == other.key.day and one.list_ids[0] < other.list_ids[0])
 }
 
-spec fn are_in_order(all: [Checklist]) -> Bool {
+spec fn are_in_order(all: [Outing]) -> Bool {
   every j in 0..all.size {
     every i in 0..j { comes_before(all[i], all[j]) }
   }
@@ -51,8 +47,8 @@ pub fn species_on(db: State, list: SentList) -> List<Text> {
   list.names.map(key => naming.species_of(db, key))
 }
 
-pub fn of_outing(db: State, outing: OutingKey) -> Checklist {
-  claim result.outing == outing
+pub fn outing_at(db: State, outing: OutingKey) -> Outing {
+  claim result.key == outing
   claim result.sender_ids.all_distinct(sender => sender)
   claim every sender: Text {
     result.sender_ids.has(sender) == has_sent(db, sender, result.list_ids)
@@ -75,7 +71,7 @@ pub fn of_outing(db: State, outing: OutingKey) -> Checklist {
     species.extend(found)
   }
 
-  Checklist { outing, list_ids, sender_ids: senders.into_list(), species }
+  Outing { key: outing, list_ids, sender_ids: senders.into_list(), species }
 }
 
 // The keys of all the saved outings.
@@ -105,37 +101,37 @@ fn key_of_each_list(db: State) -> List<OutingKey> {
   db.lists.all().map(row => row.value().outing(row.key()))
 }
 
-pub fn in_park(db: State) -> List<Checklist> {
+pub fn in_park(db: State) -> List<Outing> {
   // It has every saved outing, each once, and nothing else.
   claim every id: Text {
     if db.outing_of(id) is some(outing) {
-      any it in result { it.outing == outing }
+      any it in result { it.key == outing }
     }
   }
 
-  claim result.all_distinct(it => it.outing)
+  claim result.all_distinct(it => it.key)
   claim every it in result { is_saved(db, it) }
   claim are_in_order(result)
 
-  all = outing_keys(db).map(outing => of_outing(db, outing))
+  all = outing_keys(db).map(outing => outing_at(db, outing))
 
   // There are no ties, since no two outings have the same first list.
-  prove every it in all { db.outing_of(it.list_ids[0]) == it.outing }
+  prove every it in all { db.outing_of(it.list_ids[0]) == it.key }
   in_order(all)
 }
 
 // A list's id sorts after those of the ones that were sent before it.
-fn in_order(take all: List<Checklist>) -> List<Checklist> {
+fn in_order(take all: List<Outing>) -> List<Outing> {
   proved require every it in all { it.list_ids.size > 0 }
   proved require all.all_distinct(it => it.list_ids[0])
   claim is_permutation(result, old all) and are_in_order(result)
 
-  all.sort_by(it => (it.outing.day, copy it.list_ids[0]))
+  all.sort_by(it => (it.key.day, copy it.list_ids[0]))
   all
 }
 
-pub fn in_habitat(checklists: [Checklist], habitat_id: Str) -> List<Checklist> {
-  checklists.filter(checklist => checklist.outing.habitat_id == habitat_id)
+pub fn in_habitat(outings: [Outing], habitat_id: Str) -> List<Outing> {
+  outings.filter(outing => outing.key.habitat_id == habitat_id)
 }
 
 // A habitat's figures come from all of its outings, each once, and no others.
@@ -144,7 +140,7 @@ pub proof fn habitat_has_its_own_outings(db: State, habitat_id: Text) {
     (every id: Text {
       (db.lists.row(id)?.habitat_id == habitat_id) == any it in here { it.list_ids.has(id) }
     })
-      and here.all_distinct(it => it.outing)
+      and here.all_distinct(it => it.key)
       and (every it in here { is_saved(db, it) })
       and are_in_order(here)
   }
@@ -155,7 +151,7 @@ pub proof fn list_is_in_one_outing(db: State, id: Text) {
   claim if db.lists.row(id) is some(list) and in_park(db) returns all {
     (any it in all { it.list_ids.has(id) }) and every i, it in all {
       if it.list_ids.has(id) {
-        (it.outing.habitat_id, it.outing.day) == (list.habitat_id, list.day)
+        (it.key.habitat_id, it.key.day) == (list.habitat_id, list.day)
           and every j, other in all { j == i or not other.list_ids.has(id) }
       }
     }
