@@ -6,7 +6,6 @@ import ./account
 import ./survey { Outing }
 import ./habitats
 import ./naming { Species }
-import ./rows { OutingKey }
 import ./state { State }
 import ./tally
 
@@ -71,30 +70,25 @@ const latest_shown = 8
 
 // An old link to a merged name leads to the species that it counts as.
 export query profile(_user: User, db: State, key: Text) -> Profile {
-  (species, in_park) = (naming.species_of(db, key), survey.in_park(db))
-  listed = all(db, in_park).first_where(it => it.species.key == species)
+  species = naming.species_of(db, key)
+  var outings = survey.in_park(db)
+  listed = all(db, outings).first_where(it => it.species.key == species)
     else fail calls.not_found("That species isn't on anyone's list.")
-  seen_on = in_park.filter_map(it => if it.species.has(species) { some(it.key) } else { none })
+  outings.retain(outing => outing.species.has(species))
   Profile {
     listed,
-    first: sighting(db, seen_on[0], species),
-    latest: seen_on.last_items(latest_shown)
+    first: sighting(db, outings[0], species),
+    latest: outings.last_items(latest_shown)
       .map(outing => sighting(db, outing, species))
       .reversed(),
   }
 }
 
-pub fn sighting(db: State, outing: OutingKey, species: Str) -> Sighting {
-  names = naming.aliases_of(db, species) + [Text(species)]
-  var finder_ids = Set<Text>()
-  for row in db.lists.all_with_key(it => it.outing, outing) {
-    if names.any(key => row.value().names.has(key)) { finder_ids.add(row.value().author_id) }
-  }
-
+pub fn sighting(db: State, outing: Outing, species: Str) -> Sighting {
   Sighting {
-    party: outing.party,
-    day: outing.day,
-    habitat: habitats.name_of(db, outing.habitat_id),
-    finders: account.names_of(db, finder_ids.keys()),
+    party: outing.key.party,
+    day: outing.key.day,
+    habitat: habitats.name_of(db, outing.key.habitat_id),
+    finders: survey.finders(db, outing, [Text(species)])[0],
   }
 }

@@ -116,6 +116,9 @@ pub fn aliases_of(db: State, key: Str) -> List<Text> {
   db.species_names.all_with_key(it => it.merged_into, key).keys()
 }
 
+// The keys of all the names that count as this species, including its own.
+pub fn names_of(db: State, species: Str) -> List<Text> { aliases_of(db, species) + [Text(species)] }
+
 // Whether every name that counted as `dropped` now counts as `kept`, and the rest as they did.
 pub spec fn is_merge(before: State, after: State, dropped: Text, kept: Text) -> Bool {
   every key: Text {

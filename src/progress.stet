@@ -139,7 +139,7 @@ fn latest_discoveries(db: State, in_park: [Outing]) -> List<Discovery> {
   for i, firsts in reverse tally.discoveries(in_park) {
     for key in firsts {
       if latest.size == latest_shown { return latest }
-      sighting = catalog.sighting(db, in_park[i].key, key)
+      sighting = catalog.sighting(db, in_park[i], key)
       latest.push(Discovery { species: naming.species(db, key), sighting })
     }
   }

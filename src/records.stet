@@ -48,7 +48,10 @@ fn sheet<E>(db: State, user: User, after_row: fn(edit csv.Writer) fails E) -> cs
   for i, outing in survey.in_park(db) {
     (day, habitat) = ("{outing.key.day}", habitats.name_of(db, outing.key.habitat_id))
     noted = noted_lists(db, user, outing)
-    for (key, senders) in credits(db, outing) {
+    keys = outing.species.keys().sorted()
+    finders = survey.finders(db, outing, keys)
+    for at, key in keys {
+      senders = finders[at].join("; ")
       species = naming.species(db, key)
       group = species.group?.label else ""
       notes = if noted.get(key) is some(list_ids) { notes_cell(db, user, list_ids) } else { "" }
@@ -58,26 +61,6 @@ fn sheet<E>(db: State, user: User, after_row: fn(edit csv.Writer) fails E) -> cs
   }
 
   writer
-}
-
-// Each of an outing's species in order, with the names of those who listed it.
-fn credits(db: State, outing: Outing) -> List<(Text, Text)> {
-  keys = outing.species.keys().sorted()
-
-  // Most outings have one sender, and looking through their lists again would slow the download.
-  if outing.sender_ids is [only] {
-    name = account.name_of(db, only)
-    return keys.map(key => (key, name))
-  }
-
-  var finder_ids = Map<Text, Set<Text>>()
-  for row in db.lists.all_with_key(it => it.outing, outing.key) {
-    for key in survey.species_on(db, row.value()) {
-      finder_ids.get_or_insert(key, Set()).add(row.value().author_id)
-    }
-  }
-
-  keys.map(key => (key, account.names_of(db, finder_ids[key].keys()).join("; ")))
 }
 
 // Whether these are just the lists among `all` that have the species and give a signed note, in

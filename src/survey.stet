@@ -1,4 +1,5 @@
 // Outings as they're counted, with every merge applied. All the app's figures start from these.
+import ./account
 import ./naming
 import ./rows { OutingKey, SentList }
 import ./state { State }
@@ -72,6 +73,32 @@ pub fn outing_at(db: State, outing: OutingKey) -> Outing {
   }
 
   Outing { key: outing, list_ids, sender_ids: senders.into_list(), species }
+}
+
+// Who on the outing listed each of these species, which have to be its own, with none twice. They
+// go in the order of the lists that have it, with each account once.
+pub fn finders(db: State, outing: Outing, species: [Text]) -> List<List<Text>> {
+  // Most outings have one sender, and there's then no need to look through their lists again.
+  if outing.sender_ids is [only] {
+    return List.filled(species.size, [account.name_of(db, only)])
+  }
+
+  // Looking for just these species' names keeps this quick for one species in a very large outing.
+  var names = Set<Text>(), species_at = List<Int>()
+  for at, key in species {
+    for name in take naming.names_of(db, key) {
+      if names.put(name) { species_at.push(at) }
+    }
+  }
+
+  var finder_ids = List.filled(species.size, Set<Text>())
+  for row in db.lists.all_with_key(it => it.outing, outing.key) {
+    for name in row.value().names.intersection(names) {
+      finder_ids[species_at[names.position(name) else never]].add(row.value().author_id)
+    }
+  }
+
+  finder_ids.map(ids => ids.map(id => account.name_of(db, id)))
 }
 
 // The keys of all the saved outings.
