@@ -9,7 +9,6 @@ import ./survey { Outing }
 import ./habitats
 import ./naming { Species }
 import ./outings
-import ./rows { SentList }
 import ./sharing { Outline }
 import ./state { State }
 import ./tally
@@ -74,48 +73,20 @@ pub data ListReport {
 // One list's screen. Old pages call this by its name, which is from when a list was a whole outing.
 export query report(user: User, db: State, id: Text) -> ListReport {
   list = access.list(db, user, id)
+  history = history_of(db, list.outing(id).party)
   ListReport {
     day: list.day,
     habitat_id: list.habitat_id,
     habitat: habitats.name_of(db, list.habitat_id),
     author: account.name_of(db, list.author_id),
     corrected_by: list.corrected_by.map(leader_id => account.name_of(db, leader_id)),
-    finds: finds(db, id, list),
+    finds: finds(db, history, survey.species_on(db, list), list.names),
     editable: if access.may_change(user, list) {
       outings.written(db, user, id, list)
     } else {
       none
     },
   }
-}
-
-fn finds(db: State, id: Str, list: SentList) -> List<Find> {
-  (in_park, outing) = (survey.in_park(db), list.outing(id))
-  position = in_park.find_where(it => it.key == outing) else panic("every outing is listed")
-  news = novelties(in_park[..position], list.habitat_id, survey.species_on(db, list).sorted())
-  news.map((key, novelty) => {
-    merged = list.names.filter(written => written != key and naming.species_of(db, written) == key)
-    Find {
-      species: naming.species(db, key),
-      novelty,
-      written_as: merged.map(written => Text(naming.name(db, written).spelling)),
-    }
-  })
-}
-
-// How new each of these species is, after the earlier outings. They stay in this order.
-fn novelties(earlier: [Outing], habitat_id: Str, species: [Text]) -> Map<Text, Novelty> {
-  var found = Map.of(species, key => (key, Novelty.new_to_park))
-  for outing in earlier {
-    is_here = outing.key.habitat_id == habitat_id
-    for key in outing.species {
-      if edit found.get(key) is some(novelty) and novelty != :known {
-        novelty = if is_here { :known } else { :new_to_habitat }
-      }
-    }
-  }
-
-  found
 }
 
 pub data Contribution { key id: Text, sender: Text, species: Int }
@@ -130,25 +101,56 @@ pub data OutingReport {
 
 // One outing's screen.
 export query outing(user: User, db: State, party: Text) -> OutingReport {
-  in_park = survey.in_park(db)
-  position = in_park.find_where(it => it.key.party == party)
-    else fail calls.not_found("That outing's lists have all been moved or deleted.")
-  outing = in_park[position]
-  habitat_id = outing.key.habitat_id
-  news = novelties(in_park[..position], habitat_id, outing.species.keys().sorted())
+  history = history_of(db, party)
+  outing = history.outing
   OutingReport {
     outline: sharing.outline(db, outing),
-    habitat: habitats.name_of(db, habitat_id),
+    habitat: habitats.name_of(db, outing.key.habitat_id),
     lists: outing.list_ids.map(id => {
       list = access.list(db, user, id)
       species = Set.of(survey.species_on(db, list)).size
       Contribution { id, sender: account.name_of(db, list.author_id), species }
     }),
-    finds: news.map((key, novelty) => Find {
-      species: naming.species(db, key),
-      novelty,
-      written_as: [],
-    }),
+    finds: finds(db, history, outing.species.keys(), Set()),
     others: sharing.others_beside(db, outing.key),
   }
+}
+
+// An outing, and all those in the park that came before it.
+data History { outing: Outing, earlier: List<Outing> }
+
+fn history_of(db: State, party: Str) -> History {
+  var all = survey.in_park(db)
+  position = all.find_where(it => it.key.party == party)
+    else fail calls.not_found("That outing's lists have all been moved or deleted.")
+  outing = all.swap_remove(position)
+  all.truncate(position)
+  History { outing, earlier: all }
+}
+
+// `written` has one list's names as they were written. It's empty for a whole outing.
+fn finds(db: State, history: History, species: [Text], written: Set<Text>) -> List<Find> {
+  novelties(history, species.sorted()).map((key, novelty) => {
+    merged = written.filter(name => name != key and naming.species_of(db, name) == key)
+    Find {
+      species: naming.species(db, key),
+      novelty,
+      written_as: merged.map(name => Text(naming.name(db, name).spelling)),
+    }
+  })
+}
+
+// How new each of these species was on the outing. They stay in this order.
+fn novelties(history: History, species: [Text]) -> Map<Text, Novelty> {
+  var found = Map.of(species, key => (key, Novelty.new_to_park))
+  for earlier in history.earlier {
+    is_here = earlier.key.habitat_id == history.outing.key.habitat_id
+    for key in earlier.species {
+      if edit found.get(key) is some(novelty) and novelty != :known {
+        novelty = if is_here { :known } else { :new_to_habitat }
+      }
+    }
+  }
+
+  found
 }
