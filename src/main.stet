@@ -19,8 +19,8 @@ import ./privacy  // so that its proofs are checked
 import ./routes
 import ./state { database }
 import ./logbook
+import ./notes_column
 import ./outings
-import ./records
 
 // Nothing else can look inside saved field notes.
 claim never uses private_rows.read_as except [access.field_notes]
@@ -31,7 +31,7 @@ claim never uses access.field_notes except [
   outings.details,
   outings.correct,
   outings.delete,
-  records.signed_note,
+  notes_column.notes_to_show,
 ]
 
 fn main() {

@@ -117,7 +117,11 @@ pub fn aliases_of(db: State, key: Str) -> List<Text> {
 }
 
 // The keys of all the names that count as this species, including its own.
-pub fn names_of(db: State, species: Str) -> List<Text> { aliases_of(db, species) + [Text(species)] }
+pub fn names_of(db: State, species: Str) -> List<Text> {
+  var names = aliases_of(db, species)
+  names.push(species)
+  names
+}
 
 // Whether every name that counted as `dropped` now counts as `kept`, and the rest as they did.
 pub spec fn is_merge(before: State, after: State, dropped: Text, kept: Text) -> Bool {

@@ -4,8 +4,8 @@ import calls { Edit, Seen }
 import server/backend { Tx, User }
 import server/private_rows { Private }
 import ./logbook
+import ./notes_column { notes_to_show, signed_note }
 import ./outings { Written }
-import ./records
 import ./roles { Role }
 import ./rows { FieldNotes }
 import ./state { State }
@@ -49,13 +49,18 @@ pub fn report_hides_notes(db: State, user: User, secret: Rewording, id: Text) ->
   proof_only(identical(first, second))
 }
 
-// The spreadsheet learns nothing of the notes but what this gives.
-pub fn signing_hides_notes(db: State, user: User, secret: Rewording, id: Text) -> ProofOnly<Bool>
-    fails nothing {
+// The spreadsheet learns nothing of the notes but what these two functions give.
+pub fn spreadsheet_hides_notes(
+  db: State,
+  user: User,
+  secret: Rewording,
+  id: Text,
+) -> ProofOnly<Bool> fails nothing {
   claim result
 
   other = reworded(db, user, secret) else return proof_only(true)
-  (first, second) = (records.signed_note(db, user, id), records.signed_note(other, user, id))
+  first = (notes_to_show(db, user, id), signed_note(db, user, id))
+  second = (notes_to_show(other, user, id), signed_note(other, user, id))
   proof_only(identical(first, second))
 }
 

@@ -1,6 +1,6 @@
 import test_tabs { BoundingBox, css }
 import server/scenarios { TestClient, anonymous, wait }
-import ./account { joined }
+import ./account { UserName, joined }
 import ./helpers {
   delete_list, downloaded, first_alias, join, list_of, may_1, rename_person, reword, roster,
   send_list,
@@ -237,7 +237,7 @@ test "whatever notes say, they come whole, pass for nobody else's and change no 
   play(() => {
     walk = shared_walk()
     bos_name = "{spelled(name)}5"
-    rename_person(walk.bo, account.UserName(bos_name))
+    rename_person(walk.bo, UserName(bos_name))
     before = downloaded(walk.leader)
     reword(walk.ann, walk.anns, FieldNotes(spelled(one)))
     reword(walk.bo, walk.bos, FieldNotes(spelled(other)))

@@ -91,14 +91,16 @@ pub fn finders(db: State, outing: Outing, species: [Text]) -> List<List<Text>> {
     }
   }
 
-  var finder_ids = List.filled(species.size, Set<Text>())
+  var found = List.filled(species.size, List<Text>()), credited = Set<(Int, Text)>()
   for row in db.lists.all_with_key(it => it.outing, outing.key) {
+    sender_id = row.value().author_id
     for name in row.value().names.intersection(names) {
-      finder_ids[species_at[names.position(name) else never]].add(row.value().author_id)
+      at = species_at[names.position(name) else never]
+      if credited.put((at, sender_id)) { found[at].push(account.name_of(db, sender_id)) }
     }
   }
 
-  finder_ids.map(ids => ids.map(id => account.name_of(db, id)))
+  found
 }
 
 // The keys of all the saved outings.
