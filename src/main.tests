@@ -8,7 +8,6 @@ import ./account { joined }  // so that stet eval has it
 // Starts the server and runs a scene.
 pub fn play(scene: fn()) { scenarios.run(main, settings: scene_settings(), scene) }
 
-// Put any settings that the server needs here, as in "LIMIT=5".
 fn scene_settings() -> List<Text> {
   [
     "ADMIN_EMAIL=leader@example.com",

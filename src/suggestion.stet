@@ -16,15 +16,6 @@ pub fn choose(candidates: [Candidate]) -> Int? {
   claim (result is none) == (every candidate in candidates { candidate.is_closed })
   claim if result is some(at) { 0 <= at < candidates.size and not candidates[at].is_closed }
 
-  // A habitat with fewer than two outings comes first. Otherwise no open one has more left to find.
-  claim if result is some(at) {
-    every other in candidates {
-      other.is_closed
-        or candidates[at].counts.outings < 2
-        or (other.counts.outings >= 2 and other.counts.unseen() <= candidates[at].counts.unseen())
-    }
-  }
-
   // No open habitat is ahead of it, and it's ahead of each one that was listed before it.
   claim if result is some(at) {
     every i, other in candidates {

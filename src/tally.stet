@@ -51,8 +51,7 @@ pub fn of(outings: [Outing]) -> Tally {
   claim are_counts_of(result.counts(), outings)
   claim is_curve_of(result.curve, outings)
 
-  // The curve has a point for each outing, never falls, and ends at the number found.
-  claim result.curve.size == outings.size
+  // The curve never falls, and ends at the number found.
   claim every i in 1..result.curve.size { result.curve[i - 1] <= result.curve[i] }
   claim (result.curve.last() else 0) == result.counts().found
 

@@ -27,7 +27,8 @@ export mutation merge(user: User, edit db: State, dropped: Text, kept: Text) {
 
   access.check_leader(user, "merge names")
   if dropped == kept { fail calls.invalid("Choose two different names.") }
-  _ = (name_in_use(db, dropped), name_in_use(db, kept))
+  check_in_use(db, dropped)
+  check_in_use(db, kept)
   naming.merge(edit db, dropped, kept)
 }
 
@@ -94,7 +95,8 @@ export mutation relabel(user: User, edit db: State, key: Text, change: Edit<Labe
   claim naming.differ_only_in_names(old db, db)
 
   access.check_leader(user, "change a species' name or group")
-  saved = name_in_use(db, key)
+  check_in_use(db, key)
+  saved = naming.name(db, key)
   wanted = change.over(Label { name: saved.spelling, group: saved.group })
   spelling = naming.spelling_of(wanted.name)
   new_key = naming.learn(edit db, spelling)
@@ -117,19 +119,25 @@ fn rename(edit db: State, old_key: Str, new_key: Str) {
   claim if succeeds { db.is_in_use(new_key) }
   claim naming.differ_only_in_merges(old db, db)
 
-  holder = naming.species_of(db, new_key)
-  if holder != old_key and is_found(db, holder) {
+  if naming.species_of(db, new_key) == old_key {
+    naming.separate(edit db, new_key)
+  } else {
+    check_is_spare(db, new_key)
+  }
+
+  naming.merge(edit db, old_key, new_key)
+}
+
+// Taking another species' name would join the two if that's on a list, and would undo a merge if
+// the name is one of its aliases.
+fn check_is_spare(db: State, key: Str) {
+  holder = naming.species_of(db, key)
+  if is_found(db, holder) {
     other = naming.name(db, holder).spelling
     fail calls.invalid("{other} already has that name. If they're the same species, merge them.")
   }
 
-  if holder == old_key {
-    naming.separate(edit db, new_key)
-  } else {
-    _ = name_in_use(db, new_key)  // Taking a name that's merged would undo that merge.
-  }
-
-  naming.merge(edit db, old_key, new_key)
+  check_not_merged(db, naming.name(db, key))
 }
 
 fn is_found(db: State, species: Str) -> Bool {
@@ -149,12 +157,14 @@ fn is_found(db: State, species: Str) -> Bool {
 }
 
 // A leader who is looking at an old screen is told what has happened since, and decides again.
-fn name_in_use(db: State, key: Str) -> Name {
+fn check_in_use(db: State, key: Str) {
   name = db.species_names.get(key) else fail calls.not_found("Nobody has used that name.")
+  check_not_merged(db, name)
+}
+
+fn check_not_merged(db: State, name: Name) {
   if name.merged_into() is some(species) {
     other = naming.name(db, species).spelling
     fail calls.invalid("{name.spelling} has already been merged into {other}.")
   }
-
-  name
 }
