@@ -19,11 +19,10 @@ pub fn is_empty(db: State, user: User) -> Bool {
   db.lists.all().keys().all(id => notes_to_show(db, user, id) is none)
 }
 
-// Whether these are just the lists among `all` that have the species and give a signed note, in
-// order.
+// Whether these are just the lists among `all` that have the species and notes to show, in order.
 spec fn are_noted(db: State, user: User, species: Text, ids: [Text], all: [Text]) -> Bool {
   ids == all.filter(
-    id => survey.has_species(db, id, species) and signed_note(db, user, id) is not none
+    id => survey.has_species(db, id, species) and notes_to_show(db, user, id) is not none
   )
 }
 
@@ -75,6 +74,10 @@ pub fn cell(db: State, user: User, list_ids: [Text]) -> Text {
 // someone else's note.
 pub fn signed_note(db: State, user: User, list_id: Str) -> Text? {
   claim if result is some(text) { is_indented(text) }
+  claim if db.lists.row(list_id) is not none {
+    (result is none) == (notes_to_show(db, user, list_id) is none)
+  }
+
   claim every notes: FieldNotes {
     if db.lists.row(list_id) is some(list)
         and db.field_notes.row(list_id) == Private(list.author_id, notes) {
