@@ -35,8 +35,6 @@ People:
 Lists:
 - A list has from 1 to 500 names. A name has a letter in it, and at most 80 characters.
 - The park has no time zone, so a day is in the future if it hasn't begun anywhere on Earth. Days before 1900 are refused as slips.
-- In the form, a comma, a semicolon, a tab or a new line ends a name, unless it's in double quotes. So "Gull, Herring" pasted without them is two names.
-- Any kind of hyphen will do as a pasted line's marker. A line that's only a marker and a count adds nothing.
 - While "Species found" is empty or has only spaces, its suggestions begin with a prompt that adds nothing, so Enter only adds one that the arrow keys have moved to. Enter in a chip whose text has been erased takes that name off.
 - If two people change a list's names at once, the second Save is refused. That form says which names the other added and took off, and offers "Keep mine" or "Use theirs".
 - A list that a leader has corrected for someone else says so. A move doesn't count as a correction.

@@ -1,11 +1,34 @@
-import test_tabs { css }
+import test_tabs { css, open_tab }
 import server/scenarios { becomes_true }
-import ./account { joined, signed_in }
+import ./account { joined, sign_in_by_form, signed_in }
 import ./helpers { add_habitat, send_list }
 import ./main { play }
 import ./parks { Park, surveyed_park }
 
 with scenarios
+
+test "README.md's example leads from signing in to a first estimate" with test_tabs {
+  set_time_limit(2m)
+  play(() => {
+    tab = open_tab("/")
+    sign_in_by_form(tab, "leader", "a-password")
+    for button in ["List the habitats", "Add a habitat"] { tab.click(button) }
+    tab.type("Name", "Pond")
+    tab.click("Save")
+    for (names, is_yesterdays) in [("Coot, Heron, Teal", true), ("Coot, Wren", false)] {
+      tab.click("Send a list")
+      tab.type("Habitat", "Pond")
+      if is_yesterdays { tab.type("Day", "2027-02-28") }
+      tab.type("Species found", names)
+      tab.click("Send this list")
+    }
+
+    tab.click("Park")
+    expect tab.texts(css(".habitat dd")) == ["4", "3", "1", "0.8"]
+    tab.click("Pond")
+    expect tab.texts(css(".fraction > :not(.sr-only)")) == ["1", "2", "3 × (3 − 1)", "2 × (1 + 1)"]
+  })
+}
 
 test "the first screen has each habitat's counts, estimate and curve" with test_tabs {
   play(() => {
