@@ -84,6 +84,7 @@ pub fn finders(db: State, outing: Outing, species: [Text]) -> List<List<Text>> {
   }
 
   // Looking for just these species' names keeps this quick for one species in a very large outing.
+  // `species_at` says which species each of them counts as, by position.
   var names = Set<Text>(), species_at = List<Int>()
   for at, key in species {
     for name in take naming.names_of(db, key) {
@@ -93,9 +94,9 @@ pub fn finders(db: State, outing: Outing, species: [Text]) -> List<List<Text>> {
 
   var found = List.filled(species.size, List<Text>()), credited = Set<(Int, Text)>()
   for row in db.lists.all_with_key(it => it.outing, outing.key) {
-    sender_id = row.value().author_id
     for name in row.value().names.intersection(names) {
       at = species_at[names.position(name) else never]
+      sender_id = row.value().author_id
       if credited.put((at, sender_id)) { found[at].push(account.name_of(db, sender_id)) }
     }
   }
