@@ -1,8 +1,9 @@
 import calls { Edit }
 import tasks
 import test_tabs { css }
-import server/scenarios { kill, start, wait }
+import server/scenarios { TestClient, kill, start, wait }
 import ../share/chao2 { Counts }
+import ../share/wording
 import ./account { joined }
 import ./form_helpers { add_name }
 import ./helpers {
@@ -16,6 +17,7 @@ import ./parks { Walk, figures_at_start, park_with_pond, shared_walk }
 import ./people
 import ./progress
 import ./tidying
+import ./catalog
 
 with scenarios
 
@@ -62,6 +64,43 @@ test "two companions' names count once when they're merged, and credit both" {
       == ["1,2026-05-01,Pond,ann; bo,Wren,,"]
     _ = walk.leader.send(Server.tidying.undo_merge(first_alias(walk.cy, "wren")))
     expect_as_at_start(walk)
+  })
+}
+
+// Each row's species, with who sent it. The species' own screen has to name the same people.
+fn credits(viewer: TestClient) -> List<Text> {
+  downloaded(viewer).map(row => {
+    (senders, species) = (row[3], row[4])
+    profile = viewer.send(Server.catalog.profile(wording.key_of(species)))
+    expect profile.first.finders.join("; ") == senders
+    "{species}: {senders}"
+  })
+}
+
+test "credit follows a chain of merges, and goes back with the names that an undo frees" {
+  play(() => {
+    (leader, ann, pond) = park_with_pond()
+    anns = send_list(ann, pond, "Hern", may_1)
+    _ = join(joined("bo"), pond, "Heron", anns)
+    _ = join(joined("cy"), pond, "Herron", anns)
+    leader.send(Server.tidying.merge("herron", "hern"))
+    leader.send(Server.tidying.merge("hern", "heron"))
+    expect credits(leader) == ["Heron: ann; bo; cy"]
+    _ = leader.send(Server.tidying.undo_merge(first_alias(leader, "heron")))
+    expect credits(leader) == ["Hern: ann; cy", "Heron: bo"]
+  })
+}
+
+test "an account is credited once, however many of its lists and names have the species" {
+  play(() => {
+    ((leader, ann, pond), bo) = (park_with_pond(), joined("bo"))
+    anns = send_list(ann, pond, "Hern, Heron", may_1)
+    _ = join(bo, pond, "Heron", anns)
+    _ = join(ann, pond, "Hern", anns)
+    leader.send(Server.tidying.merge("hern", "heron"))
+    expect credits(leader) == ["Heron: ann; bo"]
+    rename_person(bo, "ann")
+    expect credits(leader) == ["Heron: ann; ann"]
   })
 }
 

@@ -1,4 +1,4 @@
-"""What the scripts share: starting the built server, and filling and calling it as its leader."""
+"""What the scripts share: starting the built server, and filling and calling it."""
 import contextlib
 import http.client
 import json
@@ -67,14 +67,33 @@ class Client:
         self.call("outings/delete", id=list_id, seen=self.call("outings/details", id=list_id))
 
 
+def signed_in(email):
+    client = Client()
+    client.call("account/sign_in", email=email, password=PASSWORD)
+    return client
+
+
 @contextlib.contextmanager
 def leader_of_new_server(email="leader@example.com"):
     """A second start with another address adds another leader to the same data."""
     settings = {"ADMIN_EMAIL": email, "ADMIN_PASSWORD": PASSWORD}
     with subprocess.Popen([os.environ["PROGRAM"]], env={**os.environ, **settings}) as server:
         try:
-            client = Client()
-            client.call("account/sign_in", email=email, password=PASSWORD)
-            yield client
+            yield signed_in(email)
         finally:
             server.terminate()
+
+
+@contextlib.contextmanager
+def leader_and_volunteers(*names):
+    """No mail can be sent, so each volunteer is added as a leader, and then demoted."""
+    emails = [f"{name.lower()}@example.com" for name in names]
+    for name, email in zip(names, emails):
+        with leader_of_new_server(email) as client:
+            client.call("account/rename", name={"was": "Survey leader", "now": name})
+
+    with leader_of_new_server() as leader:
+        for person in leader.call("people/list"):
+            if person["email"] in emails:
+                leader.call("people/set_role", id=person["id"], role="volunteer")
+        yield leader, *map(signed_in, emails)
