@@ -23,6 +23,7 @@ The survey:
 The spreadsheet:
 - A list's notes only appear under its sender's name, on rows for its own outing and its own species. Nothing in them can pass for the start of another list's notes.
 - Whatever the notes say, and whoever downloads it, it has the same rows in the same order, with the same values in its first six columns.
+- Merging a name doesn't slow the download of an outing whose lists don't have that name.
 
 ## Other rules
 People:

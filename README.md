@@ -58,7 +58,7 @@ These things aren't proved:
 - The Species, Outings and Tidy names screens are only tested, as are who is credited with a species and which species are shown as new. So is the rest of the spreadsheet, including putting the notes in their cells.
 - Accounts, invitations and the privacy of email addresses are only tested. So is the rule that no reply gives notes away indirectly, though src/privacy.stet proves part of that. Timing isn't checked.
 
-The tests include old screens, people acting at once, lost replies and crashes. src/routes.tests compares the server with a plain model, src/access.tests tries the routes for leaks and panics, and the scripts in test/ run the built server on thousands of lists.
+The tests include old screens, people acting at once, lost replies and crashes. src/routes.tests compares the server with a plain model, src/access.tests tries the routes for leaks and panics, src/spreadsheet.tests checks that a merge adds no work to the download of other outings, and the scripts in test/ run the built server on thousands of lists.
 
 ## Reading the code
 The code uses each of these words for one thing:

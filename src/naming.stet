@@ -116,10 +116,13 @@ pub fn aliases_of(db: State, key: Str) -> List<Text> {
   db.species_names.all_with_key(it => it.merged_into, key).keys()
 }
 
-// The keys of all the names that count as this species, including its own.
-pub fn names_of(db: State, species: Str) -> List<Text> {
-  var names = aliases_of(db, species)
-  names.push(species)
+// The keys of all the names that count as these species, including their own.
+pub fn names_of(db: State, species: [Text]) -> Set<Text> {
+  var names = Set.of(species)
+  for key in species {
+    for alias in take aliases_of(db, key) { names.put(alias) }
+  }
+
   names
 }
 

@@ -83,20 +83,21 @@ pub fn finders(db: State, outing: Outing, species: [Text]) -> List<List<Text>> {
     return List.filled(species.size, [account.name_of(db, only)])
   }
 
-  // Looking for just these species' names keeps this quick for one species in a very large outing.
-  // `species_at` says which species each of them counts as, by position.
-  var names = Set<Text>(), species_at = List<Int>()
-  for at, key in species {
-    for name in take naming.names_of(db, key) {
-      if names.put(name) { species_at.push(at) }
-    }
-  }
+  // Looking for just their names keeps this quick for a few species in a very large outing. For all
+  // of them it reads the lists whole, so as not to go through every merged name on every outing.
+  wants_all = species.size == outing.species.size
+  sought = if wants_all { none } else { some(naming.names_of(db, species)) }
 
+  keys = Set.of(species)
   var found = List.filled(species.size, List<Text>()), credited = Set<(Int, Text)>()
-  for row in db.lists.all_with_key(it => it.outing, outing.key) {
-    for name in row.value().names.intersection(names) {
-      at = species_at[names.position(name) else never]
-      sender_id = row.value().author_id
+  for id in outing.list_ids {
+    (sender_id, names) = db.lists.read(id, list => {
+      listed = if sought is some(it) { list.names.intersection(it) } else { list.names }
+      (copy list.author_id, listed)
+    }) else panic("an outing's lists exist")
+
+    for name in names {
+      at = keys.position(name) else keys.position(naming.species_of(db, name)) else never
       if credited.put((at, sender_id)) { found[at].push(account.name_of(db, sender_id)) }
     }
   }
