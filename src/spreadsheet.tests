@@ -7,7 +7,7 @@ import server/private_rows { Private }
 import ./rows { FieldNotes, Habitat, SentList }
 
 // With so few of each, lists often share an outing and its species.
-type Sender = ann | bo | cy
+pub type Sender = ann | bo | cy
 type Bird = coot | heron | teal
 type Day = Int where 2 <= it <= 4
 
@@ -17,7 +17,7 @@ data Sent { sender: Sender, day: Day, birds: List<Bird> } where not birds.is_emp
 data Slip { meant: Bird, sender: Sender? }
 
 // All of a day's lists are one outing, and they all have notes.
-fn add_list(edit db: State, sender: Sender, day_of_month: Int, spellings: [Text]) {
+pub fn add_list(edit db: State, sender: Sender, day_of_month: Int, spellings: [Text]) {
   names = Set.of(spellings.map(spelling => naming.learn(edit db, spelling)))
   day = time.Date.of(2027, 1, day_of_month) else never
   (id, author_id) = (db.lists.size().zero_pad(3), Text(sender.name))
